@@ -1,0 +1,68 @@
+// Small generated rigs, and slow, plain answers about them that share no code with the program.
+import ./setup { Channel, Decibels, Gain, Send, Setup, SignalPath }
+
+pub table Spot | name_in_rig: Text {
+  mic          | "stage/mic"
+  keys         | "stage/keys"
+  bus          | "desk/bus"
+  main         | "desk/main"
+  left         | "amp/left"
+  wedge        | "amp/wedge"
+}
+
+pub table Trim | gain: Gain {
+  unity        | 0
+  cut          | -6
+  boost        | 6
+}
+
+pub type Tweak =
+  | route(from: Spot, to: Spot, Trim)
+  | mute_send(from: Spot, to: Spot)
+  | trim(Spot, Trim)
+  | toggle_mute(Spot)
+
+pub fn blank_rig() -> Setup { Map.of(Spot.all, spot => (spot.name_in_rig, Channel {})) }
+
+pub fn apply(edit channels: Setup, tweak: Tweak) {
+  match tweak {
+    :route(from, to, trim) => channels[to.name_in_rig].from[from.name_in_rig] = Send {
+      gain: trim.gain,
+    }
+    :mute_send(from, to) => channels[to.name_in_rig].from[from.name_in_rig] = Send { muted: true }
+    :trim(spot, trim) => channels[spot.name_in_rig].gain = trim.gain
+    :toggle_mute(spot) => channels[spot.name_in_rig].muted = not channels[spot.name_in_rig].muted
+  }
+}
+
+pub data OpenPath { names: SignalPath, gain: Decibels }
+
+// Every path with nothing muted on it. A path that comes back to one of its channels ends there.
+pub fn open_paths(channels: Setup) -> List<OpenPath> {
+  var paths = channels.filter_map((name, channel) => {
+    if channel.muted { none } else { OpenPath { names: [name], gain: channel.gain } }
+  })
+
+  var at = 0
+  while at < paths.size {
+    path = copy paths[at]
+    at += 1
+    if is_loop(path) { continue }
+    for name, channel in channels {
+      send = channel.from.get(path.names[path.names.size - 1]) else continue
+      if channel.muted or send.muted { continue }
+      paths.push(OpenPath {
+        names: path.names + [name],
+        gain: path.gain + send.gain + channel.gain,
+      })
+    }
+  }
+
+  paths
+}
+
+fn is_loop(path: OpenPath) -> Bool { Set.of(path.names).size < path.names.size }
+
+pub fn is_safe(channels: Setup, limit: Gain) -> Bool {
+  open_paths(channels).all(path => not is_loop(path) and path.gain <= limit)
+}
