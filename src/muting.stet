@@ -1,0 +1,55 @@
+// Chooses where to mute.
+//
+// A setting is muted while it changes, so that it's read back before anyone hears it. Each mute is
+// as narrow as it can be: a changed send is muted by itself, and a whole channel only if its own
+// gain or mute changes. So the only paths that go quiet are those that the show changes.
+import ./safety { is_no_louder }
+import ./setup { Channel, Send }
+
+// Returns `channel` with whatever differs from `other` muted.
+//
+// `playing_from` is none unless the channel is on a playing path. Such a channel, and its sends
+// from those sources, can't be muted, so they take the lower of their two levels.
+pub fn hush(channel: Channel, other: Channel, playing_from: Set<Text>?) -> Channel {
+  // Whatever is still heard is part of both setups.
+  claim is_no_louder(result, channel) and is_no_louder(result, other)
+
+  // What the two have in common is left alone.
+  claim if not channel.muted and not other.muted and channel.gain == other.gain {
+    not result.muted and result.gain == channel.gain and every source, send in channel.from {
+      if other.from.get(source) == send { result.from.get(source) == send }
+    }
+  }
+
+  // What's playing isn't muted.
+  claim if playing_from is some(sources) and not channel.muted and not other.muted {
+    not result.muted and every source, send in channel.from {
+      if sources.has(source)
+          and not send.muted
+          and other.from.get(source) is some(next)
+          and not next.muted {
+        result.from.get(source) is some(kept) and not kept.muted
+      }
+    }
+  }
+
+  if channel.muted or other.muted or (channel.gain != other.gain and playing_from is none) {
+    return Channel { ..channel, muted: true }
+  }
+
+  var from = Map<Text, Send>()
+  for source, send in channel.from {
+    is_playing = playing_from is some(sources) and sources.has(source)
+    from[source] = hush_send(send, other.from.get(source), is_playing)
+  }
+
+  Channel { gain: min(channel.gain, other.gain), from }
+}
+
+fn hush_send(send: Send, other: Send?, is_playing: Bool) -> Send {
+  if other is some(next) and not next.muted and (next.gain == send.gain or is_playing) {
+    Send { ..send, gain: min(send.gain, next.gain) }
+  } else {
+    Send { ..send, muted: true }
+  }
+}
