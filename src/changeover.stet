@@ -1,0 +1,170 @@
+// Decides what to send next, from what the devices have read back so far. It uses no ports.
+//
+// A changeover goes in rounds, and within a round the devices may obey in any order. Each round is
+// worked out from the present settings and the goal, and is checked before it's handed out.
+import ./muting
+import ./playing
+import ./safety
+import ./setup { Channel, Gain, Setup, SignalPath }
+
+pub table Step | title: Str  | fades: Bool {
+  mute         | "mute"      | true
+  change       | "change"    | false
+  read_back    | "read back" | false
+  fade_up      | "fade up"   | true
+}
+
+// Only this module can make a Round, so there's no way to send one that wasn't checked.
+pub type Round { pub readonly step: Step, pub readonly writes: Setup }
+
+pub data Rules { limit: Gain, playing: List<SignalPath> = [] }
+
+pub type Danger = hazard(safety.Hazard) | interruption(playing.Interruption)
+
+// Why a changeover can't begin.
+pub type Objection = unknown_channel(Text) | in_present(Danger) | in_show(Danger)
+
+pub type Changeover {
+  rules: Rules,
+  playing_from: Map<Text, Set<Text>>,
+  pub readonly wanted: Setup,
+  pub readonly present: Setup,  // as last read back
+  pub readonly unsettled: Setup = Map(),  // writes that may or may not have taken effect
+  is_read_back: Bool = false,  // whether the last round read everything and wrote nothing
+}
+
+// A channel that the show leaves out keeps its settings.
+pub fn Changeover.new(present: Setup, show: Setup, rules: Rules) -> Changeover {
+  var wanted = copy present
+  for name, channel in show {
+    for used in [name] + channel.from.keys() {
+      if not present.has(used) { fail Objection.unknown_channel(used) }
+    }
+
+    wanted[name] = channel
+  }
+
+  check_setup(present, rules) catch danger { fail Objection.in_present(danger) }
+  check_setup(wanted, rules) catch danger { fail Objection.in_show(danger) }
+  Changeover { rules, playing_from: playing.sources_by_channel(rules.playing), wanted, present }
+}
+
+fn check_setup(channels: Setup, rules: Rules) {
+  check_hazards(channels, Map(), rules)
+  check_playing(channels, Map(), rules)
+}
+
+fn check_hazards(present: Setup, writes: Setup, rules: Rules) {
+  safety.check(present, writes, rules.limit) catch hazard { fail Danger.hazard(hazard) }
+}
+
+fn check_playing(present: Setup, writes: Setup, rules: Rules) {
+  claim if succeeds {
+    every path in rules.playing { playing.keeps_playing(present, writes, path) }
+  }
+
+  for path in rules.playing {
+    playing.check(present, writes, path) catch e { fail Danger.interruption(e) }
+  }
+}
+
+// Returns the next round to send, or none when the changeover is over. It only fails if a device
+// has taken on settings that it was never sent.
+pub fn Changeover.next_round(edit self) -> Round? {
+  // The checks cover this round's writes, and every earlier one that may still land.
+  claim identical(@present, old @present) and identical(@rules, old @rules)
+  claim every name, channel in old @unsettled { @unsettled.get(name) == channel }
+  claim if succeeds and result is some(round) {
+    every name, channel in round.writes { @unsettled.get(name) == channel }
+  }
+
+  claim if succeeds and result is not none {
+    every path in @rules.playing { playing.keeps_playing(@present, @unsettled, path) }
+  }
+
+  claim if succeeds and result is some(round) {
+    if round.step is :mute {
+      every name, channel in round.writes {
+        @present.get(name) is some(before) and safety.is_no_louder(channel, before)
+      }
+    } else {
+      every actual: Setup, path: List<Text> {
+        if safety.is_intermediate(actual, @present, @unsettled) {
+          safety.is_harmless(actual, path, @rules.limit)
+        }
+      }
+    }
+  }
+
+  round = try @propose()
+  unsettled = joined(@unsettled, round.writes)
+
+  // Muting can't add a hazard, and is the way out if a faulty device has made one.
+  if round.step is not :mute { check_hazards(@present, unsettled, @rules) }
+  check_playing(@present, unsettled, @rules)
+  @unsettled = unsettled
+  round
+}
+
+fn joined(earlier: Setup, later: Setup) -> Setup {
+  claim every name, channel in earlier { result.get(name) == channel }
+  claim every name, channel in later { result.get(name) == channel }
+
+  var all = copy earlier
+  for name, channel in later {
+    if earlier.has(name) {
+      panic("a channel isn't written while a write to it is unsettled")
+    }
+
+    all[name] = channel
+  }
+
+  all
+}
+
+fn Changeover.propose(self) -> Round? {
+  mutes = @writes_for(:mute)
+  if not mutes.is_empty() { return Round { step: :mute, writes: mutes } }
+
+  changes = @writes_for(:change)
+  if not changes.is_empty() { return Round { step: :change, writes: changes } }
+  if not @is_read_back { return Round { step: :read_back, writes: Map() } }
+
+  raises = @writes_for(:fade_up)
+  if raises.is_empty() { none } else { Round { step: :fade_up, writes: raises } }
+}
+
+fn Changeover.writes_for(self, step: Step) -> Setup {
+  claim if step is :mute {
+    every name, channel in result {
+      @present.get(name) is some(before) and safety.is_no_louder(channel, before)
+    }
+  }
+
+  var writes = Map<Text, Channel>()
+  for name, channel in @present {
+    goal = @goal(name)
+    next = match step {
+      :mute => muting.hush(channel, goal, @playing_from.get(name))
+      :change => muting.hush(goal, channel, @playing_from.get(name))
+      :read_back => channel
+      :fade_up => goal
+    }
+
+    if next != channel { writes[name] = next }
+  }
+
+  writes
+}
+
+// Where a channel is being taken.
+pub fn Changeover.goal(self, name: Text) -> Channel { @wanted[name] }
+
+// Takes in what the devices read back after a round.
+pub fn Changeover.record(edit self, round: Round, readings: Setup) {
+  @is_read_back = round.step is :read_back
+  for name, reading in readings {
+    @present[name] = reading
+    @unsettled.swap_remove(name)
+  }
+}

@@ -1,0 +1,47 @@
+import ./bench { Tweaks }
+import ./sketch { sketch }
+
+// Answers the next round as devices that obey would, and returns it.
+fn Changeover.obey(edit self) -> (Step, Setup)? {
+  round = try @next_round()
+  var readings = copy @present
+  for name, channel in round.writes { readings[name] = channel }
+  @record(round, readings)
+  (round.step, round.writes)
+}
+
+test "a link is turned around without ever being a loop" {
+  var progress = Changeover.new(sketch("a\nb < a\nc"), sketch("a < b\nb"), Rules { limit: 0 })
+  expect progress.obey() == (Step.mute, sketch("b < !a"))
+  expect progress.obey() == (Step.change, sketch("a < !b\nb"))
+  expect progress.obey() == (Step.read_back, sketch(""))
+  expect progress.obey() == (Step.fade_up, sketch("a < b"))
+  expect progress.obey() == (Step.read_back, sketch(""))
+  expect progress.obey() is none
+}
+
+test "gain moves along a playing path by going down first" {
+  rules = Rules { limit: 10, playing: [["a", "b"]] }
+  var progress = Changeover.new(sketch("a:9\nb < a"), sketch("a\nb:9 < a"), rules)
+  expect progress.obey() == (Step.mute, sketch("a"))
+  expect progress.obey() == (Step.read_back, sketch(""))
+  expect progress.obey() == (Step.fade_up, sketch("b:9 < a"))
+}
+
+test "a changeover that would break a rule doesn't begin" {
+  present = sketch("a\nb < a")
+  rules = Rules { limit: 10, playing: [["a", "b"]] }
+  expect Changeover.new(present, sketch("c"), rules) fails :unknown_channel("c")
+  expect Changeover.new(present, sketch("a < !c"), rules) fails :unknown_channel("c")
+  expect Changeover.new(present, sketch("a < b"), rules) fails :in_show(:hazard(:feedback(_)))
+  expect Changeover.new(present, sketch("a:11"), rules) fails :in_show(:hazard(:too_loud(_, 11)))
+  expect Changeover.new(present, sketch("b"), rules) fails :in_show(:interruption(_))
+  expect Changeover.new(sketch("a:11\nb < a"), present, rules) fails :in_present(:hazard(_))
+  expect Changeover.new(sketch("a\nb"), present, rules) fails :in_present(:interruption(_))
+}
+
+test "devices that obey reach the show" (first: Tweaks, second: Tweaks, is_playing: Bool) {
+  var rig = bench.generated_bench(first, second, is_playing)
+  _ = rig.run()
+  expect rig.actual == rig.wanted
+}
