@@ -6,7 +6,30 @@ import ./sketch { sketch }
 
 pub type Tweaks = List<Tweak> where it.size <= 8
 
-pub data Bench { original: Setup, wanted: Setup, rules: Rules, actual: Setup }
+pub type Device = stage | desk | amp
+type RoundNumber = Int where 0 <= it <= 7
+
+// From that round on, the device doesn't answer. It may still obey that round's writes.
+pub data Silence { device: Device, round: RoundNumber, obeys: Bool }
+pub type Silences = List<Silence> where it.size <= 2
+
+pub data Bench {
+  original: Setup,
+  wanted: Setup,
+  rules: Rules,
+  actual: Setup,
+  silences: Silences = [],
+}
+
+pub fn sketched_bench(original: Str, show: Str) -> Bench {
+  start = sketch(original)
+  Bench {
+    original: start,
+    wanted: sketch("{original}\n{show}"),
+    rules: Rules { limit: 20 },
+    actual: start,
+  }
+}
 
 // The keys play through the left speaker, and the microphone goes to that and to a wedge.
 // A tweak that would break a rule is left out.
@@ -42,19 +65,55 @@ fn obeys(channels: Setup, rules: Rules) -> Bool {
 }
 
 pub fn Bench.run(edit self) -> Changeover {
-  var progress = Changeover.new(@original, @wanted, @rules)
+  var progress = Changeover.new(@original, @wanted, @rules), number = 0
   while progress.next_round() is some(round) {
+    before = copy @actual
     for name, channel in round.writes {
+      expect @silence_of(name, number - 1) is none
+      if @silence_of(name, number) is some(silence) and not silence.obeys { continue }
       @actual[name] = channel
       expect obeys(@actual, @rules)
       @expect_unchanged_paths_open()
     }
 
-    if round.step is :change { @expect_nothing_new_heard() }
-    progress.record(round, @actual)
+    for path in @paths_raised_since(before) {
+      expect round.step is :fade_up
+      expect @feeders(path[path.size - 1]).all(name => @silence_of(name, number - 1) is none)
+    }
+
+    progress.record(round, @actual.filter((name, _) => @silence_of(name, number) is none))
+    number += 1
   }
 
   progress
+}
+
+// Why a channel's device doesn't answer in that round, if it doesn't.
+pub fn Bench.silence_of(self, name: Text, round: Int) -> Silence? {
+  @silences
+    .filter(silence => name.starts_with(silence.device.name) and silence.round <= round)
+    .min_by(silence => silence.round)
+}
+
+// A channel, and all that are patched into it by unmuted sends.
+pub fn Bench.feeders(self, end: Text) -> List<Text> {
+  var names: List<Text> = [end], at = 0
+  while at < names.size {
+    for source, send in @actual[names[at]].from {
+      if not send.muted { names.push_unique(source) }
+    }
+
+    at += 1
+  }
+
+  names
+}
+
+fn Bench.paths_raised_since(self, before: Setup) -> List<SignalPath> {
+  earlier = model.open_paths(before)
+  model.open_paths(@actual)
+    .filter(path => not earlier.any(known => known.names == path.names and known.gain >= path.gain))
+    .map(path => path.names)
 }
 
 fn Bench.expect_unchanged_paths_open(self) {
@@ -71,11 +130,4 @@ fn is_same_along(path: SignalPath, a: Setup, b: Setup) -> Bool {
   }
 
   true
-}
-
-fn Bench.expect_nothing_new_heard(self) {
-  before = model.open_paths(@original)
-  for path in model.open_paths(@actual) {
-    expect before.any(known => known.names == path.names and known.gain >= path.gain)
-  }
 }

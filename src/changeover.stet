@@ -4,8 +4,9 @@
 // worked out from the present settings and the goal, and is checked before it's handed out.
 import ./muting
 import ./playing
+import ./routing { Routing }
 import ./safety
-import ./setup { Channel, Gain, Setup, SignalPath }
+import ./setup { Channel, Gain, Setup, SignalPath, device_of }
 
 pub table Step | title: Str  | fades: Bool {
   mute         | "mute"      | true
@@ -30,6 +31,7 @@ pub type Changeover {
   pub readonly wanted: Setup,
   pub readonly present: Setup,  // as last read back
   pub readonly unsettled: Setup = Map(),  // writes that may or may not have taken effect
+  pub readonly lost: Set<Text> = Set(),  // devices that stopped answering, and are sent no more
   is_read_back: Bool = false,  // whether the last round read everything and wrote nothing
 }
 
@@ -130,7 +132,8 @@ fn Changeover.propose(self) -> Round? {
   if not changes.is_empty() { return Round { step: :change, writes: changes } }
   if not @is_read_back { return Round { step: :read_back, writes: Map() } }
 
-  raises = @writes_for(:fade_up)
+  held = @held_channels()
+  raises = @writes_for(:fade_up).filter((name, _) => not held.has(name))
   if raises.is_empty() { none } else { Round { step: :fade_up, writes: raises } }
 }
 
@@ -143,6 +146,7 @@ fn Changeover.writes_for(self, step: Step) -> Setup {
 
   var writes = Map<Text, Channel>()
   for name, channel in @present {
+    if @lost.has(device_of(name)) { continue }
     goal = @goal(name)
     next = match step {
       :mute => muting.hush(channel, goal, @playing_from.get(name))
@@ -157,14 +161,30 @@ fn Changeover.writes_for(self, step: Step) -> Setup {
   writes
 }
 
+// The channels that mustn't be faded up: those that an unconfirmed device feeds, and those that
+// could be heard there. A mute that's known to be in place shields whatever is behind it.
+fn Changeover.held_channels(self) -> Set<Text> {
+  unconfirmed = @present.keys().filter(name => @lost.has(device_of(name)))
+  goals = Map.of(@present.keys(), name => (name, @goal(name)))
+  in_doubt = Routing.of([@present, @unsettled, goals]).downstream(unconfirmed)
+  Routing.of([unmuted(@present), unmuted(@unsettled)]).upstream(in_doubt.keys())
+}
+
+fn unmuted(channels: Setup) -> Setup { channels.filter((_, channel) => not channel.muted) }
+
 // Where a channel is being taken.
 pub fn Changeover.goal(self, name: Text) -> Channel { @wanted[name] }
 
-// Takes in what the devices read back after a round.
+// Takes in what the devices read back after a round. A device whose channels aren't among the
+// readings is lost, and its writes stay unsettled for good.
 pub fn Changeover.record(edit self, round: Round, readings: Setup) {
   @is_read_back = round.step is :read_back
-  for name, reading in readings {
-    @present[name] = reading
-    @unsettled.swap_remove(name)
+  for name in @present.keys() {
+    if readings.get(name) is some(reading) {
+      @present[name] = reading
+      @unsettled.swap_remove(name)
+    } else {
+      @lost.add(device_of(name))
+    }
   }
 }

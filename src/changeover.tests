@@ -1,4 +1,4 @@
-import ./bench { Tweaks }
+import ./bench { Bench, Silence, Silences, Tweaks }
 import ./sketch { sketch }
 
 // Answers the next round as devices that obey would, and returns it.
@@ -44,4 +44,37 @@ test "devices that obey reach the show" (first: Tweaks, second: Tweaks, is_playi
   var rig = bench.generated_bench(first, second, is_playing)
   _ = rig.run()
   expect rig.actual == rig.wanted
+}
+
+// Loads a show while the amplifier doesn't answer, and returns how the rig is left.
+fn without_amp(original: Str, show: Str) -> Setup {
+  var rig = bench.sketched_bench(original, show)
+  rig.silences = [Silence { device: :amp, round: 0, obeys: false }]
+  _ = rig.run()
+  rig.actual
+}
+
+test "a change that a lost device would play stays muted" {
+  expect without_amp("stage/a\ndesk/b < stage/a\namp/c < desk/b", "stage/a:3")
+    == sketch("!stage/a:3\ndesk/b < stage/a\namp/c < desk/b")
+}
+
+test "a mute in front of a lost device frees what's behind it" {
+  expect without_amp("stage/a\ndesk/b < stage/a\namp/c < desk/b", "stage/a:3\ndesk/b < stage/a:1")
+    == sketch("stage/a:3\ndesk/b < !stage/a:1\namp/c < desk/b")
+}
+
+test "an output that a lost device feeds isn't faded up" {
+  expect without_amp("amp/a\ndesk/b < amp/a\ndesk/c", "desk/b:3 < amp/a\ndesk/c:3")
+    == sketch("amp/a\n!desk/b:3 < amp/a\ndesk/c:3")
+}
+
+test "the rules hold when devices stop answering" (
+  first: Tweaks,
+  second: Tweaks,
+  is_playing: Bool,
+  silences: Silences,
+) {
+  var rig = Bench { ..bench.generated_bench(first, second, is_playing), silences }
+  _ = rig.run()
 }

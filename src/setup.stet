@@ -22,3 +22,6 @@ pub type SignalPath = List<Text>
 pub fn Channel.open_sources(self) -> List<Text> {
   @from.filter_map((source, send) => if send.muted { none } else { source })
 }
+
+// A full name is a device's name, a slash, and the name that the device has for the channel.
+pub fn device_of(name: Str) -> Str { name.cut('/').0 }
