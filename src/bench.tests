@@ -13,12 +13,17 @@ type RoundNumber = Int where 0 <= it <= 7
 pub data Silence { device: Device, round: RoundNumber, obeys: Bool }
 pub type Silences = List<Silence> where it.size <= 2
 
+// The channel refuses its writes in that round, and with `for_good` in all the later ones too.
+pub data Refusal { spot: model.Spot, round: RoundNumber, for_good: Bool }
+pub type Refusals = List<Refusal> where it.size <= 2
+
 pub data Bench {
   original: Setup,
   wanted: Setup,
   rules: Rules,
   actual: Setup,
   silences: Silences = [],
+  refusals: Refusals = [],
 }
 
 pub fn sketched_bench(original: Str, show: Str) -> Bench {
@@ -71,6 +76,7 @@ pub fn Bench.run(edit self) -> Changeover {
     for name, channel in round.writes {
       expect @silence_of(name, number - 1) is none
       if @silence_of(name, number) is some(silence) and not silence.obeys { continue }
+      if @refuses(name, number) { continue }
       @actual[name] = channel
       expect obeys(@actual, @rules)
       @expect_unchanged_paths_open()
@@ -86,6 +92,18 @@ pub fn Bench.run(edit self) -> Changeover {
   }
 
   progress
+}
+
+fn Bench.refuses(self, name: Text, round: Int) -> Bool {
+  @refusals.any(refusal => {
+    refusal.spot.name_in_rig == name
+      and (round == refusal.round or (refusal.for_good and round > refusal.round))
+  })
+}
+
+// Whether a channel and all that feed it have their settings from that setup.
+pub fn Bench.is_fed_as_in(self, end: Text, channels: Setup) -> Bool {
+  @feeders(end).all(name => @actual[name] == channels[name])
 }
 
 // Why a channel's device doesn't answer in that round, if it doesn't.

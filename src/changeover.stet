@@ -28,10 +28,13 @@ pub type Objection = unknown_channel(Text) | in_present(Danger) | in_show(Danger
 pub type Changeover {
   rules: Rules,
   playing_from: Map<Text, Set<Text>>,
+  pub readonly original: Setup,
   pub readonly wanted: Setup,
   pub readonly present: Setup,  // as last read back
   pub readonly unsettled: Setup = Map(),  // writes that may or may not have taken effect
   pub readonly lost: Set<Text> = Set(),  // devices that stopped answering, and are sent no more
+  pub readonly restored: Set<Text> = Set(),  // channels whose goal is their original setting again
+  stuck: Set<Text> = Set(),  // channels that refused that too, and are sent no more
   is_read_back: Bool = false,  // whether the last round read everything and wrote nothing
 }
 
@@ -48,7 +51,8 @@ pub fn Changeover.new(present: Setup, show: Setup, rules: Rules) -> Changeover {
 
   check_setup(present, rules) catch danger { fail Objection.in_present(danger) }
   check_setup(wanted, rules) catch danger { fail Objection.in_show(danger) }
-  Changeover { rules, playing_from: playing.sources_by_channel(rules.playing), wanted, present }
+  playing_from = playing.sources_by_channel(rules.playing)
+  Changeover { rules, playing_from, original: present, wanted, present }
 }
 
 fn check_setup(channels: Setup, rules: Rules) {
@@ -146,7 +150,7 @@ fn Changeover.writes_for(self, step: Step) -> Setup {
 
   var writes = Map<Text, Channel>()
   for name, channel in @present {
-    if @lost.has(device_of(name)) { continue }
+    if @lost.has(device_of(name)) or @stuck.has(name) { continue }
     goal = @goal(name)
     next = match step {
       :mute => muting.hush(channel, goal, @playing_from.get(name))
@@ -164,7 +168,8 @@ fn Changeover.writes_for(self, step: Step) -> Setup {
 // The channels that mustn't be faded up: those that an unconfirmed device feeds, and those that
 // could be heard there. A mute that's known to be in place shields whatever is behind it.
 fn Changeover.held_channels(self) -> Set<Text> {
-  unconfirmed = @present.keys().filter(name => @lost.has(device_of(name)))
+  devices = @lost.union(Set.of(@stuck.map(name => Text(device_of(name)))))
+  unconfirmed = @present.keys().filter(name => devices.has(device_of(name)))
   goals = Map.of(@present.keys(), name => (name, @goal(name)))
   in_doubt = Routing.of([@present, @unsettled, goals]).downstream(unconfirmed)
   Routing.of([unmuted(@present), unmuted(@unsettled)]).upstream(in_doubt.keys())
@@ -173,11 +178,20 @@ fn Changeover.held_channels(self) -> Set<Text> {
 fn unmuted(channels: Setup) -> Setup { channels.filter((_, channel) => not channel.muted) }
 
 // Where a channel is being taken.
-pub fn Changeover.goal(self, name: Text) -> Channel { @wanted[name] }
+pub fn Changeover.goal(self, name: Text) -> Channel {
+  if @restored.has(name) { @original[name] } else { @wanted[name] }
+}
+
+// The channels that the show changes.
+pub fn Changeover.changed(self) -> List<Text> {
+  @wanted.keys().filter(name => @wanted[name] != @original[name])
+}
 
 // Takes in what the devices read back after a round. A device whose channels aren't among the
 // readings is lost, and its writes stay unsettled for good.
-pub fn Changeover.record(edit self, round: Round, readings: Setup) {
+//
+// Returns the channels that didn't take their writes, whatever their devices said.
+pub fn Changeover.record(edit self, round: Round, readings: Setup) -> ignorable List<Text> {
   @is_read_back = round.step is :read_back
   for name in @present.keys() {
     if readings.get(name) is some(reading) {
@@ -187,4 +201,22 @@ pub fn Changeover.record(edit self, round: Round, readings: Setup) {
       @lost.add(device_of(name))
     }
   }
+
+  refused = round.writes.keys().filter(name => {
+    readings.get(name) is some(reading) and reading != round.writes[name]
+  })
+
+  @stuck.extend(refused.filter(name => @restored.has(name)))
+  for name in refused {
+    if not @restored.has(name) { @restore_around(name) }
+  }
+
+  refused
+}
+
+// Gives up a change, and every other that's heard in the same place, so that no output is left with
+// some of each setup. Nor is any path, so the result is as safe as the two setups are.
+fn Changeover.restore_around(edit self, name: Text) {
+  both = Routing.of([@original, @wanted])
+  @restored.add_all(both.connected(name, both.downstream(@changed())))
 }

@@ -1,4 +1,5 @@
-import ./bench { Bench, Silence, Silences, Tweaks }
+import ./bench { Bench, Refusal, Refusals, Silence, Silences, Tweaks }
+import ./model
 import ./sketch { sketch }
 
 // Answers the next round as devices that obey would, and returns it.
@@ -69,12 +70,67 @@ test "an output that a lost device feeds isn't faded up" {
     == sketch("amp/a\n!desk/b:3 < amp/a\ndesk/c:3")
 }
 
-test "the rules hold when devices stop answering" (
+test "the rules hold when devices refuse and stop answering" (
   first: Tweaks,
   second: Tweaks,
   is_playing: Bool,
   silences: Silences,
+  refusals: Refusals,
 ) {
-  var rig = Bench { ..bench.generated_bench(first, second, is_playing), silences }
+  var rig = Bench { ..bench.generated_bench(first, second, is_playing), silences, refusals }
   _ = rig.run()
+}
+
+const two_zones = """
+  stage/mic
+  stage/keys
+  desk/main < stage/mic
+  desk/bus < stage/keys
+  amp/left < desk/main
+  amp/wedge < desk/bus
+  """
+
+test "a refusal restores all that's heard with it, and no more" {
+  var rig = bench.sketched_bench(two_zones, "stage/mic:3\namp/left:2 < desk/main\nstage/keys:1")
+  rig.refusals = [Refusal { spot: :left, round: each(0, 1), for_good: false }]
+  _ = rig.run()
+  expect rig.actual == sketch("{two_zones}\nstage/keys:1")
+}
+
+test "a refusal during the fade takes back what has come up" {
+  var rig = bench.sketched_bench(two_zones, "stage/mic:3\namp/left:2 < desk/main")
+  rig.refusals = [Refusal { spot: :left, round: 3, for_good: false }]
+  _ = rig.run()
+  expect rig.actual == rig.original
+}
+
+test "a device that can't be restored has nothing faded up" {
+  var rig = bench.sketched_bench(two_zones, "amp/left:2 < desk/main\nstage/keys:1")
+  rig.refusals = [Refusal { spot: :left, round: 1, for_good: true }]
+  rig.refusals.push(Refusal { spot: :keys, round: 1, for_good: true })
+  _ = rig.run()
+  expect rig.actual == sketch("{two_zones}\n!amp/left < desk/main\n!stage/keys")
+}
+
+test "after one refusal, each channel is fed by the old setup or the new one" (
+  first: Tweaks,
+  second: Tweaks,
+  is_playing: Bool,
+) {
+  var rig = bench.generated_bench(first, second, is_playing)
+  rig.refusals = [Refusal { spot: each(model.Spot.all), round: each(0, 1, 3), for_good: false }]
+  _ = rig.run()
+  for name, _ in rig.actual {
+    expect rig.is_fed_as_in(name, rig.wanted) or rig.is_fed_as_in(name, rig.original)
+  }
+}
+
+test "a wrong gain that breaks the limit is muted and then restored" {
+  var progress = Changeover.new(sketch("!a"), sketch("a:3"), Rules { limit: 10 })
+  expect progress.obey() == (Step.change, sketch("!a:3"))
+  expect progress.obey() == (Step.read_back, sketch(""))
+  fade = progress.next_round() else panic("there's a fade")
+  expect progress.record(fade, sketch("a:30")) == ["a"]
+  expect progress.obey() == (Step.mute, sketch("!a:30"))
+  expect progress.obey() == (Step.change, sketch("!a"))
 }

@@ -29,3 +29,11 @@ pub fn Routing.upstream(self, names: [Text]) -> Set<Text> {
 pub fn Routing.downstream(self, names: [Text]) -> Set<Text> {
   graph.reachable(names, name => @listeners.get(name) else [])
 }
+
+// The channels of `among` that are linked to `start` through others of them, in either direction.
+pub fn Routing.connected(self, start: Text, among: Set<Text>) -> Set<Text> {
+  graph.reachable([start], name => {
+    neighbors = (@sources.get(name) else []) + (@listeners.get(name) else [])
+    neighbors.filter(neighbor => among.has(neighbor))
+  })
+}
