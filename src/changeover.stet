@@ -33,7 +33,7 @@ pub type Changeover {
   pub readonly present: Setup,  // as last read back
   pub readonly unsettled: Setup = Map(),  // writes that may or may not have taken effect
   pub readonly lost: Set<Text> = Set(),  // devices that stopped answering, and are sent no more
-  pub readonly restored: Set<Text> = Set(),  // channels whose goal is their original setting again
+  restored: Set<Text> = Set(),  // channels whose goal is their original setting again
   stuck: Set<Text> = Set(),  // channels that refused that too, and are sent no more
   is_read_back: Bool = false,  // whether the last round read everything and wrote nothing
 }
@@ -170,9 +170,18 @@ fn Changeover.writes_for(self, step: Step) -> Setup {
 fn Changeover.held_channels(self) -> Set<Text> {
   devices = @lost.union(Set.of(@stuck.map(name => Text(device_of(name)))))
   unconfirmed = @present.keys().filter(name => devices.has(device_of(name)))
+  @audible_routing().upstream(@possible_routing().downstream(unconfirmed).keys())
+}
+
+// The links that may be patched now, or will be.
+pub fn Changeover.possible_routing(self) -> Routing {
   goals = Map.of(@present.keys(), name => (name, @goal(name)))
-  in_doubt = Routing.of([@present, @unsettled, goals]).downstream(unconfirmed)
-  Routing.of([unmuted(@present), unmuted(@unsettled)]).upstream(in_doubt.keys())
+  Routing.of([@present, @unsettled, goals])
+}
+
+// The links into channels that may be unmuted now.
+pub fn Changeover.audible_routing(self) -> Routing {
+  Routing.of([unmuted(@present), unmuted(@unsettled)])
 }
 
 fn unmuted(channels: Setup) -> Setup { channels.filter((_, channel) => not channel.muted) }
@@ -182,8 +191,23 @@ pub fn Changeover.goal(self, name: Text) -> Channel {
   if @restored.has(name) { @original[name] } else { @wanted[name] }
 }
 
+// Whether a channel is known to have these settings.
+pub fn Changeover.is_settled_at(self, name: Text, channel: Channel) -> Bool {
+  @present[name] == channel and not @unsettled.has(name)
+}
+
+// Whether all that a channel has yet to change is known to be muted, and will stay so.
+pub fn Changeover.is_hushed(self, name: Text) -> Bool {
+  (channel, playing_from) = (@present[name], @playing_from.get(name))
+  if @unsettled.get(name) is some(write) and muting.hush(write, channel, playing_from) != write {
+    return false
+  }
+
+  muting.hush(channel, @goal(name), playing_from) == channel
+}
+
 // The channels that the show changes.
-pub fn Changeover.changed(self) -> List<Text> {
+fn Changeover.changed(self) -> List<Text> {
   @wanted.keys().filter(name => @wanted[name] != @original[name])
 }
 
