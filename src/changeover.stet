@@ -18,12 +18,39 @@ pub table Step | title: Str  | fades: Bool {
 // Only this module can make a Round, so there's no way to send one that wasn't checked.
 pub type Round { pub readonly step: Step, pub readonly writes: Setup }
 
-pub data Rules { limit: Gain, playing: List<SignalPath> = [] }
+// `unplugged` names devices that others may still have sends from, but that carry no signal.
+pub data Rules { limit: Gain, playing: List<SignalPath> = [], unplugged: List<Text> = [] }
 
 pub type Danger = hazard(safety.Hazard) | interruption(playing.Interruption)
 
+pub Danger is Shown {
+  fn text(self) -> Text {
+    match self {
+      :hazard(:feedback(path)) => "has a feedback loop: {path.join(" > ")}"
+      :hazard(:too_loud(path, gain)) =>
+        "has {gain} dB of gain, which is over the limit: {path.join(" > ")}"
+      :interruption(broken) => "breaks a path that's marked as playing, at {broken.channel}"
+    }
+  }
+}
+
 // Why a changeover can't begin.
-pub type Objection = unknown_channel(Text) | in_present(Danger) | in_show(Danger)
+pub type Objection =
+  | unknown_channel(Text)
+  | unknown_source(listener: Text, source: Text)
+  | in_present(Danger)
+  | in_show(Danger)
+
+pub Objection is Shown {
+  fn text(self) -> Text {
+    match self {
+      :unknown_channel(name) => "the show names {name}, which no device has"
+      :unknown_source(listener, source) => "{listener} hears {source}, which no device has: list its device in the rig file, under devices or unplugged"
+      :in_present(danger) => "the present setup {danger}"
+      :in_show(danger) => "the show {danger}"
+    }
+  }
+}
 
 pub type Changeover {
   rules: Rules,
@@ -40,6 +67,15 @@ pub type Changeover {
 
 // A channel that the show leaves out keeps its settings.
 pub fn Changeover.new(present: Setup, show: Setup, rules: Rules) -> Changeover {
+  // A loop could pass through a channel that we can't see.
+  for name, channel in present {
+    for source in channel.open_sources() {
+      if not present.has(source) and not rules.unplugged.has(device_of(source)) {
+        fail Objection.unknown_source(name, source)
+      }
+    }
+  }
+
   var wanted = copy present
   for name, channel in show {
     for used in [name] + channel.from.keys() {
@@ -198,7 +234,8 @@ pub fn Changeover.is_settled_at(self, name: Text, channel: Channel) -> Bool {
 
 // Whether all that a channel has yet to change is known to be muted, and will stay so.
 pub fn Changeover.is_hushed(self, name: Text) -> Bool {
-  (channel, playing_from) = (@present[name], @playing_from.get(name))
+  channel = @present[name]
+  playing_from: read Set<Text>? = @playing_from.get(name)
   if @unsettled.get(name) is some(write) and muting.hush(write, channel, playing_from) != write {
     return false
   }
