@@ -227,6 +227,9 @@ pub fn Changeover.goal(self, name: Text) -> Channel {
   if @restored.has(name) { @original[name] } else { @wanted[name] }
 }
 
+// Whether every channel has the show's settings, even those that reach no output.
+pub fn Changeover.is_loaded(self) -> Bool { @unsettled.is_empty() and @present == @wanted }
+
 // Whether a channel is known to have these settings.
 pub fn Changeover.is_settled_at(self, name: Text, channel: Channel) -> Bool {
   @present[name] == channel and not @unsettled.has(name)
@@ -248,12 +251,9 @@ fn Changeover.changed(self) -> List<Text> {
   @wanted.keys().filter(name => @wanted[name] != @original[name])
 }
 
-// Takes in what the devices read back after a round. A device whose channels aren't among the
-// readings is lost, and its writes stay unsettled for good.
-//
-// Returns the channels that didn't take their writes, whatever their devices said.
-pub fn Changeover.record(edit self, round: Round, readings: Setup) -> ignorable List<Text> {
-  @is_read_back = round.step is :read_back
+// Takes in what the devices read back. A device whose channels aren't among the readings is lost,
+// and its writes stay unsettled for good.
+pub fn Changeover.observe(edit self, readings: Setup) {
   for name in @present.keys() {
     if readings.get(name) is some(reading) {
       @present[name] = reading
@@ -262,7 +262,13 @@ pub fn Changeover.record(edit self, round: Round, readings: Setup) -> ignorable 
       @lost.add(device_of(name))
     }
   }
+}
 
+// Takes in the readings after a round, and restores the old setup where they differ from its
+// writes. Returns the channels that differ, whatever their devices said.
+pub fn Changeover.record(edit self, round: Round, readings: Setup) -> ignorable List<Text> {
+  @observe(readings)
+  @is_read_back = round.step is :read_back
   refused = round.writes.keys().filter(name => {
     readings.get(name) is some(reading) and reading != round.writes[name]
   })

@@ -2,6 +2,7 @@
 import json
 import server/scenarios { FakeResponse, PeerRequest, Peers, peer_address }
 import ./device { Receipt, State, Write }
+import ./model
 import ./setup { Setup, SignalPath }
 import ./sketch { sketch }
 
@@ -31,17 +32,53 @@ pub const second_band = """
 pub shared type FakeRig {
   pub channels: Setup = sketch(first_band),
   pub revisions: Map<Text, Text> = Map.of(device_names, name => (name, "booted")),
+  pub locked: List<Text> = [],   // channels that refuse a change of gain
+  pub deaf: List<Text> = [],     // channels that ignore one, and don't say so
+  pub fades: List<Moment> = [],  // when each write with a fade arrived
 }
 
 pub FakeRig is Peers {
   fn respond(edit self, request: PeerRequest) -> FakeResponse {
+    if request.route == ["POST", "channels"] { return @write(request) }
+
     expect request.route == ["GET", "channels"]
     prefix = "{request.peer}/"
     own = @channels.filter_map((name, channel) => (Text(try name.strip_prefix(prefix)), channel))
-    FakeResponse {
-      body: json.encode(State { revision: @revisions[request.peer], channels: Map.of_pairs(own) }),
-    }
+    state = State { revision: @revisions[request.peer], channels: Map.of_pairs(own) }
+    FakeResponse { body: json.encode(state) }
   }
+}
+
+fn FakeRig.write(edit self, request: PeerRequest) -> FakeResponse {
+  write = json.try_decode<Write>(request.body) else panic("a write is valid")
+  if write.if_revision != @revisions[request.peer] { return FakeResponse { status: 409 } }
+  @revisions[request.peer] = write.revision
+  if write.fade_ms > 0 { @fades.push(request.at) }
+
+  var receipt = Receipt {}
+  for own_name, channel in write.channels {
+    name = "{request.peer}/{own_name}"
+    if channel.gain != @channels[name].gain and (@locked + @deaf).has(name) {
+      if @locked.has(name) { receipt.refused[own_name] = "the gain is locked" }
+      continue
+    }
+
+    @channels[name] = channel
+    @expect_rules()
+  }
+
+  FakeResponse { body: json.encode(receipt), delay_ms: write.fade_ms }
+}
+
+fn FakeRig.expect_rules(self) {
+  expect model.is_safe(@channels, 30)
+  paths = model.open_paths(@channels)
+  expect paths.any(path => path.names == music)
+  expect paths.any(path => path.names == ["desk/music", "amp/foyer"])  // No show changes this one.
+
+  // The vocal only comes up in the house with both of its gains from the same show.
+  vocal = paths.filter(path => path.names == ["stage/vocal", "desk/main", "amp/house"])
+  expect vocal.all(path => path.gain == 26)
 }
 
 pub fn rig_json() -> Text {

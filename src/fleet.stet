@@ -1,10 +1,14 @@
 // All of a rig's devices, spoken to at once.
 import tasks
-import ./device { Device, State }
-import ./setup { Channel, Setup }
+import uuid
+import ./changeover { Round }
+import ./device { Device, State, Write, Written }
+import ./setup { Channel, Setup, device_of }
 
 // `state` is what the device last read back.
-data Link { device: Device, state: State }
+data Link { device: Device, state: State, health: Health = :answering }
+
+type Health = answering | silent(reason: Text) | disturbed
 
 pub type Fleet { links: List<Link> }
 
@@ -33,8 +37,80 @@ type Survey = read(Link) | failed(Text)
 pub fn Fleet.readings(self) -> Setup {
   var channels = Map<Text, Channel>()
   for link in @links {
+    if link.health is :silent(_) { continue }
     for name, channel in link.state.channels { channels[name] = channel }
   }
 
   channels
+}
+
+// Gives each device a new revision, provided that it's still as it was surveyed. From then on, no
+// write from another run can take effect, whether that run is still going or left one in flight.
+pub fn Fleet.take_control(edit self) {
+  news = @exchange(Map(), 0s, writes_to_all: true)
+  if not news.problems.is_empty() { fail Unavailable { problems: news.problems } }
+}
+
+// What went wrong in a round, apart from the readings.
+pub data News {
+  problems: List<Text> = [],
+  reasons: Map<Text, Text> = Map(),  // why channels were refused
+  is_disturbed: Bool = false,        // whether someone else has changed a device
+}
+
+// Sends each device its part of the round, and reads every device back.
+pub fn Fleet.send(edit self, round: Round, fade: Duration) -> News {
+  @exchange(round.writes, if round.step.fades { fade } else { 0s }, writes_to_all: false)
+}
+
+fn Fleet.exchange(edit self, writes: Setup, fade: Duration, writes_to_all: Bool = false) -> News {
+  @links.retain(link => link.health is :answering)
+  results = tasks.map(@links, link => {
+    channels = writes.filter((name, _) => device_of(name) == link.device.name)
+    revision = "{uuid.v4(Random.bytes(16))}"
+    write = Write { if_revision: link.state.revision, revision, fade_ms: fade.ms(), channels }
+    link.exchange(if writes_to_all or not channels.is_empty() { write } else { none })
+  })
+
+  var news = News {}
+  for at, (link, reasons) in results {
+    @links[at] = link
+    for name, reason in reasons { news.reasons[name] = reason }
+    match link.health {
+      :answering => {}
+      :silent(reason) => news.problems.push("{link.device.name} stopped answering: {reason}")
+      :disturbed => {
+        news.problems.push("{link.device.name} was changed by someone else")
+        news.is_disturbed = true
+      }
+    }
+  }
+
+  news
+}
+
+// Returns the link as the exchange leaves it, and the reasons for any refusals.
+fn Link.exchange(self, write: Write?) -> (Link, Map<Text, Text>) {
+  written = {
+    if write is some(sent) {
+      @device.write(sent)
+    } else {
+      Written { state: @device.read(), reasons: Map() }
+    }
+  } catch e {
+    return (Link { ..self, health: :silent(e.reason) }, Map())
+  }
+
+  health: Health = if is_explained(written.state, @state, write) { :answering } else { :disturbed }
+  (Link { ..self, state: written.state, health }, written.reasons)
+}
+
+// Whether nothing has happened to a device but our own write.
+fn is_explained(after: State, before: State, write: Write?) -> Bool {
+  sent = write else return after == before
+  after.revision == sent.revision
+    and after.channels.size == before.channels.size
+    and after.channels.all(
+      (name, channel) => sent.channels.has(name) or before.channels.get(name) == channel
+    )
 }

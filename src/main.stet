@@ -3,12 +3,13 @@ import cli
 import client
 import io
 import settings
-import system
 import tls
 import web { Http }
 import ./changeover { Changeover, Danger, Objection }
 import ./fleet { Fleet }
+import ./load { warn }
 import ./preview
+import ./report
 import ./rig { Rig }
 import ./setup { Setup }
 
@@ -16,13 +17,17 @@ import ./setup { Setup }
 data Options {
   rig: cli.File,          // the devices, the outputs, the gain limit and what's playing
   show: cli.File,         // the settings to load
+  dry_run: Bool,          // print the plan, and change nothing
+  fade: Fade = 1s,        // how long each fade takes
   timeout: Timeout = 2s,  // how long a device has to answer
 }
 
+type Fade = Duration where it >= 0s, "can't be negative"
 type Timeout = Duration where it > 0s, "must be more than 0s"
 
 Options is cli.Cli { rig as "RIG", show as "SHOW" }
 
+const partly_loaded: u8 = 1
 const not_started: u8 = 2
 const output_lost: u8 = 3
 
@@ -41,18 +46,27 @@ fn run(options: Options) -> u8 {
     fail cannot_start("the address of {e.device} isn't an http:// URL")
   }
 
-  surveyed = Fleet.survey(devices) catch e { fail CannotStart { problems: e.problems } }
+  var surveyed = Fleet.survey(devices) catch e { fail CannotStart { problems: e.problems } }
   present = surveyed.readings()
   if rig_file.outputs.first_where(name => not present.has(name)) is some(name) {
     fail cannot_start("the rig file lists the output {name}, which no device has")
   }
 
-  progress = Changeover.new(present, show, rig_file.rules()) catch objection {
+  var progress = Changeover.new(present, show, rig_file.rules()) catch objection {
     fail cannot_start("{objection}")
   }
 
-  plan = preview.format(progress) catch _ { panic("a round between two safe setups is safe") }
-  print(plan, 0)
+  if options.dry_run {
+    plan = preview.format(progress) catch _ { panic("a round between two safe setups is safe") }
+    return print(plan, 0)
+  }
+
+  surveyed.take_control() catch e { fail CannotStart { problems: e.problems } }
+  load.run(edit progress, edit surveyed, options.fade)
+
+  outcomes = report.outcomes(progress, rig_file.outputs)
+  is_loaded = progress.is_loaded() and outcomes.all((_, outcome) => outcome.is_as_shown())
+  print(report.format(outcomes, progress.present), if is_loaded { 0 } else { partly_loaded })
 }
 
 fn print(text: Str, exit_code: u8) -> u8 {
@@ -62,8 +76,6 @@ fn print(text: Str, exit_code: u8) -> u8 {
 
   exit_code
 }
-
-fn warn(problem: Str) { Log.line("quiet-load: {system.unquoted_line(problem)}") }
 
 fn main() -> u8 {
   options = cli.read<Options>("quiet-load") catch e { return cli.report(e) }

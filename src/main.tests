@@ -1,6 +1,6 @@
 // These tests run the real main on a simulated machine, against the devices of fake_rig.tests.
 import json
-import server/scenarios { CommandResult, Peers, run_command, set_peer, write_file }
+import server/scenarios { CommandResult, Peers, peer_address, run_command, set_peer, write_file }
 import ./fake_rig { FakeRig, first_band, second_band }
 import ./sketch { sketch }
 
@@ -27,7 +27,7 @@ fn refusal_of(show: Str) -> Text {
 
 test "the plan names each channel and send that's muted" {
   with_rig(() => {
-    expect run_command("rig show") == CommandResult {
+    expect run_command("rig show --dry-run") == CommandResult {
       stdout: """
         mute     stage/vocal
         mute     desk/main: sends from stage/vocal, desk/echo
@@ -41,6 +41,9 @@ test "the plan names each channel and send that's muted" {
 
         """,
     }
+
+    expect Peers.channels == sketch(first_band)
+    expect Peers.revisions.all((_, revision) => revision == "booted")
   })
 }
 
@@ -86,5 +89,53 @@ test "a source that can't be seen has to be declared unplugged" {
     expect refusal().starts_with("desk/echo hears rack/reverb, which no device has")
     write_file("rig", fake_rig.rig_json().replace(`"playing"`, `"unplugged":["rack"],"playing"`))
     expect run_command("rig show").exit_code == 0
+  })
+}
+
+const all_ready = "amp/house  ready\namp/wedge  ready\namp/foyer  unchanged\n"
+
+test "a show is loaded, and loading it again changes nothing" {
+  with_rig(() => {
+    expect run_command("rig show") == CommandResult { stdout: all_ready }
+    expect Peers.channels == sketch(second_band)
+    expect run_command("rig show")
+      == CommandResult { stdout: all_ready.replace("ready", "unchanged") }
+  })
+}
+
+test "the devices fade at the same time" {
+  with_rig(() => {
+    expect run_command("rig show --fade 10s").exit_code == 0
+    [down, also_down, up, also_up] = Peers.fades else panic("two devices fade down and up")
+    expect also_down - down < 1s and up - down >= 10s and also_up - up < 1s
+  })
+}
+
+test "where a device refuses, the old setup comes back" {
+  says_so = each(true, false)
+  if says_so { Peers.locked = ["stage/vocal"] } else { Peers.deaf = ["stage/vocal"] }
+  reason = if says_so { "the gain is locked" } else { "it read back other settings" }
+  with_rig(() => {
+    expect run_command("rig show") == CommandResult {
+      exit_code: 1,
+      stdout: """
+        amp/house  unchanged  has the old setup, not the show's
+        amp/wedge  ready
+        amp/foyer  unchanged
+
+        """,
+      stderr: "quiet-load: stage/vocal refused to change: {reason}\n",
+    }
+
+    expect Peers.channels == sketch("{first_band}\ndesk/monitor:-3 < stage/keys")
+  })
+}
+
+test "a device that's in the rig file twice is found out before anything changes" {
+  with_rig(() => {
+    twice =
+      json.object().put("devices", Map.of(["a", "b"], name => (name, Text(peer_address("stage")))))
+    write_file("rig", twice.put("outputs", ["a/keys"]).put("max_gain", 30).finish())
+    expect refusal_of("a/keys:1").ends_with("was changed by someone else")
   })
 }

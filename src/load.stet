@@ -1,0 +1,25 @@
+// Carries out a changeover on the devices, a round at a time.
+import system
+import ./changeover { Changeover }
+import ./fleet { Fleet }
+
+// Returns when there's nothing more that can safely be sent.
+pub fn run(edit progress: Changeover, edit devices: Fleet, fade: Duration) {
+  loop {
+    next = progress.next_round() catch danger { return warn("stopped, because the rig {danger}") }
+    round = next else return
+    news = devices.send(round, fade)
+    for problem in news.problems { warn(problem) }
+    if news.is_disturbed {
+      progress.observe(devices.readings())
+      return warn("stopped, so as not to work against them")
+    }
+
+    for name in progress.record(round, devices.readings()) {
+      reason = news.reasons.get(name) else "it read back other settings"
+      warn("{name} refused to {round.step.title}: {reason}")
+    }
+  }
+}
+
+pub fn warn(problem: Str) { Log.line("quiet-load: {system.unquoted_line(problem)}") }
