@@ -3,7 +3,7 @@ import json
 import server/scenarios { FakeResponse, PeerRequest, Peers, peer_address }
 import ./device { Receipt, State, Write }
 import ./model
-import ./setup { Setup, SignalPath }
+import ./setup { Setup, SignalPath, device_of }
 import ./sketch { sketch }
 
 pub const device_names: List<Text> = ["stage", "desk", "amp"]
@@ -68,6 +68,12 @@ fn FakeRig.write(edit self, request: PeerRequest) -> FakeResponse {
   }
 
   FakeResponse { body: json.encode(receipt), delay_ms: write.fade_ms }
+}
+
+// Someone uses a front panel. A faulty device doesn't announce that with a new revision.
+pub fn FakeRig.turn_down(edit self, name: Text, is_announced: Bool) {
+  @channels[name].gain = -1
+  if is_announced { @revisions[device_of(name)] = "front panel" }
 }
 
 fn FakeRig.expect_rules(self) {

@@ -1,6 +1,9 @@
 // These tests run the real main on a simulated machine, against the devices of fake_rig.tests.
 import json
-import server/scenarios { CommandResult, Peers, peer_address, run_command, set_peer, write_file }
+import tasks
+import server/scenarios {
+  CommandResult, Peers, peer_address, run_command, set_peer, start_command, wait, write_file,
+}
 import ./fake_rig { FakeRig, first_band, second_band }
 import ./sketch { sketch }
 
@@ -137,5 +140,92 @@ test "a device that's in the rig file twice is found out before anything changes
       json.object().put("devices", Map.of(["a", "b"], name => (name, Text(peer_address("stage")))))
     write_file("rig", twice.put("outputs", ["a/keys"]).put("max_gain", 30).finish())
     expect refusal_of("a/keys:1").ends_with("was changed by someone else")
+  })
+}
+
+test "an output waits for a device that only feeds it, until a second run" {
+  with_rig(() => {
+    write_file("show", json.encode(sketch("desk/monitor:-3 < stage/keys")))
+    process = start_command("rig show --fade 10s")
+    wait(5s)
+    set_peer("stage", each(:down, :stall))
+    expect process.wait_for_exit(1m) == 1
+    expect process.stderr().starts_with("quiet-load: stage stopped answering: ")
+    expect process.stdout().contains("amp/wedge  still muted  waiting for desk/monitor\n")
+    expect Peers.channels["desk/monitor"].muted
+
+    set_peer("stage", :ok)
+    expect run_command("rig show").exit_code == 0
+    expect not Peers.channels["desk/monitor"].muted
+  })
+}
+
+test "a change on a front panel stops the load" {
+  with_rig(() => {
+    process = start_command("rig show --fade 10s")
+    wait(5s)
+    Peers.turn_down("amp/wedge", is_announced: each(true, false))
+    expect process.wait_for_exit(1m) == 1
+    expect process.stderr().starts_with("quiet-load: amp was changed by someone else\n")
+    expect process.stdout().starts_with("amp/house  still muted")
+    expect Peers.channels["stage/vocal"].muted and Peers.channels["amp/wedge"].gain == -1
+  })
+}
+
+// The fake expects the rules about loops, gain and the music at every write.
+test "whatever fails, the rules hold, and a second run finishes the load" {
+  with_rig(() => {
+    result = simulate(() => run_command("rig show"))
+    if result.exit_code == 0 { expect Peers.channels == sketch(second_band) }
+    if result.exit_code == 2 { expect Peers.channels == sketch(first_band) }
+    expect run_command("rig show").exit_code == 0
+    expect Peers.channels == sketch(second_band)
+  })
+}
+
+test "on a bad network, an output is as the list says" (seed: u8) {
+  with_rig(() => {
+    for name in fake_rig.device_names { set_peer(name, :flaky(10 + seed % 40)) }
+    result = run_command("rig show")
+    wait(1m)  // Any late writes land in this time.
+
+    monitor = copy Peers.channels["desk/monitor"]
+    if result.stdout.contains("wedge  ready") {
+      expect monitor == sketch(second_band)["desk/monitor"]
+    }
+
+    // Nothing refuses, so nothing is restored.
+    expect not result.stdout.contains("wedge  unchanged")
+    if result.stdout.contains("wedge  still muted") { expect monitor.muted }
+  })
+}
+
+// Each show is safe with the first band's setup, and the two together make a loop.
+test "two engineers who load at once can't make a loop" (lag: u8) {
+  with_rig(() => {
+    write_file("show0", json.encode(sketch("stage/keys:-20 < desk/echo")))
+    write_file("show1", json.encode(sketch("desk/echo:-20 < stage/keys")))
+    results = simulate(only: [], () => tasks.map_index(2, i => {
+      wait(1ms * (i * lag))
+      run_command("rig show{i} --fade 50ms")
+    }))
+
+    expect results.any(result => result.exit_code != 0)
+  })
+}
+
+test "a write that an earlier run left in flight can't land in a later one" {
+  with_rig(() => {
+    write_file("show", json.encode(sketch("stage/keys:-20 < desk/echo")))
+    process = start_command("rig show --fade 10s")
+    wait(5s)
+    set_peer("stage", :late(20s))
+    expect process.wait_for_exit(1m) == 1
+
+    set_peer("stage", :ok)
+    write_file("show", json.encode(sketch("desk/echo:-20 < stage/keys")))
+    expect run_command("rig show").exit_code == 0
+    wait(1m)
+    expect Peers.channels["stage/keys"].from.is_empty()
   })
 }
