@@ -1,14 +1,20 @@
 // Carries out a changeover on the devices, a round at a time.
 import system
+import tasks
 import ./changeover { Changeover }
 import ./fleet { Fleet }
 
-// Returns when there's nothing more that can safely be sent.
+// Returns when there's nothing more that can safely be sent, or between two rounds if it's
+// canceled.
 pub fn run(edit progress: Changeover, edit devices: Fleet, fade: Duration) {
   loop {
+    if tasks.is_canceled() { return warn("stopped by a signal") }
     next = progress.next_round() catch danger { return warn("stopped, because the rig {danger}") }
     round = next else return
-    news = devices.send(round, fade)
+
+    // A round that's cut short would leave us not knowing what's muted. Its requests have time
+    // limits.
+    news = tasks.uncanceled(forever, () => devices.send(round, fade))
     for problem in news.problems { warn(problem) }
     if news.is_disturbed {
       progress.observe(devices.readings())

@@ -3,6 +3,7 @@ import cli
 import client
 import io
 import settings
+import sockets
 import tls
 import web { Http }
 import ./changeover { Changeover, Danger, Objection }
@@ -62,9 +63,17 @@ fn run(options: Options) -> u8 {
   }
 
   surveyed.take_control() catch e { fail CannotStart { problems: e.problems } }
-  load.run(edit progress, edit surveyed, options.fade)
+  (_, received) = sockets.until_signal([:int, :term, :hup], forever, () => {
+    load.run(edit progress, edit surveyed, options.fade)
+  })
 
-  outcomes = report.outcomes(progress, rig_file.outputs)
+  exit_code = print_outcomes(progress, rig_file.outputs)
+  if received is some(signal) { Signals.exit_with_signal(signal) }
+  exit_code
+}
+
+fn print_outcomes(progress: Changeover, outputs: [Text]) -> u8 {
+  outcomes = report.outcomes(progress, outputs)
   is_loaded = progress.is_loaded() and outcomes.all((_, outcome) => outcome.is_as_shown())
   print(report.format(outcomes, progress.present), if is_loaded { 0 } else { partly_loaded })
 }

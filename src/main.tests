@@ -229,3 +229,20 @@ test "a write that an earlier run left in flight can't land in a later one" {
     expect Peers.channels["stage/keys"].from.is_empty()
   })
 }
+
+test "Ctrl-C lets the round finish, and lists what it leaves muted" {
+  with_rig(() => {
+    process = start_command("rig show --fade 30s")
+    wait(1s)
+    process.signal(:int)
+    expect process.wait_for_exit(1m) == 130
+    expect process.stderr() == "quiet-load: stopped by a signal\n"
+    expect process.stdout() == """
+      amp/house  still muted  waiting for desk/main, stage/vocal
+      amp/wedge  still muted  waiting for desk/monitor
+      amp/foyer  unchanged
+
+      """
+    expect run_command("rig show") == CommandResult { stdout: all_ready }
+  })
+}
