@@ -32,8 +32,10 @@ pub const second_band = """
 pub shared type FakeRig {
   pub channels: Setup = sketch(first_band),
   pub revisions: Map<Text, Text> = Map.of(device_names, name => (name, "booted")),
-  pub locked: List<Text> = [],   // channels that refuse a change of gain
-  pub deaf: List<Text> = [],     // channels that ignore one, and don't say so
+  pub locked: List<Text> = [],        // channels that refuse a change of gain
+  pub deaf: List<Text> = [],          // channels that ignore one, and don't say so
+  pub delays_unmuting: Bool = false,  // keep such writes in flight, and answer with an error
+  pub in_flight: List<PeerRequest> = [],
   pub fades: List<Moment> = [],  // when each write with a fade arrived
 }
 
@@ -51,6 +53,11 @@ pub FakeRig is Peers {
 
 fn FakeRig.write(edit self, request: PeerRequest) -> FakeResponse {
   write = json.try_decode<Write>(request.body) else panic("a write is valid")
+  if @delays_unmuting and write.channels.any((_, channel) => not channel.muted) {
+    @in_flight.push(request)
+    return FakeResponse { status: 500 }
+  }
+
   if write.if_revision != @revisions[request.peer] { return FakeResponse { status: 409 } }
   @revisions[request.peer] = write.revision
   if write.fade_ms > 0 { @fades.push(request.at) }
@@ -68,6 +75,11 @@ fn FakeRig.write(edit self, request: PeerRequest) -> FakeResponse {
   }
 
   FakeResponse { body: json.encode(receipt), delay_ms: write.fade_ms }
+}
+
+pub fn FakeRig.deliver_late_writes(edit self) {
+  expect not @in_flight.is_empty() and not @delays_unmuting
+  for request in copy @in_flight { _ = @write(request) }
 }
 
 // Someone uses a front panel. A faulty device doesn't announce that with a new revision.

@@ -214,19 +214,17 @@ test "two engineers who load at once can't make a loop" (lag: u8) {
   })
 }
 
-test "a write that an earlier run left in flight can't land in a later one" {
+test "a write that an earlier run left in flight can't close a loop with a later one" {
   with_rig(() => {
     write_file("show", json.encode(sketch("stage/keys:-20 < desk/echo")))
-    process = start_command("rig show --fade 10s")
-    wait(5s)
-    set_peer("stage", :late(20s))
-    expect process.wait_for_exit(1m) == 1
+    Peers.delays_unmuting = true
+    expect run_command("rig show").stdout.contains("amp/wedge  unconfirmed")
 
-    set_peer("stage", :ok)
+    Peers.delays_unmuting = false
     write_file("show", json.encode(sketch("desk/echo:-20 < stage/keys")))
     expect run_command("rig show").exit_code == 0
-    wait(1m)
-    expect Peers.channels["stage/keys"].from.is_empty()
+    Peers.deliver_late_writes()
+    expect Peers.channels["stage/keys"].muted
   })
 }
 
