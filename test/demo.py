@@ -1,0 +1,92 @@
+#!/usr/bin/env python3
+"""Runs the built program, $PROGRAM, against the demo's devices: on the demo, and on a large rig."""
+import contextlib
+import json
+import os
+import pathlib
+import signal
+import subprocess
+import sys
+import time
+
+DEMO = pathlib.Path(__file__).resolve().parent.parent / "demo"
+PROGRAM, PORT = os.environ["PROGRAM"], os.environ["PORT"]
+
+
+@contextlib.contextmanager
+def devices(show, *options):
+    command = [sys.executable, DEMO / "devices.py", show, "--port", PORT, *options]
+    with subprocess.Popen(command, stdout=subprocess.PIPE, text=True) as server:
+        try:
+            assert server.stdout.readline() == "listening\n"
+            yield
+        finally:
+            server.terminate()
+
+
+def start(show, *options):
+    command = [PROGRAM, "rig.json", show, "--timeout", "20s", *options]
+    return subprocess.Popen(command, stdout=subprocess.PIPE, text=True)
+
+
+def load(show):
+    """Returns the exit code, and the first word of each output's state."""
+    process = start(show, "--fade", "50ms")
+    lines = process.communicate()[0].splitlines()
+    return process.returncode, [line.split()[1] for line in lines]
+
+
+def save(name, value):
+    pathlib.Path(name).write_text(json.dumps(value))
+
+
+def test_demo():
+    first, second = DEMO / "first-band.json", DEMO / "second-band.json"
+    pathlib.Path("rig.json").write_text((DEMO / "rig.json").read_text().replace("7400", PORT))
+    with devices(first):
+        assert load(second) == (0, ["ready", "ready", "unchanged"])
+        assert load(second) == (0, ["unchanged"] * 3)
+
+    with devices(first, "--lock", "stage/vocal"):
+        assert load(second) == (1, ["unchanged", "ready", "unchanged"])
+
+    with devices(first):
+        process = start(second, "--fade", "5s")
+        time.sleep(2.5)
+        process.send_signal(signal.SIGINT)
+        assert process.communicate()[0].count("still muted") == 2
+        assert process.returncode == -signal.SIGINT
+        assert load(second) == (0, ["ready", "ready", "unchanged"])
+
+
+def festival(gain):
+    """A rig of 41 devices, with 512 inputs that each go to 64 buses, and 128 outputs."""
+    inputs = [f"box{n // 64}/{n}" for n in range(512)]
+    show = {name: {"gain": gain} for name in inputs}
+    for n in range(64):
+        show[f"desk/{n}"] = {"from": {name: {"gain": -gain} for name in inputs}}
+    for n in range(128):
+        show[f"amp{n // 4}/{n}"] = {"gain": -gain, "from": {f"desk/{n // 2}": {}}}
+    return show
+
+
+def test_festival():
+    show = festival(20)
+    save("first.json", festival(10))
+    save("second.json", show)
+    save("rig.json", {
+        "devices": {name: f"http://127.0.0.1:{PORT}/{name}" for name in (n.split("/")[0] for n in show)},
+        "outputs": [name for name in show if name.startswith("amp")],
+        "max_gain": 30,
+    })
+    with devices("first.json"):
+        began = time.monotonic()
+        assert load("second.json") == (0, ["ready"] * 128)
+        print(f"the large rig took {time.monotonic() - began:.1f} s")
+
+    with devices("first.json", "--lock", "box0/0"):
+        assert load("second.json") == (1, ["unchanged"] * 128)
+
+
+test_demo()
+test_festival()
