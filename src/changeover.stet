@@ -124,18 +124,17 @@ pub fn Changeover.next_round(edit self) -> Round? {
     every path in @rules.playing { playing.keeps_playing(@present, @unsettled, path) }
   }
 
-  claim if succeeds and result is some(round) {
-    if round.step is :mute {
-      every name, channel in round.writes {
-        @present.get(name) is some(before) and safety.is_no_louder(channel, before)
-      }
-    } else {
-      every actual: Setup, path: List<Text> {
-        if safety.is_intermediate(actual, @present, @unsettled) {
-          safety.is_harmless(actual, path, @rules.limit)
-        }
+  claim if succeeds and result is some(round) and round.step is not :mute {
+    every actual: Setup, path: List<Text> {
+      if safety.is_intermediate(actual, @present, @unsettled) {
+        safety.is_harmless(actual, path, @rules.limit)
       }
     }
+  }
+
+  // Only a fade-up makes anything louder, and it comes straight after a read-back.
+  claim if succeeds and result is some(round) {
+    if round.step is :fade_up { @is_read_back } else { raises_nothing(round.writes, @present) }
   }
 
   round = try @propose()
@@ -146,6 +145,12 @@ pub fn Changeover.next_round(edit self) -> Round? {
   check_playing(@present, unsettled, @rules)
   @unsettled = unsettled
   round
+}
+
+spec fn raises_nothing(writes: Setup, present: Setup) -> Bool {
+  every name, channel in writes {
+    present.get(name) is some(before) and safety.is_no_louder(channel, before)
+  }
 }
 
 fn joined(earlier: Setup, later: Setup) -> Setup {
@@ -178,11 +183,7 @@ fn Changeover.propose(self) -> Round? {
 }
 
 fn Changeover.writes_for(self, step: Step) -> Setup {
-  claim if step is :mute {
-    every name, channel in result {
-      @present.get(name) is some(before) and safety.is_no_louder(channel, before)
-    }
-  }
+  claim if step is not :fade_up { raises_nothing(result, @present) }
 
   var writes = Map<Text, Channel>()
   for name, channel in @present {
