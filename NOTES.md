@@ -21,3 +21,22 @@
 5. A path that the show doesn't change is never muted.
 6. When a device refuses, the outputs that depend on the refused change get the old setup back.
 7. The list of outputs tells the truth.
+
+## Other rules
+- A path is any chain of unmuted channels and sends, and its gain is the sum of theirs. So a cut
+  before or after a boost doesn't excuse it. A loop counts however low its gain is.
+- Sound that travels through the air, from a speaker to a microphone, isn't part of any path.
+- A gain is from -1000 to 1000 dB, with at most two decimal places.
+- A load doesn't begin unless every device can be read, and every path marked as playing is unbroken.
+- A load doesn't begin if the show or the outputs name a channel that no device has, even one on an
+  unplugged device, or if a device has an unmuted send from an unknown one that isn't unplugged.
+- A level on a playing path goes down with the mutes, or up with the fade. So it's the one kind of
+  setting that's heard before it's read back.
+- A channel that reads back other settings than it was sent has refused them.
+- A device that stops answering, or refuses the old setup too, is unconfirmed. Changes stay muted if
+  they could be heard on it or on anything that it feeds, even where they also feed other outputs.
+  A device that stops answering doesn't cause a restore.
+- If someone else changes a device, by hand or with another run, the load stops where it is.
+- Ctrl-C stops the load after the round that's under way, and restores nothing.
+- Nothing is saved between runs. The old setup is whatever a run finds, including an earlier run's
+  mutes, so a channel that one run left muted stays muted until a show names it.
