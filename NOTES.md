@@ -4,7 +4,10 @@
 - **Which devices?** SPEC.md names no maker or protocol. The command speaks a small HTTP protocol of
   its own, so real equipment needs a bridge to it.
 - **May a show change a level on a playing path?** Taken as yes: the level glides, and is never
-  muted. A level of -60 dB or less counts as an interruption, so that show is refused.
+  muted. It counts as an interruption if a level, or the path's total, is -60 dB or less.
+- **What if a playing path would only be that quiet between rounds?** Its levels go down before any
+  come up, so trading a large gain between two of them makes a dip. A show whose dip reaches -60 dB
+  is refused, and has to be loaded in smaller steps. Raising first would blast the audience.
 - **How much is restored when a device refuses?** Taken as every change that's heard in the same
   place as the refused one, on any device, so that no output is left with half of each setup.
 - **What if an output is not ready, unchanged or still muted?** A device that stops answering may or
@@ -27,7 +30,7 @@
   before or after a boost doesn't excuse it. A loop counts however low its gain is.
 - Sound that travels through the air, from a speaker to a microphone, isn't part of any path.
 - A gain is from -1000 to 1000 dB, with at most two decimal places.
-- A load doesn't begin unless every device can be read, and every path marked as playing is unbroken.
+- A load doesn't begin unless every device can be read, and every path marked as playing plays.
 - A load doesn't begin if the show or the outputs name a channel that no device has, even one on an
   unplugged device, or if a device has an unmuted send from an unknown one that isn't unplugged.
 - A level on a playing path goes down with the mutes, or up with the fade. So it's the one kind of

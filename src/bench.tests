@@ -49,24 +49,27 @@ pub fn generated_bench(first: Tweaks, second: Tweaks, is_playing: Bool) -> Bench
     amp/left < desk/main
     amp/wedge < desk/bus
     """)
-  original = tweaked(start, first, rules)
-  Bench { original, wanted: tweaked(original, second, rules), rules, actual: original }
+  original = tweaked(start, first, next => obeys(next, rules))
+  wanted = tweaked(original, second, next => {
+    obeys(next, rules) and rules.playing.all(path => model.plays_between(original, next, path))
+  })
+
+  Bench { original, wanted, rules, actual: original }
 }
 
-fn tweaked(take start: Setup, tweaks: Tweaks, rules: Rules) -> Setup {
+fn tweaked(take start: Setup, tweaks: Tweaks, is_allowed: fn(Setup) -> Bool) -> Setup {
   var channels = start
   for tweak in tweaks {
     var next = copy channels
     model.apply(edit next, tweak)
-    if obeys(next, rules) { channels = next }
+    if is_allowed(next) { channels = next }
   }
 
   channels
 }
 
 fn obeys(channels: Setup, rules: Rules) -> Bool {
-  open = model.open_paths(channels).map(path => path.names)
-  model.is_safe(channels, rules.limit) and rules.playing.all(path => open.has(path))
+  model.is_safe(channels, rules.limit) and rules.playing.all(path => model.plays(channels, path))
 }
 
 pub fn Bench.run(edit self) -> Changeover {

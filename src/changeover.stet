@@ -29,7 +29,9 @@ pub Danger is Shown {
       :hazard(:feedback(path)) => "has a feedback loop: {path.join(" > ")}"
       :hazard(:too_loud(path, gain)) =>
         "has {gain} dB of gain, which is over the limit: {path.join(" > ")}"
-      :interruption(broken) => "breaks a path that's marked as playing, at {broken.channel}"
+      :interruption(:broken(channel)) => "breaks a path that's marked as playing, at {channel}"
+      :interruption(:too_quiet(path, gain)) =>
+        "takes a path that's marked as playing down to {gain} dB: {path.join(" > ")}"
     }
   }
 }
@@ -40,6 +42,7 @@ pub type Objection =
   | unknown_source(listener: Text, source: Text)
   | in_present(Danger)
   | in_show(Danger)
+  | on_the_way(Danger)
 
 pub Objection is Shown {
   fn text(self) -> Text {
@@ -48,6 +51,7 @@ pub Objection is Shown {
       :unknown_source(listener, source) => "{listener} hears {source}, which no device has: list its device in the rig file, under devices or unplugged"
       :in_present(danger) => "the present setup {danger}"
       :in_show(danger) => "the show {danger}"
+      :on_the_way(danger) => "the change {danger}. Move its levels in smaller steps"
     }
   }
 }
@@ -87,6 +91,9 @@ pub fn Changeover.new(present: Setup, show: Setup, rules: Rules) -> Changeover {
 
   check_setup(present, rules) catch danger { fail Objection.in_present(danger) }
   check_setup(wanted, rules) catch danger { fail Objection.in_show(danger) }
+
+  // Levels go down before any come up, so a playing path passes through the lower of each.
+  check_playing(present, wanted, rules) catch danger { fail Objection.on_the_way(danger) }
   playing_from = playing.sources_by_channel(rules.playing)
   Changeover { rules, playing_from, original: present, wanted, present }
 }

@@ -41,6 +41,32 @@ test "a changeover that would break a rule doesn't begin" {
   expect Changeover.new(sketch("a\nb"), present, rules) fails :in_present(:interruption(_))
 }
 
+// The gains of the music, its send and the main bus.
+type MusicLevels = (model.Trim, model.Trim, model.Trim)
+
+fn music_at(levels: MusicLevels) -> Text {
+  "desk/music:{levels.0.gain}\ndesk/main:{levels.2.gain} < desk/music:{levels.1.gain}"
+}
+
+test "a show is refused just when its music would be too quiet, and otherwise loaded" (
+  first: MusicLevels,
+  second: MusicLevels,
+) {
+  music: SignalPath = ["desk/music", "desk/main"]
+  var rig = bench.sketched_bench(music_at(first), music_at(second))
+  rig.rules.playing = [music]
+  if not model.plays(rig.original, music) {
+    expect rig.run() fails Objection.in_present(:interruption(:too_quiet(_, _)))
+  } else if not model.plays(rig.wanted, music) {
+    expect rig.run() fails Objection.in_show(:interruption(:too_quiet(_, _)))
+  } else if not model.plays_between(rig.original, rig.wanted, music) {
+    expect rig.run() fails Objection.on_the_way(:interruption(:too_quiet(_, _)))
+  } else {
+    _ = rig.run()
+    expect rig.actual == rig.wanted
+  }
+}
+
 test "devices that obey reach the show" (first: Tweaks, second: Tweaks, is_playing: Bool) {
   var rig = bench.generated_bench(first, second, is_playing)
   _ = rig.run()

@@ -90,8 +90,8 @@ pub fn FakeRig.turn_down(edit self, name: Text, is_announced: Bool) {
 
 fn FakeRig.expect_rules(self) {
   expect model.is_safe(@channels, 30)
+  expect model.plays(@channels, music)
   paths = model.open_paths(@channels)
-  expect paths.any(path => path.names == music)
   expect paths.any(path => path.names == ["desk/music", "amp/foyer"])  // No show changes this one.
 
   // The vocal only comes up in the house with both of its gains from the same show.

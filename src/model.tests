@@ -14,6 +14,8 @@ pub table Trim | gain: Gain {
   unity        | 0
   cut          | -6
   boost        | 6
+  low          | -30
+  faint        | -59
 }
 
 pub type Tweak =
@@ -65,4 +67,29 @@ fn is_loop(path: OpenPath) -> Bool { Set.of(path.names).size < path.names.size }
 
 pub fn is_safe(channels: Setup, limit: Gain) -> Bool {
   open_paths(channels).all(path => not is_loop(path) and path.gain <= limit)
+}
+
+// The path is open, and neither its total nor any level on it is -60 dB or less.
+pub fn plays(channels: Setup, names: SignalPath) -> Bool {
+  open_paths(channels).any(path => path.names == names and path.gain > -60)
+    and levels(channels, names).all(level => level > -60)
+}
+
+// The gains of a path's channels and of the sends between them.
+pub fn levels(channels: Setup, names: SignalPath) -> List<Decibels> {
+  var found = List<Decibels>()
+  for at, name in names {
+    if at > 0 { found.push(channels[name].from[names[at - 1]].gain) }
+    found.push(channels[name].gain)
+  }
+
+  found
+}
+
+// A path that plays in both setups would still be heard with each level at the lower of the two.
+pub fn plays_between(first: Setup, second: Setup, names: SignalPath) -> Bool {
+  others = levels(second, names)
+  var total: Decibels = 0
+  for at, level in levels(first, names) { total += min(level, others[at]) }
+  total > -60
 }

@@ -1,10 +1,12 @@
 // Decides whether a set of writes can interrupt a path that's marked as playing.
-import ./setup { Channel, Gain, Setup, SignalPath }
+import ./safety { total_gain }
+import ./setup { Channel, Decibels, Gain, Setup, SignalPath }
 
-// Pulling a fader down this far stops the music as surely as a mute does.
+// Pulling a fader down this far stops the music as surely as a mute does, and so does sharing the
+// cut among several faders.
 const inaudible: Gain = -60
 
-pub data Interruption { channel: Text }
+pub type Interruption = broken(channel: Text) | too_quiet(SignalPath, Decibels)
 
 // The channel at `at` passes on the signal from the one before it.
 spec fn plays_at(channels: Setup, path: [Text], at: Int) -> Bool {
@@ -18,19 +20,38 @@ spec fn plays_at(channels: Setup, path: [Text], at: Int) -> Bool {
         and send.gain > inaudible))
 }
 
-// Each channel is either as it was or as it's written.
-pub spec fn is_mix(actual: Setup, present: Setup, writes: Setup) -> Bool {
-  every name, channel in present {
-    actual.get(name) is some(mixed) and (mixed == channel or writes.get(name) == mixed)
+// The path is unbroken, and can be heard at its end.
+spec fn plays(channels: Setup, path: [Text]) -> Bool {
+  (every at in 0..path.size { plays_at(channels, path, at) })
+    and total_gain(channels, path) > inaudible.units
+}
+
+// `mixed` passes all that both of the others do, at no less than the lower of their levels.
+spec fn is_no_quieter(mixed: Channel, before: Channel, after: Channel) -> Bool {
+  if not before.muted and not after.muted {
+    not mixed.muted
+      and mixed.gain >= min(before.gain, after.gain)
+      and every source, send in before.from {
+        if not send.muted and after.from.get(source) is some(next) and not next.muted {
+          mixed.from.get(source) is some(kept)
+            and not kept.muted
+            and kept.gain >= min(send.gain, next.gain)
+        }
+      }
   }
 }
 
-// The path is unbroken in every mix of the present settings and the written ones.
+// Each level is as it was, or as it's written, or on its way from one to the other.
+pub spec fn is_mix(actual: Setup, present: Setup, writes: Setup) -> Bool {
+  every name, before in present {
+    actual.get(name) is some(mixed) and is_no_quieter(mixed, before, writes.get(name) else before)
+  }
+}
+
+// The path plays in every mix of the present settings and the written ones.
 pub spec fn keeps_playing(present: Setup, writes: Setup, path: [Text]) -> Bool {
   every actual: Setup {
-    if is_mix(actual, present, writes) {
-      every at in 0..path.size { plays_at(actual, path, at) }
-    }
+    if is_mix(actual, present, writes) { plays(actual, path) }
   }
 }
 
@@ -38,17 +59,28 @@ pub spec fn keeps_playing(present: Setup, writes: Setup, path: [Text]) -> Bool {
 pub fn check(present: Setup, writes: Setup, path: [Text]) {
   claim if succeeds { keeps_playing(present, writes, path) }
 
+  var lowest: Decibels = 0
   for at, name in path {
-    invariant every done in 0..at {
-      plays_at(present, path, done) and (not writes.has(path[done]) or plays_at(writes, path, done))
+    invariant every actual: Setup {
+      if is_mix(actual, present, writes) {
+        (every done in 0..at { plays_at(actual, path, done) })
+          and total_gain(actual, path[..at]) >= lowest.units
+      }
     }
 
-    channel = present.get(name) else fail Interruption { channel: name }
-    if not carries(channel, path[..at]) { fail Interruption { channel: name } }
-    if writes.get(name) is some(written) and not carries(written, path[..at]) {
-      fail Interruption { channel: name }
+    before = present.get(name) else fail Interruption.broken(name)
+    after = writes.get(name) else before
+    if not carries(before, path[..at]) or not carries(after, path[..at]) {
+      fail Interruption.broken(name)
+    }
+
+    lowest += min(before.gain, after.gain)
+    if path[..at].last() is some(source) {
+      lowest += min(before.from[source].gain, after.from[source].gain)
     }
   }
+
+  if lowest <= inaudible { fail Interruption.too_quiet(path, lowest) }
 }
 
 fn carries(channel: Channel, earlier: [Text]) -> Bool {

@@ -5,7 +5,17 @@ const path: List<Text> = ["laptop", "main", "amp"]
 fn house() -> Setup { sketch("laptop\nvocal\nmain < laptop vocal\namp < main") }
 
 test "other sends and the path's own levels may change" {
-  expect check(house(), sketch("!vocal\nmain:-59.99 < laptop:-10 !vocal bass"), path) succeeds
+  expect check(house(), sketch("!vocal\nmain:-49.99 < laptop:-10 !vocal bass"), path) succeeds
+  expect check(house(), sketch("main:-59.99 < laptop"), path) succeeds
+}
+
+test "cuts that add up to -60 dB are an interruption" {
+  expect check(house(), sketch("main:-50 < laptop:-10"), path) fails :too_quiet(_, -60)
+  expect check(house(), sketch("laptop:-59\nmain:-59 < laptop:-59"), path) fails :too_quiet(_, -177)
+}
+
+test "a boost doesn't make up for a cut until it has landed" {
+  expect check(house(), sketch("laptop:-30\nmain:-30 < laptop:20"), path) fails :too_quiet(_, -60)
 }
 
 test "a mute, a lost send or a closed fader is an interruption" {
@@ -16,12 +26,12 @@ test "a mute, a lost send or a closed fader is an interruption" {
     "main:-60 < laptop",
     "main < laptop:-60",
   )
-  expect check(house(), sketch(main), path) fails Interruption { channel: "main" }
+  expect check(house(), sketch(main), path) fails :broken("main")
 }
 
 test "a path has to be playing already" {
-  expect check(house(), Map(), ["laptop", "amp"]) fails Interruption { channel: "amp" }
-  expect check(house(), Map(), ["tape"]) fails Interruption { channel: "tape" }
+  expect check(house(), Map(), ["laptop", "amp"]) fails :broken("amp")
+  expect check(house(), Map(), ["tape"]) fails :broken("tape")
 }
 
 test "paths that meet share a channel" {
