@@ -1,7 +1,7 @@
 // Runs a changeover on plain values, a write at a time, and expects the rules to hold after each.
 import ./changeover { Changeover, Round, Rules }
 import ./model { Tweak }
-import ./setup { Setup, SignalPath }
+import ./setup { Channel, Setup, SignalPath }
 import ./sketch { sketch }
 
 pub type Tweaks = List<Tweak> where it.size <= 8
@@ -24,6 +24,9 @@ pub data Bench {
   actual: Setup,
   silences: Silences = [],
   refusals: Refusals = [],
+  given_up: Set<Text> = Set(),  // changes that should be restored, after the refusals so far
+  stuck: Set<Text> = Set(),     // channels that have refused while they were being restored
+  rounds: List<Round> = [],     // those that are over
 }
 
 pub fn sketched_bench(original: Str, show: Str) -> Bench {
@@ -73,29 +76,97 @@ fn obeys(channels: Setup, rules: Rules) -> Bool {
 }
 
 pub fn Bench.run(edit self) -> Changeover {
-  var progress = Changeover.new(@original, @wanted, @rules), number = 0
+  var progress = Changeover.new(@original, @wanted, @rules)
   while progress.next_round() is some(round) {
     before = copy @actual
-    for name, channel in round.writes {
-      expect @silence_of(name, number - 1) is none
-      if @silence_of(name, number) is some(silence) and not silence.obeys { continue }
-      if @refuses(name, number) { continue }
-      @actual[name] = channel
-      expect obeys(@actual, @rules)
-      @expect_unchanged_paths_open()
-    }
-
+    @deliver(round)
     for path in @paths_raised_since(before) {
       expect round.step is :fade_up
-      expect @feeders(path[path.size - 1]).all(name => @silence_of(name, number - 1) is none)
+      @expect_confirmed(path[path.size - 1], before)
     }
 
-    progress.record(round, @actual.filter((name, _) => @silence_of(name, number) is none))
-    number += 1
+    @rounds.push(round)
+    readings = @actual.filter((name, _) => not @is_silent(name))
+    refused = round.writes.keys()
+      .filter(name => { readings.has(name) and readings[name] != round.writes[name] })
+
+    expect progress.record(round, readings) == refused
+    @stuck.extend(refused.filter(name => @given_up.has(name)))
+    @given_up = model.changes_given_up(@original, @wanted, @given_up.keys() + refused)
   }
 
   progress
 }
+
+fn Bench.deliver(edit self, round: Round) {
+  for name, channel in round.writes {
+    expect not @is_silent(name) and not @stuck.has(name)
+    if @silence_of(name, @rounds.size) is some(silence) and not silence.obeys { continue }
+    if @refuses(name, @rounds.size) { continue }
+    @actual[name] = channel
+    expect obeys(@actual, @rules)
+    @expect_unchanged_paths_open()
+  }
+}
+
+// Every device that feeds the output has just read back the right settings, on all its channels.
+fn Bench.expect_confirmed(self, output: Text, readings: Setup) {
+  expect @rounds.last() is some(previous) and previous.writes.is_empty()
+  for feeder in model.feeders([readings, @actual, @goals()], output) {
+    expect not @is_faulty(feeder)
+    for name, reading in readings {
+      if is_same_device(name, feeder) { expect @is_ready_for_goal(name, reading) }
+    }
+  }
+}
+
+// A change is loaded, or restored if it's heard with a refused one. Only a faulty device that's
+// heard in the same place may keep it muted.
+pub fn Bench.expect_as_far_as_possible(self) {
+  feeds = @actual.keys().map(output => model.feeders([@original, @wanted], output))
+  for name, channel in @actual {
+    if @is_silent(name) or @stuck.has(name) { continue }
+    may_wait = feeds.any(names => names.has(name) and names.any(other => @is_faulty(other)))
+    expect if may_wait { @is_ready_for_goal(name, channel) } else { channel == @goals()[name] }
+  }
+}
+
+// The settings that each channel should end up with.
+pub fn Bench.goals(self) -> Setup {
+  Map.of(@wanted.keys(), name => {
+    (name, if @given_up.has(name) { @original[name] } else { @wanted[name] })
+  })
+}
+
+// Whether these are the settings that the channel should end up with, but for mutes, and for levels
+// on a playing path that have yet to come up.
+pub fn Bench.is_ready_for_goal(self, name: Text, channel: Channel) -> Bool {
+  goal = @goals()[name]
+  var raised = copy channel
+  if not goal.muted { raised.muted = false }
+  if @is_playing([name]) { raised.gain = max(raised.gain, goal.gain) }
+  for source, send in goal.from {
+    edit own = raised.from.get(source) else return false
+    if not send.muted { own.muted = false }
+    if @is_playing([source, name]) { own.gain = max(own.gain, send.gain) }
+  }
+
+  raised == goal
+}
+
+fn Bench.is_playing(self, part: [Text]) -> Bool {
+  @rules.playing.any(path => path.join(" ").contains(part.join(" ")))
+}
+
+// Whether a channel's device has failed to answer a round.
+pub fn Bench.is_silent(self, name: Text) -> Bool { @silence_of(name, @rounds.size - 1) is not none }
+
+// Whether a channel's device is silent, or has refused the old setup.
+pub fn Bench.is_faulty(self, name: Text) -> Bool {
+  @is_silent(name) or @stuck.any(other => is_same_device(name, other))
+}
+
+fn is_same_device(a: Str, b: Str) -> Bool { a.cut('/').0 == b.cut('/').0 }
 
 fn Bench.refuses(self, name: Text, round: Int) -> Bool {
   @refusals.any(refusal => {
@@ -106,28 +177,14 @@ fn Bench.refuses(self, name: Text, round: Int) -> Bool {
 
 // Whether a channel and all that feed it have their settings from that setup.
 pub fn Bench.is_fed_as_in(self, end: Text, channels: Setup) -> Bool {
-  @feeders(end).all(name => @actual[name] == channels[name])
+  model.feeders([@actual], end).all(name => @actual[name] == channels[name])
 }
 
 // Why a channel's device doesn't answer in that round, if it doesn't.
-pub fn Bench.silence_of(self, name: Text, round: Int) -> Silence? {
+fn Bench.silence_of(self, name: Text, round: Int) -> Silence? {
   @silences
     .filter(silence => name.starts_with(silence.device.name) and silence.round <= round)
     .min_by(silence => silence.round)
-}
-
-// A channel, and all that are patched into it by unmuted sends.
-pub fn Bench.feeders(self, end: Text) -> List<Text> {
-  var names: List<Text> = [end], at = 0
-  while at < names.size {
-    for source, send in @actual[names[at]].from {
-      if not send.muted { names.push_unique(source) }
-    }
-
-    at += 1
-  }
-
-  names
 }
 
 fn Bench.paths_raised_since(self, before: Setup) -> List<SignalPath> {

@@ -105,6 +105,7 @@ test "the rules hold when devices refuse and stop answering" (
 ) {
   var rig = Bench { ..bench.generated_bench(first, second, is_playing), silences, refusals }
   _ = rig.run()
+  rig.expect_as_far_as_possible()
 }
 
 const two_zones = """
@@ -149,6 +150,8 @@ test "after one refusal, each channel is fed by the old setup or the new one" (
   for name, _ in rig.actual {
     expect rig.is_fed_as_in(name, rig.wanted) or rig.is_fed_as_in(name, rig.original)
   }
+
+  expect rig.actual == rig.goals()
 }
 
 test "a wrong gain that breaks the limit is muted and then restored" {

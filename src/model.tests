@@ -93,3 +93,35 @@ pub fn plays_between(first: Setup, second: Setup, names: SignalPath) -> Bool {
   for at, level in levels(first, names) { total += min(level, others[at]) }
   total > -60
 }
+
+// A channel, and all that are patched into it by sends that are unmuted in any of these setups.
+pub fn feeders(setups: [Setup], end: Text) -> List<Text> {
+  var names: List<Text> = [end], at = 0
+  while at < names.size {
+    for channels in setups {
+      for source, send in channels[names[at]].from {
+        if not send.muted { names.push_unique(source) }
+      }
+    }
+
+    at += 1
+  }
+
+  names
+}
+
+// The refused changes, those that feed the same channel as one of them, and so on.
+pub fn changes_given_up(original: Setup, wanted: Setup, refused: [Text]) -> Set<Text> {
+  heard_together = original.keys().map(end => {
+    feeders([original, wanted], end).filter(name => original[name] != wanted[name])
+  })
+
+  var given_up = Set.of(refused)
+  for _ in heard_together {
+    for changes in heard_together {
+      if changes.any(name => given_up.has(name)) { given_up.extend(changes) }
+    }
+  }
+
+  given_up
+}
