@@ -35,7 +35,10 @@
   unplugged device, or if a device has an unmuted send from an unknown one that isn't unplugged.
 - A level on a playing path goes down with the mutes, or up with the fade. So it's the one kind of
   setting that's heard before it's read back.
-- A channel that reads back other settings than it was sent has refused them.
+- A channel that reads back other settings than it was sent has refused them, even if it only took
+  a part of them or rounded a gain.
+- A device that rounds a level on a playing path can break rule 2 or 3 by that much, until the level
+  is restored. If it can't be restored, the load stops before any round that could make things worse.
 - A device that stops answering, or refuses the old setup too, is unconfirmed. Changes stay muted if
   they could be heard on it or on anything that it feeds, even where they also feed other outputs.
   A device that stops answering doesn't cause a restore.

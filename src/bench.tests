@@ -17,6 +17,11 @@ pub type Silences = List<Silence> where it.size <= 2
 pub data Refusal { spot: model.Spot, round: RoundNumber, for_good: Bool }
 pub type Refusals = List<Refusal> where it.size <= 2
 
+// The load's write with that number, counting each channel of each round, isn't taken as it's sent.
+pub data Mishap { write: WriteNumber, slip: model.Slip }
+type WriteNumber = Int where 0 <= it <= 11
+pub type Mishaps = List<Mishap> where it.size <= 4
+
 pub data Bench {
   original: Setup,
   wanted: Setup,
@@ -24,9 +29,11 @@ pub data Bench {
   actual: Setup,
   silences: Silences = [],
   refusals: Refusals = [],
+  mishaps: Mishaps = [],
   given_up: Set<Text> = Set(),  // changes that should be restored, after the refusals so far
   stuck: Set<Text> = Set(),     // channels that have refused while they were being restored
   rounds: List<Round> = [],     // those that are over
+  is_halted: Bool = false,
 }
 
 pub fn sketched_bench(original: Str, show: Str) -> Bench {
@@ -77,12 +84,21 @@ fn obeys(channels: Setup, rules: Rules) -> Bool {
 
 pub fn Bench.run(edit self) -> Changeover {
   var progress = Changeover.new(@original, @wanted, @rules)
-  while progress.next_round() is some(round) {
+  loop {
+    next = progress.next_round() catch _ {
+      // Only a device that rounded a playing level, and won't take it back, may halt the load.
+      expect not obeys(@actual, @rules)
+      expect @rules.playing.any(path => path.any(name => @is_faulty(name)))
+      @is_halted = true
+      break
+    }
+
+    round = next else break
     before = copy @actual
     @deliver(round)
     for path in @paths_raised_since(before) {
       expect round.step is :fade_up
-      @expect_confirmed(path[path.size - 1], before)
+      @expect_confirmed(path.names[path.names.size - 1], before)
     }
 
     @rounds.push(round)
@@ -99,13 +115,47 @@ pub fn Bench.run(edit self) -> Changeover {
 }
 
 fn Bench.deliver(edit self, round: Round) {
-  for name, channel in round.writes {
+  before = copy @actual
+  var rounded = Map<Text, Channel>()
+  for at, name in round.writes.keys() {
     expect not @is_silent(name) and not @stuck.has(name)
-    if @silence_of(name, @rounds.size) is some(silence) and not silence.obeys { continue }
-    if @refuses(name, @rounds.size) { continue }
-    @actual[name] = channel
-    expect obeys(@actual, @rules)
+    silence = @silence_of(name, @rounds.size)
+    if silence?.obeys == false or @refuses(name, @rounds.size) { continue }
+
+    sent = round.writes[name]
+    number = @rounds.sum(earlier => earlier.writes.size) + at
+    @actual[name] = match @mishaps.first_where(mishap => mishap.write == number)?.slip {
+      none => sent
+      some(:rounds) => {
+        if silence is none { rounded[name] = model.slipped(before[name], sent, :rounds) }
+        sent
+      }
+      some(slip) => model.slipped(before[name], sent, slip)
+    }
+
+    @expect_rules_kept(before)
     @expect_unchanged_paths_open()
+  }
+
+  // No program can stop a device from rounding a level that has to stay open. So that's done last,
+  // and it's for the later rounds to mend. Any other gain has to be muted when it's rounded.
+  for name, channel in rounded {
+    heard = model.open_paths(@actual)
+    @actual[name] = channel
+    if not @is_playing([name]) { expect model.open_paths(@actual) == heard }
+  }
+}
+
+// The rules hold. If a rounded level had broken one before this round, it's made no worse.
+fn Bench.expect_rules_kept(self, before: Setup) {
+  if obeys(before, @rules) {
+    expect obeys(@actual, @rules)
+    return
+  }
+
+  for path in @paths_raised_since(before) { expect model.is_harmless(path, @rules.limit) }
+  for names in @rules.playing {
+    expect model.plays(@actual, names) or model.is_no_quieter(@actual, before, names)
   }
 }
 
@@ -123,6 +173,7 @@ fn Bench.expect_confirmed(self, output: Text, readings: Setup) {
 // A change is loaded, or restored if it's heard with a refused one. Only a faulty device that's
 // heard in the same place may keep it muted.
 pub fn Bench.expect_as_far_as_possible(self) {
+  if @is_halted { return }
   feeds = @actual.keys().map(output => model.feeders([@original, @wanted], output))
   for name, channel in @actual {
     if @is_silent(name) or @stuck.has(name) { continue }
@@ -187,11 +238,10 @@ fn Bench.silence_of(self, name: Text, round: Int) -> Silence? {
     .min_by(silence => silence.round)
 }
 
-fn Bench.paths_raised_since(self, before: Setup) -> List<SignalPath> {
+fn Bench.paths_raised_since(self, before: Setup) -> List<model.OpenPath> {
   earlier = model.open_paths(before)
   model.open_paths(@actual)
     .filter(path => not earlier.any(known => known.names == path.names and known.gain >= path.gain))
-    .map(path => path.names)
 }
 
 fn Bench.expect_unchanged_paths_open(self) {

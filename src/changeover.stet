@@ -93,26 +93,26 @@ pub fn Changeover.new(present: Setup, show: Setup, rules: Rules) -> Changeover {
   check_setup(wanted, rules) catch danger { fail Objection.in_show(danger) }
 
   // Levels go down before any come up, so a playing path passes through the lower of each.
-  check_playing(present, wanted, rules) catch danger { fail Objection.on_the_way(danger) }
+  check_playing(present, wanted, rules.playing) catch danger { fail Objection.on_the_way(danger) }
   playing_from = playing.sources_by_channel(rules.playing)
   Changeover { rules, playing_from, original: present, wanted, present }
 }
 
 fn check_setup(channels: Setup, rules: Rules) {
   check_hazards(channels, Map(), rules)
-  check_playing(channels, Map(), rules)
+  check_playing(channels, Map(), rules.playing)
 }
 
 fn check_hazards(present: Setup, writes: Setup, rules: Rules) {
   safety.check(present, writes, rules.limit) catch hazard { fail Danger.hazard(hazard) }
 }
 
-fn check_playing(present: Setup, writes: Setup, rules: Rules) {
+fn check_playing(present: Setup, writes: Setup, paths: [SignalPath]) {
   claim if succeeds {
-    every path in rules.playing { playing.keeps_playing(present, writes, path) }
+    every path in paths { playing.keeps_playing(present, writes, path) }
   }
 
-  for path in rules.playing {
+  for path in paths {
     playing.check(present, writes, path) catch e { fail Danger.interruption(e) }
   }
 }
@@ -127,8 +127,13 @@ pub fn Changeover.next_round(edit self) -> Round? {
     every name, channel in round.writes { @unsettled.get(name) == channel }
   }
 
-  claim if succeeds and result is not none {
-    every path in @rules.playing { playing.keeps_playing(@present, @unsettled, path) }
+  // A path that was sure to play still is. One that a faulty device has broken is made no worse.
+  claim if succeeds and result is some(round) {
+    every path in @rules.playing {
+      playing.keeps_playing(@present, @unsettled, path)
+        or (not playing.keeps_playing(@present, old @unsettled, path)
+          and playing.lowers_nothing(@present, round.writes, path))
+    }
   }
 
   claim if succeeds and result is some(round) and round.step is not :mute {
@@ -149,7 +154,10 @@ pub fn Changeover.next_round(edit self) -> Round? {
 
   // Muting can't add a hazard, and is the way out if a faulty device has made one.
   if round.step is not :mute { check_hazards(@present, unsettled, @rules) }
-  check_playing(@present, unsettled, @rules)
+
+  // Likewise, the way to mend a playing path is by rounds that take nothing from it.
+  at_risk = @rules.playing.filter(path => playing.may_lower(@present, round.writes, path))
+  check_playing(@present, unsettled, at_risk)
   @unsettled = unsettled
   round
 }
@@ -161,8 +169,11 @@ spec fn raises_nothing(writes: Setup, present: Setup) -> Bool {
 }
 
 fn joined(earlier: Setup, later: Setup) -> Setup {
-  claim every name, channel in earlier { result.get(name) == channel }
-  claim every name, channel in later { result.get(name) == channel }
+  claim every name: Text {
+    identical(result.get(name), earlier.get(name) else later.get(name))
+  }
+
+  claim every name, _ in later { not earlier.has(name) }
 
   var all = copy earlier
   for name, channel in later {

@@ -1,4 +1,4 @@
-import ./bench { Bench, Refusal, Refusals, Silence, Silences, Tweaks }
+import ./bench { Bench, Mishap, Mishaps, Refusal, Refusals, Silence, Silences, Tweaks }
 import ./model
 import ./sketch { sketch }
 
@@ -108,6 +108,18 @@ test "the rules hold when devices refuse and stop answering" (
   rig.expect_as_far_as_possible()
 }
 
+test "the rules hold when devices take part of a write, or round a gain" (
+  first: Tweaks,
+  second: Tweaks,
+  is_playing: Bool,
+  silences: Silences,
+  mishaps: Mishaps,
+) {
+  var rig = Bench { ..bench.generated_bench(first, second, is_playing), silences, mishaps }
+  _ = rig.run()
+  rig.expect_as_far_as_possible()
+}
+
 const two_zones = """
   stage/mic
   stage/keys
@@ -162,4 +174,39 @@ test "a wrong gain that breaks the limit is muted and then restored" {
   expect progress.record(fade, sketch("a:30")) == ["a"]
   expect progress.obey() == (Step.mute, sketch("!a:30"))
   expect progress.obey() == (Step.change, sketch("!a"))
+}
+
+test "music that a device rounds down to -60 dB is brought back" {
+  var rig = bench.sketched_bench(two_zones, "stage/keys:-59\nstage/mic:3")
+  rig.rules.playing = [["stage/keys", "desk/bus", "amp/wedge"]]
+  rig.mishaps = [Mishap { write: 1, slip: :rounds }]
+  _ = rig.run()
+  expect rig.rounds[0].writes == sketch("!stage/mic\nstage/keys:-59")
+  expect rig.actual == sketch("{two_zones}\nstage/mic:3")
+}
+
+test "a level that's rounded over the limit comes down again, or else the load halts" {
+  var rig = bench.sketched_bench(two_zones, "stage/mic:-6\namp/left:6 < desk/main")
+  rig.rules = Rules { limit: 7, playing: [["desk/main", "amp/left"]] }
+  rig.mishaps = [Mishap { write: 3, slip: :rounds }]
+  stays_up = each(false, true)
+  if stays_up { rig.mishaps.push(Mishap { write: 5, slip: :ignores }) }
+  _ = rig.run()
+  expect rig.is_halted == stays_up
+  expect rig.actual
+    == if stays_up {
+      sketch("{two_zones}\n!stage/mic:-6\namp/left:8 < desk/main")
+    } else {
+      rig.original
+    }
+}
+
+test "a playing path that's too quiet already isn't turned down any more" {
+  rules = Rules { limit: 10, playing: [["a", "b"]] }
+  var progress = Changeover.new(sketch("a\nb < a"), sketch("a:-30\nb:6 < a"), rules)
+  expect progress.obey() == (Step.mute, sketch("a:-30"))
+  expect progress.obey() == (Step.read_back, sketch(""))
+  fade = progress.next_round() else panic("there's a fade")
+  expect progress.record(fade, sketch("a:-70\nb:5 < a")) == ["b"]
+  expect progress.next_round() fails :interruption(:broken("a"))
 }

@@ -66,8 +66,10 @@ pub fn open_paths(channels: Setup) -> List<OpenPath> {
 fn is_loop(path: OpenPath) -> Bool { Set.of(path.names).size < path.names.size }
 
 pub fn is_safe(channels: Setup, limit: Gain) -> Bool {
-  open_paths(channels).all(path => not is_loop(path) and path.gain <= limit)
+  open_paths(channels).all(path => is_harmless(path, limit))
 }
+
+pub fn is_harmless(path: OpenPath, limit: Gain) -> Bool { not is_loop(path) and path.gain <= limit }
 
 // The path is open, and neither its total nor any level on it is -60 dB or less.
 pub fn plays(channels: Setup, names: SignalPath) -> Bool {
@@ -92,6 +94,17 @@ pub fn plays_between(first: Setup, second: Setup, names: SignalPath) -> Bool {
   var total: Decibels = 0
   for at, level in levels(first, names) { total += min(level, others[at]) }
   total > -60
+}
+
+// The path is open, and each of its levels is at least what it is in `other`.
+pub fn is_no_quieter(channels: Setup, other: Setup, names: SignalPath) -> Bool {
+  if not open_paths(channels).any(path => path.names == names) { return false }
+  least = levels(other, names)
+  for at, level in levels(channels, names) {
+    if level < least[at] { return false }
+  }
+
+  true
 }
 
 // A channel, and all that are patched into it by sends that are unmuted in any of these setups.
@@ -124,4 +137,56 @@ pub fn changes_given_up(original: Setup, wanted: Setup, refused: [Text]) -> Set<
   }
 
   given_up
+}
+
+// The ways in which a channel can end up with other settings than it was sent.
+pub type Slip =
+  | ignores
+  | takes_part(choices: u8)  // Each bit chooses the old or the new value of one setting.
+  | rounds
+
+// What a channel has after such a write.
+pub fn slipped(before: Channel, sent: Channel, slip: Slip) -> Channel {
+  match slip {
+    :ignores => before
+    :takes_part(choices) => partly_written(before, sent, choices)
+    :rounds => with_changes_rounded(before, sent)
+  }
+}
+
+fn partly_written(before: Channel, sent: Channel, choices: u8) -> Channel {
+  var after = copy before
+  if takes(choices, 0) { after.gain = sent.gain }
+  if takes(choices, 1) { after.muted = sent.muted }
+  for at, source in Set.of(before.from.keys() + sent.from.keys()).keys() {
+    takes_gain = takes(choices, 2 + 2 * at)
+    match (before.from.get(source), sent.from.get(source)) {
+      (some(_), some(send)) => {
+        if takes_gain { after.from[source].gain = send.gain }
+        if takes(choices, 3 + 2 * at) { after.from[source].muted = send.muted }
+      }
+      (none, some(send)) => if takes_gain { after.from[source] = send }
+      (_, none) => if takes_gain { after.from.swap_remove(source) }
+    }
+  }
+
+  after
+}
+
+fn takes(choices: u8, setting: Int) -> Bool { (Int(choices) >> (setting % 8)) % 2 == 1 }
+
+fn with_changes_rounded(before: Channel, sent: Channel) -> Channel {
+  var after = copy sent
+  if sent.gain != before.gain { after.gain = rounded(sent.gain) }
+  for source, send in sent.from {
+    if before.from.get(source)?.gain != send.gain { after.from[source].gain = rounded(send.gain) }
+  }
+
+  after
+}
+
+// A preamp with steps of 4 dB takes 6 dB up to 8, and -59 dB down to -60.
+fn rounded(gain: Gain) -> Gain {
+  steps = (gain.units.abs() + 200) / 400 * gain.units.sign()
+  Gain.of(Decibels.units(steps * 400)) else panic("the limits are on a step")
 }

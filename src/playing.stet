@@ -26,32 +26,47 @@ spec fn plays(channels: Setup, path: [Text]) -> Bool {
     and total_gain(channels, path) > inaudible.units
 }
 
-// `mixed` passes all that both of the others do, at no less than the lower of their levels.
-spec fn is_no_quieter(mixed: Channel, before: Channel, after: Channel) -> Bool {
-  if not before.muted and not after.muted {
-    not mixed.muted
+// The gain of a channel's send from the last of the `earlier` ones, or none if they're cut off.
+spec fn send_gain(channel: Channel, earlier: [Text]) -> Gain? {
+  if channel.muted { return none }
+  source = earlier.last() else return 0
+  send = try channel.from.get(source)
+  if send.muted { none } else { send.gain }
+}
+
+// If both `before` and `after` pass on the signal, so does `mixed`, at no less than their lower
+// levels.
+spec fn is_no_quieter(mixed: Channel, before: Channel, after: Channel, earlier: [Text]) -> Bool {
+  if send_gain(before, earlier) is some(from) and send_gain(after, earlier) is some(to) {
+    send_gain(mixed, earlier) is some(level)
+      and level >= min(from, to)
       and mixed.gain >= min(before.gain, after.gain)
-      and every source, send in before.from {
-        if not send.muted and after.from.get(source) is some(next) and not next.muted {
-          mixed.from.get(source) is some(kept)
-            and not kept.muted
-            and kept.gain >= min(send.gain, next.gain)
-        }
-      }
   }
 }
 
-// Each level is as it was, or as it's written, or on its way from one to the other.
-pub spec fn is_mix(actual: Setup, present: Setup, writes: Setup) -> Bool {
-  every name, before in present {
-    actual.get(name) is some(mixed) and is_no_quieter(mixed, before, writes.get(name) else before)
+// Each level on the path is as it was, or as it's written, or on its way from one to the other.
+spec fn is_mix(actual: Setup, present: Setup, writes: Setup, path: [Text]) -> Bool {
+  every at, name in path {
+    if present.get(name) is some(before) {
+      actual.get(name) is some(mixed)
+        and is_no_quieter(mixed, before, writes.get(name) else before, path[..at])
+    }
   }
 }
 
 // The path plays in every mix of the present settings and the written ones.
 pub spec fn keeps_playing(present: Setup, writes: Setup, path: [Text]) -> Bool {
   every actual: Setup {
-    if is_mix(actual, present, writes) { plays(actual, path) }
+    if is_mix(actual, present, writes, path) { plays(actual, path) }
+  }
+}
+
+// The writes don't mute or turn down anything on the path.
+pub spec fn lowers_nothing(present: Setup, writes: Setup, path: [Text]) -> Bool {
+  every at, name in path {
+    if present.get(name) is some(before) and writes.get(name) is some(after) {
+      is_no_quieter(after, before, before, path[..at])
+    }
   }
 }
 
@@ -62,7 +77,7 @@ pub fn check(present: Setup, writes: Setup, path: [Text]) {
   var lowest: Decibels = 0
   for at, name in path {
     invariant every actual: Setup {
-      if is_mix(actual, present, writes) {
+      if is_mix(actual, present, writes, path) {
         (every done in 0..at { plays_at(actual, path, done) })
           and total_gain(actual, path[..at]) >= lowest.units
       }
@@ -87,6 +102,25 @@ fn carries(channel: Channel, earlier: [Text]) -> Bool {
   if channel.muted or channel.gain <= inaudible { return false }
   source = earlier.last() else return true
   channel.from.get(source) is some(send) and not send.muted and send.gain > inaudible
+}
+
+// Whether the writes might take anything from the path.
+pub fn may_lower(present: Setup, writes: Setup, path: [Text]) -> Bool {
+  claim result or lowers_nothing(present, writes, path)
+
+  for at, name in path {
+    before = present.get(name) else continue
+    after = writes.get(name) else continue
+    if before.muted { continue }
+    if after.muted or after.gain < before.gain { return true }
+
+    source = path[..at].last() else continue
+    send = before.from.get(source) else continue
+    next = after.from.get(source) else return true
+    if not send.muted and (next.muted or next.gain < send.gain) { return true }
+  }
+
+  false
 }
 
 // For each channel on a playing path, the sources that it plays from.

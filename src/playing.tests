@@ -29,6 +29,12 @@ test "a mute, a lost send or a closed fader is an interruption" {
   expect check(house(), sketch(main), path) fails :broken("main")
 }
 
+test "only a write that mutes or turns down the path itself may lower it" {
+  lower = each("!laptop", "laptop:-1", "main < !laptop", "main < vocal", "main < laptop:-0.01")
+  expect may_lower(house(), sketch(lower), path)
+  expect not may_lower(house(), sketch("!vocal\nlaptop:1\nmain < laptop:1 !vocal"), path)
+}
+
 test "a path has to be playing already" {
   expect check(house(), Map(), ["laptop", "amp"]) fails :broken("amp")
   expect check(house(), Map(), ["tape"]) fails :broken("tape")
