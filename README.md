@@ -44,7 +44,7 @@ is 0 dB, unmuted and no sends. A channel that's left out of the show stays as it
 |-|-|
 | `ready` | It and all that feeds it have been read back with the show's settings |
 | `unchanged` | It has the setup that it had. The line says so if the show wanted another |
-| `still muted` | The changes that feed it haven't been faded up. Paths that don't change still play |
+| `still muted` | A change that feeds it hasn't been faded up. Paths that don't change still play, and so may its other changes |
 | `unconfirmed` | A device is in an unknown or wrong state, so the output may be sounding |
 
 The exit code is 0 if the whole show is loaded, 1 if it isn't, 2 if nothing was changed because the

@@ -7,7 +7,7 @@ import ./sketch { sketch }
 pub type Tweaks = List<Tweak> where it.size <= 8
 
 pub type Device = stage | desk | amp
-type RoundNumber = Int where 0 <= it <= 7
+pub type RoundNumber = Int where 0 <= it <= 7
 
 // From that round on, the device doesn't answer. It may still obey that round's writes.
 pub data Silence { device: Device, round: RoundNumber, obeys: Bool }
@@ -22,6 +22,9 @@ pub data Mishap { write: WriteNumber, slip: model.Slip }
 type WriteNumber = Int where 0 <= it <= 11
 pub type Mishaps = List<Mishap> where it.size <= 4
 
+// A write that a silent device may or may not have obeyed.
+pub data InFlight { before: Channel, sent: Channel }
+
 pub data Bench {
   original: Setup,
   wanted: Setup,
@@ -30,10 +33,12 @@ pub data Bench {
   silences: Silences = [],
   refusals: Refusals = [],
   mishaps: Mishaps = [],
+  stop: RoundNumber? = none,    // Ctrl-C comes before this round.
   given_up: Set<Text> = Set(),  // changes that should be restored, after the refusals so far
   stuck: Set<Text> = Set(),     // channels that have refused while they were being restored
   rounds: List<Round> = [],     // those that are over
   is_halted: Bool = false,
+  in_flight: Map<Text, InFlight> = Map(),
 }
 
 pub fn sketched_bench(original: Str, show: Str) -> Bench {
@@ -84,10 +89,10 @@ fn obeys(channels: Setup, rules: Rules) -> Bool {
 
 pub fn Bench.run(edit self) -> Changeover {
   var progress = Changeover.new(@original, @wanted, @rules)
-  loop {
+  while @stop != @rounds.size {
     next = progress.next_round() catch _ {
       // Only a device that rounded a playing level, and won't take it back, may halt the load.
-      expect not obeys(@actual, @rules)
+      expect @possible_setups().any(setup => not obeys(setup, @rules))
       expect @rules.playing.any(path => path.any(name => @is_faulty(name)))
       @is_halted = true
       break
@@ -120,9 +125,10 @@ fn Bench.deliver(edit self, round: Round) {
   for at, name in round.writes.keys() {
     expect not @is_silent(name) and not @stuck.has(name)
     silence = @silence_of(name, @rounds.size)
+    sent = round.writes[name]
+    if silence is not none { @in_flight[name] = InFlight { before: before[name], sent } }
     if silence?.obeys == false or @refuses(name, @rounds.size) { continue }
 
-    sent = round.writes[name]
     number = @rounds.sum(earlier => earlier.writes.size) + at
     @actual[name] = match @mishaps.first_where(mishap => mishap.write == number)?.slip {
       none => sent
@@ -205,7 +211,8 @@ pub fn Bench.is_ready_for_goal(self, name: Text, channel: Channel) -> Bool {
   raised == goal
 }
 
-fn Bench.is_playing(self, part: [Text]) -> Bool {
+// Whether this channel, or this send from one channel to another, is on a playing path.
+pub fn Bench.is_playing(self, part: [Text]) -> Bool {
   @rules.playing.any(path => path.join(" ").contains(part.join(" ")))
 }
 
@@ -226,9 +233,27 @@ fn Bench.refuses(self, name: Text, round: Int) -> Bool {
   })
 }
 
-// Whether a channel and all that feed it have their settings from that setup.
+// How the rig is, and how it would be if any others of the writes in flight had landed.
+pub fn Bench.possible_setups(self) -> List<Setup> {
+  var setups: List<Setup> = [@actual]
+  for name, write in @in_flight {
+    for setup in copy setups {
+      for channel in [write.before, write.sent] {
+        if channel == setup[name] { continue }
+        setups.push(setup)
+        setups[setups.size - 1][name] = channel
+      }
+    }
+  }
+
+  setups
+}
+
+// Whether a channel and all that feed it are sure to have their settings from that setup.
 pub fn Bench.is_fed_as_in(self, end: Text, channels: Setup) -> Bool {
-  model.feeders([@actual], end).all(name => @actual[name] == channels[name])
+  @possible_setups().all(setup => {
+    model.feeders([setup], end).all(name => setup[name] == channels[name])
+  })
 }
 
 // Why a channel's device doesn't answer in that round, if it doesn't.

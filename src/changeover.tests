@@ -201,6 +201,27 @@ test "a level that's rounded over the limit comes down again, or else the load h
     }
 }
 
+test "the load halts if a level that was rounded over the limit may still be" {
+  var rig = bench.sketched_bench(two_zones, "amp/left:6 < desk/main")
+  rig.rules = Rules { limit: 7, playing: [["desk/main", "amp/left"]] }
+  rig.mishaps = [Mishap { write: 0, slip: :rounds }]
+  rig.silences = [Silence { device: :amp, round: 2, obeys: true }]
+  _ = rig.run()
+  expect rig.is_halted and rig.actual == rig.original
+}
+
+test "the load halts if a rounded level and a write in flight could break the limit together" {
+  var rig = bench.sketched_bench(two_zones, "stage/mic:6\namp/left:6 < desk/main")
+  rig.rules = Rules { limit: 12, playing: [["stage/mic", "desk/main", "amp/left"]] }
+  rig.mishaps = [Mishap { write: 1, slip: :rounds }]
+  rig.silences = [
+    Silence { device: :stage, round: 1, obeys: false },
+    Silence { device: :amp, round: 2, obeys: false },
+  ]
+  _ = rig.run()
+  expect rig.is_halted
+}
+
 test "a playing path that's too quiet already isn't turned down any more" {
   rules = Rules { limit: 10, playing: [["a", "b"]] }
   var progress = Changeover.new(sketch("a\nb < a"), sketch("a:-30\nb:6 < a"), rules)

@@ -1,5 +1,6 @@
-import ./bench { Bench, Refusal, Refusals, Silence, Silences, Tweaks }
+import ./bench { Bench, Mishaps, Refusal, Refusals, RoundNumber, Silence, Silences, Tweaks }
 import ./model
+import ./setup { Channel, Gain }
 
 fn two_zones(show: Str) -> Bench {
   bench.sketched_bench(
@@ -54,26 +55,90 @@ test "whatever goes wrong, the list tells the truth" (
   refusals: Refusals,
 ) {
   var rig = Bench { ..bench.generated_bench(first, second, is_playing), silences, refusals }
+  expect_true_list(edit rig)
+}
+
+test "the list tells the truth after partial writes, rounded gains and Ctrl-C" (
+  first: Tweaks,
+  second: Tweaks,
+  is_playing: Bool,
+  silences: Silences,
+  mishaps: Mishaps,
+  stop: RoundNumber?,
+) {
+  var rig = Bench { ..bench.generated_bench(first, second, is_playing), silences, mishaps, stop }
+  expect_true_list(edit rig)
+}
+
+fn expect_true_list(edit rig: Bench) {
   progress = rig.run()
+  is_finished = rig.stop != rig.rounds.size and not rig.is_halted
   for output, result in outcomes(progress, rig.actual.keys()) {
+    feeders = model.feeders(rig.possible_setups() + [rig.goals()], output)
+    is_old = rig.is_fed_as_in(output, rig.original)
+    is_new = rig.is_fed_as_in(output, rig.wanted)
     match result {
-      :ready => expect rig.is_fed_as_in(output, rig.wanted)
-      :untouched =>
-        expect rig.is_fed_as_in(output, rig.wanted) and rig.is_fed_as_in(output, rig.original)
-      :as_before => expect rig.is_fed_as_in(output, rig.original)
-      :still_muted(_) =>
-        expect hears_only(rig, output, rig.wanted) or hears_only(rig, output, rig.original)
-      :unconfirmed(in_doubt) => expect not in_doubt.is_empty()
+      :ready => {
+        expect is_new and not is_old
+        expect not model.feeders([rig.wanted], output).any(name => rig.is_silent(name))
+      }
+      :untouched => expect is_new and is_old
+      :as_before => expect is_old and not is_new
+      :still_muted(waiting) => {
+        expect hears_only(rig, output, rig.goals()) and not waiting.is_empty()
+        for name in waiting { expect feeders.has(name) and may_miss_goal(rig, name) }
+      }
+      :unconfirmed(in_doubt) => {
+        expect not is_old and not in_doubt.is_empty()
+        for name in in_doubt {
+          expect feeders.has(name)
+          expect may_sound_wrong(rig, name) or (is_new and rig.is_silent(name))
+          if is_finished { expect rig.is_silent(name) or rig.stuck.has(name) }
+        }
+      }
     }
 
-    if silences.is_empty() and refusals.is_empty() { expect result.is_as_shown() }
+    if is_finished and not rig.actual.any((name, _) => rig.is_faulty(name)) {
+      is_restored =
+        model.feeders([rig.original, rig.wanted], output).any(name => { rig.given_up.has(name) })
+
+      expect if is_restored { result is :as_before | :untouched } else { result.is_as_shown() }
+    }
   }
 }
 
-// Whatever reaches the output is part of that setup, and no louder than it is there.
+// Whatever may reach the output is part of that setup, and no louder than it is there.
 fn hears_only(rig: Bench, output: Text, channels: Setup) -> Bool {
   allowed = model.open_paths(channels)
-  model.open_paths(rig.actual).filter(path => path.names.last() == output).all(path => {
+  possible = rig.possible_setups().flat_map(setup => model.open_paths(setup))
+  possible.filter(path => path.names.last() == output).all(path => {
     allowed.any(known => known.names == path.names and known.gain >= path.gain)
   })
+}
+
+fn may_miss_goal(rig: Bench, name: Text) -> Bool {
+  rig.in_flight.has(name) or rig.actual[name] != rig.goals()[name]
+}
+
+// The channel was last read with something unmuted that it shouldn't end up with, or has been sent
+// a fade-up since.
+fn may_sound_wrong(rig: Bench, name: Text) -> Bool {
+  goal = rig.goals()[name]
+  write = rig.in_flight.get(name) else return sounds_more(rig, name, rig.actual[name], goal)
+  sounds_more(rig, name, write.before, goal) or sounds_more(rig, name, write.sent, write.before)
+}
+
+// Whether `channel` has an unmuted level that `other` lacks. One that's playing may be lower.
+fn sounds_more(rig: Bench, name: Text, channel: Channel, other: Channel) -> Bool {
+  if channel.muted { return false }
+  if other.muted or differs(channel.gain, other.gain, rig.is_playing([name])) { return true }
+  channel.from.any((source, send) => {
+    if send.muted { return false }
+    same = other.from.get(source) else return true
+    same.muted or differs(send.gain, same.gain, rig.is_playing([source, name]))
+  })
+}
+
+fn differs(gain: Gain, other: Gain, is_playing: Bool) -> Bool {
+  if is_playing { gain > other } else { gain != other }
 }
