@@ -17,6 +17,7 @@ pub table Step | title: Str  | fades: Bool {
 
 // Only this module can make a Round, so there's no way to send one that wasn't checked.
 pub type Round { pub readonly step: Step, pub readonly writes: Setup }
+  claim if @step is :read_back { @writes.is_empty() }
 
 // `unplugged` names devices that others may still have sends from, but that carry no signal.
 pub data Rules { limit: Gain, playing: List<SignalPath> = [], unplugged: List<Text> = [] }
@@ -68,6 +69,26 @@ pub type Changeover {
   stuck: Set<Text> = Set(),  // channels that refused that too, and are sent no more
   is_read_back: Bool = false,  // whether the last round read everything and wrote nothing
 }
+  claim every name, _ in @present { @original.has(name) and @wanted.has(name) }
+  claim every name, _ in @unsettled { @present.has(name) }
+
+  // After a read-back, only a lost device can have a write that's unsettled.
+  claim if @is_read_back {
+    every name, _ in @unsettled { @lost.has(device_of(name)) }
+  }
+
+  // Only readings change what's known of the rig, or settle a write.
+  claim every method except [observe, record] {
+    identical(@present, old @present)
+      and (every name, write in old @unsettled { @unsettled.get(name) == write })
+      and (old @is_read_back or not @is_read_back)
+  }
+
+  // A device that's lost, or has refused the old setup, is never trusted again.
+  claim every method {
+    (every device in old @lost { @lost.has(device) })
+      and (every name in old @stuck { @stuck.has(name) })
+  }
 
 // A channel that the show leaves out keeps its settings.
 pub fn Changeover.new(present: Setup, show: Setup, rules: Rules) -> Changeover {
@@ -146,7 +167,7 @@ pub fn Changeover.next_round(edit self) -> Round? {
 
   // Only a fade-up makes anything louder, and it comes straight after a read-back.
   claim if succeeds and result is some(round) {
-    if round.step is :fade_up { @is_read_back } else { raises_nothing(round.writes, @present) }
+    if round.step is :fade_up { old @is_read_back } else { raises_nothing(round.writes, @present) }
   }
 
   round = try @propose()
@@ -159,6 +180,7 @@ pub fn Changeover.next_round(edit self) -> Round? {
   at_risk = @rules.playing.filter(path => playing.may_lower(@present, round.writes, path))
   check_playing(@present, unsettled, at_risk)
   @unsettled = unsettled
+  @is_read_back = false
   round
 }
 
@@ -188,6 +210,15 @@ fn joined(earlier: Setup, later: Setup) -> Setup {
 }
 
 fn Changeover.propose(self) -> Round? {
+  claim if result is some(round) {
+    (every name, _ in round.writes { @present.has(name) })
+      and if round.step is :fade_up {
+        @is_read_back
+      } else {
+        raises_nothing(round.writes, @present)
+      }
+  }
+
   mutes = @writes_for(:mute)
   if not mutes.is_empty() { return Round { step: :mute, writes: mutes } }
 
@@ -201,6 +232,7 @@ fn Changeover.propose(self) -> Round? {
 }
 
 fn Changeover.writes_for(self, step: Step) -> Setup {
+  claim every name, _ in result { @present.has(name) }
   claim if step is not :fade_up { raises_nothing(result, @present) }
 
   var writes = Map<Text, Channel>()
@@ -273,8 +305,30 @@ fn Changeover.changed(self) -> List<Text> {
 // Takes in what the devices read back. A device whose channels aren't among the readings is lost,
 // and its writes stay unsettled for good.
 pub fn Changeover.observe(edit self, readings: Setup) {
-  for name in @present.keys() {
-    if readings.get(name) is some(reading) {
+  claim every name, _ in old @present { @has_taken_in(name, readings, old self) }
+  claim every name, _ in @present { (old @present).has(name) }
+  claim identical(self, Changeover {
+    ..old self,
+    present: @present,
+    unsettled: @unsettled,
+    lost: @lost,
+    is_read_back: false,
+  })
+
+  @is_read_back = false
+  lost_before = copy @lost
+  names = @present.keys()
+  for at, name in names {
+    invariant every other: Text {
+      if names[..at].has(other) {
+        @has_taken_in(other, readings, old self)
+      } else {
+        @is_as_in(other, old self)
+      }
+    }
+
+    // A write to a lost device could still land after it's read.
+    if not lost_before.has(device_of(name)) and readings.get(name) is some(reading) {
       @present[name] = reading
       @unsettled.swap_remove(name)
     } else {
@@ -283,9 +337,35 @@ pub fn Changeover.observe(edit self, readings: Setup) {
   }
 }
 
+// A channel that has been read is as it was read. Any other keeps its last reading and its
+// unsettled write, and its device is lost.
+spec fn Changeover.has_taken_in(self, name: Text, readings: Setup, earlier: Changeover) -> Bool {
+  if readings.has(name) and not earlier.lost.has(device_of(name)) {
+    identical(@present.get(name), readings.get(name)) and not @unsettled.has(name)
+  } else {
+    @is_as_in(name, earlier) and @lost.has(device_of(name))
+  }
+}
+
+spec fn Changeover.is_as_in(self, name: Text, earlier: Changeover) -> Bool {
+  identical(@present.get(name), earlier.present.get(name))
+    and identical(@unsettled.get(name), earlier.unsettled.get(name))
+}
+
 // Takes in the readings after a round, and restores the old setup where they differ from its
 // writes. Returns the channels that differ, whatever their devices said.
 pub fn Changeover.record(edit self, round: Round, readings: Setup) -> ignorable List<Text> {
+  claim every name, _ in old @present { @has_taken_in(name, readings, old self) }
+  claim @is_read_back == (round.step is :read_back)
+
+  // The checks never lose sight of the real rig, if the readings are true.
+  claim every actual: Setup {
+    if safety.is_intermediate(actual, old @present, old @unsettled)
+        and is_true_of(readings, actual) {
+      safety.is_intermediate(actual, @present, @unsettled)
+    }
+  }
+
   @observe(readings)
   @is_read_back = round.step is :read_back
   refused = round.writes.keys().filter(name => {
@@ -298,6 +378,10 @@ pub fn Changeover.record(edit self, round: Round, readings: Setup) -> ignorable 
   }
 
   refused
+}
+
+spec fn is_true_of(readings: Setup, actual: Setup) -> Bool {
+  every name, reading in readings { actual.get(name) == reading }
 }
 
 // Gives up a change, and every other that's heard in the same place, so that no output is left with

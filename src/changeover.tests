@@ -231,3 +231,12 @@ test "a playing path that's too quiet already isn't turned down any more" {
   expect progress.record(fade, sketch("a:-70\nb:5 < a")) == ["b"]
   expect progress.next_round() fails :interruption(:broken("a"))
 }
+
+test "a lost device's write stays unsettled, even if the device is read again" {
+  var progress =
+    Changeover.new(sketch("amp/a\ndesk/b"), sketch("amp/a:3\ndesk/b:3"), Rules { limit: 10 })
+  mute = progress.next_round() else panic("there's a mute")
+  progress.record(mute, sketch("!desk/b"))
+  expect progress.obey() == (Step.change, sketch("!desk/b:3"))
+  expect progress.unsettled == sketch("!amp/a") and progress.lost == Set.of(["amp"])
+}
