@@ -28,6 +28,12 @@ pub data Written { state: State, reasons: Map<Text, Text> }
 // Sends a write until the device has moved on from `if_revision`, after which no copy of it can
 // take effect. If this fails, one still might.
 pub fn Device.write(self, write: Write) -> Written {
+  claim if succeeds {
+    result.state.revision != write.if_revision
+      and last Device.read_once returned state
+      and identical(state, result.state)
+  }
+
   channels =
     Map.of_pairs(write.channels.map((name, channel) => (Text(name[@name.size + 1..]), channel)))
   body = json.encode(Write { ..write, channels })

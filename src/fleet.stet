@@ -35,6 +35,12 @@ type Survey = read(Link) | failed(Text)
 
 // The channels of all the devices that are answering.
 pub fn Fleet.readings(self) -> Setup {
+  claim every name, channel in result {
+    any link in @links {
+      link.health is not :silent(_) and link.state.channels.get(name) == channel
+    }
+  }
+
   var channels = Map<Text, Channel>()
   for link in @links {
     if link.health is :silent(_) { continue }
@@ -91,6 +97,17 @@ fn Fleet.exchange(edit self, writes: Setup, fade: Duration, writes_to_all: Bool 
 
 // Returns the link as the exchange leaves it, and the reasons for any refusals.
 fn Link.exchange(self, write: Write?) -> (Link, Map<Text, Text>) {
+  // Unless the device is silent, its state was read just now, when the write could no longer land.
+  claim if result.0.health is not :silent(_) {
+    if write is some(sent) {
+      result.0.state.revision != sent.if_revision
+        and last Device.write returned written
+        and identical(written.state, result.0.state)
+    } else {
+      last Device.read returned state and identical(state, result.0.state)
+    }
+  }
+
   written = {
     if write is some(sent) {
       @device.write(sent)
