@@ -6,27 +6,67 @@ import ./setup { Setup }
 // since a muted channel is still patched.
 pub type Routing { sources: Map<Text, List<Text>>, listeners: Map<Text, List<Text>> }
 
+// The listener has an unmuted send from the source.
+pub spec fn is_patched(channels: Setup, source: Text, listener: Text) -> Bool {
+  channels.get(listener) is some(channel)
+    and channel.from.get(source) is some(send)
+    and not send.muted
+}
+
+pub spec fn Routing.links(self, source: Text, listener: Text) -> Bool {
+  @sources.get(listener) is some(sources)
+    and sources.has(source)
+    and @listeners.get(source) is some(listeners)
+    and listeners.has(listener)
+}
+
+// No send of these setups is missing.
+pub spec fn Routing.covers(self, channels: Setup) -> Bool {
+  every source: Text, listener: Text {
+    if is_patched(channels, source, listener) { @links(source, listener) }
+  }
+}
+
 pub fn Routing.of(setups: [Setup]) -> Routing {
+  claim every channels in setups { result.covers(channels) }
+
   var routing = Routing { sources: Map(), listeners: Map() }
   for channels in setups {
-    for name, channel in channels {
-      for source in channel.open_sources() {
-        routing.sources.get_or_insert(name, []).push(source)
-        routing.listeners.get_or_insert(source, []).push(name)
-      }
-    }
+    for name, channel in channels { routing.add_links(channel.open_sources(), name) }
   }
 
   routing
 }
 
+fn Routing.add_links(edit self, sources: [Text], listener: Text) {
+  claim every source in sources { @links(source, listener) }
+  claim every from: Text, to: Text {
+    if (old self).links(from, to) { @links(from, to) }
+  }
+
+  for source in sources {
+    @sources.get_or_insert(listener, []).push(source)
+    @listeners.get_or_insert(source, []).push(listener)
+  }
+}
+
 // These channels, and all that feed them.
 pub fn Routing.upstream(self, names: [Text]) -> Set<Text> {
+  claim every name in names { result.has(name) }
+  claim every source: Text, listener: Text {
+    if @links(source, listener) and result.has(listener) { result.has(source) }
+  }
+
   graph.reachable(names, name => @sources.get(name) else [])
 }
 
 // These channels, and all that they feed.
 pub fn Routing.downstream(self, names: [Text]) -> Set<Text> {
+  claim every name in names { result.has(name) }
+  claim every source: Text, listener: Text {
+    if @links(source, listener) and result.has(source) { result.has(listener) }
+  }
+
   graph.reachable(names, name => @listeners.get(name) else [])
 }
 

@@ -20,6 +20,8 @@ pub type SignalPath = List<Text>
 
 // The sources whose sends aren't muted, whether or not the channel itself is.
 pub fn Channel.open_sources(self) -> List<Text> {
+  claim every source, send in @from { send.muted or result.has(source) }
+
   @from.filter_map((source, send) => if send.muted { none } else { source })
 }
 
