@@ -2,6 +2,7 @@
 //
 // A changeover goes in rounds, and within a round the devices may obey in any order. Each round is
 // worked out from the present settings and the goal, and is checked before it's handed out.
+import ./holding
 import ./muting
 import ./playing
 import ./routing { Routing }
@@ -252,26 +253,40 @@ fn Changeover.writes_for(self, step: Step) -> Setup {
   writes
 }
 
-// The channels that mustn't be faded up: those that an unconfirmed device feeds, and those that
-// could be heard there. A mute that's known to be in place shields whatever is behind it.
+// The channels that mustn't be faded up, because of devices that are lost or have a stuck channel.
 fn Changeover.held_channels(self) -> Set<Text> {
+  claim @holds_enough(result)
+
   devices = @lost.union(Set.of(@stuck.map(name => Text(device_of(name)))))
   unconfirmed = @present.keys().filter(name => devices.has(device_of(name)))
-  @audible_routing().upstream(@possible_routing().downstream(unconfirmed).keys())
+  holding.held_channels(@present, @unsettled, @goals(), unconfirmed)
+}
+
+spec fn Changeover.holds_enough(self, held: Set<Text>) -> Bool {
+  holding.holds_all_heard(held, @present)
+    and holding.holds_all_heard(held, @unsettled)
+    and every feed: List<Text> {
+      if @feeds(feed) and not @is_trusted(device_of(feed[0])) { held.has(feed[feed.size - 1]) }
+    }
+}
+
+// The path begins on a device, and is patched now, or may be, or will be.
+spec fn Changeover.feeds(self, path: [Text]) -> Bool {
+  holding.is_route(@present, @unsettled, @goals(), path) and @present.has(path[0])
+}
+
+spec fn Changeover.is_trusted(self, device: Str) -> Bool {
+  not @lost.has(device) and every name in @stuck { device_of(name) != device }
 }
 
 // The links that may be patched now, or will be.
-pub fn Changeover.possible_routing(self) -> Routing {
-  goals = Map.of(@present.keys(), name => (name, @goal(name)))
-  Routing.of([@present, @unsettled, goals])
-}
+pub fn Changeover.possible_routing(self) -> Routing { Routing.of([@present, @unsettled, @goals()]) }
 
-// The links into channels that may be unmuted now.
-pub fn Changeover.audible_routing(self) -> Routing {
-  Routing.of([unmuted(@present), unmuted(@unsettled)])
-}
+fn Changeover.goals(self) -> Setup {
+  claim every name, _ in @present { result.get(name) == @goal(name) }
 
-fn unmuted(channels: Setup) -> Setup { channels.filter((_, channel) => not channel.muted) }
+  Map.of(@present.keys(), name => (name, @goal(name)))
+}
 
 // Where a channel is being taken.
 pub fn Changeover.goal(self, name: Text) -> Channel {

@@ -1,6 +1,7 @@
 // Tells the engineer how a changeover has left each output.
 import unicode
 import ./changeover { Changeover }
+import ./holding
 import ./routing { Routing }
 import ./setup { Setup, device_of }
 
@@ -21,7 +22,7 @@ pub fn outcomes(progress: Changeover, outputs: [Text]) -> Map<Text, Outcome> {
     original: Routing.of([progress.original]),
     wanted: Routing.of([progress.wanted]),
     possible: progress.possible_routing(),
-    audible: progress.audible_routing(),
+    audible: holding.audible_routing(progress.present, progress.unsettled),
   }
 
   Map.of(outputs, output => (output, outcome(progress, routings, output)))
