@@ -72,6 +72,7 @@ pub type Changeover {
 }
   claim every name, _ in @present { @original.has(name) and @wanted.has(name) }
   claim every name, _ in @unsettled { @present.has(name) }
+  claim playing.lists_only(@playing_from, @rules.playing)
 
   // After a read-back, only a lost device can have a write that's unsettled.
   claim if @is_read_back {
@@ -171,8 +172,37 @@ pub fn Changeover.next_round(edit self) -> Round? {
     if round.step is :fade_up { old @is_read_back } else { raises_nothing(round.writes, @present) }
   }
 
+  claim if succeeds and result is some(round) and round.step is :fade_up {
+    every name, channel in round.writes { @present.has(name) and channel == @goal(name) }
+  }
+
+  // Wherever something that's faded up can be heard, every device that feeds that place has
+  // confirmed its settings.
+  claim if succeeds and result is some(round) and round.step is :fade_up {
+    every actual: Setup, heard: List<Text>, feed: List<Text> {
+      if safety.is_intermediate(actual, @present, @unsettled)
+          and safety.is_open(actual, heard)
+          and round.writes.has(heard[0])
+          and (old self).feeds(feed)
+          and feed[feed.size - 1] == heard[heard.size - 1] {
+        (old self).has_confirmed(device_of(feed[0]))
+      }
+    }
+  }
+
   round = try @propose()
   unsettled = joined(@unsettled, round.writes)
+  prove every actual: Setup, heard: List<Text> {
+    if round.step is :fade_up
+        and safety.is_intermediate(actual, @present, unsettled)
+        and safety.is_open(actual, heard)
+        and round.writes.has(heard[0]) {
+      not @held_channels().has(heard[heard.size - 1])
+    }
+  } by {
+    prove holding.holds_all_heard(@held_channels(), actual)
+    holding.open_path_is_held(@held_channels(), actual, heard)
+  }
 
   // Muting can't add a hazard, and is the way out if a faulty device has made one.
   if round.step is not :mute { check_hazards(@present, unsettled, @rules) }
@@ -183,6 +213,17 @@ pub fn Changeover.next_round(edit self) -> Round? {
   @unsettled = unsettled
   @is_read_back = false
   round
+}
+
+// The device answered the read-back, has no write in flight and hasn't refused the old setup. Each
+// of its channels was read with the settings that it's to be faded up to.
+spec fn Changeover.has_confirmed(self, device: Str) -> Bool {
+  @is_read_back and @is_trusted(device) and every name, reading in @present {
+    if device_of(name) == device {
+      not @unsettled.has(name)
+        and muting.is_muted_form(reading, @goal(name), @playing_from.get(name))
+    }
+  }
 }
 
 spec fn raises_nothing(writes: Setup, present: Setup) -> Bool {
@@ -220,6 +261,16 @@ fn Changeover.propose(self) -> Round? {
       }
   }
 
+  claim if result is some(round) and round.step is :fade_up {
+    @holds_enough(@held_channels())
+      and (every name, channel in round.writes {
+        not @held_channels().has(name) and channel == @goal(name)
+      })
+      and every name, _ in @present {
+        if @is_trusted(device_of(name)) { @has_confirmed(device_of(name)) }
+      }
+  }
+
   mutes = @writes_for(:mute)
   if not mutes.is_empty() { return Round { step: :mute, writes: mutes } }
 
@@ -235,6 +286,18 @@ fn Changeover.propose(self) -> Round? {
 fn Changeover.writes_for(self, step: Step) -> Setup {
   claim every name, _ in result { @present.has(name) }
   claim if step is not :fade_up { raises_nothing(result, @present) }
+  claim if step is :fade_up {
+    every name, channel in result { channel == @goal(name) }
+  }
+
+  claim if step is :change {
+    every name, reading in @present {
+      result.has(name)
+        or @lost.has(device_of(name))
+        or @stuck.has(name)
+        or muting.is_muted_form(reading, @goal(name), @playing_from.get(name))
+    }
+  }
 
   var writes = Map<Text, Channel>()
   for name, channel in @present {
@@ -322,6 +385,7 @@ fn Changeover.changed(self) -> List<Text> {
 pub fn Changeover.observe(edit self, readings: Setup) {
   claim every name, _ in old @present { @has_taken_in(name, readings, old self) }
   claim every name, _ in @present { (old @present).has(name) }
+  claim @keeps_track(readings, old self)
   claim identical(self, Changeover {
     ..old self,
     present: @present,
@@ -367,19 +431,23 @@ spec fn Changeover.is_as_in(self, name: Text, earlier: Changeover) -> Bool {
     and identical(@unsettled.get(name), earlier.unsettled.get(name))
 }
 
+// If the readings are true, the real rig is still among the states that the checks cover.
+spec fn Changeover.keeps_track(self, readings: Setup, earlier: Changeover) -> Bool {
+  every actual: Setup {
+    if safety.is_intermediate(actual, earlier.present, earlier.unsettled)
+        and (every name, reading in readings { identical(actual.get(name), reading) }) {
+      safety.is_intermediate(actual, @present, @unsettled)
+    }
+  }
+}
+
 // Takes in the readings after a round, and restores the old setup where they differ from its
 // writes. Returns the channels that differ, whatever their devices said.
 pub fn Changeover.record(edit self, round: Round, readings: Setup) -> ignorable List<Text> {
   claim every name, _ in old @present { @has_taken_in(name, readings, old self) }
   claim @is_read_back == (round.step is :read_back)
 
-  // The checks never lose sight of the real rig, if the readings are true.
-  claim every actual: Setup {
-    if safety.is_intermediate(actual, old @present, old @unsettled)
-        and is_true_of(readings, actual) {
-      safety.is_intermediate(actual, @present, @unsettled)
-    }
-  }
+  claim @keeps_track(readings, old self)
 
   @observe(readings)
   @is_read_back = round.step is :read_back
@@ -393,10 +461,6 @@ pub fn Changeover.record(edit self, round: Round, readings: Setup) -> ignorable 
   }
 
   refused
-}
-
-spec fn is_true_of(readings: Setup, actual: Setup) -> Bool {
-  every name, reading in readings { actual.get(name) == reading }
 }
 
 // Gives up a change, and every other that's heard in the same place, so that no output is left with

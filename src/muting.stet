@@ -14,6 +14,9 @@ pub fn hush(channel: Channel, other: Channel, playing_from: Set<Text>?) -> Chann
   // Whatever is still heard is part of both setups.
   claim is_no_louder(result, channel) and is_no_louder(result, other)
 
+  // Nothing else about the channel changes.
+  claim is_muted_form(result, channel, playing_from)
+
   // What the two have in common is left alone.
   claim if not channel.muted and not other.muted and channel.gain == other.gain {
     not result.muted and result.gain == channel.gain and every source, send in channel.from {
@@ -44,6 +47,20 @@ pub fn hush(channel: Channel, other: Channel, playing_from: Set<Text>?) -> Chann
   }
 
   Channel { gain: min(channel.gain, other.gain), from }
+}
+
+// `quiet` has the same sends and gains as `full`, and differs only by having more mutes, or lower
+// levels on a playing path.
+pub spec fn is_muted_form(quiet: Channel, full: Channel, playing_from: Set<Text>?) -> Bool {
+  (quiet.muted or not full.muted)
+    and (quiet.gain == full.gain or (playing_from is not none and quiet.gain < full.gain))
+    and (every source, _ in quiet.from { full.from.has(source) })
+    and every source, send in full.from {
+      quiet.from.get(source) is some(own)
+        and (own.muted or not send.muted)
+        and (own.gain == send.gain
+          or (playing_from is some(sources) and sources.has(source) and own.gain < send.gain))
+    }
 }
 
 fn hush_send(send: Send, other: Send?, is_playing: Bool) -> Send {

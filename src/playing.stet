@@ -125,6 +125,8 @@ pub fn may_lower(present: Setup, writes: Setup, path: [Text]) -> Bool {
 
 // For each channel on a playing path, the sources that it plays from.
 pub fn sources_by_channel(paths: [SignalPath]) -> Map<Text, Set<Text>> {
+  claim lists_only(result, paths)
+
   var sources = Map<Text, Set<Text>>()
   for path in paths {
     for at, name in path {
@@ -133,4 +135,15 @@ pub fn sources_by_channel(paths: [SignalPath]) -> Map<Text, Set<Text>> {
   }
 
   sources
+}
+
+// Each of these channels and sends is on one of the paths.
+pub spec fn lists_only(sources: Map<Text, Set<Text>>, paths: [SignalPath]) -> Bool {
+  every name, from in sources {
+    (any path in paths { path.has(name) }) and every source in from {
+      any path in paths {
+        any at in 1..path.size { path[at - 1] == source and path[at] == name }
+      }
+    }
+  }
 }
