@@ -5,6 +5,7 @@
 import ./holding
 import ./muting
 import ./playing
+import ./restoring
 import ./routing { Routing }
 import ./safety
 import ./setup { Channel, Gain, Setup, SignalPath, device_of }
@@ -74,6 +75,9 @@ pub type Changeover {
   claim every name, _ in @unsettled { @present.has(name) }
   claim playing.lists_only(@playing_from, @rules.playing)
 
+  // No output is headed for some of each setup.
+  claim restoring.is_whole(@restored, @original, @wanted)
+
   // After a read-back, only a lost device can have a write that's unsettled.
   claim if @is_read_back {
     every name, _ in @unsettled { @lost.has(device_of(name)) }
@@ -86,10 +90,12 @@ pub type Changeover {
       and (old @is_read_back or not @is_read_back)
   }
 
-  // A device that's lost, or has refused the old setup, is never trusted again.
+  // A device that's lost, or has refused the old setup, is never trusted again, and a change that's
+  // given up is never tried again.
   claim every method {
     (every device in old @lost { @lost.has(device) })
       and (every name in old @stuck { @stuck.has(name) })
+      and (every name in old @restored { @restored.has(name) })
   }
 
 // A channel that the show leaves out keeps its settings.
@@ -335,7 +341,7 @@ spec fn Changeover.holds_enough(self, held: Set<Text>) -> Bool {
 
 // The path begins on a device, and is patched now, or may be, or will be.
 spec fn Changeover.feeds(self, path: [Text]) -> Bool {
-  holding.is_route(@present, @unsettled, @goals(), path) and @present.has(path[0])
+  routing.is_route([@present, @unsettled, @goals()], path) and @present.has(path[0])
 }
 
 spec fn Changeover.is_trusted(self, device: Str) -> Bool {
@@ -373,11 +379,6 @@ pub fn Changeover.is_hushed(self, name: Text) -> Bool {
   }
 
   muting.hush(channel, @goal(name), playing_from) == channel
-}
-
-// The channels that the show changes.
-fn Changeover.changed(self) -> List<Text> {
-  @wanted.keys().filter(name => @wanted[name] != @original[name])
 }
 
 // Takes in what the devices read back. A device whose channels aren't among the readings is lost,
@@ -447,25 +448,50 @@ pub fn Changeover.record(edit self, round: Round, readings: Setup) -> ignorable 
   claim every name, _ in old @present { @has_taken_in(name, readings, old self) }
   claim @is_read_back == (round.step is :read_back)
 
+  // A channel that refuses goes back to the old setup, and is stuck if that's what it refused.
+  claim every name, write in round.writes {
+    if readings.get(name) is some(reading) and reading != write {
+      @restored.has(name) and (@stuck.has(name) or not (old @restored).has(name))
+    }
+  }
+
+  // Nothing is given up unless something refuses.
+  claim if every name, write in round.writes {
+    not readings.has(name) or readings.get(name) == write
+  } {
+    identical(@restored, old @restored) and identical(@stuck, old @stuck)
+  }
+
   claim @keeps_track(readings, old self)
 
   @observe(readings)
   @is_read_back = round.step is :read_back
-  refused = round.writes.keys().filter(name => {
-    readings.get(name) is some(reading) and reading != round.writes[name]
-  })
-
-  @stuck.extend(refused.filter(name => @restored.has(name)))
-  for name in refused {
-    if not @restored.has(name) { @restore_around(name) }
-  }
-
+  refused = round.refused_in(readings)
+  @give_up(refused)
   refused
 }
 
-// Gives up a change, and every other that's heard in the same place, so that no output is left with
-// some of each setup. Nor is any path, so the result is as safe as the two setups are.
-fn Changeover.restore_around(edit self, name: Text) {
-  both = Routing.of([@original, @wanted])
-  @restored.add_all(both.connected(name, both.downstream(@changed())))
+fn Round.refused_in(self, readings: Setup) -> List<Text> {
+  claim every name: Text {
+    result.has(name)
+      == (@writes.has(name) and readings.has(name) and readings.get(name) != @writes.get(name))
+  }
+
+  @writes.keys().filter(name => readings.has(name) and readings.get(name) != @writes.get(name))
+}
+
+fn Changeover.give_up(edit self, refused: [Text]) {
+  claim identical(self, Changeover { ..old self, restored: @restored, stuck: @stuck })
+  claim if refused.is_empty() { identical(self, old self) }
+  claim every name in refused {
+    @restored.has(name) and (@stuck.has(name) or not (old @restored).has(name))
+  }
+
+  if refused.is_empty() { return }
+  @stuck.extend(refused.filter(name => @restored.has(name)))
+  for name in refused {
+    if not @restored.has(name) {
+      @restored.add_all(restoring.heard_with(name, @original, @wanted))
+    }
+  }
 }

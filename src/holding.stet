@@ -1,16 +1,7 @@
 // Decides which channels have to stay muted while some devices are unconfirmed.
-import ./routing { Routing, is_patched }
+import ./routing { Routing, is_route }
 import ./safety { is_intermediate, is_open }
 import ./setup { Setup }
-
-// Each channel on the path is patched into the next, or may be, or will be.
-pub spec fn is_route(present: Setup, unsettled: Setup, goals: Setup, path: [Text]) -> Bool {
-  path.size > 0 and every at in 1..path.size {
-    is_patched(present, path[at - 1], path[at])
-      or is_patched(unsettled, path[at - 1], path[at])
-      or is_patched(goals, path[at - 1], path[at])
-  }
-}
 
 // Whatever may be heard in a held channel is held too.
 pub spec fn holds_all_heard(held: Set<Text>, channels: Setup) -> Bool {
@@ -30,7 +21,7 @@ pub fn held_channels(
   unconfirmed: [Text],
 ) -> Set<Text> {
   claim every feed: List<Text> {
-    if is_route(present, unsettled, goals, feed) and unconfirmed.has(feed[0]) {
+    if is_route([present, unsettled, goals], feed) and unconfirmed.has(feed[0]) {
       result.has(feed[feed.size - 1])
     }
   }
@@ -39,11 +30,11 @@ pub fn held_channels(
 
   fed = Routing.of([present, unsettled, goals]).downstream(unconfirmed)
   prove every feed: List<Text> {
-    if is_route(present, unsettled, goals, feed) and unconfirmed.has(feed[0]) {
+    if is_route([present, unsettled, goals], feed) and unconfirmed.has(feed[0]) {
       fed.has(feed[feed.size - 1])
     }
   } by {
-    route_stays_in(fed, present, unsettled, goals, feed)
+    routing.route_leads_down(fed, [present, unsettled, goals], feed)
   }
 
   audible_routing(present, unsettled).upstream(fed.keys())
@@ -63,31 +54,6 @@ pub spec fn has_live_links(links: Routing, channels: Setup) -> Bool {
 }
 
 fn unmuted(channels: Setup) -> Setup { channels.filter((_, channel) => not channel.muted) }
-
-proof fn route_stays_in(
-  fed: Set<Text>,
-  present: Setup,
-  unsettled: Setup,
-  goals: Setup,
-  path: [Text],
-) {
-  require every source: Text, name: Text {
-    if fed.has(source)
-        and (is_patched(present, source, name)
-          or is_patched(unsettled, source, name)
-          or is_patched(goals, source, name)) {
-      fed.has(name)
-    }
-  }
-
-  claim if is_route(present, unsettled, goals, path) and fed.has(path[0]) {
-    fed.has(path[path.size - 1])
-  }
-
-  if path.size > 1 {
-    route_stays_in(fed, present, unsettled, goals, path[..path.size - 1])
-  }
-}
 
 // A path that's open into a held channel begins at one.
 pub proof fn open_path_is_held(held: Set<Text>, actual: Setup, path: [Text]) {

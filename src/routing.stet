@@ -13,6 +13,13 @@ pub spec fn is_patched(channels: Setup, source: Text, listener: Text) -> Bool {
     and not send.muted
 }
 
+// Each channel on the path is patched into the next, in one or another of the setups.
+pub spec fn is_route(setups: [Setup], path: [Text]) -> Bool {
+  path.size > 0 and every at in 1..path.size {
+    any channels in setups { is_patched(channels, path[at - 1], path[at]) }
+  }
+}
+
 pub spec fn Routing.links(self, source: Text, listener: Text) -> Bool {
   @sources.get(listener) is some(sources)
     and sources.has(source)
@@ -72,8 +79,46 @@ pub fn Routing.downstream(self, names: [Text]) -> Set<Text> {
 
 // The channels of `among` that are linked to `start` through others of them, in either direction.
 pub fn Routing.connected(self, start: Text, among: Set<Text>) -> Set<Text> {
-  graph.reachable([start], name => {
-    neighbors = (@sources.get(name) else []) + (@listeners.get(name) else [])
-    neighbors.filter(neighbor => among.has(neighbor))
-  })
+  claim result.has(start)
+  claim every source: Text, listener: Text {
+    if @links(source, listener) and among.has(source) and among.has(listener) {
+      result.has(source) == result.has(listener)
+    }
+  }
+
+  var neighbors = Map<Text, List<Text>>()
+  for name in among { neighbors[name] = @neighbors(name, among) }
+  neighbors[start] = @neighbors(start, among)
+  prove every name in among {
+    neighbors.get(name) is some(linked) and every other in among {
+      if @links(name, other) or @links(other, name) { linked.has(other) }
+    }
+  }
+
+  graph.reachable([start], name => neighbors.get(name) else [])
+}
+
+fn Routing.neighbors(self, name: Text, among: Set<Text>) -> List<Text> {
+  claim every other in among {
+    if @links(name, other) or @links(other, name) { result.has(other) }
+  }
+
+  linked = (@sources.get(name) else []) + (@listeners.get(name) else [])
+  linked.filter(other => among.has(other))
+}
+
+// Whatever one of these channels is patched into is among them too.
+pub spec fn has_listeners(names: Set<Text>, setups: [Setup]) -> Bool {
+  every channels in setups {
+    every source: Text, listener: Text {
+      if is_patched(channels, source, listener) and names.has(source) { names.has(listener) }
+    }
+  }
+}
+
+pub proof fn route_leads_down(names: Set<Text>, setups: [Setup], path: [Text]) {
+  require has_listeners(names, setups)
+  claim if is_route(setups, path) and names.has(path[0]) { names.has(path[path.size - 1]) }
+
+  if path.size > 1 { route_leads_down(names, setups, path[..path.size - 1]) }
 }
