@@ -372,13 +372,19 @@ pub fn Changeover.is_settled_at(self, name: Text, channel: Channel) -> Bool {
 
 // Whether all that a channel has yet to change is known to be muted, and will stay so.
 pub fn Changeover.is_hushed(self, name: Text) -> Bool {
+  claim every actual: Setup {
+    if result and safety.is_intermediate(actual, @present, @unsettled) and actual.has(name) {
+      safety.is_no_louder(actual[name], @goal(name))
+    }
+  }
+
   channel = @present[name]
   playing_from: read Set<Text>? = @playing_from.get(name)
-  if @unsettled.get(name) is some(write) and muting.hush(write, channel, playing_from) != write {
+  if @unsettled.get(name) is some(write) and not muting.is_hushed(write, channel, playing_from) {
     return false
   }
 
-  muting.hush(channel, @goal(name), playing_from) == channel
+  muting.is_hushed(channel, @goal(name), playing_from)
 }
 
 // Takes in what the devices read back. A device whose channels aren't among the readings is lost,

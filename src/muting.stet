@@ -49,6 +49,17 @@ pub fn hush(channel: Channel, other: Channel, playing_from: Set<Text>?) -> Chann
   Channel { gain: min(channel.gain, other.gain), from }
 }
 
+// Whether whatever differs from `other` is muted already.
+pub fn is_hushed(channel: Channel, other: Channel, playing_from: Set<Text>?) -> Bool {
+  claim every quiet: Channel {
+    if result and is_no_louder(quiet, channel) { is_no_louder(quiet, other) }
+  }
+
+  is_same = hush(channel, other, playing_from) == channel
+  prove if is_same { is_no_louder(channel, other) }
+  is_same
+}
+
 // `quiet` has the same sends and gains as `full`, and differs only by having more mutes, or lower
 // levels on a playing path.
 pub spec fn is_muted_form(quiet: Channel, full: Channel, playing_from: Set<Text>?) -> Bool {

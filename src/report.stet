@@ -2,7 +2,8 @@
 import unicode
 import ./changeover { Changeover }
 import ./holding
-import ./routing { Routing }
+import ./routing { Routing, is_route }
+import ./safety
 import ./setup { Setup, device_of }
 
 pub type Outcome =
@@ -18,6 +19,10 @@ pub fn Outcome.is_as_shown(self) -> Bool { self is :ready | :untouched }
 data Routings { original: Routing, wanted: Routing, possible: Routing, audible: Routing }
 
 pub fn outcomes(progress: Changeover, outputs: [Text]) -> Map<Text, Outcome> {
+  claim every output in outputs {
+    result.get(output) is some(said) and is_true(said, progress, output)
+  }
+
   routings = Routings {
     original: Routing.of([progress.original]),
     wanted: Routing.of([progress.wanted]),
@@ -25,10 +30,53 @@ pub fn outcomes(progress: Changeover, outputs: [Text]) -> Map<Text, Outcome> {
     audible: holding.audible_routing(progress.present, progress.unsettled),
   }
 
-  Map.of(outputs, output => (output, outcome(progress, routings, output)))
+  var results = Map<Text, Outcome>()
+  for output in outputs { results[output] = outcome(progress, routings, output) }
+  results
+}
+
+spec fn is_true(said: Outcome, progress: Changeover, output: Text) -> Bool {
+  match said {
+    :ready => is_fed_as_in(progress, progress.wanted, output)
+    :untouched | :as_before => is_fed_as_in(progress, progress.original, output)
+    :still_muted(_) => hears_only_goals(progress, output)
+    :unconfirmed(_) => true
+  }
+}
+
+// The output and all that feed it were read with their settings from that setup, and no write to
+// them is in flight.
+spec fn is_fed_as_in(progress: Changeover, channels: Setup, output: Text) -> Bool {
+  every feed: List<Text> {
+    if is_route([channels], feed)
+        and feed[feed.size - 1] == output
+        and progress.present.get(feed[0]) is some(reading) {
+      channels.get(feed[0]) == reading and not progress.unsettled.has(feed[0])
+    }
+  }
+}
+
+// Whichever writes land, a channel that's heard at the output is no louder than it's meant to end
+// up.
+spec fn hears_only_goals(progress: Changeover, output: Text) -> Bool {
+  every actual: Setup, heard: List<Text> {
+    if safety.is_intermediate(actual, progress.present, progress.unsettled)
+        and safety.is_open(actual, heard)
+        and heard[heard.size - 1] == output {
+      progress.present.has(heard[0])
+        and actual.get(heard[0]) is some(channel)
+        and safety.is_no_louder(channel, progress.goal(heard[0]))
+    }
+  }
 }
 
 fn outcome(progress: Changeover, routings: Routings, output: Text) -> Outcome {
+  proved require routings.original.covers(progress.original),
+    routings.wanted.covers(progress.wanted)
+  proved require holding.has_live_links(routings.audible, progress.present)
+  proved require holding.has_live_links(routings.audible, progress.unsettled)
+  claim is_true(result, progress, output)
+
   before = feeders(progress, routings.original, output)
   is_as_before = before.all(name => progress.is_settled_at(name, progress.original[name]))
   if is_as_before and before.all(name => progress.original[name] == progress.wanted[name]) {
@@ -41,7 +89,7 @@ fn outcome(progress: Changeover, routings: Routings, output: Text) -> Outcome {
     return :ready
   }
 
-  exposed = feeders(progress, routings.audible, output).filter(name => not progress.is_hushed(name))
+  exposed = exposed_feeders(progress, routings.audible, output)
   waiting = feeders(progress, routings.possible, output)
     .filter(name => not progress.is_settled_at(name, progress.goal(name)))
   if exposed.is_empty() and not waiting.is_empty() { return :still_muted(waiting) }
@@ -49,9 +97,66 @@ fn outcome(progress: Changeover, routings: Routings, output: Text) -> Outcome {
   :unconfirmed(if exposed.is_empty() { lost } else { exposed })
 }
 
+// The channels that may be heard at the output with settings that they shouldn't have.
+fn exposed_feeders(progress: Changeover, audible: Routing, output: Text) -> List<Text> {
+  proved require holding.has_live_links(audible, progress.present)
+  proved require holding.has_live_links(audible, progress.unsettled)
+  claim if result.is_empty() { hears_only_goals(progress, output) }
+
+  names = feeders(progress, audible, output)
+  prove every actual: Setup, heard: List<Text> {
+    if safety.is_intermediate(actual, progress.present, progress.unsettled)
+        and safety.is_open(actual, heard)
+        and heard[heard.size - 1] == output {
+      progress.present.has(heard[0]) and names.has(heard[0])
+    }
+  } by {
+    prove holding.has_live_links(audible, actual)
+  }
+
+  names.filter(name => not progress.is_hushed(name))
+}
+
 // The output, and the rig's channels that feed it.
 fn feeders(progress: Changeover, links: Routing, output: Text) -> List<Text> {
-  links.upstream([output]).keys().filter(name => progress.present.has(name))
+  claim every channels: Setup, feed: List<Text> {
+    if links.covers(channels)
+        and is_route([channels], feed)
+        and feed[feed.size - 1] == output
+        and progress.present.has(feed[0]) {
+      result.has(feed[0])
+    }
+  }
+
+  claim every actual: Setup, heard: List<Text> {
+    if holding.has_live_links(links, actual)
+        and safety.is_open(actual, heard)
+        and heard[heard.size - 1] == output
+        and progress.present.has(heard[0]) {
+      result.has(heard[0])
+    }
+  }
+
+  found = links.upstream([output])
+  prove every channels: Setup, feed: List<Text> {
+    if links.covers(channels) and is_route([channels], feed) and feed[feed.size - 1] == output {
+      found.has(feed[0])
+    }
+  } by {
+    routing.route_leads_up(found, channels, feed)
+  }
+
+  prove every actual: Setup, heard: List<Text> {
+    if holding.has_live_links(links, actual)
+        and safety.is_open(actual, heard)
+        and heard[heard.size - 1] == output {
+      found.has(heard[0])
+    }
+  } by {
+    holding.open_path_is_held(found, actual, heard)
+  }
+
+  found.keys().filter(name => progress.present.has(name))
 }
 
 // A line for each output.

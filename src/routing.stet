@@ -122,3 +122,13 @@ pub proof fn route_leads_down(names: Set<Text>, setups: [Setup], path: [Text]) {
 
   if path.size > 1 { route_leads_down(names, setups, path[..path.size - 1]) }
 }
+
+pub proof fn route_leads_up(names: Set<Text>, channels: Setup, path: [Text]) {
+  require every source: Text, listener: Text {
+    if is_patched(channels, source, listener) and names.has(listener) { names.has(source) }
+  }
+
+  claim if is_route([channels], path) and names.has(path[path.size - 1]) { names.has(path[0]) }
+
+  if path.size > 1 { route_leads_up(names, channels, path[..path.size - 1]) }
+}

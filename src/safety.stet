@@ -11,6 +11,8 @@ pub type Hazard =
 
 // Nothing on the path is muted, and each channel is routed to the next.
 pub spec fn is_open(channels: Setup, path: [Text]) -> Bool {
+  claim if result { path.size > 0 and channels.has(path[0]) }
+
   name = path.last() else return false
   channel = channels.get(name) else return false
   if channel.muted { return false }
