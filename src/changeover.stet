@@ -83,6 +83,12 @@ pub type Changeover {
     every name, _ in @unsettled { @lost.has(device_of(name)) }
   }
 
+  claim every method {
+    identical(@rules, old @rules)
+      and identical(@original, old @original)
+      and identical(@wanted, old @wanted)
+  }
+
   // Only readings change what's known of the rig, or settle a write.
   claim every method except [observe, record] {
     identical(@present, old @present)
@@ -100,6 +106,23 @@ pub type Changeover {
 
 // A channel that the show leaves out keeps its settings.
 pub fn Changeover.new(present: Setup, show: Setup, rules: Rules) -> Changeover {
+  claim if succeeds {
+    result.rules == rules
+      and identical(result.original, present)
+      and identical(result.present, present)
+      and (every name, channel in present {
+        result.wanted.get(name) == (show.get(name) else channel)
+      })
+      and result.unsettled.is_empty()
+      and result.restored.is_empty()
+      and not result.is_read_back
+  }
+
+  // The music plays before, after, and with any of its levels changed ahead of the others.
+  claim if succeeds {
+    every path in rules.playing { playing.keeps_playing(present, result.wanted, path) }
+  }
+
   // A loop could pass through a channel that we can't see.
   for name, channel in present {
     for source in channel.open_sources() {
@@ -111,6 +134,10 @@ pub fn Changeover.new(present: Setup, show: Setup, rules: Rules) -> Changeover {
 
   var wanted = copy present
   for name, channel in show {
+    invariant every other, before in present {
+      wanted.get(other) == if _rest.has(other) { before } else { show.get(other) else before }
+    }
+
     for used in [name] + channel.from.keys() {
       if not present.has(used) { fail Objection.unknown_channel(used) }
     }
@@ -173,6 +200,9 @@ pub fn Changeover.next_round(edit self) -> Round? {
     }
   }
 
+  // No round touches a level that's already as it should end up.
+  claim if succeeds and result is some(round) { (old self).spares_unchanged(round.writes) }
+
   // Only a fade-up makes anything louder, and it comes straight after a read-back.
   claim if succeeds and result is some(round) {
     if round.step is :fade_up { old @is_read_back } else { raises_nothing(round.writes, @present) }
@@ -232,6 +262,12 @@ spec fn Changeover.has_confirmed(self, device: Str) -> Bool {
   }
 }
 
+spec fn Changeover.spares_unchanged(self, writes: Setup) -> Bool {
+  every name, write in writes {
+    @present.get(name) is some(reading) and muting.keeps_common(write, reading, @goal(name))
+  }
+}
+
 spec fn raises_nothing(writes: Setup, present: Setup) -> Bool {
   every name, channel in writes {
     present.get(name) is some(before) and safety.is_no_louder(channel, before)
@@ -259,7 +295,7 @@ fn joined(earlier: Setup, later: Setup) -> Setup {
 
 fn Changeover.propose(self) -> Round? {
   claim if result is some(round) {
-    (every name, _ in round.writes { @present.has(name) })
+    @spares_unchanged(round.writes)
       and if round.step is :fade_up {
         @is_read_back
       } else {
@@ -290,7 +326,7 @@ fn Changeover.propose(self) -> Round? {
 }
 
 fn Changeover.writes_for(self, step: Step) -> Setup {
-  claim every name, _ in result { @present.has(name) }
+  claim @spares_unchanged(result)
   claim if step is not :fade_up { raises_nothing(result, @present) }
   claim if step is :fade_up {
     every name, channel in result { channel == @goal(name) }

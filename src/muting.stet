@@ -18,11 +18,7 @@ pub fn hush(channel: Channel, other: Channel, playing_from: Set<Text>?) -> Chann
   claim is_muted_form(result, channel, playing_from)
 
   // What the two have in common is left alone.
-  claim if not channel.muted and not other.muted and channel.gain == other.gain {
-    not result.muted and result.gain == channel.gain and every source, send in channel.from {
-      if other.from.get(source) == send { result.from.get(source) == send }
-    }
-  }
+  claim keeps_common(result, channel, other)
 
   // What's playing isn't muted.
   claim if playing_from is some(sources) and not channel.muted and not other.muted {
@@ -58,6 +54,15 @@ pub fn is_hushed(channel: Channel, other: Channel, playing_from: Set<Text>?) -> 
   is_same = hush(channel, other, playing_from) == channel
   prove if is_same { is_no_louder(channel, other) }
   is_same
+}
+
+// If both channels are unmuted at one gain, so is `kept`, and it has the sends that they share.
+pub spec fn keeps_common(kept: Channel, channel: Channel, other: Channel) -> Bool {
+  if not channel.muted and not other.muted and channel.gain == other.gain {
+    not kept.muted and kept.gain == channel.gain and every source, send in channel.from {
+      if other.from.get(source) == send { kept.from.get(source) == send }
+    }
+  }
 }
 
 // `quiet` has the same sends and gains as `full`, and differs only by having more mutes, or lower
