@@ -32,9 +32,10 @@ pub const second_band = """
 pub shared type FakeRig {
   pub channels: Setup = sketch(first_band),
   pub revisions: Map<Text, Text> = Map.of(device_names, name => (name, "booted")),
-  pub locked: List<Text> = [],        // channels that refuse a change of gain
-  pub deaf: List<Text> = [],          // channels that ignore one, and don't say so
-  pub delays_unmuting: Bool = false,  // keep such writes in flight, and answer with an error
+  pub locked: List<Text> = [],               // channels that refuse a change of gain
+  pub deaf: List<Text> = [],                 // channels that ignore one, and don't say so
+  pub slips: Map<Text, model.Slip> = Map(),  // how channels mistake their next change of gain
+  pub delays_unmuting: Bool = false,         // keep such writes in flight, and answer with an error
   pub in_flight: List<PeerRequest> = [],
   pub fades: List<Moment> = [],  // when each write with a fade arrived
 }
@@ -70,7 +71,9 @@ fn FakeRig.write(edit self, request: PeerRequest) -> FakeResponse {
       continue
     }
 
-    @channels[name] = channel
+    before = copy @channels[name]
+    slip = if channel.gain == before.gain { none } else { @slips.swap_remove(name) }
+    @channels[name] = if slip is some(how) { model.slipped(before, channel, how) } else { channel }
     @expect_rules()
   }
 

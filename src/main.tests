@@ -5,6 +5,7 @@ import server/scenarios {
   CommandResult, Peers, peer_address, run_command, set_peer, start_command, wait, write_file,
 }
 import ./fake_rig { FakeRig, first_band, second_band }
+import ./model
 import ./sketch { sketch }
 
 with scenarios, Peers = FakeRig {}
@@ -149,6 +150,20 @@ test "where a device refuses, the old setup comes back" {
       stderr: "quiet-load: stage/vocal refused to change: {reason}\n",
     }
 
+    expect Peers.channels == sketch("{first_band}\ndesk/monitor:-3 < stage/keys")
+  })
+}
+
+test "a preamp that rounds its gain, or takes half of a write, is never heard" {
+  Peers.slips["stage/vocal"] = each(model.Slip.rounds, :takes_part(0b01))
+  show = sketch("{second_band}\nstage/vocal:10 < !stage/keys")
+  with_rig(() => {
+    write_file("show", json.encode(show))
+    result = run_command("rig show")
+    expect result.exit_code == 1
+    expect result.stderr
+      == "quiet-load: stage/vocal refused to change: it read back other settings\n"
+    expect result.stdout.starts_with("amp/house  unchanged  has the old setup, not the show's\n")
     expect Peers.channels == sketch("{first_band}\ndesk/monitor:-3 < stage/keys")
   })
 }
