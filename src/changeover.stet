@@ -395,6 +395,9 @@ fn Changeover.goals(self) -> Setup {
 
 // Where a channel is being taken.
 pub fn Changeover.goal(self, name: Text) -> Channel {
+  // The other claims rest on this: the show's settings, unless they've been given up for the old.
+  claim (if @restored.has(name) { @original } else { @wanted }).get(name) == result
+
   if @restored.has(name) { @original[name] } else { @wanted[name] }
 }
 

@@ -7,6 +7,7 @@ import sockets
 import tls
 import web { Http }
 import ./changeover { Changeover, Danger, Objection }
+import ./device
 import ./fleet { Fleet }
 import ./load { warn }
 import ./preview
@@ -38,6 +39,11 @@ data CannotStart { problems: List<Text> }
 fn cannot_start(problem: Str) -> CannotStart { CannotStart { problems: [problem] } }
 
 fn run(options: Options) -> u8 {
+  // Settings are only written by a load's checked rounds, once earlier runs have been shut out.
+  claim never uses device.Device.write except [Fleet.take_control, load.run]
+  claim before load.run(_, _, _) { Fleet.take_control returned _ }
+  claim if options.dry_run { Fleet.take_control never called and load.run never called }
+
   rig_file = settings.load(() => settings.read_json<Rig>(cli.given<Options>().rig.path())) catch e {
     fail cannot_start("{e}")
   }

@@ -26,4 +26,9 @@ pub fn Channel.open_sources(self) -> List<Text> {
 }
 
 // A full name is a device's name, a slash, and the name that the device has for the channel.
-pub fn device_of(name: Str) -> Str { name.cut('/').0 }
+pub fn device_of(name: Str) -> Str {
+  claim not result.has('/') and name.starts_with(result)
+  claim result.size == name.size or name[result.size] == '/'
+
+  name.cut('/').0
+}
