@@ -31,6 +31,12 @@ pub fn run(edit progress: Changeover, edit devices: Fleet, fade: Duration) {
   }
 
   loop {
+    // Each earlier round was worked out, sent, read and recorded.
+    invariant Changeover.next_round.calls.size
+      == Fleet.send.calls.size
+      == Fleet.readings.calls.size
+      == Changeover.record.calls.size
+
     if tasks.is_canceled() { return warn("stopped by a signal") }
     next = progress.next_round() catch danger { return warn("stopped, because the rig {danger}") }
     round = next else return

@@ -51,9 +51,7 @@ pub fn is_hushed(channel: Channel, other: Channel, playing_from: Set<Text>?) -> 
     if result and is_no_louder(quiet, channel) { is_no_louder(quiet, other) }
   }
 
-  is_same = hush(channel, other, playing_from) == channel
-  prove if is_same { is_no_louder(channel, other) }
-  is_same
+  hush(channel, other, playing_from) == channel
 }
 
 // If both channels are unmuted at one gain, so is `kept`, and it has the sends that they share.
