@@ -96,6 +96,9 @@ pub type Changeover {
       and (old @is_read_back or not @is_read_back)
   }
 
+  // Only a refusal gives anything up.
+  claim every method except [record, give_up] { identical(@restored, old @restored) }
+
   // A device that's lost, or has refused the old setup, is never trusted again, and a change that's
   // given up is never tried again.
   claim every method {
