@@ -8,6 +8,9 @@
 - **What if a playing path would only be that quiet between rounds?** Its levels go down before any
   come up, so trading a large gain between two of them makes a dip. A show whose dip reaches -60 dB
   is refused, and has to be loaded in smaller steps. Raising first would blast the audience.
+- **May a device round a gain?** PROTOCOL.md says no, so that counts as a refusal. A level on a
+  playing path can't be muted while it's tried, so there the rounded gain is heard until it's
+  restored, and can break rule 2 or 3 by that much. Preventing that needs each device's step size.
 - **How much is restored when a device refuses?** Taken as every change that's heard in the same
   place as the refused one, on any device, so that no output is left with half of each setup.
 - **What if an output is not ready, unchanged or still muted?** A device that stops answering may or
@@ -34,11 +37,12 @@
 - A load doesn't begin if the show or the outputs name a channel that no device has, even one on an
   unplugged device, or if a device has an unmuted send from an unknown one that isn't unplugged.
 - A level on a playing path goes down with the mutes, or up with the fade. So it's the one kind of
-  setting that's heard before it's read back.
+  setting that's heard before it's read back. If the fade is held back, the path plays on at its
+  lower levels, and its output is listed as `still muted` or `unconfirmed`.
 - A channel that reads back other settings than it was sent has refused them, even if it only took
   a part of them or rounded a gain.
-- A device that rounds a level on a playing path can break rule 2 or 3 by that much, until the level
-  is restored. If it can't be restored, the load stops before any round that could make things worse.
+- If a device is left with a loop or too much gain that can't be muted, or a playing path that's too
+  quiet, the load stops before any round that could make things worse.
 - A device that stops answering, or refuses the old setup too, is unconfirmed. Changes stay muted if
   they could be heard on it or on anything that it feeds, even where they also feed other outputs.
   A device that stops answering doesn't cause a restore.

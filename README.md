@@ -31,7 +31,7 @@ The rig file ([demo/rig.json](demo/rig.json)) has these. A channel is named `DEV
 | `devices` | Each device's name and http:// address |
 | `outputs` | The channels to report on |
 | `max_gain` | The most gain, in dB, that any unmuted path may have |
-| `playing` | Optional. Paths that mustn't be interrupted, each a list of channels from the source on |
+| `playing` | Optional. Paths that mustn't be interrupted or fall to -60 dB, each a list of channels from the source on |
 | `unplugged` | Optional. Devices that are gone, though others still have sends from them |
 
 A show ([demo/second-band.json](demo/second-band.json)) gives each channel a `gain`, whether it's
@@ -53,26 +53,52 @@ command again, and it finishes the load.
 
 ## What's proved, and what's tested
 
-A load goes in rounds, each sent to all the devices at once.
+A load goes in rounds, each sent to all the devices at once. The proofs are about the rig as it was
+last read, in every order in which the devices may obey, and with any writes that were never
+confirmed. They assume that devices keep to PROTOCOL.md, and that nobody else changes them during a
+round.
 
-**Checked before every round, by checks that are proved.** A round that fails one isn't sent. They
-cover every order in which the devices may obey, and writes that were never confirmed. They assume
-that devices keep to PROTOCOL.md, and that nobody else changes them during the round.
+**Checked before every round, by checks that are proved.** A round that fails one isn't sent.
 - No mix of the present and written settings has an unmuted loop, or a path over the gain limit. A
   round of mutes is exempt, since it's proved to make nothing louder.
-- No such mix breaks a playing path.
+- No such mix breaks a playing path, or takes its total gain or any of its levels to -60 dB. The
+  whole show is checked for this before it begins, too. If a faulty device has already put a path
+  in doubt, a round may go ahead that takes nothing more from it.
 
 **Proved.**
-- Only a fade-up makes anything louder than it was last read.
-- The function that chooses a channel's mutes leaves nothing louder than it is in either setup. If
-  the channel is unmuted in both with the same gain, it leaves the sends that they share alone.
+- Only a fade-up makes anything louder than it was last read. It comes straight after a read-back.
+- Wherever a fade-up can be heard, every device that feeds that place has confirmed its settings.
+  It answered the read-back, has no write in flight, and hasn't refused the old setup. Each of its
+  channels was read with the settings that it's to end up with, apart from mutes, and from levels on
+  a playing path, which are still low and are only read back after they've come up.
+- A write counts as possibly in flight until its device has been read back, and for good if the
+  device is lost. So if the readings are true, the checks cover the real rig.
+- If a channel is unmuted at the gain that it's to end up with, no round mutes it or changes that
+  gain, or touches a send of it that's already right.
+- A change that's read back with other settings than were sent is given up, and so is every other
+  that feeds the same place. Their goal is then the old setup. Only a refusal gives anything up.
+- An output that's `ready` or `unchanged` was read with that setup, as were all that feed it, and
+  none has a write in flight. One that's `still muted` can only play what it's to end up with, and
+  no louder.
+- The load sends each round as it was checked, once, and takes in new readings before the next. A
+  device's reading only counts if it was taken when the write could no longer land. A dry run
+  writes nothing.
 
-**Only tested,** on generated rigs against a slow model, on simulated devices with lost, late and
-refused requests, kills and a second engineer, and on a rig of 41 devices and 33,000 sends, which
-loads in about a second plus its fades:
-- Nothing is faded up at an output until every device that feeds it has confirmed its settings.
-- A safe show passes those checks and gets loaded, and a path that it doesn't change is never muted.
-- The old setup is restored after a refusal, and the list of outputs is true.
-- The files are read, and the checked rounds are sent and read back, correctly.
+A load that sent nothing, and called every output `unconfirmed`, would satisfy those proofs. So the
+tests matter too.
+
+**Only tested.** Generated rigs are run against a slow model, with devices that go silent, refuse,
+take part of a write or round a gain. The whole command is run on simulated devices, with lost and
+late requests, kills and a second engineer, and on a rig of 41 devices and 33,000 sends, which loads
+in about a second plus its fades.
+- A safe show passes the checks and gets loaded, unless it would dip a playing path to -60 dB. A
+  path that it doesn't change is never muted.
+- After any number of refusals the old setup really comes back, and only where it has to. A change
+  only stays muted if a faulty device is heard in the same place, or the load is stopped.
+- An output is only `unconfirmed` if a channel that feeds it is really in doubt.
+- A device that takes part of a write breaks no rule. Nor does one that rounds a gain, unless that's
+  on a playing path (see NOTES.md).
+- The files are read, each round is split among the devices, their answers are gathered, and the
+  list is printed, correctly.
 
 It has never been run against real audio equipment.
