@@ -278,3 +278,22 @@ test "Ctrl-C lets the round finish, and lists what it leaves muted" {
     expect run_command("rig show") == CommandResult { stdout: all_ready }
   })
 }
+
+test "a second run that's refused says what the first one left muted" {
+  Peers.locked = ["desk/monitor"]
+  with_rig(() => {
+    process = start_command("rig show --fade 30s")
+    wait(1s)
+    process.signal(:int)
+    expect process.wait_for_exit(1m) == 130
+
+    result = run_command("rig show")
+    expect result.exit_code == 1 and Peers.channels["desk/monitor"].muted
+    expect result.stdout == """
+      amp/house  ready
+      amp/wedge  unchanged  has the old setup, not the show's; has mutes on desk/monitor
+      amp/foyer  unchanged
+
+      """
+  })
+}
