@@ -107,6 +107,58 @@ fn expect_true_list(edit rig: Bench) {
   }
 }
 
+test "an output that's unchanged says so if a mute keeps the show from it" (
+  first: Tweaks,
+  second: Tweaks,
+  is_playing: Bool,
+  stop: RoundNumber,
+) {
+  var earlier = Bench { ..bench.generated_bench(first, second, is_playing), stop }
+  _ = earlier.run()
+
+  var rig = Bench {
+    original: earlier.actual,
+    wanted: earlier.wanted,
+    rules: earlier.rules,
+    actual: earlier.actual,
+    refusals: [Refusal { spot: each(model.Spot.all), round: 0, for_good: false }],
+  }
+
+  progress = rig.run()
+  for output, _ in rig.actual {
+    line = line_for(progress, output)
+    if not line.contains("unchanged") { continue }
+    if is_kept_from_show_by_a_mute(rig, output) { expect line.contains("has mutes on") }
+    if line.contains("has mutes on") { expect has_a_mute(rig, output) }
+  }
+}
+
+fn line_for(progress: Changeover, output: Text) -> Text {
+  format(outcomes(progress, [output]), progress.present)
+}
+
+// One of the show's paths to the output is patched from end to end, and can't be heard.
+fn is_kept_from_show_by_a_mute(rig: Bench, output: Text) -> Bool {
+  var unmuted = copy rig.actual
+  for name in unmuted.keys() {
+    unmuted[name].muted = false
+    for source in unmuted[name].from.keys() { unmuted[name].from[source].muted = false }
+  }
+
+  patched = model.open_paths(unmuted).map(path => path.names)
+  heard = model.open_paths(rig.actual).map(path => path.names)
+  model.open_paths(rig.wanted).any(path => {
+    path.names.last() == output and patched.has(path.names) and not heard.has(path.names)
+  })
+}
+
+// Something that feeds the output has a mute on it, or on one of its sends.
+fn has_a_mute(rig: Bench, output: Text) -> Bool {
+  model.feeders([rig.actual], output).any(name => {
+    rig.actual[name].muted or rig.actual[name].from.any((_, send) => send.muted)
+  })
+}
+
 // Whatever may reach the output is part of that setup, and no louder than it is there.
 fn hears_only(rig: Bench, output: Text, channels: Setup) -> Bool {
   allowed = model.open_paths(channels)
