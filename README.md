@@ -43,13 +43,13 @@ is 0 dB, unmuted and no sends. A channel that's left out of the show stays as it
 | State | What it means |
 |-|-|
 | `ready` | It and all that feeds it have been read back with the show's settings |
-| `unchanged` | It has the setup that it had. The line says so if the show wanted another |
+| `unchanged` | It has the setup that this run found. The line says so if the show wanted another, and names any mutes that the show would have lifted |
 | `still muted` | A change that feeds it hasn't been faded up. Paths that don't change still play, and so may its other changes |
 | `unconfirmed` | A device is in an unknown or wrong state, so the output may be sounding |
 
 The exit code is 0 if the whole show is loaded, 1 if it isn't, 2 if nothing was changed because the
-load couldn't begin, and 3 if the list couldn't be printed. After a failure or Ctrl-C, run the same
-command again, and it finishes the load.
+load couldn't begin, and 3 if the list couldn't be printed. After Ctrl-C, or once a faulty device is
+put right, run the same command again, and it finishes the load.
 
 ## What's proved, and what's tested
 

@@ -54,6 +54,14 @@ pub fn is_hushed(channel: Channel, other: Channel, playing_from: Set<Text>?) -> 
   hush(channel, other, playing_from) == channel
 }
 
+// Whether `goal` unmutes the channel, or lets one of its muted sends be heard.
+pub fn has_mute_to_lift(channel: Channel, goal: Channel) -> Bool {
+  if goal.muted { return false }
+  channel.muted or channel.from.any((source, send) => {
+    send.muted and goal.from.get(source) is some(next) and not next.muted
+  })
+}
+
 // If both channels are unmuted at one gain, so is `kept`, and it has the sends that they share.
 pub spec fn keeps_common(kept: Channel, channel: Channel, other: Channel) -> Bool {
   if not channel.muted and not other.muted and channel.gain == other.gain {

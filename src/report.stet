@@ -2,14 +2,15 @@
 import unicode
 import ./changeover { Changeover }
 import ./holding
+import ./muting
 import ./routing { Routing, is_route }
 import ./safety
 import ./setup { Setup, device_of }
 
 pub type Outcome =
   | ready
-  | untouched  // The show changes nothing that feeds it.
-  | as_before  // It does, but the output has its old setup.
+  | untouched                     // The show changes nothing that feeds it.
+  | as_before(muted: List<Text>)  // It does, but the output has its old setup.
   | still_muted(waiting: List<Text>)
   | unconfirmed(in_doubt: List<Text>)
 
@@ -38,7 +39,7 @@ pub fn outcomes(progress: Changeover, outputs: [Text]) -> Map<Text, Outcome> {
 spec fn is_true(said: Outcome, progress: Changeover, output: Text) -> Bool {
   match said {
     :ready => is_fed_as_in(progress, progress.wanted, output)
-    :untouched | :as_before => is_fed_as_in(progress, progress.original, output)
+    :untouched | :as_before(_) => is_fed_as_in(progress, progress.original, output)
     :still_muted(_) => hears_only_goals(progress, output)
     :unconfirmed(_) => true
   }
@@ -89,11 +90,16 @@ fn outcome(progress: Changeover, routings: Routings, output: Text) -> Outcome {
     return :ready
   }
 
+  // The old setup is whatever this run found, so these mutes may be an earlier run's.
+  muted = before.filter(name => {
+    muting.has_mute_to_lift(progress.original[name], progress.wanted[name])
+  })
+
   exposed = exposed_feeders(progress, routings.audible, output)
   waiting = feeders(progress, routings.possible, output)
     .filter(name => not progress.is_settled_at(name, progress.goal(name)))
   if exposed.is_empty() and not waiting.is_empty() { return :still_muted(waiting) }
-  if is_as_before { return :as_before }
+  if is_as_before { return :as_before(muted) }
   :unconfirmed(if exposed.is_empty() { lost } else { exposed })
 }
 
@@ -165,7 +171,8 @@ pub fn format(results: Map<Text, Outcome>, present: Setup) -> Text {
     (state, detail) = match result {
       :ready => ("ready", if present[output].muted { "muted, as the show says" } else { "" })
       :untouched => ("unchanged", if present[output].muted { "muted, as it was" } else { "" })
-      :as_before => ("unchanged", "has the old setup, not the show's")
+      :as_before(muted) =>
+        ("unchanged", "has the old setup, not the show's{remark("has mutes on", muted)}")
       :still_muted(waiting) => ("still muted", "waiting for {some_of(waiting)}")
       :unconfirmed(in_doubt) => ("unconfirmed", "may be sounding: check {some_of(in_doubt)}")
     }
@@ -176,6 +183,10 @@ pub fn format(results: Map<Text, Outcome>, present: Setup) -> Text {
   })
 
   unicode.format_table(rows, [])
+}
+
+fn remark(words: Str, names: [Text]) -> Text {
+  if names.is_empty() { "" } else { "; {words} {some_of(names)}" }
 }
 
 // Keeps a line short enough to read in a hurry.

@@ -83,7 +83,7 @@ fn expect_true_list(edit rig: Bench) {
         expect not model.feeders([rig.wanted], output).any(name => rig.is_silent(name))
       }
       :untouched => expect is_new and is_old
-      :as_before => expect is_old and not is_new
+      :as_before(_) => expect is_old and not is_new
       :still_muted(waiting) => {
         expect hears_only(rig, output, rig.goals()) and not waiting.is_empty()
         for name in waiting { expect feeders.has(name) and may_miss_goal(rig, name) }
@@ -102,7 +102,7 @@ fn expect_true_list(edit rig: Bench) {
       is_restored =
         model.feeders([rig.original, rig.wanted], output).any(name => { rig.given_up.has(name) })
 
-      expect if is_restored { result is :as_before | :untouched } else { result.is_as_shown() }
+      expect if is_restored { result is :as_before(_) | :untouched } else { result.is_as_shown() }
     }
   }
 }
