@@ -297,3 +297,16 @@ test "a second run that's refused says what the first one left muted" {
       """
   })
 }
+
+test "an output that plays just as it did isn't called muted" {
+  with_rig(() => {
+    write_file("show", json.encode(sketch("desk/music:3\ndesk/monitor:-3 < stage/keys")))
+    process = start_command("rig show --fade 10s")
+    wait(5s)
+    set_peer("stage", :down)
+    expect process.wait_for_exit(1m) == 1
+    expect Peers.channels == sketch("{first_band}\n!desk/monitor:-3 < stage/keys")
+    expect process.stdout().lines()[2]
+      == "amp/foyer  unchanged    has the old setup, not the show's"
+  })
+}
