@@ -86,6 +86,7 @@ fn expect_true_list(edit rig: Bench) {
       :as_before(_) => expect is_old and not is_new
       :still_muted(waiting) => {
         expect hears_only(rig, output, rig.goals()) and not waiting.is_empty()
+        expect not is_old or has_a_mute(rig, output)
         for name in waiting { expect feeders.has(name) and may_miss_goal(rig, name) }
       }
       :unconfirmed(in_doubt) => {
