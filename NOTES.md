@@ -38,7 +38,8 @@
   unplugged device, or if a device has an unmuted send from an unknown one that isn't unplugged.
 - A level on a playing path goes down with the mutes, or up with the fade. So it's the one kind of
   setting that's heard before it's read back. If the fade is held back, the path plays on at its
-  lower levels, and its output is listed as `still muted` or `unconfirmed`.
+  lower levels. Its output is listed as `still muted` or `unconfirmed`, or as `unchanged` if nothing
+  that feeds it was muted or turned down.
 - A channel that reads back other settings than it was sent has refused them, even if it only took
   a part of them or rounded a gain.
 - If a device is left with a loop or too much gain that can't be muted, or a playing path that's too

@@ -98,7 +98,11 @@ fn outcome(progress: Changeover, routings: Routings, output: Text) -> Outcome {
   exposed = exposed_feeders(progress, routings.audible, output)
   waiting = feeders(progress, routings.possible, output)
     .filter(name => not progress.is_settled_at(name, progress.goal(name)))
-  if exposed.is_empty() and not waiting.is_empty() { return :still_muted(waiting) }
+  plays_as_before = is_as_before and muted.is_empty()
+  if exposed.is_empty() and not waiting.is_empty() and not plays_as_before {
+    return :still_muted(waiting)
+  }
+
   if is_as_before { return :as_before(muted) }
   :unconfirmed(if exposed.is_empty() { lost } else { exposed })
 }
