@@ -310,3 +310,14 @@ test "an output that plays just as it did isn't called muted" {
       == "amp/foyer  unchanged    has the old setup, not the show's"
   })
 }
+
+test "an output isn't plainly unchanged once its device is silent, or no longer has it" {
+  with_rig(() => {
+    write_file("show", json.encode(sketch("desk/echo:-3 < stage/vocal")))
+    process = start_command("rig show --fade 10s")
+    wait(5s)
+    if each(true, false) { set_peer("amp", :down) } else { Peers.channels.swap_remove("amp/wedge") }
+    expect process.wait_for_exit(1m) == 1
+    expect process.stdout().lines()[1] == "amp/wedge  unchanged    as last read, so check amp"
+  })
+}
