@@ -99,6 +99,13 @@ fn expect_true_list(edit rig: Bench) {
       }
     }
 
+    // A line only vouches for an output if all that feeds it still answers.
+    line = line_for(progress, output)
+    if line.contains("ready") or line.contains("unchanged") {
+      is_unheard = model.feeders([rig.actual], output).any(name => rig.is_silent(name))
+      expect line.contains("as last read") == is_unheard
+    }
+
     if is_finished and not rig.actual.any((name, _) => rig.is_faulty(name)) {
       is_restored =
         model.feeders([rig.original, rig.wanted], output).any(name => { rig.given_up.has(name) })
