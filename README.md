@@ -43,7 +43,7 @@ is 0 dB, unmuted and no sends. A channel that's left out of the show stays as it
 | State | What it means |
 |-|-|
 | `ready` | It and all that feeds it have been read back with the show's settings |
-| `unchanged` | It has the setup that this run found. The line says so if the show wanted another, and names any mutes that the show would have lifted |
+| `unchanged` | It has the setup that this run found. The line says so if the show wanted another, and names any mutes that the show would have lifted, and any device feeding it that no longer answers |
 | `still muted` | A change that feeds it hasn't been faded up. Paths that don't change still play, and so may its other changes |
 | `unconfirmed` | A device is in an unknown or wrong state, so the output may be sounding |
 

@@ -7,14 +7,15 @@ import ./routing { Routing, is_route }
 import ./safety
 import ./setup { Setup, device_of }
 
+// `lost` names the devices that feed the output, and may have changed since they were last read.
 pub type Outcome =
   | ready
-  | untouched                     // The show changes nothing that feeds it.
-  | as_before(muted: List<Text>)  // It does, but the output has its old setup.
+  | untouched(lost: List<Text>)                     // The show changes nothing that feeds it.
+  | as_before(muted: List<Text>, lost: List<Text>)  // It does, but the output has its old setup.
   | still_muted(waiting: List<Text>)
   | unconfirmed(in_doubt: List<Text>)
 
-pub fn Outcome.is_as_shown(self) -> Bool { self is :ready | :untouched }
+pub fn Outcome.is_as_shown(self) -> Bool { self is :ready | :untouched(_) }
 
 // Who feeds whom, worked out once for all the outputs.
 data Routings { original: Routing, wanted: Routing, possible: Routing, audible: Routing }
@@ -39,7 +40,7 @@ pub fn outcomes(progress: Changeover, outputs: [Text]) -> Map<Text, Outcome> {
 spec fn is_true(said: Outcome, progress: Changeover, output: Text) -> Bool {
   match said {
     :ready => is_fed_as_in(progress, progress.wanted, output)
-    :untouched | :as_before(_) => is_fed_as_in(progress, progress.original, output)
+    :untouched(_) | :as_before(_, _) => is_fed_as_in(progress, progress.original, output)
     :still_muted(_) => hears_only_goals(progress, output)
     :unconfirmed(_) => true
   }
@@ -81,7 +82,7 @@ fn outcome(progress: Changeover, routings: Routings, output: Text) -> Outcome {
   before = feeders(progress, routings.original, output)
   is_as_before = before.all(name => progress.is_settled_at(name, progress.original[name]))
   if is_as_before and before.all(name => progress.original[name] == progress.wanted[name]) {
-    return :untouched
+    return :untouched(lost_devices(progress, before))
   }
 
   after = feeders(progress, routings.wanted, output)
@@ -103,8 +104,12 @@ fn outcome(progress: Changeover, routings: Routings, output: Text) -> Outcome {
     return :still_muted(waiting)
   }
 
-  if is_as_before { return :as_before(muted) }
+  if is_as_before { return :as_before(muted, lost_devices(progress, before)) }
   :unconfirmed(if exposed.is_empty() { lost } else { exposed })
+}
+
+fn lost_devices(progress: Changeover, names: [Text]) -> List<Text> {
+  progress.lost.keys().filter(device => names.any(name => device_of(name) == device))
 }
 
 // The channels that may be heard at the output with settings that they shouldn't have.
@@ -172,25 +177,47 @@ fn feeders(progress: Changeover, links: Routing, output: Text) -> List<Text> {
 // A line for each output.
 pub fn format(results: Map<Text, Outcome>, present: Setup) -> Text {
   rows = results.map((output, result) => {
-    (state, detail) = match result {
-      :ready => ("ready", if present[output].muted { "muted, as the show says" } else { "" })
-      :untouched => ("unchanged", if present[output].muted { "muted, as it was" } else { "" })
-      :as_before(muted) =>
-        ("unchanged", "has the old setup, not the show's{remark("has mutes on", muted)}")
-      :still_muted(waiting) => ("still muted", "waiting for {some_of(waiting)}")
-      :unconfirmed(in_doubt) => ("unconfirmed", "may be sounding: check {some_of(in_doubt)}")
-    }
-
+    (state, remarks) = describe(result, present[output].muted)
     var row: List<Text> = [output, state]
-    if not detail.is_empty() { row.push(detail) }
+    if not remarks.is_empty() { row.push(remarks.join("; ")) }
     row
   })
 
   unicode.format_table(rows, [])
 }
 
-fn remark(words: Str, names: [Text]) -> Text {
-  if names.is_empty() { "" } else { "; {words} {some_of(names)}" }
+// An output's state, and what else its line has to say.
+fn describe(result: Outcome, is_muted: Bool) -> (Text, List<Text>) {
+  var remarks = List<Text>()
+  state = match result {
+    :ready => {
+      if is_muted { remarks.push("muted, as the show says") }
+      "ready"
+    }
+    :untouched(_) => {
+      if is_muted { remarks.push("muted, as it was") }
+      "unchanged"
+    }
+    :as_before(muted, _) => {
+      remarks.push("has the old setup, not the show's")
+      if not muted.is_empty() { remarks.push("has mutes on {some_of(muted)}") }
+      "unchanged"
+    }
+    :still_muted(waiting) => {
+      remarks.push("waiting for {some_of(waiting)}")
+      "still muted"
+    }
+    :unconfirmed(in_doubt) => {
+      remarks.push("may be sounding: check {some_of(in_doubt)}")
+      "unconfirmed"
+    }
+  }
+
+  if result is :untouched(lost) | :as_before(_, lost) and not lost.is_empty() {
+    remarks.push("as last read, so check {some_of(lost)}")
+  }
+
+  (state, remarks)
 }
 
 // Keeps a line short enough to read in a hurry.

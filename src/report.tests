@@ -37,7 +37,11 @@ test "a restored output is unchanged, and says why" {
 test "an output is only called muted if its mute was confirmed" {
   var rig = two_zones("stage/mic:3")
   rig.silences = [Silence { device: :stage, round: each(1, 2), obeys: each(true, false) }]
-  expect printed(rig) == "amp/left   still muted  waiting for stage/mic\namp/wedge  unchanged\n"
+  expect printed(rig) == """
+    amp/left   still muted  waiting for stage/mic
+    amp/wedge  unchanged    as last read, so check stage
+
+    """
 
   // These are the rounds that mute and fade up.
   rig.silences[0].round = each(0, 3)
@@ -82,8 +86,8 @@ fn expect_true_list(edit rig: Bench) {
         expect is_new and not is_old
         expect not model.feeders([rig.wanted], output).any(name => rig.is_silent(name))
       }
-      :untouched => expect is_new and is_old
-      :as_before(_) => expect is_old and not is_new
+      :untouched(_) => expect is_new and is_old
+      :as_before(_, _) => expect is_old and not is_new
       :still_muted(waiting) => {
         expect hears_only(rig, output, rig.goals()) and not waiting.is_empty()
         expect not is_old or has_a_mute(rig, output)
@@ -110,7 +114,11 @@ fn expect_true_list(edit rig: Bench) {
       is_restored =
         model.feeders([rig.original, rig.wanted], output).any(name => { rig.given_up.has(name) })
 
-      expect if is_restored { result is :as_before(_) | :untouched } else { result.is_as_shown() }
+      expect if is_restored {
+        result is :as_before(_, _) | :untouched(_)
+      } else {
+        result.is_as_shown()
+      }
     }
   }
 }
