@@ -18,12 +18,20 @@ pub fn format(take start: Changeover) -> Text {
   if rows.is_empty() { "nothing to change\n" } else { unicode.format_table(rows, []) }
 }
 
-// Names the sends, where those are all that's muted or faded up.
+// Names the sends, where those are all that's muted or faded up. A level on a playing path isn't
+// muted, so it's given with its new value.
 fn target(step: Step, name: Text, before: Channel, after: Channel) -> Text {
   if step is :change or before.muted != after.muted { return name }
-  sources = after.from.keys().filter(source => before.from.get(source) != after.from[source])
-  var parts = List<Text>()
+  var parts = List<Text>(), switched = List<Text>()
   if before.gain != after.gain { parts.push("level to {after.gain} dB") }
-  if not sources.is_empty() { parts.push("sends from {sources.join(", ")}") }
+  for source, send in after.from {
+    if send.muted != before.from[source].muted {
+      switched.push(source)
+    } else if send.gain != before.from[source].gain {
+      parts.push("send from {source} to {send.gain} dB")
+    }
+  }
+
+  if not switched.is_empty() { parts.push("sends from {switched.join(", ")}") }
   "{name}: {parts.join(", and ")}"
 }
