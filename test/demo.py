@@ -4,6 +4,7 @@ import contextlib
 import json
 import os
 import pathlib
+import resource
 import signal
 import subprocess
 import sys
@@ -70,15 +71,18 @@ def festival(gain):
     return show
 
 
-def test_festival():
-    show = festival(20)
-    save("first.json", festival(10))
+def save_festival(first, show):
+    save("first.json", first)
     save("second.json", show)
     save("rig.json", {
         "devices": {name: f"http://127.0.0.1:{PORT}/{name}" for name in (n.split("/")[0] for n in show)},
         "outputs": [name for name in show if name.startswith("amp")],
         "max_gain": 30,
     })
+
+
+def test_festival():
+    save_festival(festival(10), festival(20))
     with devices("first.json"):
         began = time.monotonic()
         assert load("second.json") == (0, ["ready"] * 128)
@@ -88,5 +92,28 @@ def test_festival():
         assert load("second.json") == (1, ["unchanged"] * 128)
 
 
+def seconds_of_work(show, expected):
+    """The processor time of a load, which a busy machine affects less than the time on the clock."""
+    before = resource.getrusage(resource.RUSAGE_CHILDREN).ru_utime
+    assert load(show) == expected
+    return resource.getrusage(resource.RUSAGE_CHILDREN).ru_utime - before
+
+
+def test_many_refusals():
+    """A recorder has a track for each input, and each refusal is heard in a place of its own."""
+    def tracks(gain):
+        return {f"rec/{n}": {"gain": gain, "from": {f"box{n // 64}/{n}": {}}} for n in range(512)}
+
+    save_festival(festival(10) | tracks(0), festival(10) | tracks(1))
+    with devices("first.json"):
+        to_load = seconds_of_work("second.json", (0, ["unchanged"] * 128))
+
+    with devices("first.json", *(f"--lock={name}" for name in tracks(0))):
+        to_restore = seconds_of_work("second.json", (1, ["unchanged"] * 128))
+
+    assert to_restore < 4 * to_load, f"restoring took {to_restore:.1f} s, and loading {to_load:.1f} s"
+
+
 test_demo()
 test_festival()
+test_many_refusals()
