@@ -512,6 +512,9 @@ pub fn Changeover.record(edit self, round: Round, readings: Setup) -> ignorable 
 
   claim @keeps_track(readings, old self)
 
+  // The changes stay muted meanwhile, so the rig is mapped once, however many channels refuse.
+  claim Routing.of.calls.size <= 1
+
   @observe(readings)
   @is_read_back = round.step is :read_back
   refused = round.refused_in(readings)
