@@ -540,9 +540,6 @@ fn Changeover.give_up(edit self, refused: [Text]) {
 
   if refused.is_empty() { return }
   @stuck.extend(refused.filter(name => @restored.has(name)))
-  for name in refused {
-    if not @restored.has(name) {
-      @restored.add_all(restoring.heard_with(name, @original, @wanted))
-    }
-  }
+  changes = refused.filter(name => not @restored.has(name))
+  @restored.add_all(restoring.heard_with(changes, @original, @wanted))
 }

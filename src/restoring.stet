@@ -19,15 +19,16 @@ pub spec fn is_whole(restored: Set<Text>, original: Setup, wanted: Setup) -> Boo
   }
 }
 
-// A change, and every other that's heard in the same place, so that no output is left with some of
-// each setup. Nor is any path, so the result is as safe as the two setups are.
-pub fn heard_with(name: Text, original: Setup, wanted: Setup) -> Set<Text> {
-  claim result.has(name) and is_whole(result, original, wanted)
+// These changes, and every other that's heard in the same place, so that no output is left with
+// some of each setup. Nor is any path, so the result is as safe as the two setups are.
+pub fn heard_with(names: [Text], original: Setup, wanted: Setup) -> Set<Text> {
+  claim every name in names { result.has(name) }
+  claim is_whole(result, original, wanted)
 
   both = Routing.of([original, wanted])
   changed = wanted.keys().filter(other => wanted.get(other) != original.get(other))
   affected = both.downstream(changed)
-  group = both.connected(name, affected)
+  group = both.connected(names, affected)
   prove every path: List<Text> {
     if is_route([original, wanted], path) and is_changed(original, wanted, path[0]) {
       group.has(path[0]) == group.has(path[path.size - 1])

@@ -77,9 +77,9 @@ pub fn Routing.downstream(self, names: [Text]) -> Set<Text> {
   graph.reachable(names, name => @listeners.get(name) else [])
 }
 
-// The channels of `among` that are linked to `start` through others of them, in either direction.
-pub fn Routing.connected(self, start: Text, among: Set<Text>) -> Set<Text> {
-  claim result.has(start)
+// The channels of `among` that are linked to `starts` through others of them, in either direction.
+pub fn Routing.connected(self, starts: [Text], among: Set<Text>) -> Set<Text> {
+  claim every start in starts { result.has(start) }
   claim every source: Text, listener: Text {
     if @links(source, listener) and among.has(source) and among.has(listener) {
       result.has(source) == result.has(listener)
@@ -88,14 +88,14 @@ pub fn Routing.connected(self, start: Text, among: Set<Text>) -> Set<Text> {
 
   var neighbors = Map<Text, List<Text>>()
   for name in among { neighbors[name] = @neighbors(name, among) }
-  neighbors[start] = @neighbors(start, among)
+  for start in starts { neighbors[start] = @neighbors(start, among) }
   prove every name in among {
     neighbors.get(name) is some(linked) and every other in among {
       if @links(name, other) or @links(other, name) { linked.has(other) }
     }
   }
 
-  graph.reachable([start], name => neighbors.get(name) else [])
+  graph.reachable(starts, name => neighbors.get(name) else [])
 }
 
 fn Routing.neighbors(self, name: Text, among: Set<Text>) -> List<Text> {
