@@ -48,6 +48,16 @@ test "an output is only called muted if its mute was confirmed" {
   expect printed(rig).starts_with("amp/left   unconfirmed  may be sounding: check stage/mic\n")
 }
 
+test "a mute that wasn't confirmed doesn't count, even once its change is given up" {
+  var rig = two_zones("stage/mic:3\ndesk/main:3 < stage/mic")
+  rig.silences = [Silence { device: :stage, round: 0, obeys: false }]
+  rig.refusals = [Refusal { spot: :main, round: 0, for_good: false }]
+  expect printed(rig).starts_with("amp/left   unconfirmed  may be sounding: check stage/mic\n")
+
+  _ = rig.run()
+  expect rig.actual == rig.original
+}
+
 expect some_of(["a", "b", "c"]) == "a, b, c"
 expect some_of(["a", "b", "c", "d", "e"]) == "a, b, c and 2 more"
 
