@@ -101,6 +101,7 @@ fn expect_true_list(edit rig: Bench) {
       :still_muted(waiting) => {
         expect hears_only(rig, output, rig.goals()) and not waiting.is_empty()
         expect not is_old or has_a_mute(rig, output)
+        expect is_sound_certain(rig, output)
         for name in waiting { expect feeders.has(name) and may_miss_goal(rig, name) }
       }
       :unconfirmed(in_doubt) => {
@@ -192,6 +193,11 @@ fn hears_only(rig: Bench, output: Text, channels: Setup) -> Bool {
   possible.filter(path => path.names.last() == output).all(path => {
     allowed.any(known => known.names == path.names and known.gain >= path.gain)
   })
+}
+
+// The output plays the same, whichever of the writes in flight have landed.
+fn is_sound_certain(rig: Bench, output: Text) -> Bool {
+  rig.possible_setups().all(setup => hears_only(rig, output, setup))
 }
 
 fn may_miss_goal(rig: Bench, name: Text) -> Bool {
