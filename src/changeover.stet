@@ -422,8 +422,11 @@ pub fn Changeover.is_hushed(self, name: Text) -> Bool {
 
   channel = @present[name]
   playing_from: read Set<Text>? = @playing_from.get(name)
-  if @unsettled.get(name) is some(write) and not muting.is_hushed(write, channel, playing_from) {
-    return false
+
+  // A write in flight leaves that in doubt, whether it fades up or mutes.
+  if @unsettled.get(name) is some(write) {
+    if not muting.is_hushed(write, channel, playing_from) { return false }
+    if not muting.is_hushed(channel, write, playing_from) { return false }
   }
 
   muting.is_hushed(channel, @goal(name), playing_from)

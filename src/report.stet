@@ -112,7 +112,8 @@ fn lost_devices(progress: Changeover, names: [Text]) -> List<Text> {
   progress.lost.keys().filter(device => names.any(name => device_of(name) == device))
 }
 
-// The channels that may be heard at the output with settings that they shouldn't have.
+// The channels that may be heard at the output with settings that they shouldn't have, or that
+// aren't known.
 fn exposed_feeders(progress: Changeover, audible: Routing, output: Text) -> List<Text> {
   proved require holding.has_live_links(audible, progress.present)
   proved require holding.has_live_links(audible, progress.unsettled)

@@ -205,11 +205,13 @@ fn may_miss_goal(rig: Bench, name: Text) -> Bool {
 }
 
 // The channel was last read with something unmuted that it shouldn't end up with, or has been sent
-// a fade-up since.
+// a fade-up or a mute since.
 fn may_sound_wrong(rig: Bench, name: Text) -> Bool {
   goal = rig.goals()[name]
   write = rig.in_flight.get(name) else return sounds_more(rig, name, rig.actual[name], goal)
-  sounds_more(rig, name, write.before, goal) or sounds_more(rig, name, write.sent, write.before)
+  sounds_more(rig, name, write.before, goal)
+    or sounds_more(rig, name, write.sent, write.before)
+    or sounds_more(rig, name, write.before, write.sent)
 }
 
 // Whether `channel` has an unmuted level that `other` lacks. One that's playing may be lower.
