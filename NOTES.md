@@ -8,6 +8,10 @@
 - **What if a playing path would only be that quiet between rounds?** Its levels go down before any
   come up, so trading a large gain between two of them makes a dip. A show whose dip reaches -60 dB
   is refused, and has to be loaded in smaller steps. Raising first would blast the audience.
+- **Should a smaller dip be undone when the fade is held back?** Taken as no, since rule 4 forbids
+  raising anything. So if a stage box that feeds the house dies during a 30 dB trade, the music stays
+  30 dB down, and another run can't begin until the box answers or is listed as unplugged. The other
+  choice is to bring a playing path back to its old levels regardless.
 - **May a device round a gain?** PROTOCOL.md says no, so that counts as a refusal. A level on a
   playing path can't be muted while it's tried, so there the rounded gain is heard until it's
   restored, and can break rule 2 or 3 by that much. Preventing that needs each device's step size.
@@ -16,6 +20,16 @@
 - **What if an output is not ready, unchanged or still muted?** A device that stops answering may or
   may not have obeyed. Calling its outputs muted could hurt someone, so they're listed as
   `unconfirmed`, a fourth state that SPEC.md doesn't have.
+- **Is it a failure if a device that the show doesn't need stops answering?** Taken as no. Its
+  outputs are `unchanged`, with a remark to check it, and the exit code can be 0.
+- **Should a run remember the setup from before a stopped load?** Taken as no. So a refusal in a
+  second run restores the first run's mutes, and not the last band's mix. And if another show is
+  loaded instead, what it leaves out stays muted, with no remark. Mending that needs a saved file.
+- **May a show keep a send from an unplugged device?** Taken as no, so that an output isn't called
+  ready with a source missing. But if that send is a fixed cable, its channel can't be changed at
+  all: the show can't name it, and the device refuses to drop it.
+- **Should any change by hand stop the load?** Taken as yes, even on a channel that has nothing to do
+  with the show. All the changes then stay muted until it's run again.
 - **What if the present setup already has a loop, or too much gain?** The load is refused and names
   the path, since its first intermediate routing would break the rule.
 
@@ -48,6 +62,7 @@
   they could be heard on it or on anything that it feeds, even where they also feed other outputs.
   A device that stops answering doesn't cause a restore.
 - If someone else changes a device, by hand or with another run, the load stops where it is.
-- Ctrl-C stops the load after the round that's under way, and restores nothing.
+- Ctrl-C, SIGTERM or a closed terminal stops the load after the round that's under way, and restores
+  nothing. A second Ctrl-C stops it at once, with no list.
 - Nothing is saved between runs. The old setup is whatever a run finds, including an earlier run's
   mutes, so a channel that one run left muted stays muted until a show names it.

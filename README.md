@@ -79,7 +79,7 @@ round.
   that feeds the same place. Their goal is then the old setup. Only a refusal gives anything up.
 - An output that's `ready` or `unchanged` was read with that setup, as were all that feed it, and
   none has a write in flight. One that's `still muted` can only play what it's to end up with, and
-  no louder.
+  no louder. That anything there is really muted or turned down is only tested.
 - The load sends each round as it was checked, once, and takes in new readings before the next. A
   device's reading only counts if it was taken when the write could no longer land. A dry run
   writes nothing.
@@ -95,10 +95,11 @@ in about a second plus its fades.
   path that it doesn't change is never muted.
 - After any number of refusals the old setup really comes back, and only where it has to. A change
   only stays muted if a faulty device is heard in the same place, or the load is stopped.
-- An output is only `unconfirmed` if a channel that feeds it is really in doubt.
+- An output is only `unconfirmed` if a channel that feeds it is really in doubt. It isn't `still
+  muted` on the strength of a mute that wasn't confirmed, or while it plays just as it did.
 - A device that takes part of a write breaks no rule. Nor does one that rounds a gain, unless that's
   on a playing path (see NOTES.md).
 - The files are read, each round is split among the devices, their answers are gathered, and the
-  list is printed, correctly.
+  plan, the list, its remarks and the exit code are given, correctly.
 
 It has never been run against real audio equipment.
