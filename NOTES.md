@@ -9,9 +9,9 @@
   come up, so trading a large gain between two of them makes a dip. A show whose dip reaches -60 dB
   is refused, and has to be loaded in smaller steps. Raising first would blast the audience.
 - **Should a smaller dip be undone when the fade is held back?** Taken as no, since rule 4 forbids
-  raising anything. So if a stage box that feeds the house dies during a 30 dB trade, the music stays
-  30 dB down, and another run can't begin until the box answers or is listed as unplugged. The other
-  choice is to bring a playing path back to its old levels regardless.
+  raising anything. So if a stage box that feeds the house dies during a 30 dB trade, the music
+  stays 30 dB down, and another run can't begin until the box answers or is listed as unplugged. The
+  other choice is to bring a playing path back to its old levels regardless.
 - **May a device round a gain?** PROTOCOL.md says no, so that counts as a refusal. A level on a
   playing path can't be muted while it's tried, so there the rounded gain is heard until it's
   restored, and can break rule 2 or 3 by that much. Preventing that needs each device's step size.
@@ -28,8 +28,8 @@
 - **May a show keep a send from an unplugged device?** Taken as no, so that an output isn't called
   ready with a source missing. But if that send is a fixed cable, its channel can't be changed at
   all: the show can't name it, and the device refuses to drop it.
-- **Should any change by hand stop the load?** Taken as yes, even on a channel that has nothing to do
-  with the show. All the changes then stay muted until it's run again.
+- **Should any change by hand stop the load?** Taken as yes, even on a channel that has nothing to
+  do with the show. All the changes then stay muted until it's run again.
 - **What if the present setup already has a loop, or too much gain?** The load is refused and names
   the path, since its first intermediate routing would break the rule.
 

@@ -95,8 +95,9 @@ in about a second plus its fades.
   path that it doesn't change is never muted.
 - After any number of refusals the old setup really comes back, and only where it has to. A change
   only stays muted if a faulty device is heard in the same place, or the load is stopped.
-- An output is only `unconfirmed` if a channel that feeds it is really in doubt. It isn't `still
-  muted` on the strength of a mute that wasn't confirmed, or while it plays just as it did.
+- An output is only `unconfirmed` if a channel that feeds it is really in doubt.
+- An output isn't `still muted` on the strength of a mute that wasn't confirmed, or if it's known to
+  have its old setup with nothing muted.
 - A device that takes part of a write breaks no rule. Nor does one that rounds a gain, unless that's
   on a playing path (see NOTES.md).
 - The files are read, each round is split among the devices, their answers are gathered, and the

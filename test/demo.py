@@ -93,7 +93,7 @@ def test_festival():
 
 
 def seconds_of_work(show, expected):
-    """The processor time of a load, which a busy machine affects less than the time on the clock."""
+    """A load's processor time, which a busy machine affects less than the time on the clock."""
     before = resource.getrusage(resource.RUSAGE_CHILDREN).ru_utime
     assert load(show) == expected
     return resource.getrusage(resource.RUSAGE_CHILDREN).ru_utime - before
@@ -111,7 +111,7 @@ def test_many_refusals():
     with devices("first.json", *(f"--lock={name}" for name in tracks(0))):
         to_restore = seconds_of_work("second.json", (1, ["unchanged"] * 128))
 
-    assert to_restore < 4 * to_load, f"restoring took {to_restore:.1f} s, and loading {to_load:.1f} s"
+    assert to_restore < 4 * to_load, f"{to_restore:.1f} s to restore, and {to_load:.1f} s to load"
 
 
 test_demo()
