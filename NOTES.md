@@ -1,10 +1,6 @@
 # Notes
 
 ## Open questions
-- **Which devices?** SPEC.md names no maker or protocol. The command speaks a small HTTP protocol of
-  its own, so real equipment needs a bridge to it.
-- **May a show change a level on a playing path?** Taken as yes: the level glides, and is never
-  muted. It counts as an interruption if a level, or the path's total, is -60 dB or less.
 - **What if a playing path would only be that quiet between rounds?** Its levels go down before any
   come up, so trading a large gain between two of them makes a dip. A show whose dip reaches -60 dB
   is refused, and has to be loaded in smaller steps. Raising first would blast the audience.
@@ -12,26 +8,9 @@
   raising anything. So if a stage box that feeds the house dies during a 30 dB trade, the music
   stays 30 dB down, and another run can't begin until the box answers or is listed as unplugged. The
   other choice is to bring a playing path back to its old levels regardless.
-- **May a device round a gain?** PROTOCOL.md says no, so that counts as a refusal. A level on a
-  playing path can't be muted while it's tried, so there the rounded gain is heard until it's
-  restored, and can break rule 2 or 3 by that much. Preventing that needs each device's step size.
-- **How much is restored when a device refuses?** Taken as every change that's heard in the same
-  place as the refused one, on any device, so that no output is left with half of each setup.
-- **What if an output is not ready, unchanged or still muted?** A device that stops answering may or
-  may not have obeyed. Calling its outputs muted could hurt someone, so they're listed as
-  `unconfirmed`, a fourth state that SPEC.md doesn't have.
-- **Is it a failure if a device that the show doesn't need stops answering?** Taken as no. Its
-  outputs are `unchanged`, with a remark to check it, and the exit code can be 0.
-- **Should a run remember the setup from before a stopped load?** Taken as no. So a refusal in a
-  second run restores the first run's mutes, and not the last band's mix. And if another show is
-  loaded instead, what it leaves out stays muted, with no remark. Mending that needs a saved file.
 - **May a show keep a send from an unplugged device?** Taken as no, so that an output isn't called
   ready with a source missing. But if that send is a fixed cable, its channel can't be changed at
   all: the show can't name it, and the device refuses to drop it.
-- **Should any change by hand stop the load?** Taken as yes, even on a channel that has nothing to
-  do with the show. All the changes then stay muted until it's run again.
-- **What if the present setup already has a loop, or too much gain?** The load is refused and names
-  the path, since its first intermediate routing would break the rule.
 
 ## Rules that must always hold
 1. The rig never has an unmuted loop, in whatever order the devices obey.
@@ -43,6 +22,7 @@
 7. The list of outputs tells the truth.
 
 ## Other rules
+- The command speaks only the protocol in PROTOCOL.md, so real equipment needs a bridge to it.
 - A path is any chain of unmuted channels and sends, and its gain is the sum of theirs. So a cut
   before or after a boost doesn't excuse it. A loop counts however low its gain is.
 - Sound that travels through the air, from a speaker to a microphone, isn't part of any path.
@@ -50,19 +30,32 @@
 - A load doesn't begin unless every device can be read, and every path marked as playing plays.
 - A load doesn't begin if the show or the outputs name a channel that no device has, even one on an
   unplugged device, or if a device has an unmuted send from an unknown one that isn't unplugged.
+- A load doesn't begin if the present setup has a loop or too much gain, even for a show that would
+  mend it. The refusal names the path.
+- A show may change a level on a playing path. The level glides, and is never muted. It counts as an
+  interruption if a level, or the path's total, is -60 dB or less.
 - A level on a playing path goes down with the mutes, or up with the fade. So it's the one kind of
   setting that's heard before it's read back. If the fade is held back, the path plays on at its
   lower levels. Its output is listed as `still muted` or `unconfirmed`, or as `unchanged` if nothing
   that feeds it was muted or turned down.
 - A channel that reads back other settings than it was sent has refused them, even if it only took
-  a part of them or rounded a gain.
+  a part of them or rounded a gain. A level on a playing path can't be muted while it's tried, so
+  there a rounded gain is heard until it's restored, and can break rule 2 or 3 by that much.
+- A refusal restores every change that's heard in the same place as the refused one, on any device,
+  so that no output is left with half of each setup.
 - If a device is left with a loop or too much gain that can't be muted, or a playing path that's too
   quiet, the load stops before any round that could make things worse.
 - A device that stops answering, or refuses the old setup too, is unconfirmed. Changes stay muted if
   they could be heard on it or on anything that it feeds, even where they also feed other outputs.
   A device that stops answering doesn't cause a restore.
-- If someone else changes a device, by hand or with another run, the load stops where it is.
+- A device that stops answering may or may not have obeyed. An output that this leaves in doubt is
+  `unconfirmed`, and is never called muted.
+- If a device that the show doesn't need stops answering, its outputs are `unchanged`, with a remark
+  to check it, and the exit code can be 0.
+- If someone else changes a device, by hand or with another run, the load stops where it is, even if
+  that channel has nothing to do with the show. The changes stay muted until it's run again.
 - Ctrl-C, SIGTERM or a closed terminal stops the load after the round that's under way, and restores
   nothing. A second Ctrl-C stops it at once, with no list.
 - Nothing is saved between runs. The old setup is whatever a run finds, including an earlier run's
-  mutes, so a channel that one run left muted stays muted until a show names it.
+  mutes. So a refusal in a second run restores those, and a channel that one run left muted stays
+  muted, with no remark, until a show names it.
