@@ -3,7 +3,7 @@ import json
 import server/scenarios { FakeResponse, PeerRequest, Peers, peer_address }
 import ./device { Receipt, State, Write }
 import ./model
-import ./setup { Setup, SignalPath, device_of }
+import ./setup { Gain, Setup, SignalPath, device_of }
 import ./sketch { sketch }
 
 pub const device_names: List<Text> = ["stage", "desk", "amp"]
@@ -29,11 +29,21 @@ pub const second_band = """
   desk/monitor:-3 < stage/keys
   """
 
+// A smaller rig, with one output. Its music has a total of -20 dB.
+pub const small_pa = """
+  stage/vocal:20
+  desk/music:-30
+  desk/main < stage/vocal desk/music
+  amp/house:10 < desk/main
+  """
+
 pub shared type FakeRig {
   pub channels: Setup = sketch(first_band),
+  pub is_small_pa: Bool = false,
   pub revisions: Map<Text, Text> = Map.of(device_names, name => (name, "booted")),
   pub locked: List<Text> = [],               // channels that refuse a change of gain
   pub deaf: List<Text> = [],                 // channels that ignore one, and don't say so
+  pub cables: List<Text> = [],               // sources whose sends can't be dropped
   pub slips: Map<Text, model.Slip> = Map(),  // how channels mistake their next change of gain
   pub delays_unmuting: Bool = false,         // keep such writes in flight, and answer with an error
   pub in_flight: List<PeerRequest> = [],
@@ -72,6 +82,11 @@ fn FakeRig.write(edit self, request: PeerRequest) -> FakeResponse {
     }
 
     before = copy @channels[name]
+    if @cables.any(source => before.from.has(source) and not channel.from.has(source)) {
+      receipt.refused[own_name] = "that's a fixed cable"
+      continue
+    }
+
     slip = if channel.gain == before.gain { none } else { @slips.swap_remove(name) }
     @channels[name] = if slip is some(how) { model.slipped(before, channel, how) } else { channel }
     @expect_rules()
@@ -92,8 +107,10 @@ pub fn FakeRig.turn_down(edit self, name: Text, is_announced: Bool) {
 }
 
 fn FakeRig.expect_rules(self) {
-  expect model.is_safe(@channels, 30)
+  expect model.is_safe(@channels, if @is_small_pa { 50 } else { 30 })
   expect model.plays(@channels, music)
+  if @is_small_pa { return }
+
   paths = model.open_paths(@channels)
   expect paths.any(path => path.names == ["desk/music", "amp/foyer"])  // No show changes this one.
 
@@ -103,10 +120,17 @@ fn FakeRig.expect_rules(self) {
 }
 
 pub fn rig_json() -> Text {
+  rig_with(["amp/house", "amp/wedge", "amp/foyer"], 30).finish()
+}
+
+pub fn small_pa_json() -> Text {
+  rig_with(["amp/house"], 50).put("unplugged", ["spare"]).finish()
+}
+
+fn rig_with(outputs: List<Text>, max_gain: Gain) -> json.Writer {
   json.object()
     .put("devices", Map.of(device_names, name => (name, Text(peer_address(name)))))
-    .put("outputs", ["amp/house", "amp/wedge", "amp/foyer"])
-    .put("max_gain", 30)
+    .put("outputs", outputs)
+    .put("max_gain", max_gain)
     .put("playing", [music])
-    .finish()
 }

@@ -16,6 +16,15 @@ fn with_rig(scene: fn()) {
   scenarios.run(main, autostart: false, files: [("rig", rig_json), ("show", show_json)], scene)
 }
 
+// The small PA starts with `changes` made to it.
+fn with_small_pa(changes: Str, show: Str, scene: fn()) {
+  Peers.is_small_pa = true
+  Peers.channels = sketch("{fake_rig.small_pa}\n{changes}")
+  rig_json = fake_rig.small_pa_json()
+  show_json = json.encode(sketch(show))
+  scenarios.run(main, autostart: false, files: [("rig", rig_json), ("show", show_json)], scene)
+}
+
 // Expects the command to change nothing, and returns the reason that it gives.
 fn refusal() -> Text {
   before = copy Peers.channels
@@ -112,6 +121,43 @@ test "a source that can't be seen has to be declared unplugged" {
     expect refusal().starts_with("desk/echo hears rack/reverb, which no device has")
     write_file("rig", fake_rig.rig_json().replace(`"playing"`, `"unplugged":["rack"],"playing"`))
     expect run_command("rig show").exit_code == 0
+  })
+}
+
+const cabled_house = "amp/house:10 < desk/main spare/out"
+
+test "a channel with a fixed cable from an unplugged device can be changed" {
+  Peers.cables = ["spare/out"]
+  (show, line) = each(
+    ("amp/house:6 < desk/main spare/out", "amp/house  ready  without spare\n"),
+    ("amp/house:6 < desk/main !spare/out", "amp/house  ready\n"),
+  )
+  with_small_pa(cabled_house, show, () => {
+    expect run_command("rig show") == CommandResult { stdout: line }
+    expect Peers.channels == sketch("{fake_rig.small_pa}\n{show}")
+  })
+}
+
+test "a show can't add a send from an unplugged device" {
+  show = "desk/main < stage/vocal desk/music {each("", "!")}spare/out"
+  with_small_pa(cabled_house, show, () => {
+    expect refusal() == "the show names spare/out, which no device has"
+  })
+}
+
+test "an unplugged device has no channel to load, list or play" {
+  rig = `{"devices": {}, "outputs": [], "max_gain": 50, "unplugged": ["spare"]}`
+  scenarios.run(main, autostart: false, files: [("rig", rig), ("show", `{}`)], () => {
+    expect run_command("rig show --dry-run") == CommandResult { stdout: "nothing to change\n" }
+
+    write_file("show", `{"spare/out": {"gain": -6, "muted": true}}`)
+    expect refusal() == "the show names spare/out, which no device has"
+
+    write_file("show", `{}`)
+    write_file("rig", rig.replace("[]", `["spare/out"]`))
+    expect refusal() == "the rig file lists the output spare/out, which no device has"
+    write_file("rig", rig.replace("[]", `[], "playing": [["spare/out"]]`))
+    expect refusal() == "the present setup breaks a path that's marked as playing, at spare/out"
   })
 }
 
