@@ -113,7 +113,7 @@ pub fn feeders(setups: [Setup], end: Text) -> List<Text> {
   while at < names.size {
     for channels in setups {
       for source, send in channels[names[at]].from {
-        if not send.muted { names.push_unique(source) }
+        if not send.muted and channels.has(source) { names.push_unique(source) }
       }
     }
 

@@ -1,6 +1,7 @@
 import ./bench { Bench, Mishaps, Refusal, Refusals, RoundNumber, Silence, Silences, Tweaks }
+import ./changeover { Objection }
 import ./model
-import ./setup { Channel, Gain }
+import ./setup { Channel, Gain, Send }
 
 fn two_zones(show: Str) -> Bench {
   bench.sketched_bench(
@@ -158,6 +159,70 @@ test "an output that's unchanged says so if a mute keeps the show from it" (
     if is_kept_from_show_by_a_mute(rig, output) { expect line.contains("has mutes on") }
     if line.contains("has mutes on") { expect has_a_mute(rig, output) }
   }
+}
+
+// Devices that the rig doesn't have. The rig file lists all but the last as unplugged.
+type Absent = spare | rack | unlisted
+
+// A send from one of them, as it is and as the show has it.
+data Cable { device: Absent, into: model.Spot, before: CableSend?, after: CableSend? }
+data CableSend { trim: model.Trim, muted: Bool }
+type Cables = List<Cable> where 1 <= it.size <= 3
+
+fn patch(edit channel: Channel, source: Text, send: CableSend?) {
+  channel.from.swap_remove(source)
+  if send is some(kept) {
+    channel.from[source] = Send { gain: kept.trim.gain, muted: kept.muted }
+  }
+}
+
+test "a show may keep a send that's silent, and a ready output says what it lacks" (
+  first: Tweaks,
+  second: Tweaks,
+  cables: Cables,
+) {
+  var rig = bench.generated_bench(first, second, false)
+  rig.rules.unplugged = ["rack", "spare", "rack"]
+  for cable in cables {
+    source = "{cable.device.name}/out"
+    patch(edit rig.original[cable.into.name_in_rig], source, cable.before)
+    patch(edit rig.wanted[cable.into.name_in_rig], source, cable.after)
+  }
+
+  rig.actual = rig.original
+  is_added = rig.wanted.any((name, channel) => {
+    channel.from.any(
+      (source, _) => source.ends_with("/out") and not rig.original[name].from.has(source)
+    )
+  })
+
+  if hears_unlisted(rig.original) {
+    expect rig.run() fails Objection.unknown_source(_, "unlisted/out")
+  } else if is_added or hears_unlisted(rig.wanted) {
+    expect rig.run() fails Objection.unknown_channel(_)
+  } else {
+    progress = rig.run()
+    expect rig.actual == rig.wanted
+    for output, _ in rig.actual {
+      line = line_for(progress, output)
+      missed = ["rack", "spare"].filter(
+        device => line.contains("ready") and would_hear(rig, output, device)
+      )
+      expect (line.trim().cut_text("without ").1 else "") == missed.join(", ")
+    }
+  }
+}
+
+fn hears_unlisted(channels: Setup) -> Bool {
+  channels.any((_, channel) => channel.from.get("unlisted/out")?.muted == false)
+}
+
+// Whether the device would be heard at the output, if it were plugged in.
+fn would_hear(rig: Bench, output: Text, device: Str) -> Bool {
+  var channels = copy rig.actual
+  channels["{device}/out"] = Channel {}
+  model.open_paths(channels)
+    .any(path => path.names[0] == "{device}/out" and path.names.last() == output)
 }
 
 fn line_for(progress: Changeover, output: Text) -> Text {
