@@ -8,9 +8,9 @@
   raising anything. So if a stage box that feeds the house dies during a 30 dB trade, the music
   stays 30 dB down, and another run can't begin until the box answers or is listed as unplugged. The
   other choice is to bring a playing path back to its old levels regardless.
-- **May a show keep a send from an unplugged device?** Taken as no, so that an output isn't called
-  ready with a source missing. But if that send is a fixed cable, its channel can't be changed at
-  all: the show can't name it, and the device refuses to drop it.
+- **May a show mute a send that's open now, from a device that the rig file doesn't list at all?**
+  Taken as no. The show may name it, but the present setup is refused first, since a loop could pass
+  through that device unseen. Listing the device as unplugged lets the load begin.
 
 ## Rules that must always hold
 1. The rig never has an unmuted loop, in whatever order the devices obey.
@@ -28,8 +28,8 @@
 - Sound that travels through the air, from a speaker to a microphone, isn't part of any path.
 - A gain is from -1000 to 1000 dB, with at most two decimal places.
 - A load doesn't begin unless every device can be read, and every path marked as playing plays.
-- A load doesn't begin if the show or the outputs name a channel that no device has, even one on an
-  unplugged device, or if a device has an unmuted send from an unknown one that isn't unplugged.
+- A load doesn't begin if the show sets, or the outputs list, a channel that no device has, even one
+  on an unplugged device, or if a device has an unmuted send from an unknown one that isn't unplugged.
 - A load doesn't begin if the present setup has a loop or too much gain, even for a show that would
   mend it. The refusal names the path.
 - A show may change a level on a playing path. The level glides, and is never muted. It counts as an

@@ -38,11 +38,14 @@ A show ([demo/second-band.json](demo/second-band.json)) gives each channel a `ga
 `muted`, and its sends in `from`, each with its own `gain` and `muted`. What's left out of a channel
 is 0 dB, unmuted and no sends. A channel that's left out of the show stays as it is.
 
+A show may only name a send whose source no device has if the channel has that send already, and
+either the show mutes it or its device is listed as `unplugged`. So a dead cable can stay.
+
 ## The list of outputs
 
 | State | What it means |
 |-|-|
-| `ready` | It and all that feeds it have been read back with the show's settings |
+| `ready` | It and all that feeds it have been read back with the show's settings. The line adds `without spare` if the unplugged device `spare` would be heard there |
 | `unchanged` | It has the setup that this run found. The line says so if the show wanted another, and names any mutes that the show would have lifted, and any device feeding it that no longer answers |
 | `still muted` | A change that feeds it hasn't been faded up. Paths that don't change still play, and so may its other changes |
 | `unconfirmed` | A device is in an unknown or wrong state, so the output may be sounding |

@@ -60,7 +60,7 @@ pub Objection is Shown {
 }
 
 pub type Changeover {
-  rules: Rules,
+  pub readonly rules: Rules,
   playing_from: Map<Text, Set<Text>>,
   pub readonly original: Setup,
   pub readonly wanted: Setup,
@@ -141,8 +141,12 @@ pub fn Changeover.new(present: Setup, show: Setup, rules: Rules) -> Changeover {
       wanted.get(other) == if _rest.has(other) { before } else { show.get(other) else before }
     }
 
-    for used in [name] + channel.from.keys() {
-      if not present.has(used) { fail Objection.unknown_channel(used) }
+    existing = present.get(name) else fail Objection.unknown_channel(name)
+    for source, send in channel.from {
+      // A device may be unable to drop such a send, as when it's a fixed cable.
+      is_silent = send.muted or rules.unplugged.has(device_of(source))
+      may_stay = is_silent and existing.from.has(source)
+      if not present.has(source) and not may_stay { fail Objection.unknown_channel(source) }
     }
 
     wanted[name] = channel

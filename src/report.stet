@@ -9,13 +9,13 @@ import ./setup { Setup, device_of }
 
 // `lost` names the devices that feed the output, and may have changed since they were last read.
 pub type Outcome =
-  | ready
+  | ready(without: List<Text>)                      // These unplugged devices would be heard there.
   | untouched(lost: List<Text>)                     // The show changes nothing that feeds it.
   | as_before(muted: List<Text>, lost: List<Text>)  // It does, but the output has its old setup.
   | still_muted(waiting: List<Text>)
   | unconfirmed(in_doubt: List<Text>)
 
-pub fn Outcome.is_as_shown(self) -> Bool { self is :ready | :untouched(_) }
+pub fn Outcome.is_as_shown(self) -> Bool { self is :ready(_) | :untouched(_) }
 
 // Who feeds whom, worked out once for all the outputs.
 data Routings { original: Routing, wanted: Routing, possible: Routing, audible: Routing }
@@ -39,7 +39,7 @@ pub fn outcomes(progress: Changeover, outputs: [Text]) -> Map<Text, Outcome> {
 
 spec fn is_true(said: Outcome, progress: Changeover, output: Text) -> Bool {
   match said {
-    :ready => is_fed_as_in(progress, progress.wanted, output)
+    :ready(_) => is_fed_as_in(progress, progress.wanted, output)
     :untouched(_) | :as_before(_, _) => is_fed_as_in(progress, progress.original, output)
     :still_muted(_) => hears_only_goals(progress, output)
     :unconfirmed(_) => true
@@ -88,7 +88,7 @@ fn outcome(progress: Changeover, routings: Routings, output: Text) -> Outcome {
   after = feeders(progress, routings.wanted, output)
   lost = after.filter(name => progress.lost.has(device_of(name)))
   if lost.is_empty() and after.all(name => progress.is_settled_at(name, progress.wanted[name])) {
-    return :ready
+    return :ready(unplugged_devices(progress, routings.audible, output))
   }
 
   // The old setup is whatever this run found, so these mutes may be an earlier run's.
@@ -106,6 +106,13 @@ fn outcome(progress: Changeover, routings: Routings, output: Text) -> Outcome {
 
   if is_as_before { return :as_before(muted, lost_devices(progress, before)) }
   :unconfirmed(if exposed.is_empty() { lost } else { exposed })
+}
+
+// The unplugged devices that would be heard at the output, in the rig file's order.
+fn unplugged_devices(progress: Changeover, audible: Routing, output: Text) -> List<Text> {
+  absent = audible.upstream([output]).filter(name => not progress.present.has(name))
+  listed = Set.of(progress.rules.unplugged).keys()
+  listed.filter(device => absent.any(name => device_of(name) == device))
 }
 
 fn lost_devices(progress: Changeover, names: [Text]) -> List<Text> {
@@ -191,8 +198,9 @@ pub fn format(results: Map<Text, Outcome>, present: Setup) -> Text {
 fn describe(result: Outcome, is_muted: Bool) -> (Text, List<Text>) {
   var remarks = List<Text>()
   state = match result {
-    :ready => {
+    :ready(without) => {
       if is_muted { remarks.push("muted, as the show says") }
+      if not without.is_empty() { remarks.push("without {some_of(without)}") }
       "ready"
     }
     :untouched(_) => {

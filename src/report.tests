@@ -59,6 +59,12 @@ test "a mute that wasn't confirmed doesn't count, even once its change is given 
   expect rig.actual == rig.original
 }
 
+test "unplugged devices are named in the rig file's order, even if the show leaves them out" {
+  var rig = bench.sketched_bench("a\nb < a p/1 q/1 q/2 r/1 s/1 !t/1\nc < b", "a:3")
+  rig.rules.unplugged = ["t", "s", "r", "q", "p"]
+  expect line_for(rig.run(), "c") == "c  ready  without s, r, q and 1 more\n"
+}
+
 expect some_of(["a", "b", "c"]) == "a, b, c"
 expect some_of(["a", "b", "c", "d", "e"]) == "a, b, c and 2 more"
 
@@ -93,7 +99,7 @@ fn expect_true_list(edit rig: Bench) {
     is_old = rig.is_fed_as_in(output, rig.original)
     is_new = rig.is_fed_as_in(output, rig.wanted)
     match result {
-      :ready => {
+      :ready(_) => {
         expect is_new and not is_old
         expect not model.feeders([rig.wanted], output).any(name => rig.is_silent(name))
       }
