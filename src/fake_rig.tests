@@ -37,6 +37,9 @@ pub const small_pa = """
   amp/house:10 < desk/main
   """
 
+// The device only answers that many more requests. It may still obey the one after them.
+pub data Outage { device: Text, answers: Int, obeys: Bool }
+
 pub shared type FakeRig {
   pub channels: Setup = sketch(first_band),
   pub is_small_pa: Bool = false,
@@ -46,20 +49,31 @@ pub shared type FakeRig {
   pub cables: List<Text> = [],               // sources whose sends can't be dropped
   pub slips: Map<Text, model.Slip> = Map(),  // how channels mistake their next change of gain
   pub delays_unmuting: Bool = false,         // keep such writes in flight, and answer with an error
+  pub outage: Outage? = none,
   pub in_flight: List<PeerRequest> = [],
   pub fades: List<Moment> = [],  // when each write with a fade arrived
 }
 
 pub FakeRig is Peers {
   fn respond(edit self, request: PeerRequest) -> FakeResponse {
-    if request.route == ["POST", "channels"] { return @write(request) }
+    if copy @outage is some(outage) and outage.device == request.peer {
+      @outage = Outage { ..outage, answers: outage.answers - 1 }
+      if outage.answers == 0 and outage.obeys { _ = @answer(request) }
+      if outage.answers <= 0 { return FakeResponse { status: 0 } }
+    }
 
-    expect request.route == ["GET", "channels"]
-    prefix = "{request.peer}/"
-    own = @channels.filter_map((name, channel) => (Text(try name.strip_prefix(prefix)), channel))
-    state = State { revision: @revisions[request.peer], channels: Map.of_pairs(own) }
-    FakeResponse { body: json.encode(state) }
+    @answer(request)
   }
+}
+
+fn FakeRig.answer(edit self, request: PeerRequest) -> FakeResponse {
+  if request.route == ["POST", "channels"] { return @write(request) }
+
+  expect request.route == ["GET", "channels"]
+  prefix = "{request.peer}/"
+  own = @channels.filter_map((name, channel) => (Text(try name.strip_prefix(prefix)), channel))
+  state = State { revision: @revisions[request.peer], channels: Map.of_pairs(own) }
+  FakeResponse { body: json.encode(state) }
 }
 
 fn FakeRig.write(edit self, request: PeerRequest) -> FakeResponse {

@@ -4,7 +4,7 @@ import tasks
 import server/scenarios {
   CommandResult, Peers, peer_address, run_command, set_peer, start_command, wait, write_file,
 }
-import ./fake_rig { FakeRig, first_band, second_band }
+import ./fake_rig { FakeRig, Outage, first_band, second_band }
 import ./model
 import ./sketch { sketch }
 
@@ -354,6 +354,16 @@ test "an output that plays just as it did isn't called muted" {
     expect Peers.channels == sketch("{first_band}\n!desk/monitor:-3 < stage/keys")
     expect process.stdout().lines()[2]
       == "amp/foyer  unchanged    has the old setup, not the show's"
+  })
+}
+
+test "an output that plays its whole mix isn't called muted while a write is in doubt" {
+  obeys = each(true, false)
+  Peers.outage = Outage { device: "desk", answers: 3, obeys }  // It's read, claimed and read again.
+  with_small_pa("stage/keys", "desk/main < stage/vocal desk/music !stage/keys", () => {
+    result = run_command("rig show")
+    expect result.exit_code == 1 and Peers.channels["desk/main"].from.has("stage/keys") == obeys
+    expect result.stdout == "amp/house  unconfirmed  may be sounding: check desk/main\n"
   })
 }
 
