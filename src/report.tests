@@ -91,6 +91,28 @@ test "the list tells the truth after partial writes, rounded gains and Ctrl-C" (
   expect_true_list(edit rig)
 }
 
+// The show's changes are often ones that can't be heard, and the load never finishes.
+test "an output is only called muted if it's missing something" (
+  first: Tweaks,
+  muted: model.Spot,
+  change: model.Tweak,
+) {
+  var rig = bench.generated_bench(first, [], false)
+  rig.original[muted.name_in_rig].muted = true
+  rig.actual = rig.original
+  rig.wanted = rig.original
+  model.apply(edit rig.wanted, change)
+  if not model.is_safe(rig.wanted, rig.rules.limit) { return }
+
+  round: RoundNumber = each(0, 1, 2)
+  match each(none, bench.Device.stage, :desk, :amp) {
+    none => rig.stop = round
+    some(device) => rig.silences = [Silence { device, round, obeys: each(true, false) }]
+  }
+
+  expect_true_list(edit rig)
+}
+
 fn expect_true_list(edit rig: Bench) {
   progress = rig.run()
   is_finished = rig.stop != rig.rounds.size and not rig.is_halted
@@ -109,6 +131,7 @@ fn expect_true_list(edit rig: Bench) {
         expect hears_only(rig, output, rig.goals()) and not waiting.is_empty()
         expect not is_old or has_a_mute(rig, output)
         expect is_sound_certain(rig, output)
+        expect is_missing_something(rig, output)
         for name in waiting { expect feeders.has(name) and may_miss_goal(rig, name) }
       }
       :unconfirmed(in_doubt) => {
@@ -264,6 +287,25 @@ fn hears_only(rig: Bench, output: Text, channels: Setup) -> Bool {
   possible.filter(path => path.names.last() == output).all(path => {
     allowed.any(known => known.names == path.names and known.gain >= path.gain)
   })
+}
+
+// The output doesn't play all that it did, or has something waiting to be faded up. If it's muted
+// itself, that may be anything that feeds it.
+fn is_missing_something(rig: Bench, output: Text) -> Bool {
+  goals = rig.goals()
+  ends = if rig.actual[output].muted {
+    model.feeders(rig.possible_setups() + [goals], output)
+  } else {
+    [output]
+  }
+
+  heard = model.open_paths(rig.actual).map(path => path.names)
+  model.open_paths(rig.original)
+      .any(path => path.names.last() == output and not heard.has(path.names))
+    or model.open_paths(goals).any(path => {
+      ends.has(path.names[path.names.size - 1])
+        and not model.is_no_quieter(rig.actual, goals, path.names)
+    })
 }
 
 // The output plays the same, whichever of the writes in flight have landed.
