@@ -50,6 +50,8 @@
   A device that stops answering doesn't cause a restore.
 - A device that stops answering may or may not have obeyed. An output that this leaves in doubt is
   `unconfirmed`, and is never called muted.
+- An output that plays all that it did, and has nothing waiting to be faded up, is never
+  `still muted`. A change behind a mute that stays isn't waiting to be heard at a live output.
 - If a device that the show doesn't need stops answering, its outputs are `unchanged`, with a remark
   to check it, and the exit code can be 0.
 - If someone else changes a device, by hand or with another run, the load stops where it is, even if

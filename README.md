@@ -47,8 +47,8 @@ either the show mutes it or its device is listed as `unplugged`. So a dead cable
 |-|-|
 | `ready` | It and all that feeds it have been read back with the show's settings. The line adds `without spare` if the unplugged device `spare` would be heard there |
 | `unchanged` | It has the setup that this run found. The line says so if the show wanted another, and names any mutes that the show would have lifted, and any device feeding it that no longer answers |
-| `still muted` | A change that feeds it hasn't been faded up. Paths that don't change still play, and so may its other changes |
-| `unconfirmed` | A device is in an unknown or wrong state, so the output may be sounding |
+| `still muted` | It doesn't play all that it did, or a change that feeds it hasn't been faded up. Paths that don't change still play, and so may its other changes |
+| `unconfirmed` | A device is in an unknown or wrong state, or a change is unfinished and nothing is missing from the output, so it may be sounding |
 
 The exit code is 0 if the whole show is loaded, 1 if it isn't, 2 if nothing was changed because the
 load couldn't begin, and 3 if the list couldn't be printed. After Ctrl-C, or once a faulty device is
@@ -98,9 +98,11 @@ in about a second plus its fades.
   path that it doesn't change is never muted.
 - After any number of refusals the old setup really comes back, and only where it has to. A change
   only stays muted if a faulty device is heard in the same place, or the load is stopped.
-- An output is only `unconfirmed` if a channel that feeds it is really in doubt.
+- An output is only `unconfirmed` if a channel that feeds it is really in doubt, or has an unfinished
+  change that keeps nothing from the output.
 - An output isn't `still muted` on the strength of a mute that wasn't confirmed, or if it's known to
-  have its old setup with nothing muted.
+  have its old setup with nothing muted, or if it plays all that it did and has nothing waiting to
+  be faded up.
 - A device that takes part of a write breaks no rule. Nor does one that rounds a gain, unless that's
   on a playing path (see NOTES.md).
 - The files are read, each round is split among the devices, their answers are gathered, and the

@@ -391,10 +391,7 @@ spec fn Changeover.is_trusted(self, device: Str) -> Bool {
   not @lost.has(device) and every name in @stuck { device_of(name) != device }
 }
 
-// The links that may be patched now, or will be.
-pub fn Changeover.possible_routing(self) -> Routing { Routing.of([@present, @unsettled, @goals()]) }
-
-fn Changeover.goals(self) -> Setup {
+pub fn Changeover.goals(self) -> Setup {
   claim every name, _ in @present { result.get(name) == @goal(name) }
 
   Map.of(@present.keys(), name => (name, @goal(name)))

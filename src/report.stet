@@ -2,6 +2,7 @@
 import unicode
 import ./changeover { Changeover }
 import ./holding
+import ./missing
 import ./muting
 import ./routing { Routing, is_route }
 import ./safety
@@ -25,15 +26,16 @@ pub fn outcomes(progress: Changeover, outputs: [Text]) -> Map<Text, Outcome> {
     result.get(output) is some(said) and is_true(said, progress, output)
   }
 
+  goals = progress.goals()
   routings = Routings {
     original: Routing.of([progress.original]),
     wanted: Routing.of([progress.wanted]),
-    possible: progress.possible_routing(),
+    possible: Routing.of([progress.present, progress.unsettled, goals]),
     audible: holding.audible_routing(progress.present, progress.unsettled),
   }
 
   var results = Map<Text, Outcome>()
-  for output in outputs { results[output] = outcome(progress, routings, output) }
+  for output in outputs { results[output] = outcome(progress, goals, routings, output) }
   results
 }
 
@@ -72,7 +74,7 @@ spec fn hears_only_goals(progress: Changeover, output: Text) -> Bool {
   }
 }
 
-fn outcome(progress: Changeover, routings: Routings, output: Text) -> Outcome {
+fn outcome(progress: Changeover, goals: Setup, routings: Routings, output: Text) -> Outcome {
   proved require routings.original.covers(progress.original),
     routings.wanted.covers(progress.wanted)
   proved require holding.has_live_links(routings.audible, progress.present)
@@ -97,15 +99,28 @@ fn outcome(progress: Changeover, routings: Routings, output: Text) -> Outcome {
   })
 
   exposed = exposed_feeders(progress, routings.audible, output)
-  waiting = feeders(progress, routings.possible, output)
-    .filter(name => not progress.is_settled_at(name, progress.goal(name)))
+  possible = feeders(progress, routings.possible, output)
+  waiting = possible.filter(name => not progress.is_settled_at(name, goals[name]))
   plays_as_before = is_as_before and muted.is_empty()
-  if exposed.is_empty() and not waiting.is_empty() and not plays_as_before {
+  if exposed.is_empty()
+      and not waiting.is_empty()
+      and not plays_as_before
+      and is_held_back(progress, goals, output, possible) {
     return :still_muted(waiting)
   }
 
   if is_as_before { return :as_before(muted, lost_devices(progress, before)) }
-  :unconfirmed(if exposed.is_empty() { lost } else { exposed })
+  if not exposed.is_empty() { return :unconfirmed(exposed) }
+  :unconfirmed(if waiting.is_empty() { lost } else { waiting })
+}
+
+// Whether the output doesn't play all that it did, or has something waiting to be faded up.
+fn is_held_back(progress: Changeover, goals: Setup, output: Text, sources: [Text]) -> Bool {
+  // A live output only waits for what it will play, but a muted one waits for all that feeds it.
+  ends: List<Text> = if progress.present[output].muted { copy sources } else { [output] }
+  missing.has_silenced_path(progress.present, progress.original, [output])
+    or missing.has_silenced_path(progress.present, goals, ends)
+    or missing.has_lower_level(progress.present, goals, ends)
 }
 
 // The unplugged devices that would be heard at the output, in the rig file's order.

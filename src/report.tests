@@ -131,13 +131,16 @@ fn expect_true_list(edit rig: Bench) {
         expect hears_only(rig, output, rig.goals()) and not waiting.is_empty()
         expect not is_old or has_a_mute(rig, output)
         expect is_sound_certain(rig, output)
-        expect is_missing_something(rig, output)
+        expect rig.possible_setups().any(setup => is_missing_something(rig, setup, output))
         for name in waiting { expect feeders.has(name) and may_miss_goal(rig, name) }
       }
       :unconfirmed(in_doubt) => {
         expect not is_old and not in_doubt.is_empty()
+        may_be_whole =
+          rig.possible_setups().any(setup => not is_missing_something(rig, setup, output))
         for name in in_doubt {
           expect feeders.has(name)
+          if may_be_whole and may_miss_goal(rig, name) { continue }
           expect may_sound_wrong(rig, name) or (is_new and rig.is_silent(name))
           if is_finished { expect rig.is_silent(name) or rig.stuck.has(name) }
         }
@@ -289,23 +292,17 @@ fn hears_only(rig: Bench, output: Text, channels: Setup) -> Bool {
   })
 }
 
-// The output doesn't play all that it did, or has something waiting to be faded up. If it's muted
-// itself, that may be anything that feeds it.
-fn is_missing_something(rig: Bench, output: Text) -> Bool {
+// In that setup, the output doesn't play all that it did, or has something waiting to be faded up.
+// If it's muted itself, that may be anything that feeds it.
+fn is_missing_something(rig: Bench, setup: Setup, output: Text) -> Bool {
   goals = rig.goals()
-  ends = if rig.actual[output].muted {
-    model.feeders(rig.possible_setups() + [goals], output)
-  } else {
-    [output]
-  }
-
-  heard = model.open_paths(rig.actual).map(path => path.names)
-  model.open_paths(rig.original)
-      .any(path => path.names.last() == output and not heard.has(path.names))
-    or model.open_paths(goals).any(path => {
-      ends.has(path.names[path.names.size - 1])
-        and not model.is_no_quieter(rig.actual, goals, path.names)
-    })
+  feeders = model.feeders(rig.possible_setups() + [goals], output)
+  ends = if setup[output].muted { feeders } else { [output] }
+  had = model.open_paths(rig.original).filter(path => path.names.last() == output)
+  wanted = model.open_paths(goals).filter(path => ends.has(path.names[path.names.size - 1]))
+  heard = model.open_paths(setup).map(path => path.names)
+  had.any(path => not heard.has(path.names))
+    or wanted.any(path => not model.is_no_quieter(setup, goals, path.names))
 }
 
 // The output plays the same, whichever of the writes in flight have landed.
