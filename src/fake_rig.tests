@@ -7,7 +7,7 @@ import ./setup { Gain, Setup, SignalPath, device_of }
 import ./sketch { sketch }
 
 pub const device_names: List<Text> = ["stage", "desk", "amp"]
-const music: SignalPath = ["desk/music", "desk/main", "amp/house"]
+pub const music: SignalPath = ["desk/music", "desk/main", "amp/house"]
 
 pub const first_band = """
   stage/vocal:20
@@ -45,12 +45,14 @@ pub shared type FakeRig {
   pub is_small_pa: Bool = false,
   pub revisions: Map<Text, Text> = Map.of(device_names, name => (name, "booted")),
   pub locked: List<Text> = [],               // channels that refuse a change of gain
+  pub max_gains: Map<Text, Gain> = Map(),    // what channels refuse to go above
   pub deaf: List<Text> = [],                 // channels that ignore one, and don't say so
   pub cables: List<Text> = [],               // sources whose sends can't be dropped
   pub slips: Map<Text, model.Slip> = Map(),  // how channels mistake their next change of gain
   pub delays_unmuting: Bool = false,         // keep such writes in flight, and answer with an error
   pub outage: Outage? = none,
   pub in_flight: List<PeerRequest> = [],
+  pub history: List<Setup> = [],  // the rig after each change to a channel
   pub fades: List<Moment> = [],  // when each write with a fade arrived
 }
 
@@ -95,6 +97,11 @@ fn FakeRig.write(edit self, request: PeerRequest) -> FakeResponse {
       continue
     }
 
+    if @max_gains.get(name) is some(most) and channel.gain > most {
+      receipt.refused[own_name] = "the gain is out of range"
+      continue
+    }
+
     before = copy @channels[name]
     if @cables.any(source => before.from.has(source) and not channel.from.has(source)) {
       receipt.refused[own_name] = "that's a fixed cable"
@@ -103,6 +110,7 @@ fn FakeRig.write(edit self, request: PeerRequest) -> FakeResponse {
 
     slip = if channel.gain == before.gain { none } else { @slips.swap_remove(name) }
     @channels[name] = if slip is some(how) { model.slipped(before, channel, how) } else { channel }
+    @history.push(@channels)
     @expect_rules()
   }
 

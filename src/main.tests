@@ -6,6 +6,7 @@ import server/scenarios {
 }
 import ./fake_rig { FakeRig, Outage, first_band, second_band }
 import ./model
+import ./setup { Decibels, SignalPath }
 import ./sketch { sketch }
 
 with scenarios, Peers = FakeRig {}
@@ -121,6 +122,56 @@ test "a source that can't be seen has to be declared unplugged" {
     expect refusal().starts_with("desk/echo hears rack/reverb, which no device has")
     write_file("rig", fake_rig.rig_json().replace(`"playing"`, `"unplugged":["rack"],"playing"`))
     expect run_command("rig show").exit_code == 0
+  })
+}
+
+const traded = "desk/music:0\ndesk/main:-30 < stage/vocal desk/music\nstage/vocal:30"
+
+fn expect_always_between(low: Decibels, high: Decibels, path: SignalPath) {
+  for channels in Peers.history {
+    expect model.open_paths(channels).any(open => open.names == path and low <= open.gain <= high)
+  }
+}
+
+test "the music stays up through a trade" {
+  with_small_pa("", traded, () => {
+    expect run_command("rig show") == CommandResult { stdout: "amp/house  ready\n" }
+    expect Peers.channels == sketch("{fake_rig.small_pa}\n{traded}")
+    expect_always_between(-23, -20, fake_rig.music)
+  })
+}
+
+test "the music stays up if a trade is refused halfway, and the old setup comes back" {
+  Peers.max_gains["desk/music"] = -10
+  with_small_pa("", traded, () => {
+    result = run_command("rig show")
+    expect result.stdout == "amp/house  unchanged  has the old setup, not the show's\n"
+    expect result.exit_code == 1 and Peers.channels == sketch(fake_rig.small_pa)
+    expect_always_between(-23, -20, fake_rig.music)
+  })
+}
+
+test "the music stays up whenever the stage box dies, and a second run finishes the trade" {
+  Peers.outage = Outage { device: "stage", answers: each(0..=42), obeys: each(true, false) }
+  with_small_pa("", traded, () => {
+    result = run_command("rig show")
+    expect_always_between(-23, -20, fake_rig.music)
+    loaded = sketch("{fake_rig.small_pa}\n{traded}")
+    if result.exit_code == 0 { expect Peers.channels == loaded }
+    if result.stdout.contains("still muted") { expect Peers.channels["stage/vocal"].muted }
+
+    Peers.outage = none
+    expect run_command("rig show").exit_code == 0 and Peers.channels == loaded
+  })
+}
+
+test "a trade of 45 dB is loaded, with a microphone open at the limit" {
+  show = "desk/music:-25\ndesk/main:-45 < stage/vocal desk/music\namp/house:50 < desk/main"
+  with_small_pa("stage/vocal:40", show, () => {
+    expect simulate(only: [], () => run_command("rig show"))
+      == CommandResult { stdout: "amp/house  ready\n" }
+    expect_always_between(-23, -20, fake_rig.music)
+    expect_always_between(42, 50, ["stage/vocal", "desk/main", "amp/house"])
   })
 }
 
