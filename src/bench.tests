@@ -1,7 +1,7 @@
 // Runs a changeover on plain values, a write at a time, and expects the rules to hold after each.
 import ./changeover { Changeover, Round, Rules }
 import ./model { Tweak }
-import ./setup { Channel, Setup, SignalPath }
+import ./setup { Channel, Decibels, Gain, Setup, SignalPath }
 import ./sketch { sketch }
 
 pub type Tweaks = List<Tweak> where it.size <= 8
@@ -33,10 +33,12 @@ pub data Bench {
   silences: Silences = [],
   refusals: Refusals = [],
   mishaps: Mishaps = [],
-  stop: RoundNumber? = none,    // Ctrl-C comes before this round.
-  given_up: Set<Text> = Set(),  // changes that should be restored, after the refusals so far
-  stuck: Set<Text> = Set(),     // channels that have refused while they were being restored
-  rounds: List<Round> = [],     // those that are over
+  stop: RoundNumber? = none,      // Ctrl-C comes before this round.
+  head_start: Size = 0,           // The rounds and writes above are counted after this many rounds.
+  misrounded: Set<Text> = Set(),  // channels that have rounded a gain
+  given_up: Set<Text> = Set(),    // changes that should be restored, after the refusals so far
+  stuck: Set<Text> = Set(),       // channels that have refused while they were being restored
+  rounds: List<Round> = [],       // those that are over
   is_halted: Bool = false,
   in_flight: Map<Text, InFlight> = Map(),
 }
@@ -72,6 +74,72 @@ pub fn generated_bench(first: Tweaks, second: Tweaks, is_playing: Bool) -> Bench
   Bench { original, wanted, rules, actual: original }
 }
 
+// One of a trading bench's twelve levels is set to this many decibels, and hundredths.
+pub data Move { level: LevelNumber, whole: WholeDecibels, hundredths: Hundredths? }
+type LevelNumber = Int where 0 <= it <= 11
+type WholeDecibels = Int where -11 <= it <= 20
+type Hundredths = Int where 0 <= it <= 99
+type Moves = List<Move> where 3 <= it.size <= 8
+
+// A show that moves many levels at once. The two zones may be linked, or have nothing in common.
+pub data Trades {
+  first: Moves,
+  second: Moves,
+  is_linked: Bool,
+  playing: [Bool; 3],
+  head_start: HeadStart,
+}
+
+type HeadStart = Int where 0 <= it <= 24
+
+// The gain limit is as low as the two setups allow.
+pub fn trading_bench(trades: Trades) -> Bench {
+  link = if trades.is_linked { "" } else { "!" }
+  start = sketch("""
+    stage/mic
+    stage/keys
+    desk/bus < stage/mic {link}stage/keys
+    desk/main < {link}stage/mic stage/keys
+    amp/left < desk/main
+    amp/wedge < desk/bus
+    """)
+  var playing: List<SignalPath> = [["stage/keys", "desk/main", "amp/left"]]
+  if trades.playing[0] { playing.push(["stage/mic", "desk/bus", "amp/wedge"]) }
+  if trades.playing[1] and trades.is_linked {
+    playing.push(["stage/keys", "desk/bus", "amp/wedge"])
+  }
+
+  if trades.playing[2] { playing.push(["desk/main", "amp/left"]) }
+
+  original = moved(start, trades.first)
+  wanted = moved(original, trades.second)
+  gains = (model.open_paths(original) + model.open_paths(wanted)).map(path => path.gain)
+  limit = Gain.of(gains.max() else 0) else panic("five levels add up to a gain")
+  Bench {
+    original,
+    wanted,
+    rules: Rules { limit, playing },
+    actual: original,
+    head_start: trades.head_start,
+  }
+}
+
+fn moved(take start: Setup, moves: Moves) -> Setup {
+  var channels = start
+  sends = channels.keys().flat_map(name => channels[name].from.keys().map(source => (name, source)))
+  for move in moves {
+    units = move.whole * 100 + (move.hundredths else 0)
+    gain = Gain.of(Decibels.units(units)) else panic("that's in range")
+    if sends.get(move.level - 6) is some((name, source)) {
+      channels[name].from[source].gain = gain
+    } else {
+      channels[model.Spot.all[move.level].name_in_rig].gain = gain
+    }
+  }
+
+  channels
+}
+
 fn tweaked(take start: Setup, tweaks: Tweaks, is_allowed: fn(Setup) -> Bool) -> Setup {
   var channels = start
   for tweak in tweaks {
@@ -89,7 +157,7 @@ fn obeys(channels: Setup, rules: Rules) -> Bool {
 
 pub fn Bench.run(edit self) -> Changeover {
   var progress = Changeover.new(@original, @wanted, @rules)
-  while @stop != @rounds.size {
+  while not @is_stopped() {
     next = progress.next_round() catch _ {
       // Only a device that rounded a playing level, and won't take it back, may halt the load.
       expect @possible_setups().any(setup => not obeys(setup, @rules))
@@ -119,7 +187,10 @@ pub fn Bench.run(edit self) -> Changeover {
   progress
 }
 
+pub fn Bench.is_stopped(self) -> Bool { @stop == @rounds.size - @head_start }
+
 fn Bench.deliver(edit self, round: Round) {
+  @expect_music_steady(round)
   before = copy @actual
   var rounded = Map<Text, Channel>()
   for at, name in round.writes.keys() {
@@ -129,8 +200,7 @@ fn Bench.deliver(edit self, round: Round) {
     if silence is not none { @in_flight[name] = InFlight { before: before[name], sent } }
     if silence?.obeys == false or @refuses(name, @rounds.size) { continue }
 
-    number = @rounds.sum(earlier => earlier.writes.size) + at
-    @actual[name] = match @mishaps.first_where(mishap => mishap.write == number)?.slip {
+    @actual[name] = match @slip_of(at) {
       none => sent
       some(:rounds) => {
         if silence is none { rounded[name] = model.slipped(before[name], sent, :rounds) }
@@ -147,8 +217,28 @@ fn Bench.deliver(edit self, round: Round) {
   // and it's for the later rounds to mend. Any other gain has to be muted when it's rounded.
   for name, channel in rounded {
     heard = model.open_paths(@actual)
+    if channel != @actual[name] { @misrounded.add(name) }
     @actual[name] = channel
     if not @is_playing([name]) { expect model.open_paths(@actual) == heard }
+  }
+}
+
+// What goes wrong with the write that's at this place in the present round, if anything.
+fn Bench.slip_of(self, at: Int) -> model.Slip? {
+  if @rounds.size < @head_start { return none }
+  number = @rounds[@head_start..].sum(earlier => earlier.writes.size) + at
+  @mishaps.first_where(mishap => mishap.write == number)?.slip
+}
+
+// Whichever writes land first, the music is from 3 dB below its lower total up to its higher one.
+fn Bench.expect_music_steady(self, round: Round) {
+  var written = copy @actual
+  for name, channel in round.writes { written[name] = channel }
+  for path in @rules.playing {
+    if path.any(name => @misrounded.has(name)) { continue }
+    (lowest, highest) = model.extremes(@possible_setups() + [written], path)
+    totals = (model.total(@original, path), model.total(@wanted, path))
+    expect lowest >= min(totals.0, totals.1) - 3 and highest <= max(totals.0, totals.1)
   }
 }
 
@@ -228,8 +318,8 @@ fn is_same_device(a: Str, b: Str) -> Bool { a.cut('/').0 == b.cut('/').0 }
 
 fn Bench.refuses(self, name: Text, round: Int) -> Bool {
   @refusals.any(refusal => {
-    refusal.spot.name_in_rig == name
-      and (round == refusal.round or (refusal.for_good and round > refusal.round))
+    first = @head_start + refusal.round
+    refusal.spot.name_in_rig == name and (round == first or (refusal.for_good and round > first))
   })
 }
 
@@ -259,7 +349,9 @@ pub fn Bench.is_fed_as_in(self, end: Text, channels: Setup) -> Bool {
 // Why a channel's device doesn't answer in that round, if it doesn't.
 fn Bench.silence_of(self, name: Text, round: Int) -> Silence? {
   @silences
-    .filter(silence => name.starts_with(silence.device.name) and silence.round <= round)
+    .filter(
+      silence => name.starts_with(silence.device.name) and @head_start + silence.round <= round
+    )
     .min_by(silence => silence.round)
 }
 

@@ -5,6 +5,7 @@
 import ./holding
 import ./muting
 import ./playing
+import ./range
 import ./restoring
 import ./routing { Routing }
 import ./safety
@@ -69,6 +70,7 @@ pub type Changeover {
   pub readonly lost: Set<Text> = Set(),  // devices that stopped answering, and are sent no more
   restored: Set<Text> = Set(),  // channels whose goal is their original setting again
   stuck: Set<Text> = Set(),  // channels that refused that too, and are sent no more
+  mistaken: Set<Text> = Set(),  // channels that have taken other settings than they were sent
   is_read_back: Bool = false,  // whether the last round read everything and wrote nothing
 }
   claim every name, _ in @present { @original.has(name) and @wanted.has(name) }
@@ -196,6 +198,14 @@ pub fn Changeover.next_round(edit self) -> Round? {
       playing.keeps_playing(@present, @unsettled, path)
         or (not playing.keeps_playing(@present, old @unsettled, path)
           and playing.lowers_nothing(@present, round.writes, path))
+    }
+  }
+
+  // The music is never more than 3 dB below both its old and new totals, or above both.
+  claim if succeeds and result is not none {
+    every path in @rules.playing {
+      range.stays_in_range(@present, @unsettled, @original, @wanted, path)
+        or any name in path { @mistaken.has(name) }
     }
   }
 

@@ -1,4 +1,6 @@
-import ./bench { Bench, Mishap, Mishaps, Refusal, Refusals, Silence, Silences, Tweaks }
+import ./bench {
+  Bench, Mishap, Mishaps, Refusal, Refusals, RoundNumber, Silence, Silences, Trades, Tweaks,
+}
 import ./model
 import ./sketch { sketch }
 
@@ -118,6 +120,32 @@ test "the rules hold when devices take part of a write, or round a gain" (
   var rig = Bench { ..bench.generated_bench(first, second, is_playing), silences, mishaps }
   _ = rig.run()
   rig.expect_as_far_as_possible()
+}
+
+test "devices that obey finish any trade" (trades: Trades) {
+  var rig = bench.trading_bench(trades)
+  _ = rig.run()
+  expect rig.actual == rig.wanted
+}
+
+test "the music stays up through a trade, whatever the devices do" (
+  trades: Trades,
+  silences: Silences,
+  refusals: Refusals,
+  mishaps: Mishaps,
+) {
+  var rig = Bench { ..bench.trading_bench(trades), silences, refusals, mishaps }
+  _ = rig.run()
+  rig.expect_as_far_as_possible()
+}
+
+test "a second run finishes a trade that was stopped" (trades: Trades, stop: RoundNumber) {
+  var first = Bench { ..bench.trading_bench(trades), stop }
+  _ = first.run()
+
+  var second = Bench { ..bench.trading_bench(trades), original: first.actual, actual: first.actual }
+  _ = second.run()
+  expect second.actual == second.wanted
 }
 
 const two_zones = """

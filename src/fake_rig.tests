@@ -53,7 +53,7 @@ pub shared type FakeRig {
   pub outage: Outage? = none,
   pub in_flight: List<PeerRequest> = [],
   pub history: List<Setup> = [],  // the rig after each change to a channel
-  pub fades: List<Moment> = [],  // when each write with a fade arrived
+  pub fades: List<Moment> = [],   // when each write with a fade arrived
 }
 
 pub FakeRig is Peers {

@@ -96,6 +96,21 @@ pub fn plays_between(first: Setup, second: Setup, names: SignalPath) -> Bool {
   total > -60
 }
 
+pub fn total(channels: Setup, names: SignalPath) -> Decibels { levels(channels, names).sum() }
+
+// The path's lowest and highest totals, if each level may be from any of the setups.
+pub fn extremes(setups: [Setup], names: SignalPath) -> (Decibels, Decibels) {
+  choices = setups.map(channels => levels(channels, names))
+  var lowest: Decibels = 0, highest: Decibels = 0
+  for at, _ in choices[0] {
+    sorted = choices.map(choice => choice[at]).sorted()
+    lowest += sorted[0]
+    highest += sorted[sorted.size - 1]
+  }
+
+  (lowest, highest)
+}
+
 // The path is open, and each of its levels is at least what it is in `other`.
 pub fn is_no_quieter(channels: Setup, other: Setup, names: SignalPath) -> Bool {
   if not open_paths(channels).any(path => path.names == names) { return false }

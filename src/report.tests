@@ -1,4 +1,4 @@
-import ./bench { Bench, Mishaps, Refusal, Refusals, RoundNumber, Silence, Silences, Tweaks }
+import ./bench { Bench, Mishaps, Refusal, Refusals, RoundNumber, Silence, Silences, Trades, Tweaks }
 import ./changeover { Objection }
 import ./model
 import ./setup { Channel, Gain, Send }
@@ -91,6 +91,17 @@ test "the list tells the truth after partial writes, rounded gains and Ctrl-C" (
   expect_true_list(edit rig)
 }
 
+test "the list tells the truth wherever a trade stops" (
+  trades: Trades,
+  silences: Silences,
+  refusals: Refusals,
+  mishaps: Mishaps,
+  stop: RoundNumber?,
+) {
+  var rig = Bench { ..bench.trading_bench(trades), silences, refusals, mishaps, stop }
+  expect_true_list(edit rig)
+}
+
 // The show's changes are often ones that can't be heard, and the load never finishes.
 test "an output is only called muted if it's missing something" (
   first: Tweaks,
@@ -115,7 +126,7 @@ test "an output is only called muted if it's missing something" (
 
 fn expect_true_list(edit rig: Bench) {
   progress = rig.run()
-  is_finished = rig.stop != rig.rounds.size and not rig.is_halted
+  is_finished = not rig.is_stopped() and not rig.is_halted
   for output, result in outcomes(progress, rig.actual.keys()) {
     feeders = model.feeders(rig.possible_setups() + [rig.goals()], output)
     is_old = rig.is_fed_as_in(output, rig.original)
