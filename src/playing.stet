@@ -4,7 +4,7 @@ import ./setup { Channel, Decibels, Gain, Setup, SignalPath }
 
 // Pulling a fader down this far stops the music as surely as a mute does, and so does sharing the
 // cut among several faders.
-const inaudible: Gain = -60
+pub const inaudible: Gain = -60
 
 pub type Interruption = broken(channel: Text) | too_quiet(SignalPath, Decibels)
 

@@ -2,6 +2,9 @@
 import ./safety { total_gain }
 import ./setup { Gain, Setup }
 
+// How far below the lower of its old and new totals a path may go.
+pub const max_dip: Gain = 3
+
 spec fn is_between(level: Gain, first: Gain, second: Gain) -> Bool {
   min(first, second) <= level <= max(first, second)
 }

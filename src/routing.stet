@@ -98,6 +98,19 @@ pub fn Routing.connected(self, starts: [Text], among: Set<Text>) -> Set<Text> {
   graph.reachable(starts, name => neighbors.get(name) else [])
 }
 
+// Splits `among` into the groups that are linked through its own channels, in either direction.
+pub fn Routing.groups(self, among: Set<Text>) -> List<Set<Text>> {
+  var groups = List<Set<Text>>(), seen = Set<Text>()
+  for start in among {
+    if seen.has(start) { continue }
+    group = graph.reachable([start], name => @neighbors(name, among))
+    seen.add_all(group)
+    groups.push(group)
+  }
+
+  groups
+}
+
 fn Routing.neighbors(self, name: Text, among: Set<Text>) -> List<Text> {
   claim every other in among {
     if @links(name, other) or @links(other, name) { result.has(other) }
