@@ -1,5 +1,5 @@
 // Runs a changeover on plain values, a write at a time, and expects the rules to hold after each.
-import ./changeover { Changeover, Round, Rules }
+import ./changeover { Changeover, Round, Rules, Step }
 import ./model { Tweak }
 import ./setup { Channel, Decibels, Gain, Setup, SignalPath }
 import ./sketch { sketch }
@@ -67,10 +67,7 @@ pub fn generated_bench(first: Tweaks, second: Tweaks, is_playing: Bool) -> Bench
     amp/wedge < desk/bus
     """)
   original = tweaked(start, first, next => obeys(next, rules))
-  wanted = tweaked(original, second, next => {
-    obeys(next, rules) and rules.playing.all(path => model.plays_between(original, next, path))
-  })
-
+  wanted = tweaked(original, second, next => obeys(next, rules))
   Bench { original, wanted, rules, actual: original }
 }
 
@@ -170,8 +167,9 @@ pub fn Bench.run(edit self) -> Changeover {
     before = copy @actual
     @deliver(round)
     for path in @paths_raised_since(before) {
-      expect round.step is :fade_up
-      @expect_confirmed(path.names[path.names.size - 1], before)
+      was_open = model.open_paths(before).any(earlier => earlier.names == path.names)
+      expect round.step is :fade_up or (round.step is :turn_up and was_open)
+      @expect_confirmed(path.names[path.names.size - 1], before, round.step)
     }
 
     @rounds.push(round)
@@ -256,26 +254,65 @@ fn Bench.expect_rules_kept(self, before: Setup) {
 }
 
 // Every device that feeds the output has just read back the right settings, on all its channels.
-fn Bench.expect_confirmed(self, output: Text, readings: Setup) {
+// Before a fade-up, any trade that feeds it is over.
+fn Bench.expect_confirmed(self, output: Text, readings: Setup, step: Step) {
   expect @rounds.last() is some(previous) and previous.writes.is_empty()
   for feeder in model.feeders([readings, @actual, @goals()], output) {
     expect not @is_faulty(feeder)
+    if step is :fade_up { expect @is_ready_for_goal(feeder, readings[feeder]) }
     for name, reading in readings {
-      if is_same_device(name, feeder) { expect @is_ready_for_goal(name, reading) }
+      if is_same_device(name, feeder) {
+        expect @is_ready_for_goal(name, @with_trades_done(name, reading))
+      }
     }
   }
 }
 
 // A change is loaded, or restored if it's heard with a refused one. Only a faulty device that's
-// heard in the same place may keep it muted.
+// heard in the same place may keep it muted, or a trade that's waiting for one.
 pub fn Bench.expect_as_far_as_possible(self) {
   if @is_halted { return }
   feeds = @actual.keys().map(output => model.feeders([@original, @wanted], output))
+  var waiting = Set<Text>()
+  for _ in feeds {
+    for names in feeds {
+      if names.any(name => @is_faulty(name) or (waiting.has(name) and @is_traded(name))) {
+        waiting.extend(names)
+      }
+    }
+  }
+
   for name, channel in @actual {
     if @is_silent(name) or @stuck.has(name) { continue }
-    may_wait = feeds.any(names => names.has(name) and names.any(other => @is_faulty(other)))
-    expect if may_wait { @is_ready_for_goal(name, channel) } else { channel == @goals()[name] }
+    if waiting.has(name) {
+      expect @is_ready_for_goal(name, @with_trades_done(name, channel))
+    } else {
+      expect channel == @goals()[name]
+    }
   }
+}
+
+// Whether the channel has a playing level that changes, on a path that couldn't be changed at once.
+pub fn Bench.is_traded(self, name: Text) -> Bool {
+  @rules.playing.any(path => path.has(name) and model.is_large_trade(@original, @wanted, path))
+    and @rules.playing.any(path => {
+      path.find(name) is some(at)
+        and model.levels(@original, path[..at + 1]).last_items(2)
+          != model.levels(@wanted, path[..at + 1]).last_items(2)
+    })
+}
+
+// A channel's settings, with any levels that are traded at their goal.
+fn Bench.with_trades_done(self, name: Text, take channel: Channel) -> Channel {
+  if not @is_traded(name) { return channel }
+  goal = @goals()[name]
+  var done = channel
+  done.gain = goal.gain
+  for source, send in goal.from {
+    if @is_playing([source, name]) { done.from[source].gain = send.gain }
+  }
+
+  done
 }
 
 // The settings that each channel should end up with.

@@ -3,6 +3,7 @@
 // A changeover goes in rounds, and within a round the devices may obey in any order. Each round is
 // worked out from the present settings and the goal, and is checked before it's handed out.
 import ./holding
+import ./levels
 import ./muting
 import ./playing
 import ./range
@@ -10,22 +11,30 @@ import ./restoring
 import ./routing { Routing }
 import ./safety
 import ./setup { Channel, Gain, Setup, SignalPath, device_of }
+import ./trading { Trade }
 
-pub table Step | title: Str  | fades: Bool {
-  mute         | "mute"      | true
-  change       | "change"    | false
-  read_back    | "read back" | false
-  fade_up      | "fade up"   | true
+// A trade repeats turn_down, read_back and turn_up for each of its steps.
+pub table Step | title: Str  | fades: Bool | raises: Bool {
+  mute         | "mute"      | true        | false
+  turn_down    | "turn down" | true        | false
+  change       | "change"    | false       | false
+  read_back    | "read back" | false       | false
+  turn_up      | "turn up"   | true        | true
+  fade_up      | "fade up"   | true        | true
 }
 
 // Only this module can make a Round, so there's no way to send one that wasn't checked.
-pub type Round { pub readonly step: Step, pub readonly writes: Setup }
+pub type Round {
+  pub readonly step: Step,
+  pub readonly writes: Setup,
+  pub readonly fade_parts: trading.StepCount = 1,  // how many rounds like it share one fade
+}
   claim if @step is :read_back { @writes.is_empty() }
 
 // `unplugged` names devices that others may still have sends from, but that carry no signal.
 pub data Rules { limit: Gain, playing: List<SignalPath> = [], unplugged: List<Text> = [] }
 
-pub type Danger = hazard(safety.Hazard) | interruption(playing.Interruption)
+pub type Danger = hazard(safety.Hazard) | interruption(playing.Interruption) | stray(range.Stray)
 
 pub Danger is Shown {
   fn text(self) -> Text {
@@ -36,6 +45,7 @@ pub Danger is Shown {
       :interruption(:broken(channel)) => "breaks a path that's marked as playing, at {channel}"
       :interruption(:too_quiet(path, gain)) =>
         "takes a path that's marked as playing down to {gain} dB: {path.join(" > ")}"
+      :stray(stray) => "takes a path that's marked as playing out of its range, to {stray.total} dB: {stray.path.join(" > ")}"
     }
   }
 }
@@ -46,7 +56,7 @@ pub type Objection =
   | unknown_source(listener: Text, source: Text)
   | in_present(Danger)
   | in_show(Danger)
-  | on_the_way(Danger)
+  | no_room_to_trade(SignalPath)
 
 pub Objection is Shown {
   fn text(self) -> Text {
@@ -55,7 +65,8 @@ pub Objection is Shown {
       :unknown_source(listener, source) => "{listener} hears {source}, which no device has: list its device in the rig file, under devices or unplugged"
       :in_present(danger) => "the present setup {danger}"
       :in_show(danger) => "the show {danger}"
-      :on_the_way(danger) => "the change {danger}. Move its levels in smaller steps"
+      :no_room_to_trade(path) =>
+        "the change would dip a path that's marked as playing to -60 dB: {path.join(" > ")}"
     }
   }
 }
@@ -63,6 +74,7 @@ pub Objection is Shown {
 pub type Changeover {
   pub readonly rules: Rules,
   playing_from: Map<Text, Set<Text>>,
+  trades: List<Trade>,
   pub readonly original: Setup,
   pub readonly wanted: Setup,
   pub readonly present: Setup,  // as last read back
@@ -98,6 +110,8 @@ pub type Changeover {
       and (old @is_read_back or not @is_read_back)
   }
 
+  claim every method except [record] { identical(@mistaken, old @mistaken) }
+
   // Only a refusal gives anything up.
   claim every method except [record, give_up] { identical(@restored, old @restored) }
 
@@ -120,12 +134,16 @@ pub fn Changeover.new(present: Setup, show: Setup, rules: Rules) -> Changeover {
       })
       and result.unsettled.is_empty()
       and result.restored.is_empty()
+      and result.mistaken.is_empty()
       and not result.is_read_back
   }
 
-  // The music plays before, after, and with any of its levels changed ahead of the others.
+  // The music plays before and after.
   claim if succeeds {
-    every path in rules.playing { playing.keeps_playing(present, result.wanted, path) }
+    every path in rules.playing {
+      playing.keeps_playing(present, Map(), path)
+        and playing.keeps_playing(result.wanted, Map(), path)
+    }
   }
 
   // A loop could pass through a channel that we can't see.
@@ -157,10 +175,12 @@ pub fn Changeover.new(present: Setup, show: Setup, rules: Rules) -> Changeover {
   check_setup(present, rules) catch danger { fail Objection.in_present(danger) }
   check_setup(wanted, rules) catch danger { fail Objection.in_show(danger) }
 
-  // Levels go down before any come up, so a playing path passes through the lower of each.
-  check_playing(present, wanted, rules.playing) catch danger { fail Objection.on_the_way(danger) }
+  trades = trading.plan(present, wanted, rules.playing) catch e {
+    fail Objection.no_room_to_trade(e.path)
+  }
+
   playing_from = playing.sources_by_channel(rules.playing)
-  Changeover { rules, playing_from, original: present, wanted, present }
+  Changeover { rules, playing_from, trades, original: present, wanted, present }
 }
 
 fn check_setup(channels: Setup, rules: Rules) {
@@ -209,7 +229,7 @@ pub fn Changeover.next_round(edit self) -> Round? {
     }
   }
 
-  claim if succeeds and result is some(round) and round.step is not :mute {
+  claim if succeeds and result is some(round) and round.step is not :mute | :turn_down {
     every actual: Setup, path: List<Text> {
       if safety.is_intermediate(actual, @present, @unsettled) {
         safety.is_harmless(actual, path, @rules.limit)
@@ -220,18 +240,24 @@ pub fn Changeover.next_round(edit self) -> Round? {
   // No round touches a level that's already as it should end up.
   claim if succeeds and result is some(round) { (old self).spares_unchanged(round.writes) }
 
-  // Only a fade-up makes anything louder, and it comes straight after a read-back.
+  // Only a fade-up or a trade's step up makes anything louder, and it comes straight after a
+  // read-back.
   claim if succeeds and result is some(round) {
-    if round.step is :fade_up { old @is_read_back } else { raises_nothing(round.writes, @present) }
+    if round.step.raises { old @is_read_back } else { raises_nothing(round.writes, @present) }
   }
 
   claim if succeeds and result is some(round) and round.step is :fade_up {
     every name, channel in round.writes { @present.has(name) and channel == @goal(name) }
   }
 
-  // Wherever something that's faded up can be heard, every device that feeds that place has
-  // confirmed its settings.
-  claim if succeeds and result is some(round) and round.step is :fade_up {
+  // A trade lifts no mute, and only turns up levels on playing paths.
+  claim if succeeds and result is some(round) and round.step is :turn_up {
+    (old self).moves_only_levels(round.writes)
+  }
+
+  // Wherever something that comes up can be heard, every device that feeds that place has confirmed
+  // its settings. A fade-up also waits for the trades that feed that place.
+  claim if succeeds and result is some(round) and round.step.raises {
     every actual: Setup, heard: List<Text>, feed: List<Text> {
       if safety.is_intermediate(actual, @present, @unsettled)
           and safety.is_open(actual, heard)
@@ -239,6 +265,7 @@ pub fn Changeover.next_round(edit self) -> Round? {
           and (old self).feeds(feed)
           and feed[feed.size - 1] == heard[heard.size - 1] {
         (old self).has_confirmed(device_of(feed[0]))
+          and (round.step is :turn_up or not (old self).is_trading(feed[0]))
       }
     }
   }
@@ -246,36 +273,59 @@ pub fn Changeover.next_round(edit self) -> Round? {
   round = try @propose()
   unsettled = joined(@unsettled, round.writes)
   prove every actual: Setup, heard: List<Text> {
-    if round.step is :fade_up
+    if round.step.raises
         and safety.is_intermediate(actual, @present, unsettled)
         and safety.is_open(actual, heard)
         and round.writes.has(heard[0]) {
-      not @held_channels().has(heard[heard.size - 1])
+      not @held_channels(round.step).has(heard[heard.size - 1])
     }
   } by {
-    prove holding.holds_all_heard(@held_channels(), actual)
-    holding.open_path_is_held(@held_channels(), actual, heard)
+    prove holding.holds_all_heard(@held_channels(round.step), actual)
+    holding.open_path_is_held(@held_channels(round.step), actual, heard)
   }
 
-  // Muting can't add a hazard, and is the way out if a faulty device has made one.
-  if round.step is not :mute { check_hazards(@present, unsettled, @rules) }
+  // Going down can't add a hazard, and is the way out if a faulty device has made one.
+  if round.step is not :mute | :turn_down { check_hazards(@present, unsettled, @rules) }
 
   // Likewise, the way to mend a playing path is by rounds that take nothing from it.
   at_risk = @rules.playing.filter(path => playing.may_lower(@present, round.writes, path))
   check_playing(@present, unsettled, at_risk)
+  @check_ranges(unsettled)
   @unsettled = unsettled
   @is_read_back = false
   round
 }
 
+fn Changeover.check_ranges(self, writes: Setup) {
+  claim if succeeds {
+    every path in @rules.playing {
+      range.stays_in_range(@present, writes, @original, @wanted, path)
+        or any name in path { @mistaken.has(name) }
+    }
+  }
+
+  for path in @rules.playing {
+    if path.any(name => @mistaken.has(name)) { continue }
+    range.check(@present, writes, @original, @wanted, path) catch e { fail Danger.stray(e) }
+  }
+}
+
 // The device answered the read-back, has no write in flight and hasn't refused the old setup. Each
-// of its channels was read with the settings that it's to be faded up to.
+// of its channels was read with the settings that it's to be faded up to, apart from a trade's
+// levels.
 spec fn Changeover.has_confirmed(self, device: Str) -> Bool {
   @is_read_back and @is_trusted(device) and every name, reading in @present {
     if device_of(name) == device {
       not @unsettled.has(name)
-        and muting.is_muted_form(reading, @goal(name), @playing_from.get(name))
+        and muting.is_muted_form(reading, @aim(name), @playing_from.get(name))
     }
+  }
+}
+
+spec fn Changeover.moves_only_levels(self, writes: Setup) -> Bool {
+  every name, write in writes {
+    @present.get(name) is some(reading)
+      and levels.differ_only_in_levels(write, reading, @playing_from.get(name))
   }
 }
 
@@ -313,18 +363,17 @@ fn joined(earlier: Setup, later: Setup) -> Setup {
 fn Changeover.propose(self) -> Round? {
   claim if result is some(round) {
     @spares_unchanged(round.writes)
-      and if round.step is :fade_up {
-        @is_read_back
-      } else {
-        raises_nothing(round.writes, @present)
-      }
+      and if round.step.raises { @is_read_back } else { raises_nothing(round.writes, @present) }
   }
 
+  claim if result is some(round) and round.step is :turn_up { @moves_only_levels(round.writes) }
   claim if result is some(round) and round.step is :fade_up {
-    @holds_enough(@held_channels())
-      and (every name, channel in round.writes {
-        not @held_channels().has(name) and channel == @goal(name)
-      })
+    every name, channel in round.writes { channel == @goal(name) }
+  }
+
+  claim if result is some(round) and round.step.raises {
+    @holds_enough(@held_channels(round.step), round.step)
+      and (every name, _ in round.writes { not @held_channels(round.step).has(name) })
       and every name, _ in @present {
         if @is_trusted(device_of(name)) { @has_confirmed(device_of(name)) }
       }
@@ -333,13 +382,89 @@ fn Changeover.propose(self) -> Round? {
   mutes = @writes_for(:mute)
   if not mutes.is_empty() { return Round { step: :mute, writes: mutes } }
 
+  // This comes before the changes, whose checks would fail if a rounded level had broken the limit.
+  moves = @next_moves()
+  cuts = @cuts_for(moves)
+  if not cuts.is_empty() {
+    return Round { step: :turn_down, writes: cuts, fade_parts: @trade_rounds() }
+  }
+
   changes = @writes_for(:change)
   if not changes.is_empty() { return Round { step: :change, writes: changes } }
   if not @is_read_back { return Round { step: :read_back, writes: Map() } }
 
-  held = @held_channels()
+  if not moves.is_empty() {
+    return Round { step: :turn_up, writes: moves, fade_parts: @trade_rounds() }
+  }
+
+  held = @held_channels(:fade_up)
   raises = @writes_for(:fade_up).filter((name, _) => not held.has(name))
   if raises.is_empty() { none } else { Round { step: :fade_up, writes: raises } }
+}
+
+// The trades run side by side, and the longest takes one fade. So a restore takes at most one more.
+fn Changeover.trade_rounds(self) -> trading.StepCount {
+  2 * (@trades.map(trade => trade.steps).max() else panic("there's a trade"))
+}
+
+// The writes that would finish the present step of each trade that can go on. One that couldn't
+// come up again doesn't go down either.
+fn Changeover.next_moves(self) -> Setup {
+  claim @spares_unchanged(result) and @moves_only_levels(result)
+  claim every name, write in result {
+    write != @present[name]
+      and (@cut_toward(name, write) == write or not @held_channels(:turn_up).has(name))
+  }
+
+  var writes = Map<Text, Channel>()
+  if @trades.all(trade => trade.is_over()) { return writes }
+  held = @held_channels(:turn_up)
+  unconfirmed = @unconfirmed_devices()
+  for trade in @trades {
+    if trade.is_over() or trade.names().any(name => unconfirmed.has(device_of(name))) { continue }
+    moves = @moves_of(trade)
+    if moves.all((name, write) => @cut_toward(name, write) == write or not held.has(name)) {
+      for name, write in moves { writes[name] = write }
+    }
+  }
+
+  writes
+}
+
+// The writes that would finish a trade's present step.
+fn Changeover.moves_of(self, trade: Trade) -> Setup {
+  claim @spares_unchanged(result) and @moves_only_levels(result)
+  claim every name, write in result { write != @present[name] }
+
+  var writes = Map<Text, Channel>()
+  for name in trade.names() {
+    channel = @present[name]
+    next = levels.advanced(channel, trade.next_levels(name), @goal(name), @playing_from[name])
+    if next != channel { writes[name] = next }
+  }
+
+  writes
+}
+
+// The part of these moves that goes down.
+fn Changeover.cuts_for(self, moves: Setup) -> Setup {
+  proved require @spares_unchanged(moves)
+  claim @spares_unchanged(result) and raises_nothing(result, @present)
+  claim every name, write in moves {
+    result.has(name) or @cut_toward(name, write) == @present[name]
+  }
+
+  var writes = Map<Text, Channel>()
+  for name, write in moves {
+    cut = @cut_toward(name, write)
+    if cut != @present[name] { writes[name] = cut }
+  }
+
+  writes
+}
+
+fn Changeover.cut_toward(self, name: Text, write: Channel) -> Channel {
+  muting.hush(@present[name], write, @playing_from.get(name))
 }
 
 fn Changeover.writes_for(self, step: Step) -> Setup {
@@ -354,19 +479,18 @@ fn Changeover.writes_for(self, step: Step) -> Setup {
       result.has(name)
         or @lost.has(device_of(name))
         or @stuck.has(name)
-        or muting.is_muted_form(reading, @goal(name), @playing_from.get(name))
+        or muting.is_muted_form(reading, @aim(name), @playing_from.get(name))
     }
   }
 
   var writes = Map<Text, Channel>()
   for name, channel in @present {
     if @lost.has(device_of(name)) or @stuck.has(name) { continue }
-    goal = @goal(name)
     next = match step {
-      :mute => muting.hush(channel, goal, @playing_from.get(name))
-      :change => muting.hush(goal, channel, @playing_from.get(name))
-      :read_back => channel
-      :fade_up => goal
+      :mute => muting.hush(channel, @aim(name), @playing_from.get(name))
+      :change => muting.hush(@aim(name), channel, @playing_from.get(name))
+      :turn_down | :read_back | :turn_up => channel
+      :fade_up => @goal(name)
     }
 
     if next != channel { writes[name] = next }
@@ -375,20 +499,33 @@ fn Changeover.writes_for(self, step: Step) -> Setup {
   writes
 }
 
-// The channels that mustn't be faded up, because of devices that are lost or have a stuck channel.
-fn Changeover.held_channels(self) -> Set<Text> {
-  claim @holds_enough(result)
+// The channels that mustn't come up in that step, because of unconfirmed devices. A fade-up also
+// waits for any trade that they've held up, since it could be too loud with that trade's levels.
+fn Changeover.held_channels(self, step: Step) -> Set<Text> {
+  claim @holds_enough(result, step)
 
-  devices = @lost.union(Set.of(@stuck.map(name => Text(device_of(name)))))
-  unconfirmed = @present.keys().filter(name => devices.has(device_of(name)))
+  devices = @unconfirmed_devices()
+  unconfirmed = @present.keys().filter(name => {
+    devices.has(device_of(name)) or (step is :fade_up and @is_trading(name))
+  })
+
+  if unconfirmed.is_empty() { return Set() }
   holding.held_channels(@present, @unsettled, @goals(), unconfirmed)
 }
 
-spec fn Changeover.holds_enough(self, held: Set<Text>) -> Bool {
+// The devices that are lost, or have a stuck channel.
+fn Changeover.unconfirmed_devices(self) -> Set<Text> {
+  @lost.union(Set.of(@stuck.map(name => Text(device_of(name)))))
+}
+
+spec fn Changeover.holds_enough(self, held: Set<Text>, step: Step) -> Bool {
   holding.holds_all_heard(held, @present)
     and holding.holds_all_heard(held, @unsettled)
     and every feed: List<Text> {
-      if @feeds(feed) and not @is_trusted(device_of(feed[0])) { held.has(feed[feed.size - 1]) }
+      if @feeds(feed)
+          and (not @is_trusted(device_of(feed[0])) or (step is :fade_up and @is_trading(feed[0]))) {
+        held.has(feed[feed.size - 1])
+      }
     }
 }
 
@@ -414,6 +551,18 @@ pub fn Changeover.goal(self, name: Text) -> Channel {
 
   if @restored.has(name) { @original[name] } else { @wanted[name] }
 }
+
+// A channel's goal, but with any levels that a trade has yet to move left as they are.
+fn Changeover.aim(self, name: Text) -> Channel {
+  claim levels.differ_only_in_levels(result, @goal(name), @playing_from.get(name))
+  claim muting.keeps_common(result, @present[name], @goal(name))
+
+  if not @trades.any(trade => trade.is_moving(name)) { return @goal(name) }
+  levels.copied(@goal(name), @present[name], @playing_from[name])
+}
+
+// Whether a trade has yet to move some of a channel's levels to their goal.
+pub fn Changeover.is_trading(self, name: Text) -> Bool { @aim(name) != @goal(name) }
 
 // Whether every channel has the show's settings, even those that reach no output.
 pub fn Changeover.is_loaded(self) -> Bool { @unsettled.is_empty() and @present == @wanted }
@@ -524,16 +673,35 @@ pub fn Changeover.record(edit self, round: Round, readings: Setup) -> ignorable 
     identical(@restored, old @restored) and identical(@stuck, old @stuck)
   }
 
+  // A plain refusal doesn't excuse a playing path from its range.
+  claim every name in @mistaken {
+    (old @mistaken).has(name)
+      or (readings.get(name) is some(reading)
+        and round.writes.get(name) is some(write)
+        and reading != write
+        and (old @present).get(name) != reading)
+  }
+
   claim @keeps_track(readings, old self)
 
   // The changes stay muted meanwhile, so the rig is mapped once, however many channels refuse.
   claim Routing.of.calls.size <= 1
 
+  refused = round.refused_in(readings)
+  @mistaken.extend(refused.filter(name => readings.get(name) != @present.get(name)))
   @observe(readings)
   @is_read_back = round.step is :read_back
-  refused = round.refused_in(readings)
   @give_up(refused)
+  @trades = @trades.map(trade => @kept_up(trade))
   refused
+}
+
+// Turns a trade back if it has been given up, and takes it past the steps that are done.
+fn Changeover.kept_up(self, take earlier: Trade) -> Trade {
+  var trade = earlier
+  if trade.names().any(name => @restored.has(name)) { trade.turn_back() }
+  while not trade.is_over() and @moves_of(trade).is_empty() { trade.finish_step() }
+  trade
 }
 
 fn Round.refused_in(self, readings: Setup) -> List<Text> {

@@ -25,10 +25,23 @@ test "a link is turned around without ever being a loop" {
 
 test "gain moves along a playing path by going down first" {
   rules = Rules { limit: 10, playing: [["a", "b"]] }
-  var progress = Changeover.new(sketch("a:9\nb < a"), sketch("a\nb:9 < a"), rules)
+  var progress = Changeover.new(sketch("a:3\nb < a"), sketch("a\nb:9 < a"), rules)
   expect progress.obey() == (Step.mute, sketch("a"))
   expect progress.obey() == (Step.read_back, sketch(""))
   expect progress.obey() == (Step.fade_up, sketch("b:9 < a"))
+}
+
+test "a trade of more than 3 dB goes in steps" {
+  rules = Rules { limit: 10, playing: [["a", "b"]] }
+  var progress = Changeover.new(sketch("a:9\nb < a"), sketch("a\nb:9 < a"), rules)
+  for step in 1..=3 {
+    expect progress.obey() == (Step.turn_down, sketch("a:{9 - 3 * step}"))
+    expect progress.obey() == (Step.read_back, sketch(""))
+    expect progress.obey() == (Step.turn_up, sketch("b:{3 * step} < a"))
+  }
+
+  expect progress.obey() == (Step.read_back, sketch(""))
+  expect progress.obey() is none
 }
 
 test "a changeover that would break a rule doesn't begin" {
@@ -61,8 +74,6 @@ test "a show is refused just when its music would be too quiet, and otherwise lo
     expect rig.run() fails Objection.in_present(:interruption(:too_quiet(_, _)))
   } else if not model.plays(rig.wanted, music) {
     expect rig.run() fails Objection.in_show(:interruption(:too_quiet(_, _)))
-  } else if not model.plays_between(rig.original, rig.wanted, music) {
-    expect rig.run() fails Objection.on_the_way(:interruption(:too_quiet(_, _)))
   } else {
     _ = rig.run()
     expect rig.actual == rig.wanted
@@ -252,11 +263,11 @@ test "the load halts if a rounded level and a write in flight could break the li
 
 test "a playing path that's too quiet already isn't turned down any more" {
   rules = Rules { limit: 10, playing: [["a", "b"]] }
-  var progress = Changeover.new(sketch("a\nb < a"), sketch("a:-30\nb:6 < a"), rules)
+  var progress = Changeover.new(sketch("a\nb < a"), sketch("a:-30\nb:3 < a"), rules)
   expect progress.obey() == (Step.mute, sketch("a:-30"))
   expect progress.obey() == (Step.read_back, sketch(""))
   fade = progress.next_round() else panic("there's a fade")
-  expect progress.record(fade, sketch("a:-70\nb:5 < a")) == ["b"]
+  expect progress.record(fade, sketch("a:-70\nb:2 < a")) == ["b"]
   expect progress.next_round() fails :interruption(:broken("a"))
 }
 

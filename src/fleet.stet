@@ -66,7 +66,8 @@ pub data News {
 
 // Sends each device its part of the round, and reads every device back.
 pub fn Fleet.send(edit self, round: Round, fade: Duration) -> News {
-  @exchange(round.writes, if round.step.fades { fade } else { 0s }, writes_to_all: false)
+  share = if round.step.fades { fade / round.fade_parts } else { 0s }
+  @exchange(round.writes, share, writes_to_all: false)
 }
 
 fn Fleet.exchange(edit self, writes: Setup, fade: Duration, writes_to_all: Bool = false) -> News {

@@ -77,18 +77,13 @@ test "a show that would take the music too low, even between rounds, is refused"
   house = "amp/house:10 < desk/main"
   Peers.channels = sketch("{first_band}\ndesk/main:-40 < desk/music\n{house}")
   with_rig(() => {
-    expect refusal_of("desk/music:-40\ndesk/main < desk/music")
-      == "the change takes a path that's marked as playing down to -70.00 dB: desk/music > desk/main > amp/house. Move its levels in smaller steps"
+    expect refusal_of("desk/music:-40\ndesk/main < desk/music:-29.99")
+      == "the change would dip a path that's marked as playing to -60 dB: desk/music > desk/main > amp/house"
     expect refusal_of("desk/music:-59\ndesk/main:-59 < desk/music:-59")
       == "the show takes a path that's marked as playing down to -167.00 dB: desk/music > desk/main > amp/house"
 
-    for step in [
-      "desk/music:-20\ndesk/main:-20 < desk/music",
-      "desk/music:-40\ndesk/main < desk/music",
-    ] {
-      write_file("show", json.encode(sketch(step)))
-      expect run_command("rig show").exit_code == 0
-    }
+    write_file("show", json.encode(sketch("desk/music:-40\ndesk/main < desk/music")))
+    expect run_command("rig show").exit_code == 0
   })
 }
 

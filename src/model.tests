@@ -88,12 +88,10 @@ pub fn levels(channels: Setup, names: SignalPath) -> List<Decibels> {
   found
 }
 
-// A path that plays in both setups would still be heard with each level at the lower of the two.
-pub fn plays_between(first: Setup, second: Setup, names: SignalPath) -> Bool {
-  others = levels(second, names)
-  var total: Decibels = 0
-  for at, level in levels(first, names) { total += min(level, others[at]) }
-  total > -60
+// With each level at the lower of the two, the path would dip by more than 3 dB, or to -60 dB.
+pub fn is_large_trade(first: Setup, second: Setup, names: SignalPath) -> Bool {
+  lowest = extremes([first, second], names).0
+  lowest < min(total(first, names), total(second, names)) - 3 or lowest <= -60
 }
 
 pub fn total(channels: Setup, names: SignalPath) -> Decibels { levels(channels, names).sum() }

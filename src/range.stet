@@ -1,6 +1,6 @@
 // How far a playing path's total gain may stray while a show is loaded.
 import ./safety { total_gain }
-import ./setup { Gain, Setup }
+import ./setup { Decibels, Gain, Setup, SignalPath }
 
 // How far below the lower of its old and new totals a path may go.
 pub const max_dip: Gain = 3
@@ -39,4 +39,49 @@ pub spec fn stays_in_range(
         <= max(total_gain(original, path), total_gain(wanted, path))
     }
   }
+}
+
+// The path may reach a total that's out of its range.
+pub data Stray { path: SignalPath, total: Decibels }
+
+// Fails unless the path keeps to its range, whichever of the writes take effect. It has to be
+// patched from end to end in all of these setups.
+pub fn check(present: Setup, writes: Setup, original: Setup, wanted: Setup, path: [Text]) {
+  claim if succeeds { stays_in_range(present, writes, original, wanted, path) }
+
+  var lowest: Decibels = 0, highest: Decibels = 0
+  for at, name in path {
+    invariant every actual: Setup {
+      if every done in 0..at { is_gliding_at(actual, present, writes, path, done) } {
+        lowest.units <= total_gain(actual, path[..at]) <= highest.units
+      }
+    }
+
+    before = present[name]
+    after = writes.get(name) else before
+    lowest += min(before.gain, after.gain)
+    highest += max(before.gain, after.gain)
+    if path[..at].last() is some(source) {
+      lowest += min(before.from[source].gain, after.from[source].gain)
+      highest += max(before.from[source].gain, after.from[source].gain)
+    }
+  }
+
+  (first, last) = (total(original, path), total(wanted, path))
+  if lowest < min(first, last) - max_dip { fail Stray { path, total: lowest } }
+  if highest > max(first, last) { fail Stray { path, total: highest } }
+}
+
+fn total(channels: Setup, path: [Text]) -> Decibels {
+  claim result.units == total_gain(channels, path)
+
+  var sum: Decibels = 0
+  for at, name in path {
+    invariant sum.units == total_gain(channels, path[..at])
+
+    sum += channels[name].gain
+    if path[..at].last() is some(source) { sum += channels[name].from[source].gain }
+  }
+
+  sum
 }
