@@ -164,14 +164,7 @@ pub fn Bench.run(edit self) -> Changeover {
     }
 
     round = next else break
-    before = copy @actual
     @deliver(round)
-    for path in @paths_raised_since(before) {
-      was_open = model.open_paths(before).any(earlier => earlier.names == path.names)
-      expect round.step is :fade_up or (round.step is :turn_up and was_open)
-      @expect_confirmed(path.names[path.names.size - 1], before, round.step)
-    }
-
     @rounds.push(round)
     readings = @actual.filter((name, _) => not @is_silent(name))
     refused = round.writes.keys()
@@ -209,6 +202,12 @@ fn Bench.deliver(edit self, round: Round) {
 
     @expect_rules_kept(before)
     @expect_unchanged_paths_open()
+  }
+
+  for path in @paths_raised_since(before) {
+    was_open = model.open_paths(before).any(earlier => earlier.names == path.names)
+    expect round.step is :fade_up or (round.step is :turn_up and was_open)
+    @expect_confirmed(path.names[path.names.size - 1], before, round.step)
   }
 
   // No program can stop a device from rounding a level that has to stay open. So that's done last,

@@ -564,6 +564,16 @@ fn Changeover.aim(self, name: Text) -> Channel {
 // Whether a trade has yet to move some of a channel's levels to their goal.
 pub fn Changeover.is_trading(self, name: Text) -> Bool { @aim(name) != @goal(name) }
 
+// A channel's goal, but with an unfinished trade's levels as high as its present step has them.
+pub fn Changeover.loudest_allowed(self, name: Text) -> Channel {
+  claim levels.differ_only_in_levels(result, @goal(name), @playing_from.get(name))
+  claim result == @goal(name) or @is_trading(name)
+
+  if not @is_trading(name) { return @goal(name) }
+  trade = @trades.first_where(trade => trade.is_moving(name)) else panic("it's trading")
+  levels.copied(@goal(name), trade.top_levels(name), @playing_from[name])
+}
+
 // Whether every channel has the show's settings, even those that reach no output.
 pub fn Changeover.is_loaded(self) -> Bool { @unsettled.is_empty() and @present == @wanted }
 
@@ -572,11 +582,12 @@ pub fn Changeover.is_settled_at(self, name: Text, channel: Channel) -> Bool {
   @present[name] == channel and not @unsettled.has(name)
 }
 
-// Whether all that a channel has yet to change is known to be muted, and will stay so.
+// Whether all that a channel has yet to change is known to be muted, and will stay so, apart from
+// the levels of a trade.
 pub fn Changeover.is_hushed(self, name: Text) -> Bool {
   claim every actual: Setup {
     if result and safety.is_intermediate(actual, @present, @unsettled) and actual.has(name) {
-      safety.is_no_louder(actual[name], @goal(name))
+      safety.is_no_louder(actual[name], @loudest_allowed(name))
     }
   }
 
@@ -589,7 +600,7 @@ pub fn Changeover.is_hushed(self, name: Text) -> Bool {
     if not muting.is_hushed(channel, write, playing_from) { return false }
   }
 
-  muting.is_hushed(channel, @goal(name), playing_from)
+  muting.is_hushed(channel, @loudest_allowed(name), playing_from)
 }
 
 // Takes in what the devices read back. A device whose channels aren't among the readings is lost,

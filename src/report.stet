@@ -61,7 +61,7 @@ spec fn is_fed_as_in(progress: Changeover, channels: Setup, output: Text) -> Boo
 }
 
 // Whichever writes land, a channel that's heard at the output is no louder than it's meant to end
-// up.
+// up, apart from the levels of an unfinished trade.
 spec fn hears_only_goals(progress: Changeover, output: Text) -> Bool {
   every actual: Setup, heard: List<Text> {
     if safety.is_intermediate(actual, progress.present, progress.unsettled)
@@ -69,7 +69,7 @@ spec fn hears_only_goals(progress: Changeover, output: Text) -> Bool {
         and heard[heard.size - 1] == output {
       progress.present.has(heard[0])
         and actual.get(heard[0]) is some(channel)
-        and safety.is_no_louder(channel, progress.goal(heard[0]))
+        and safety.is_no_louder(channel, progress.loudest_allowed(heard[0]))
     }
   }
 }
@@ -117,10 +117,14 @@ fn outcome(progress: Changeover, goals: Setup, routings: Routings, output: Text)
 // Whether the output doesn't play all that it did, or has something waiting to be faded up.
 fn is_held_back(progress: Changeover, goals: Setup, output: Text, sources: [Text]) -> Bool {
   // A live output only waits for what it will play, but a muted one waits for all that feeds it.
-  ends: List<Text> = if progress.present[output].muted { copy sources } else { [output] }
-  missing.has_silenced_path(progress.present, progress.original, [output])
-    or missing.has_silenced_path(progress.present, goals, ends)
-    or missing.has_lower_level(progress.present, goals, ends)
+  is_muted = progress.present[output].muted
+  ends: List<Text> = if is_muted { copy sources } else { [output] }
+  if missing.has_silenced_path(progress.present, progress.original, [output]) { return true }
+  if missing.has_silenced_path(progress.present, goals, ends) { return true }
+
+  // A stopped trade has high levels that make up for its low ones, so the output may be fully up.
+  missing.has_lower_level(progress.present, goals, ends)
+    and (is_muted or not sources.any(name => progress.is_trading(name)))
 }
 
 // The unplugged devices that would be heard at the output, in the rig file's order.

@@ -65,6 +65,17 @@ test "unplugged devices are named in the rig file's order, even if the show leav
   expect line_for(rig.run(), "c") == "c  ready  without s, r, q and 1 more\n"
 }
 
+test "an output with a stopped trade is only called muted if something is" {
+  (change, line) = each(
+    ("stage/mic:3", "amp/left  still muted  waiting for amp/left, desk/main, stage/mic\n"),
+    ("stage/mic", "amp/left  unconfirmed  may be sounding: check amp/left, desk/main\n"),
+  )
+  var rig = two_zones("{change}\ndesk/main:-12 < stage/mic\namp/left:12 < desk/main")
+  rig.rules.playing = [["desk/main", "amp/left"]]
+  rig.stop = each(3, 4, 5)
+  expect line_for(rig.run(), "amp/left") == line
+}
+
 expect some_of(["a", "b", "c"]) == "a, b, c"
 expect some_of(["a", "b", "c", "d", "e"]) == "a, b, c and 2 more"
 
@@ -139,7 +150,8 @@ fn expect_true_list(edit rig: Bench) {
       :untouched(_) => expect is_new and is_old
       :as_before(_, _) => expect is_old and not is_new
       :still_muted(waiting) => {
-        expect hears_only(rig, output, rig.goals()) and not waiting.is_empty()
+        expect hears_only(rig, output, loudest_allowed(rig)) and not waiting.is_empty()
+        if not hears_only(rig, output, rig.goals()) { expect lacks_a_path(rig, rig.actual, output) }
         expect not is_old or has_a_mute(rig, output)
         expect is_sound_certain(rig, output)
         expect rig.possible_setups().any(setup => is_missing_something(rig, setup, output))
@@ -151,7 +163,7 @@ fn expect_true_list(edit rig: Bench) {
           rig.possible_setups().any(setup => not is_missing_something(rig, setup, output))
         for name in in_doubt {
           expect feeders.has(name)
-          if may_be_whole and may_miss_goal(rig, name) { continue }
+          if (may_be_whole or is_mid_trade(rig, output)) and may_miss_goal(rig, name) { continue }
           expect may_sound_wrong(rig, name) or (is_new and rig.is_silent(name))
           if is_finished { expect rig.is_silent(name) or rig.stuck.has(name) }
         }
@@ -294,6 +306,36 @@ fn has_a_mute(rig: Bench, output: Text) -> Bool {
   })
 }
 
+// The goals, with each traded level at the higher of its old and new values.
+fn loudest_allowed(rig: Bench) -> Setup {
+  var channels = rig.goals()
+  for name in channels.keys().filter(name => rig.is_traded(name)) {
+    (first, last) = (rig.original[name], rig.wanted[name])
+    channels[name].gain = max(first.gain, last.gain)
+    for source in first.from.keys().filter(source => rig.is_playing([source, name])) {
+      channels[name].from[source].gain = max(first.from[source].gain, last.from[source].gain)
+    }
+  }
+
+  channels
+}
+
+// The output is live and fed by an unfinished trade, and may have all of its paths open.
+fn is_mid_trade(rig: Bench, output: Text) -> Bool {
+  setups = rig.possible_setups()
+  feeders = model.feeders(setups + [rig.goals()], output)
+  not rig.actual[output].muted
+    and feeders.any(name => rig.is_traded(name) and may_miss_goal(rig, name))
+    and setups.any(setup => not lacks_a_path(rig, setup, output))
+}
+
+// A path that the output had, or is to have, isn't open in that setup.
+fn lacks_a_path(rig: Bench, setup: Setup, output: Text) -> Bool {
+  heard = model.open_paths(setup).map(path => path.names)
+  paths = model.open_paths(rig.original) + model.open_paths(rig.goals())
+  paths.any(path => path.names.last() == output and not heard.has(path.names))
+}
+
 // Whatever may reach the output is part of that setup, and no louder than it is there.
 fn hears_only(rig: Bench, output: Text, channels: Setup) -> Bool {
   allowed = model.open_paths(channels)
@@ -309,10 +351,8 @@ fn is_missing_something(rig: Bench, setup: Setup, output: Text) -> Bool {
   goals = rig.goals()
   feeders = model.feeders(rig.possible_setups() + [goals], output)
   ends = if setup[output].muted { feeders } else { [output] }
-  had = model.open_paths(rig.original).filter(path => path.names.last() == output)
   wanted = model.open_paths(goals).filter(path => ends.has(path.names[path.names.size - 1]))
-  heard = model.open_paths(setup).map(path => path.names)
-  had.any(path => not heard.has(path.names))
+  lacks_a_path(rig, setup, output)
     or wanted.any(path => not model.is_no_quieter(setup, goals, path.names))
 }
 
