@@ -159,6 +159,13 @@ test "a second run finishes a trade that was stopped" (trades: Trades, stop: Rou
   expect second.actual == second.wanted
 }
 
+test "a show that trades nothing has no steps" (trades: Trades) {
+  var rig = bench.trading_bench(trades)
+  _ = rig.run()
+  has_steps = rig.rounds.any(round => round.step is :turn_down | :turn_up)
+  expect has_steps == rig.original.any((name, _) => rig.is_traded(name))
+}
+
 const two_zones = """
   stage/mic
   stage/keys
@@ -203,6 +210,36 @@ test "after one refusal, each channel is fed by the old setup or the new one" (
   }
 
   expect rig.actual == rig.goals()
+}
+
+test "a lost device only holds up the trade that it's heard with" {
+  var rig = bench.sketched_bench(
+    "desk/main\namp/left < desk/main\nstage/keys\ndesk/bus < stage/keys",
+    "desk/main:-9\namp/left:9 < desk/main\nstage/keys:-9\ndesk/bus:9 < stage/keys",
+  )
+  rig.rules.playing = [["desk/main", "amp/left"], ["stage/keys", "desk/bus"]]
+  rig.silences = [Silence { device: :stage, round: 3, obeys: false }]
+  _ = rig.run()
+  expect model.levels(rig.actual, ["desk/main", "amp/left"]) == [-9, 0, 9]
+  expect model.levels(rig.actual, ["stage/keys", "desk/bus"]) == [-3, 0, 3]
+}
+
+test "a change that counts on a trade's cut stays muted while the trade is held up" {
+  start = "stage/mic\ndesk/main\namp/left < desk/main stage/mic\namp/wedge < desk/main"
+  show = "desk/main:-30\namp/left:20 < desk/main stage/mic\namp/wedge:20 < desk/main:20"
+  var rig = bench.sketched_bench(start, show)
+  rig.rules.playing = [["desk/main", "amp/left"]]
+  rig.silences = [Silence { device: :stage, round: 0, obeys: false }]
+  _ = rig.run()
+  expect rig.actual == sketch("{start}\n!amp/wedge:20 < desk/main:20")
+}
+
+test "a device that rounds a step isn't sent that step again on the way back" {
+  var rig = bench.sketched_bench(two_zones, "stage/keys:-8\ndesk/bus:8 < stage/keys")
+  rig.rules.playing = [["stage/keys", "desk/bus"]]
+  rig.mishaps = [Mishap { write: 0, slip: :rounds }, Mishap { write: 1, slip: :rounds }]
+  _ = rig.run()
+  expect rig.misrounded == Set.of(["stage/keys"]) and rig.actual == rig.original
 }
 
 test "a wrong gain that breaks the limit is muted and then restored" {

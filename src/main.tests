@@ -170,6 +170,59 @@ test "a trade of 45 dB is loaded, with a microphone open at the limit" {
   })
 }
 
+test "a trade adds at most two fades, even if it's refused at its last step" {
+  is_refused = each(false, true)
+  if is_refused { Peers.max_gains["desk/music"] = -1 }
+  with_small_pa("", traded, () => {
+    began = Clock.now()
+    expect run_command("rig show --fade 1m").exit_code == if is_refused { 1 } else { 0 }
+    expect 2m + 50s < Clock.now() - began < 4m + 5s
+  })
+}
+
+test "the plan lists each step of a trade" {
+  with_small_pa("", "desk/music:-24\ndesk/main < stage/vocal:1 desk/music:-6", () => {
+    expect run_command("rig show --dry-run") == CommandResult {
+      stdout: """
+        mute       desk/main: sends from stage/vocal
+        turn down  desk/main: send from desk/music to -3.00 dB
+        change     desk/main
+        turn up    desk/music: level to -27.00 dB
+        turn down  desk/main: send from desk/music to -6.00 dB
+        turn up    desk/music: level to -24.00 dB
+        fade up    desk/main: sends from stage/vocal
+
+        """,
+    }
+
+    expect Peers.history.is_empty()
+  })
+}
+
+test "a signal or a change by hand stops a trade with the music up, and the change muted" {
+  with_small_pa("stage/keys", traded, () => {
+    process = start_command("rig show --fade 20s")
+    wait(each(28500ms, 29500ms))  // A step is on its way down, or up.
+    is_signal = each(true, false)
+    if is_signal { process.signal(:int) } else { Peers.turn_down("stage/keys", is_announced: true) }
+    expect process.wait_for_exit(1m) == if is_signal { 130 } else { 1 }
+    expect process.stdout()
+      == "amp/house  still muted  waiting for desk/main, stage/vocal, desk/music\n"
+    expect_always_between(-23, -20, fake_rig.music)
+    expect run_command("rig show") == CommandResult { stdout: "amp/house  ready\n" }
+  })
+}
+
+test "whatever fails, the music stays up, and a second run finishes the trade" {
+  show = "desk/music:-24\ndesk/main:-6 < stage/vocal desk/music\nstage/vocal:40"
+  with_small_pa("", show, () => {
+    _ = simulate(() => run_command("rig show"))
+    expect_always_between(-23, -20, fake_rig.music)
+    expect run_command("rig show").exit_code == 0
+    expect Peers.channels == sketch("{fake_rig.small_pa}\n{show}")
+  })
+}
+
 const cabled_house = "amp/house:10 < desk/main spare/out"
 
 test "a channel with a fixed cable from an unplugged device can be changed" {

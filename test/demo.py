@@ -71,13 +71,14 @@ def festival(gain):
     return show
 
 
-def save_festival(first, show):
+def save_festival(first, show, playing=()):
     save("first.json", first)
     save("second.json", show)
     save("rig.json", {
         "devices": {name: f"http://127.0.0.1:{PORT}/{name}" for name in (n.split("/")[0] for n in show)},
         "outputs": [name for name in show if name.startswith("amp")],
         "max_gain": 30,
+        "playing": playing,
     })
 
 
@@ -90,6 +91,23 @@ def test_festival():
 
     with devices("first.json", "--lock", "box0/0"):
         assert load("second.json") == (1, ["unchanged"] * 128)
+
+
+def test_festival_trade():
+    """The music plays at every output, and 30 dB moves from the amplifiers to its source."""
+    def with_music(gain):
+        show = festival(0)
+        show["box0/0"]["gain"] = gain
+        for n in range(128):
+            show[f"amp{n // 4}/{n}"]["gain"] = -gain
+        return show
+
+    paths = [["box0/0", f"desk/{n // 2}", f"amp{n // 4}/{n}"] for n in range(128)]
+    save_festival(with_music(0), with_music(30), paths)
+    with devices("first.json"):
+        began = time.monotonic()
+        work = seconds_of_work("second.json", (0, ["ready"] * 128))
+        print(f"the large trade took {time.monotonic() - began:.1f} s, with {work:.1f} s of work")
 
 
 def seconds_of_work(show, expected):
@@ -116,4 +134,5 @@ def test_many_refusals():
 
 test_demo()
 test_festival()
+test_festival_trade()
 test_many_refusals()
