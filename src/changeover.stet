@@ -384,17 +384,16 @@ fn Changeover.propose(self) -> Round? {
 
   // This comes before the changes, whose checks would fail if a rounded level had broken the limit.
   moves = @next_moves()
-  cuts = @cuts_for(moves)
-  if not cuts.is_empty() {
-    return Round { step: :turn_down, writes: cuts, fade_parts: @trade_rounds() }
+  if not moves.cuts.is_empty() {
+    return Round { step: :turn_down, writes: moves.cuts, fade_parts: @trade_rounds() }
   }
 
   changes = @writes_for(:change)
   if not changes.is_empty() { return Round { step: :change, writes: changes } }
   if not @is_read_back { return Round { step: :read_back, writes: Map() } }
 
-  if not moves.is_empty() {
-    return Round { step: :turn_up, writes: moves, fade_parts: @trade_rounds() }
+  if not moves.raises.is_empty() {
+    return Round { step: :turn_up, writes: moves.raises, fade_parts: @trade_rounds() }
   }
 
   held = @held_channels(:fade_up)
@@ -407,64 +406,64 @@ fn Changeover.trade_rounds(self) -> trading.StepCount {
   2 * (@trades.map(trade => trade.steps).max() else panic("there's a trade"))
 }
 
-// The writes that would finish the present step of each trade that can go on. One that couldn't
-// come up again doesn't go down either.
-fn Changeover.next_moves(self) -> Setup {
-  claim @spares_unchanged(result) and @moves_only_levels(result)
-  claim every name, write in result {
-    write != @present[name]
-      and (@cut_toward(name, write) == write or not @held_channels(:turn_up).has(name))
+// What's left of a step in a trade. The raises are only sent once there are no cuts left.
+data Moves { cuts: Setup = Map(), raises: Setup = Map() }
+
+fn Moves.is_empty(self) -> Bool { @cuts.is_empty() and @raises.is_empty() }
+
+fn add_writes(edit writes: Setup, more: Setup) {
+  claim every name, write in writes {
+    identical(more.get(name), write) or identical((old writes).get(name), write)
   }
 
-  var writes = Map<Text, Channel>()
-  if @trades.all(trade => trade.is_over()) { return writes }
+  for name, write in more { writes[name] = write }
+}
+
+spec fn Changeover.allows(self, moves: Moves) -> Bool {
+  @spares_unchanged(moves.cuts)
+    and raises_nothing(moves.cuts, @present)
+    and @spares_unchanged(moves.raises)
+    and @moves_only_levels(moves.raises)
+}
+
+// The moves of each trade that can go on. One that couldn't come up again doesn't go down either.
+fn Changeover.next_moves(self) -> Moves {
+  claim @allows(result)
+  claim if not result.raises.is_empty() {
+    @holds_enough(@held_channels(:turn_up), :turn_up)
+      and every name, _ in result.raises { not @held_channels(:turn_up).has(name) }
+  }
+
+  var all = Moves {}
+  if @trades.all(trade => trade.is_over()) { return all }
   held = @held_channels(:turn_up)
   unconfirmed = @unconfirmed_devices()
   for trade in @trades {
+    invariant @allows(all)
+
     if trade.is_over() or trade.names().any(name => unconfirmed.has(device_of(name))) { continue }
     moves = @moves_of(trade)
-    if moves.all((name, write) => @cut_toward(name, write) == write or not held.has(name)) {
-      for name, write in moves { writes[name] = write }
-    }
+    if moves.raises.any((name, _) => held.has(name)) { continue }
+    add_writes(edit all.cuts, moves.cuts)
+    add_writes(edit all.raises, moves.raises)
   }
 
-  writes
+  all
 }
 
-// The writes that would finish a trade's present step.
-fn Changeover.moves_of(self, trade: Trade) -> Setup {
-  claim @spares_unchanged(result) and @moves_only_levels(result)
-  claim every name, write in result { write != @present[name] }
+fn Changeover.moves_of(self, trade: Trade) -> Moves {
+  claim @allows(result)
 
-  var writes = Map<Text, Channel>()
+  var moves = Moves {}
   for name in trade.names() {
     channel = @present[name]
     next = levels.advanced(channel, trade.next_levels(name), @goal(name), @playing_from[name])
-    if next != channel { writes[name] = next }
+    cut = muting.hush(channel, next, @playing_from.get(name))
+    if cut != channel { moves.cuts[name] = cut }
+    if next != cut { moves.raises[name] = next }
   }
 
-  writes
-}
-
-// The part of these moves that goes down.
-fn Changeover.cuts_for(self, moves: Setup) -> Setup {
-  proved require @spares_unchanged(moves)
-  claim @spares_unchanged(result) and raises_nothing(result, @present)
-  claim every name, write in moves {
-    result.has(name) or @cut_toward(name, write) == @present[name]
-  }
-
-  var writes = Map<Text, Channel>()
-  for name, write in moves {
-    cut = @cut_toward(name, write)
-    if cut != @present[name] { writes[name] = cut }
-  }
-
-  writes
-}
-
-fn Changeover.cut_toward(self, name: Text, write: Channel) -> Channel {
-  muting.hush(@present[name], write, @playing_from.get(name))
+  moves
 }
 
 fn Changeover.writes_for(self, step: Step) -> Setup {
@@ -555,7 +554,7 @@ pub fn Changeover.goal(self, name: Text) -> Channel {
 // A channel's goal, but with any levels that a trade has yet to move left as they are.
 fn Changeover.aim(self, name: Text) -> Channel {
   claim levels.differ_only_in_levels(result, @goal(name), @playing_from.get(name))
-  claim muting.keeps_common(result, @present[name], @goal(name))
+  claim if @present.get(name) is some(reading) { muting.keeps_common(result, reading, @goal(name)) }
 
   if not @trades.any(trade => trade.is_moving(name)) { return @goal(name) }
   levels.copied(@goal(name), @present[name], @playing_from[name])

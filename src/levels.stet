@@ -26,6 +26,10 @@ pub fn copied(channel: Channel, other: Channel, playing_from: Set<Text>) -> Chan
 
   var from = Map<Text, Send>()
   for source, send in channel.from {
+    invariant every done, own in from {
+      channel.from.get(done) is some(before) and (own == before or other.from.get(done) != before)
+    }
+
     from[source] = if playing_from.has(source) and other.from.get(source) is some(level) {
       Send { ..send, gain: level.gain }
     } else {
