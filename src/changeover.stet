@@ -110,6 +110,7 @@ pub type Changeover {
       and (old @is_read_back or not @is_read_back)
   }
 
+  // Only a reading shows that a device took other settings.
   claim every method except [record] { identical(@mistaken, old @mistaken) }
 
   // Only a refusal gives anything up.
@@ -281,6 +282,8 @@ pub fn Changeover.next_round(edit self) -> Round? {
     }
   } by {
     prove holding.holds_all_heard(@held_channels(round.step), actual)
+
+    // A path that's open into a held channel begins at one, and none of those is written.
     holding.open_path_is_held(@held_channels(round.step), actual, heard)
   }
 

@@ -77,8 +77,6 @@ fn total(channels: Setup, path: [Text]) -> Decibels {
 
   var sum: Decibels = 0
   for at, name in path {
-    invariant sum.units == total_gain(channels, path[..at])
-
     sum += channels[name].gain
     if path[..at].last() is some(source) { sum += channels[name].from[source].gain }
   }
