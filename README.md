@@ -41,6 +41,13 @@ is 0 dB, unmuted and no sends. A channel that's left out of the show stays as it
 A show may only name a send whose source no device has if the channel has that send already, and
 either the show mutes it or its device is listed as `unplugged`. So a dead cable can stay.
 
+## Trading gain under the music
+
+A show may turn one level on a playing path up, and another down. Such a trade goes in steps: down
+by at most 3 dB, a read-back, and up again. So the music's total stays from 3 dB below the lower of
+its old and new totals up to the higher, wherever the load stops. The steps share one fade between
+them, and a restore takes the same steps back. `--dry-run` lists them as `turn down` and `turn up`.
+
 ## The list of outputs
 
 | State | What it means |
@@ -48,7 +55,7 @@ either the show mutes it or its device is listed as `unplugged`. So a dead cable
 | `ready` | It and all that feeds it have been read back with the show's settings. The line adds `without spare` if the unplugged device `spare` would be heard there |
 | `unchanged` | It has the setup that this run found. The line says so if the show wanted another, and names any mutes that the show would have lifted, and any device feeding it that no longer answers |
 | `still muted` | It doesn't play all that it did, or a change that feeds it hasn't been faded up. Paths that don't change still play, and so may its other changes |
-| `unconfirmed` | A device is in an unknown or wrong state, or a change is unfinished and nothing is missing from the output, so it may be sounding |
+| `unconfirmed` | A device is in an unknown or wrong state, or a change is unfinished with no path to the output muted, so it may be sounding |
 
 The exit code is 0 if the whole show is loaded, 1 if it isn't, 2 if nothing was changed because the
 load couldn't begin, and 3 if the list couldn't be printed. After Ctrl-C, or once a faulty device is
@@ -63,17 +70,21 @@ round.
 
 **Checked before every round, by checks that are proved.** A round that fails one isn't sent.
 - No mix of the present and written settings has an unmuted loop, or a path over the gain limit. A
-  round of mutes is exempt, since it's proved to make nothing louder.
+  round of mutes or a trade's step down is exempt, since it's proved to make nothing louder.
 - No such mix breaks a playing path, or takes its total gain or any of its levels to -60 dB. The
-  whole show is checked for this before it begins, too. If a faulty device has already put a path
-  in doubt, a round may go ahead that takes nothing more from it.
+  show's own settings are checked for this before it begins, too. If a faulty device has already put
+  a path in doubt, a round may go ahead that takes nothing more from it.
+- No such mix takes a playing path more than 3 dB below the lower of its old and new totals, or
+  above the higher. A path is only exempt once a channel on it has read back settings that are
+  neither what it was sent nor what it had.
 
 **Proved.**
-- Only a fade-up makes anything louder than it was last read. It comes straight after a read-back.
-- Wherever a fade-up can be heard, every device that feeds that place has confirmed its settings.
-  It answered the read-back, has no write in flight, and hasn't refused the old setup. Each of its
+- Only a fade-up or a trade's step up makes anything louder than it was last read. It comes straight
+  after a read-back. A step up only moves levels on playing paths, and lifts no mute.
+- Wherever either can be heard, every device that feeds that place has confirmed its settings. It
+  answered the read-back, has no write in flight, and hasn't refused the old setup. Each of its
   channels was read with the settings that it's to end up with, apart from mutes, and from levels on
-  a playing path, which are still low and are only read back after they've come up.
+  a playing path. Before a fade-up, no trade has left a level that feeds that place above its goal.
 - A write counts as possibly in flight until its device has been read back, and for good if the
   device is lost. So if the readings are true, the checks cover the real rig.
 - If a channel is unmuted at the gain that it's to end up with, no round mutes it or changes that
@@ -82,7 +93,8 @@ round.
   that feeds the same place. Their goal is then the old setup. Only a refusal gives anything up.
 - An output that's `ready` or `unchanged` was read with that setup, as were all that feed it, and
   none has a write in flight. One that's `still muted` can only play what it's to end up with, and
-  no louder. That anything there is really muted or turned down is only tested.
+  no louder, apart from the playing levels of an unfinished trade. That anything there is really
+  muted or turned down is only tested.
 - The load sends each round as it was checked, once, and takes in new readings before the next. A
   device's reading only counts if it was taken when the write could no longer land. A dry run
   writes nothing.
@@ -93,13 +105,17 @@ tests matter too.
 **Only tested.** Generated rigs are run against a slow model, with devices that go silent, refuse,
 take part of a write or round a gain. The whole command is run on simulated devices, with lost and
 late requests, kills and a second engineer, and on a rig of 41 devices and 33,000 sends, which loads
-in about a second plus its fades.
-- A safe show passes the checks and gets loaded, unless it would dip a playing path to -60 dB. A
+in about a second plus its fades, or two with a trade of 30 dB.
+- A safe show passes the checks and gets loaded, unless a trade has no room to dip above -60 dB. A
   path that it doesn't change is never muted.
+- A trade finishes in one run, or in a second if it's stopped, and adds at most two fades. A show
+  that trades nothing has no steps.
+- A show may name just the sends from absent devices that are described above.
 - After any number of refusals the old setup really comes back, and only where it has to. A change
-  only stays muted if a faulty device is heard in the same place, or the load is stopped.
-- An output is only `unconfirmed` if a channel that feeds it is really in doubt, or has an unfinished
-  change that keeps nothing from the output.
+  only stays muted if a faulty device, or a trade that one has held up, is heard in the same place,
+  or the load is stopped.
+- An output is only `unconfirmed` if a channel that feeds it is really in doubt, or has an
+  unfinished change or trade while no path to the output is known to be muted.
 - An output isn't `still muted` on the strength of a mute that wasn't confirmed, or if it's known to
   have its old setup with nothing muted, or if it plays all that it did and has nothing waiting to
   be faded up.
