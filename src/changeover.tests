@@ -242,6 +242,16 @@ test "a device that rounds a step isn't sent that step again on the way back" {
   expect rig.misrounded == Set.of(["stage/keys"]) and rig.actual == rig.original
 }
 
+test "a step that's rounded over the limit comes down again, even if its trade is held up" {
+  var rig = bench.sketched_bench(two_zones, "stage/keys:-6\ndesk/bus:6 < stage/keys")
+  rig.rules = Rules { limit: 6, playing: [["stage/keys", "desk/bus"]] }
+  rig.mishaps = [Mishap { write: 3, slip: :rounds }]
+  rig.silences = [Silence { device: :stage, round: 5, obeys: false }]
+  _ = rig.run()
+  expect rig.misrounded == Set.of(["desk/bus"]) and not rig.is_halted
+  expect rig.actual == sketch("{two_zones}\nstage/keys:-6\ndesk/bus:3 < stage/keys")
+}
+
 test "a wrong gain that breaks the limit is muted and then restored" {
   var progress = Changeover.new(sketch("!a"), sketch("a:3"), Rules { limit: 10 })
   expect progress.obey() == (Step.change, sketch("!a:3"))
