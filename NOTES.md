@@ -44,6 +44,7 @@
   that are heard in the same place move together, and stop together.
 - A trade stops where it is if one of its devices is unconfirmed, or its next step would come up
   where such a device is heard. Changes stay muted if they'd be heard with its unfinished levels.
+  A level that was rounded above its step is still turned down.
 - A step dips by at most half of the way to -60 dB, so that a second run has room too. A trade is
   only refused if that, or 3 dB, is no more than 0.01 dB for each level that changes on the path.
 - A second run's 3 dB count from the total that it finds, which may be in the first run's dip.

@@ -444,14 +444,32 @@ fn Changeover.next_moves(self) -> Moves {
   for trade in @trades {
     invariant @allows(all)
 
-    if trade.is_over() or trade.names().any(name => unconfirmed.has(device_of(name))) { continue }
+    if trade.is_over() { continue }
     moves = @moves_of(trade)
-    if moves.raises.any((name, _) => held.has(name)) { continue }
+    if trade.names().any(name => unconfirmed.has(device_of(name)))
+        or moves.raises.any((name, _) => held.has(name)) {
+      add_writes(edit all.cuts, @urgent_cuts(moves.cuts))
+      continue
+    }
+
     add_writes(edit all.cuts, moves.cuts)
     add_writes(edit all.raises, moves.raises)
   }
 
   all
+}
+
+// A level that a device has rounded up could be breaking the limit, so it comes down even if its
+// trade is held up.
+fn Changeover.urgent_cuts(self, cuts: Setup) -> Setup {
+  claim every name, cut in result { identical(cuts.get(name), cut) }
+
+  var urgent = Map<Text, Channel>()
+  for name, cut in cuts {
+    if @can_write(name) and not @is_hushed(name) { urgent[name] = cut }
+  }
+
+  urgent
 }
 
 fn Changeover.moves_of(self, trade: Trade) -> Moves {
@@ -487,7 +505,7 @@ fn Changeover.writes_for(self, step: Step) -> Setup {
 
   var writes = Map<Text, Channel>()
   for name, channel in @present {
-    if @lost.has(device_of(name)) or @stuck.has(name) { continue }
+    if not @can_write(name) { continue }
     next = match step {
       :mute => muting.hush(channel, @aim(name), @playing_from.get(name))
       :change => muting.hush(@aim(name), channel, @playing_from.get(name))
@@ -499,6 +517,10 @@ fn Changeover.writes_for(self, step: Step) -> Setup {
   }
 
   writes
+}
+
+fn Changeover.can_write(self, name: Text) -> Bool {
+  not @lost.has(device_of(name)) and not @stuck.has(name)
 }
 
 // The channels that mustn't come up in that step, because of unconfirmed devices. A fade-up also
