@@ -506,11 +506,17 @@ fn Changeover.writes_for(self, step: Step) -> Setup {
   var writes = Map<Text, Channel>()
   for name, channel in @present {
     if not @can_write(name) { continue }
+    aim = @aim(name)
     next = match step {
-      :mute => muting.hush(channel, @aim(name), @playing_from.get(name))
-      :change => muting.hush(@aim(name), channel, @playing_from.get(name))
+      :mute => muting.hush(channel, aim, @playing_from.get(name))
+      :change => muting.hush(aim, channel, @playing_from.get(name))
       :turn_down | :read_back | :turn_up => channel
       :fade_up => @goal(name)
+    }
+
+    // This keeps the proof quick.
+    prove if step is :change and next == channel {
+      muting.is_muted_form(channel, aim, @playing_from.get(name))
     }
 
     if next != channel { writes[name] = next }
