@@ -1,14 +1,12 @@
 # Notes
 
 ## Open questions
-- **What is an output whose trade has stopped halfway, with nothing muted?** Taken as `unconfirmed`,
-  even if every device answers. It's neither ready nor unchanged, and it may be fully up.
-- **Should a trade's steps suit a device that only has whole or half decibels?** Taken as no, since
-  rounding is a refusal. A step may be any hundredth of a decibel, so such a device can refuse a
-  trade whose two ends it could take. Avoiding that needs each device's step size.
-- **May a show mute a send that's open now, from a device that the rig file doesn't list at all?**
-  Taken as no. The show may name it, but the present setup is refused first, since a loop could pass
-  through that device unseen. Listing the device as unplugged lets the load begin.
+- **What is the exit code if a show is loaded, but the way back can't be marked as finished?** Taken
+  as 3, with the list and a message, since 0 would say that the load is finished.
+- **Does a load that ends with 0 finish another that began while it was ending?** Taken as no. The
+  later one may be halfway through, so the way back stays unfinished until a load ends after it.
+- **Do the saved channels break a playing path by its total, if a part of it is left out?** Taken as
+  yes only if the total is -60 dB or less with the omitted levels at 0 dB, or as they are if higher.
 
 ## Rules that must always hold
 1. The rig never has an unmuted loop, in whatever order the devices obey.
@@ -21,6 +19,10 @@
 5. A path that the show doesn't change is never muted.
 6. When a device refuses, the outputs that depend on the refused change get the old setup back.
 7. The list of outputs tells the truth.
+8. With a way back, however a load is stopped or killed, and whatever runs follow or overlap it
+   before one finishes, the settings from before it are never lost.
+9. A saved show is a setup that the rig really had, and loading it straight away changes nothing.
+10. `--back` and `--except` keep every rule of a load.
 
 ## Other rules
 - The command speaks only the protocol in PROTOCOL.md, so real equipment needs a bridge to it.
@@ -31,7 +33,7 @@
 - A load doesn't begin unless every device can be read, and every path marked as playing plays.
 - A load doesn't begin if the show sets, or the outputs list, a channel that no device has, even one
   on an unplugged device. Nor does it if a device has an unmuted send from an unknown one that isn't
-  unplugged.
+  unplugged, even for a show that would mute it.
 - A load doesn't begin if the present setup has a loop or too much gain, even for a show that would
   mend it. The refusal names the path.
 - A show may change a level on a playing path. The level glides, and is never muted. It counts as an
@@ -47,6 +49,10 @@
   A level that was rounded above its step is still turned down.
 - A step dips by at most half of the way to -60 dB, so that a second run has room too. A trade is
   only refused if that, or 3 dB, is no more than 0.01 dB for each level that changes on the path.
+- A step may be any hundredth of a decibel, so a device that only has whole or half decibels can
+  refuse a trade whose two ends it could take.
+- An output whose trade has stopped halfway, with nothing muted, is `unconfirmed`, even if every
+  device answers.
 - A second run's 3 dB count from the total that it finds, which may be in the first run's dip.
 - A channel that reads back other settings than it was sent has refused them, even if it only took
   a part of them or rounded a gain. A level on a playing path can't be muted while it's tried, so
@@ -68,6 +74,20 @@
   that channel has nothing to do with the show. The changes stay muted until it's run again.
 - Ctrl-C, SIGTERM or a closed terminal stops the load after the round that's under way, and restores
   nothing. A second Ctrl-C stops it at once, with no list.
-- Nothing is saved between runs. The old setup is whatever a run finds, including an earlier run's
-  mutes. So a refusal in a second run restores those, and a channel that one run left muted stays
-  muted, with no remark, until a show names it.
+- The old setup is whatever a run finds, including an earlier run's mutes, and is never taken from
+  the way back. So a refusal in a second run restores those mutes. Without a way back, a channel that
+  one run left muted stays muted, with no remark, until a show names it.
+- A refused command has exit code 2, names any file at fault, and changes no setting or file.
+- Each of a save's three tries reads every device twice. Any change between the two spoils the try,
+  even one that's undone again, or is on a channel that's left out.
+- Names in a saved show, and in an `except` remark, are in the order of their bytes.
+- A save never takes the way back's name, even if that file doesn't exist or `way_back` is off.
+- A save warns of a way back that's damaged or can't be read, and goes ahead.
+- With `way_back` off, a `.back` file is ignored, so there's nothing to go back to.
+- A dry run is refused if the way back is damaged, and gives a load's warning of kept channels. It
+  finishes no load.
+- A load with nothing to change only needs to write the way back if there's a load to finish.
+- Loads with a way back take turns to begin. One that can't get its turn within `--timeout` is
+  refused. So is a `--back`, if another load has changed what's kept since it was read.
+- `--except` doesn't excuse a device from being read. A dead one has to be listed as unplugged.
+- A name for `--except` may be the source of a send, or its device, even if no device has it.
