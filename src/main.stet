@@ -38,6 +38,16 @@ data CannotStart { problems: List<Text> }
 
 fn cannot_start(problem: Str) -> CannotStart { CannotStart { problems: [problem] } }
 
+fn faulty(file: Path, problem: Str) -> CannotStart { cannot_start("\"{file}\": {problem}") }
+
+fn objected(objection: Objection, rig_path: Path, show_path: Path) -> CannotStart {
+  match objection {
+    :unknown_channel(_) | :in_show(_) | :no_room_to_trade(_) => faulty(show_path, "{objection}")
+    :unknown_source(_, _) => faulty(rig_path, "{objection}")
+    :in_present(_) => cannot_start("{objection}")
+  }
+}
+
 fn run(options: Options) -> u8 {
   // Settings are only written by a load's checked rounds, once earlier runs have been shut out.
   claim never uses device.Device.write except [Fleet.take_control, load.run]
@@ -48,19 +58,21 @@ fn run(options: Options) -> u8 {
     fail cannot_start("{e}")
   }
 
-  show = settings.json_file<Setup>(options.show.path()) catch e { fail cannot_start("{e}") }
+  rig_path = options.rig.path()
+  show_path = options.show.path()
+  show = settings.json_file<Setup>(show_path) catch e { fail cannot_start("{e}") }
   devices = rig_file.addressed_devices(options.timeout) catch e {
-    fail cannot_start("the address of {e.device} isn't an http:// URL")
+    fail faulty(rig_path, "the address of {e.device} isn't an http:// URL")
   }
 
   var surveyed = Fleet.survey(devices) catch e { fail CannotStart { problems: e.problems } }
   present = surveyed.readings()
   if rig_file.outputs.first_where(name => not present.has(name)) is some(name) {
-    fail cannot_start("the rig file lists the output {name}, which no device has")
+    fail faulty(rig_path, "the rig file lists the output {name}, which no device has")
   }
 
   var progress = Changeover.new(present, show, rig_file.rules()) catch objection {
-    fail cannot_start("{objection}")
+    fail objected(objection, rig_path, show_path)
   }
 
   if options.dry_run {

@@ -64,12 +64,13 @@ test "the plan names each channel and send that's muted" {
 test "a show that breaks a rule is refused, with the place" {
   with_rig(() => {
     expect refusal_of("stage/vocal < desk/echo")
-      == "the show has a feedback loop: stage/vocal > desk/echo > stage/vocal"
+      == `"show": the show has a feedback loop: stage/vocal > desk/echo > stage/vocal`
     expect refusal_of("stage/vocal:25")
-      == "the show has 31.00 dB of gain, which is over the limit: stage/vocal > desk/main > amp/house"
+      == `"show": the show has 31.00 dB of gain, which is over the limit: stage/vocal > desk/main > amp/house`
     expect refusal_of("desk/main < stage/vocal")
-      == "the show breaks a path that's marked as playing, at desk/main"
-    expect refusal_of("desk/echo < stage/vocl") == "the show names stage/vocl, which no device has"
+      == `"show": the show breaks a path that's marked as playing, at desk/main`
+    expect refusal_of("desk/echo < stage/vocl")
+      == `"show": the show names stage/vocl, which no device has`
   })
 }
 
@@ -78,9 +79,9 @@ test "a show that would take the music too low, even between rounds, is refused"
   Peers.channels = sketch("{first_band}\ndesk/main:-40 < desk/music\n{house}")
   with_rig(() => {
     expect refusal_of("desk/music:-40\ndesk/main < desk/music:-29.99")
-      == "the change would dip a path that's marked as playing to -60 dB: desk/music > desk/main > amp/house"
+      == `"show": the change would dip a path that's marked as playing to -60 dB: desk/music > desk/main > amp/house`
     expect refusal_of("desk/music:-59\ndesk/main:-59 < desk/music:-59")
-      == "the show takes a path that's marked as playing down to -167.00 dB: desk/music > desk/main > amp/house"
+      == `"show": the show takes a path that's marked as playing down to -167.00 dB: desk/music > desk/main > amp/house`
 
     write_file("show", json.encode(sketch("desk/music:-40\ndesk/main < desk/music")))
     expect run_command("rig show").exit_code == 0
@@ -98,9 +99,9 @@ test "a mistake in a file is refused" {
     write_file("rig", fake_rig.rig_json().replace("playing", "playng"))
     expect refusal().contains("playng")
     write_file("rig", fake_rig.rig_json().replace("amp/foyer", "amp/bar"))
-    expect refusal() == "the rig file lists the output amp/bar, which no device has"
+    expect refusal() == `"rig": the rig file lists the output amp/bar, which no device has`
     write_file("rig", fake_rig.rig_json().replace("http:", "ftp:"))
-    expect refusal() == "the address of stage isn't an http:// URL"
+    expect refusal() == `"rig": the address of stage isn't an http:// URL`
   })
 }
 
@@ -114,7 +115,7 @@ test "nothing begins unless every device can be read" {
 test "a source that can't be seen has to be declared unplugged" {
   Peers.channels = sketch("{first_band}\ndesk/echo < rack/reverb")
   with_rig(() => {
-    expect refusal().starts_with("desk/echo hears rack/reverb, which no device has")
+    expect refusal().starts_with(`"rig": desk/echo hears rack/reverb, which no device has`)
     write_file("rig", fake_rig.rig_json().replace(`"playing"`, `"unplugged":["rack"],"playing"`))
     expect run_command("rig show").exit_code == 0
   })
@@ -240,7 +241,7 @@ test "a channel with a fixed cable from an unplugged device can be changed" {
 test "a show can't add a send from an unplugged device" {
   show = "desk/main < stage/vocal desk/music {each("", "!")}spare/out"
   with_small_pa(cabled_house, show, () => {
-    expect refusal() == "the show names spare/out, which no device has"
+    expect refusal() == `"show": the show names spare/out, which no device has`
   })
 }
 
@@ -250,11 +251,11 @@ test "an unplugged device has no channel to load, list or play" {
     expect run_command("rig show --dry-run") == CommandResult { stdout: "nothing to change\n" }
 
     write_file("show", `{"spare/out": {"gain": -6, "muted": true}}`)
-    expect refusal() == "the show names spare/out, which no device has"
+    expect refusal() == `"show": the show names spare/out, which no device has`
 
     write_file("show", `{}`)
     write_file("rig", rig.replace("[]", `["spare/out"]`))
-    expect refusal() == "the rig file lists the output spare/out, which no device has"
+    expect refusal() == `"rig": the rig file lists the output spare/out, which no device has`
     write_file("rig", rig.replace("[]", `[], "playing": [["spare/out"]]`))
     expect refusal() == "the present setup breaks a path that's marked as playing, at spare/out"
   })
