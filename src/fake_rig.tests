@@ -3,7 +3,7 @@ import json
 import server/scenarios { FakeResponse, PeerRequest, Peers, peer_address }
 import ./device { Receipt, State, Write }
 import ./model
-import ./setup { Gain, Setup, SignalPath, device_of }
+import ./setup { Channel, Gain, Setup, SignalPath, device_of }
 import ./sketch { sketch }
 
 pub const device_names: List<Text> = ["stage", "desk", "amp"]
@@ -40,6 +40,8 @@ pub const small_pa = """
 // The device only answers that many more requests. It may still obey the one after them.
 pub data Outage { device: Text, answers: Int, obeys: Bool }
 
+pub data HandChange { name: Text, gain: Gain }
+
 pub shared type FakeRig {
   pub channels: Setup = sketch(first_band),
   pub is_small_pa: Bool = false,
@@ -51,6 +53,7 @@ pub shared type FakeRig {
   pub slips: Map<Text, model.Slip> = Map(),  // how channels mistake their next change of gain
   pub delays_unmuting: Bool = false,         // keep such writes in flight, and answer with an error
   pub outage: Outage? = none,
+  pub by_hand: List<HandChange?> = [],  // what happens after each of the next reads
   pub in_flight: List<PeerRequest> = [],
   pub history: List<Setup> = [],  // the rig after each change to a channel
   pub fades: List<Moment> = [],   // when each write with a fade arrived
@@ -75,6 +78,10 @@ fn FakeRig.answer(edit self, request: PeerRequest) -> FakeResponse {
   prefix = "{request.peer}/"
   own = @channels.filter_map((name, channel) => (Text(try name.strip_prefix(prefix)), channel))
   state = State { revision: @revisions[request.peer], channels: Map.of_pairs(own) }
+  if not @by_hand.is_empty() and @by_hand.remove(0) is some(change) {
+    @set_by_hand(change.name, Channel { ..@channels[change.name], gain: change.gain })
+  }
+
   FakeResponse { body: json.encode(state) }
 }
 
@@ -126,6 +133,12 @@ pub fn FakeRig.deliver_late_writes(edit self) {
 pub fn FakeRig.turn_down(edit self, name: Text, is_announced: Bool) {
   @channels[name].gain = -1
   if is_announced { @revisions[device_of(name)] = "front panel" }
+}
+
+pub fn FakeRig.set_by_hand(edit self, name: Text, take channel: Channel) {
+  @channels[name] = channel
+  @history.push(@channels)
+  @revisions[device_of(name)] = "by hand {@history.size}"
 }
 
 fn FakeRig.expect_rules(self) {

@@ -33,6 +33,33 @@ pub fn Fleet.survey(devices: [Device]) -> Fleet {
 
 type Survey = read(Link) | failed(Text)
 
+// The settings that the devices all had at one moment, which is between two surveys that agree. No
+// device has the same revision twice, so none can have changed and changed back.
+pub fn snapshot(devices: [Device]) -> Setup {
+  var changing = List<Text>()
+  for _ in 0..snapshot_tries {
+    first = Fleet.survey(devices)
+    second = Fleet.survey(devices)
+    changing = second.changed_since(first)
+    if changing.is_empty() { return second.readings() }
+  }
+
+  fail Unavailable {
+    problems: changing.map(name => "{name} is still changing after {snapshot_tries} tries"),
+  }
+}
+
+const snapshot_tries = 3
+
+fn Fleet.changed_since(self, earlier: Fleet) -> List<Text> {
+  var names = List<Text>()
+  for at, link in @links {
+    if link.state != earlier.links[at].state { names.push(link.device.name) }
+  }
+
+  names
+}
+
 // The channels of all the devices that are answering.
 pub fn Fleet.readings(self) -> Setup {
   claim every name, channel in result {

@@ -1,4 +1,4 @@
-// quiet-load RIG SHOW
+// quiet-load RIG SHOW [--save]
 import cli
 import client
 import io
@@ -7,22 +7,27 @@ import sockets
 import tls
 import web { Http }
 import ./changeover { Changeover, Danger, Objection }
-import ./device
+import ./device { Device }
 import ./fleet { Fleet }
 import ./load { warn }
 import ./preview
 import ./report
 import ./rig { Rig }
+import ./saving
 import ./setup { Setup }
 
 // Loads a show's routing and levels into a rig's devices, muting only what changes.
 data Options {
   rig: cli.File,          // the devices, the outputs, the gain limit and what's playing
-  show: cli.File,         // the settings to load
+  show: cli.File,         // the settings to load, or where to save them
   dry_run: Bool,          // print the plan, and change nothing
+  save: Bool,             // store the devices' settings in SHOW
+  replace: Bool,          // let --save replace a file
   fade: Fade = 1s,        // how long each fade takes
   timeout: Timeout = 2s,  // how long a device has to answer
 }
+  where not (save and dry_run), "--save can't go with --dry-run",
+    save or not replace, "--replace needs --save"
 
 type Fade = Duration where it >= 0s, "can't be negative"
 type Timeout = Duration where it > 0s, "must be more than 0s"
@@ -33,48 +38,93 @@ const partly_loaded: u8 = 1
 const not_started: u8 = 2
 const output_lost: u8 = 3
 
-// The load can't begin, and no setting has been changed.
+// The command is refused, and no setting or file has been changed.
 data CannotStart { problems: List<Text> }
 
 fn cannot_start(problem: Str) -> CannotStart { CannotStart { problems: [problem] } }
 
 fn faulty(file: Path, problem: Str) -> CannotStart { cannot_start("\"{file}\": {problem}") }
 
-fn objected(objection: Objection, rig_path: Path, show_path: Path) -> CannotStart {
-  match objection {
-    :unknown_channel(_) | :in_show(_) | :no_room_to_trade(_) => faulty(show_path, "{objection}")
-    :unknown_source(_, _) => faulty(rig_path, "{objection}")
-    :in_present(_) => cannot_start("{objection}")
-  }
-}
-
-fn run(options: Options) -> u8 {
-  // Settings are only written by a load's checked rounds, once earlier runs have been shut out.
-  claim never uses device.Device.write except [Fleet.take_control, load.run]
-  claim before load.run(_, _, _) { Fleet.take_control returned _ }
-  claim if options.dry_run { Fleet.take_control never called and load.run never called }
-
+fn read_rig(options: Options) -> (Rig, List<Device>) {
   rig_file = settings.load(() => settings.read_json<Rig>(cli.given<Options>().rig.path())) catch e {
     fail cannot_start("{e}")
   }
 
-  rig_path = options.rig.path()
-  show_path = options.show.path()
-  show = settings.json_file<Setup>(show_path) catch e { fail cannot_start("{e}") }
   devices = rig_file.addressed_devices(options.timeout) catch e {
-    fail faulty(rig_path, "the address of {e.device} isn't an http:// URL")
+    fail faulty(options.rig.path(), "the address of {e.device} isn't an http:// URL")
   }
 
-  var surveyed = Fleet.survey(devices) catch e { fail CannotStart { problems: e.problems } }
-  present = surveyed.readings()
+  (rig_file, devices)
+}
+
+// The limits can't name a file beside an argument, except as `config`, which covers this one path.
+fn way_back_path() -> Path {
+  settings.load(() => {
+    options = cli.given<Options>() catch _ { panic("main has read them") }
+    name = "{options.rig.text()}.back"
+    Path.read(name) else fail cannot_start("\"{name}\": the way back can't be the rig file")
+  })
+}
+
+// Fails if the rig's state or the show would stop a load from beginning.
+fn prepare(options: Options, rig_file: Rig, present: Setup, show: Setup) -> Changeover {
+  rig_path = options.rig.path()
   if rig_file.outputs.first_where(name => not present.has(name)) is some(name) {
     fail faulty(rig_path, "the rig file lists the output {name}, which no device has")
   }
 
-  var progress = Changeover.new(present, show, rig_file.rules()) catch objection {
-    fail objected(objection, rig_path, show_path)
+  Changeover.new(present, show, rig_file.rules()) catch objection {
+    fail match objection {
+      :unknown_channel(_) | :in_show(_) | :no_room_to_trade(_) =>
+        faulty(options.show.path(), "{objection}")
+      :unknown_source(_, _) => faulty(rig_path, "{objection}")
+      :in_present(_) => cannot_start("{objection}")
+    }
+  }
+}
+
+fn save_show(options: Options) -> u8 {
+  claim Device.write never called
+  claim before saving.write(_, _, may_replace) { may_replace == options.replace }
+
+  path = options.show.path()
+  is_rig = io.is_same_file(path, options.rig.path()) catch e { fail cannot_start("{e}") }
+  if is_rig { fail faulty(path, "a show can't replace the rig file") }
+
+  (rig_file, devices) = read_rig(options)
+  back_path = way_back_path()
+  is_way_back = saving.would_write(path, back_path) catch e { fail cannot_start("{e}") }
+  if is_way_back { fail faulty(path, "a show can't replace the way back") }
+
+  show = fleet.snapshot(devices) catch e { fail CannotStart { problems: e.problems } }
+
+  // The music is often off in a soundcheck.
+  _ = prepare(options, Rig { ..rig_file, playing: [] }, show, show)
+  saving.write(path, show, options.replace) catch e {
+    if e.reason is :exists {
+      fail faulty(path, "it exists, and only --replace replaces it")
+    }
+
+    fail cannot_start("{e}")
   }
 
+  for broken in saving.broken_paths(show, rig_file.rules().playing) {
+    warn("the saved show breaks a path that's marked as playing: {broken.join(" > ")}")
+  }
+
+  print("saved {show.size} {if show.size == 1 { "channel" } else { "channels" }}\n", 0)
+}
+
+fn load_show(options: Options) -> u8 {
+  // Settings are only written by a load's checked rounds, once earlier runs have been shut out.
+  claim never uses Device.write except [Fleet.take_control, load.run]
+  claim before load.run(_, _, _) { Fleet.take_control returned _ }
+  claim if options.dry_run { Fleet.take_control never called and load.run never called }
+
+  (rig_file, devices) = read_rig(options)
+  show = settings.json_file<Setup>(options.show.path()) catch e { fail cannot_start("{e}") }
+  var surveyed = Fleet.survey(devices) catch e { fail CannotStart { problems: e.problems } }
+  var progress = prepare(options, rig_file, surveyed.readings(), show)
   if options.dry_run {
     plan = preview.format(progress) catch _ { panic("a round between two safe setups is safe") }
     return print(plan, 0)
@@ -107,7 +157,7 @@ fn print(text: Str, exit_code: u8) -> u8 {
 fn main() -> u8 {
   options = cli.read<Options>("quiet-load") catch e { return cli.report(e) }
   with Tls = tls.Off {}, Http = client.new_pool(quiet: true) {
-    run(options) catch refusal {
+    (if options.save { save_show(options) } else { load_show(options) }) catch refusal {
       for problem in refusal.problems { warn(problem) }
       warn("nothing was changed")
       not_started

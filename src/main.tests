@@ -1,12 +1,15 @@
 // These tests run the real main on a simulated machine, against the devices of fake_rig.tests.
+import file_details
 import json
 import tasks
 import server/scenarios {
-  CommandResult, Peers, peer_address, run_command, set_peer, start_command, wait, write_file,
+  CommandResult, Peers, check_all_or_nothing, check_concurrent, main_host, peer_address, read_file,
+  run_command, set_peer, start_command, wait, write_file,
 }
-import ./fake_rig { FakeRig, Outage, first_band, second_band }
+import ./bench
+import ./fake_rig { FakeRig, HandChange, Outage, first_band, second_band }
 import ./model
-import ./setup { Decibels, SignalPath }
+import ./setup { Decibels, Gain, Setup, SignalPath }
 import ./sketch { sketch }
 
 with scenarios, Peers = FakeRig {}
@@ -26,11 +29,13 @@ fn with_small_pa(changes: Str, show: Str, scene: fn()) {
   scenarios.run(main, autostart: false, files: [("rig", rig_json), ("show", show_json)], scene)
 }
 
+fn files() -> Map<Text, List<u8>> { main_host().edit_disk(disk => copy disk.files) }
+
 // Expects the command to change nothing, and returns the reason that it gives.
-fn refusal() -> Text {
-  before = copy Peers.channels
-  result = run_command("rig show")
-  expect result.exit_code == 2 and result.stdout == "" and Peers.channels == before
+fn refusal(command: Str = "rig show") -> Text {
+  before = (copy Peers.channels, files())
+  result = run_command(command)
+  expect result.exit_code == 2 and result.stdout == "" and (Peers.channels, files()) == before
   result.stderr.trim_suffix("\nquiet-load: nothing was changed\n").trim_prefix("quiet-load: ")
 }
 
@@ -475,5 +480,137 @@ test "an output isn't plainly unchanged once its device is silent, or no longer 
     if each(true, false) { set_peer("amp", :down) } else { Peers.channels.swap_remove("amp/wedge") }
     expect process.wait_for_exit(1m) == 1
     expect process.stdout().lines()[1] == "amp/wedge  unchanged    as last read, so check amp"
+  })
+}
+
+// Saving
+
+const empty_rig = `{"devices": {}, "outputs": [], "max_gain": 50}`
+
+fn saved_show(path: Str) -> Setup {
+  json.decode_strict<Setup>(read_file(path) else panic("it was saved"))
+}
+
+test "a show with no channels is saved, and only --replace replaces it" {
+  scenarios.run(main, autostart: false, files: [("rig.json", empty_rig)], () => {
+    saved = CommandResult { stdout: "saved 0 channels\n" }
+    expect run_command("rig.json band.json --save") == saved and saved_show("band.json").is_empty()
+
+    write_file("band.json", "edited")
+    expect refusal("rig.json band.json --save")
+      == `"band.json": it exists, and only --replace replaces it`
+    expect run_command("rig.json band.json --save --replace") == saved
+    expect saved_show("band.json").is_empty()
+  })
+}
+
+test "a save sends no write, keeps what's muted or dead, and loads with no change" {
+  odd = "!stage/keys:-3.25\n!desk/dead:-1000 < !rack/gone:2 spare/out\n{cabled_house}"
+  with_small_pa(odd, "stage/vocal", () => {
+    expect run_command("rig band --save") == CommandResult { stdout: "saved 6 channels\n" }
+    expect Peers.revisions.all((_, revision) => revision == "booted")
+    expect saved_show("band") == Peers.channels
+    expect run_command("rig band") == CommandResult { stdout: "amp/house  unchanged\n" }
+    expect Peers.history.is_empty()
+  })
+}
+
+test "a save warns of a playing path that doesn't play" {
+  change = each("!desk/music", "desk/main < stage/vocal", "desk/main:-40 < desk/music")
+  with_small_pa(change, "stage/vocal", () => {
+    expect run_command("rig band --save") == CommandResult {
+      stdout: "saved 4 channels\n",
+      stderr: "quiet-load: the saved show breaks a path that's marked as playing: desk/music > desk/main > amp/house\n",
+    }
+  })
+}
+
+test "a save is refused where the rig's state would stop a load" {
+  change = each("stage/vocal:41", "stage/vocal < desk/main", "stage/vocal < rack/reverb", none)
+  with_small_pa(change else "stage/vocal", "desk/music:-30", () => {
+    if change is none {
+      if each(true, false) {
+        set_peer("amp", :down)
+      } else {
+        Peers.channels.swap_remove("amp/house")
+      }
+    }
+
+    expect refusal("rig band --save") == refusal("rig show")
+  })
+}
+
+test "a save never takes the place of the rig file or its way back" {
+  with_rig(() => {
+    if each(true, false) { write_file("rig.back", "kept") }
+    (target, title) = each(("rig", "rig file"), ("rig.back", "way back"))
+    file_details.make_symlink(if target == "rig" { "rig" } else { "rig.back" }, "link")
+    for name in [target, "./{target}", "/here/{target}", "link"] {
+      expect refusal("rig {name} --save --replace")
+        == "\"{name}\": a show can't replace the {title}"
+    }
+  })
+}
+
+test "the rig file may be a link" {
+  with_rig(() => {
+    file_details.make_symlink("rig", "link")
+    expect run_command("link band --save").exit_code == 0
+  })
+}
+
+test "options that don't go together are refused" {
+  with_rig(() => {
+    expect refusal("rig band --save --dry-run").contains("--save can't go with --dry-run")
+    expect refusal("rig show --replace").contains("--replace needs --save")
+  })
+}
+
+test "a show is saved whole or not at all" {
+  with_rig(() => check_all_or_nothing("rig show --save --replace"))
+}
+
+test "only one of two saves gets a new name" {
+  with_rig(() => check_concurrent("rig band --save", "rig band --save"))
+}
+
+test "a save has three tries, and a change that's undone still spoils one" {
+  spoiled = each(2, 3)
+  with_rig(() => {
+    // A try is two reads of three devices.
+    nudge: HandChange? = HandChange { name: "stage/keys", gain: 0 }
+    Peers.by_hand = List.filled(6 * spoiled, nudge)
+    if spoiled == 3 {
+      expect refusal("rig band --save") == "stage is still changing after 3 tries"
+    } else {
+      expect run_command("rig band --save").exit_code == 0
+    }
+  })
+}
+
+type Nudges = List<bench.Device?> where it.size <= 18
+
+test "a saved show is a setup that the rig really had, whoever is changing it" (nudges: Nudges) {
+  with_rig(() => {
+    for at, nudged in nudges {
+      name = match nudged {
+        some(:stage) => "stage/keys"
+        some(:desk) => "desk/monitor"
+        some(:amp) => "amp/wedge"
+        none => {
+          Peers.by_hand.push(none)
+          continue
+        }
+      }
+
+      gain = Gain.of(Decibels.units(-1 - at)) else panic("it's small")
+      Peers.by_hand.push(HandChange { name, gain })
+    }
+
+    if run_command("rig band --save").exit_code == 0 {
+      expect ([sketch(first_band)] + Peers.history).has(saved_show("band"))
+    } else {
+      expect Peers.history.size >= 3 and read_file("band") is none
+    }
   })
 }
