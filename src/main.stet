@@ -9,6 +9,7 @@ import web { Http }
 import ./changeover { Changeover, Danger, Objection }
 import ./device { Device }
 import ./fleet { Fleet }
+import ./leaving_out { Exceptions }
 import ./load { warn }
 import ./preview
 import ./report
@@ -23,6 +24,7 @@ data Options {
   dry_run: Bool,          // print the plan, and change nothing
   save: Bool,             // store the devices' settings in SHOW
   replace: Bool,          // let --save replace a file
+  left_out: List<Text>,   // leave out a channel or a whole device
   fade: Fade = 1s,        // how long each fade takes
   timeout: Timeout = 2s,  // how long a device has to answer
 }
@@ -32,7 +34,9 @@ data Options {
 type Fade = Duration where it >= 0s, "can't be negative"
 type Timeout = Duration where it > 0s, "must be more than 0s"
 
-Options is cli.Cli { rig as "RIG", show as "SHOW" }
+Options is cli.Cli { rig as "RIG", show as "SHOW", left_out as "--except NAME" }
+
+fn Options.exceptions(self) -> Exceptions { Exceptions { names: @left_out } }
 
 const partly_loaded: u8 = 1
 const not_started: u8 = 2
@@ -66,6 +70,15 @@ fn way_back_path() -> Path {
   })
 }
 
+// The show without the channels that `--except` names.
+fn without_exceptions(options: Options, rig_file: Rig, present: Setup, show: Setup) -> Setup {
+  if options.exceptions().first_unknown(rig_file.names(), [present, show]) is some(name) {
+    fail cannot_start("--except {name} matches no channel or device")
+  }
+
+  options.exceptions().applied_to(show)
+}
+
 // Fails if the rig's state or the show would stop a load from beginning.
 fn prepare(options: Options, rig_file: Rig, present: Setup, show: Setup) -> Changeover {
   rig_path = options.rig.path()
@@ -96,10 +109,11 @@ fn save_show(options: Options) -> u8 {
   is_way_back = saving.would_write(path, back_path) catch e { fail cannot_start("{e}") }
   if is_way_back { fail faulty(path, "a show can't replace the way back") }
 
-  show = fleet.snapshot(devices) catch e { fail CannotStart { problems: e.problems } }
+  present = fleet.snapshot(devices) catch e { fail CannotStart { problems: e.problems } }
+  show = without_exceptions(options, rig_file, present, present)
 
   // The music is often off in a soundcheck.
-  _ = prepare(options, Rig { ..rig_file, playing: [] }, show, show)
+  _ = prepare(options, Rig { ..rig_file, playing: [] }, present, show)
   saving.write(path, show, options.replace) catch e {
     if e.reason is :exists {
       fail faulty(path, "it exists, and only --replace replaces it")
@@ -108,7 +122,7 @@ fn save_show(options: Options) -> u8 {
     fail cannot_start("{e}")
   }
 
-  for broken in saving.broken_paths(show, rig_file.rules().playing) {
+  for broken in saving.broken_paths(present, options.exceptions(), rig_file.rules().playing) {
     warn("the saved show breaks a path that's marked as playing: {broken.join(" > ")}")
   }
 
@@ -122,9 +136,11 @@ fn load_show(options: Options) -> u8 {
   claim if options.dry_run { Fleet.take_control never called and load.run never called }
 
   (rig_file, devices) = read_rig(options)
-  show = settings.json_file<Setup>(options.show.path()) catch e { fail cannot_start("{e}") }
+  whole_show = settings.json_file<Setup>(options.show.path()) catch e { fail cannot_start("{e}") }
   var surveyed = Fleet.survey(devices) catch e { fail CannotStart { problems: e.problems } }
-  var progress = prepare(options, rig_file, surveyed.readings(), show)
+  present = surveyed.readings()
+  show = without_exceptions(options, rig_file, present, whole_show)
+  var progress = prepare(options, rig_file, present, show)
   if options.dry_run {
     plan = preview.format(progress) catch _ { panic("a round between two safe setups is safe") }
     return print(plan, 0)
@@ -135,15 +151,17 @@ fn load_show(options: Options) -> u8 {
     load.run(edit progress, edit surveyed, options.fade)
   })
 
-  exit_code = print_outcomes(progress, rig_file.outputs)
+  lacking = options.exceptions().lacking(whole_show, progress.present)
+  exit_code = print_outcomes(progress, rig_file.outputs, lacking)
   if received is some(signal) { Signals.exit_with_signal(signal) }
   exit_code
 }
 
-fn print_outcomes(progress: Changeover, outputs: [Text]) -> u8 {
+fn print_outcomes(progress: Changeover, outputs: [Text], lacking: [Text]) -> u8 {
   outcomes = report.outcomes(progress, outputs)
   is_loaded = progress.is_loaded() and outcomes.all((_, outcome) => outcome.is_as_shown())
-  print(report.format(outcomes, progress.present), if is_loaded { 0 } else { partly_loaded })
+  list = report.format(outcomes, progress.present, lacking)
+  print(list, if is_loaded { 0 } else { partly_loaded })
 }
 
 fn print(text: Str, exit_code: u8) -> u8 {

@@ -39,8 +39,10 @@ fn refusal(command: Str = "rig show") -> Text {
   result.stderr.trim_suffix("\nquiet-load: nothing was changed\n").trim_prefix("quiet-load: ")
 }
 
+fn write_show(show: Str) { write_file("show", json.encode(sketch(show))) }
+
 fn refusal_of(show: Str) -> Text {
-  write_file("show", json.encode(sketch(show)))
+  write_show(show)
   refusal()
 }
 
@@ -612,5 +614,85 @@ test "a saved show is a setup that the rig really had, whoever is changing it" (
     } else {
       expect Peers.history.size >= 3 and read_file("band") is none
     }
+  })
+}
+
+// Leaving out
+
+const house_ready = CommandResult { stdout: "amp/house  ready\n" }
+
+fn set_by_hand(changes: Str) {
+  for name, channel in sketch(changes) { Peers.set_by_hand(name, channel) }
+}
+
+test "a soundcheck that's saved without its music loads while the music plays" {
+  with_small_pa("stage/keys\n!desk/music:-30", "stage/keys", () => {
+    result = run_command("rig band --save")
+    expect result.exit_code == 0 and result.stdout == "saved 5 channels\n"
+    expect result.stderr.contains("desk/music > desk/main > amp/house")
+    expect run_command("rig band --save --except desk/music --replace")
+      == CommandResult { stdout: "saved 4 channels\n" }
+    expect Peers.revisions.all((_, revision) => revision == "booted")
+
+    set_by_hand("desk/music:-30\nstage/vocal:25")
+    expect run_command("rig band") == house_ready
+    expect Peers.channels == sketch("{fake_rig.small_pa}\nstage/keys")
+  })
+}
+
+test "a save leaves out whole devices, and keeps the sends from them" {
+  with_small_pa("", "stage/vocal", () => {
+    expect run_command("rig band --save --except stage --except desk")
+      == CommandResult { stdout: "saved 1 channel\n" }
+    expect saved_show("band") == sketch("amp/house:10 < desk/main")
+  })
+}
+
+test "a locked preamp can be left out, and still counts toward the gain limit" {
+  Peers.locked = ["stage/vocal"]
+  with_small_pa("stage/keys", "stage/vocal:30\namp/house:6 < desk/main", () => {
+    command = "rig show --except {each("stage/vocal", "stage")}"
+    expect run_command(command)
+      == CommandResult { stdout: "amp/house  ready  except stage/vocal\n" }
+    expect run_command(command)
+      == CommandResult { stdout: "amp/house  unchanged  except stage/vocal\n" }
+
+    write_show("stage/vocal\namp/house:35 < desk/main")
+    expect refusal(command).contains("55.00 dB")
+  })
+}
+
+test "a channel that's left out gets no remark if it's as the show says, or feeds nothing" {
+  with_small_pa("stage/keys", "stage/vocal:20\nstage/keys:3\namp/house:6 < desk/main", () => {
+    expect run_command("rig show --except stage --except desk/music") == house_ready
+  })
+}
+
+test "an unplugged device can be left out of a show" {
+  with_small_pa(cabled_house, "spare/out:3\nstage/vocal:25", () => {
+    expect run_command("rig show --except spare")
+      == CommandResult { stdout: "amp/house  ready  without spare; except spare/out\n" }
+  })
+}
+
+test "a name to leave out may be only in the rig file or the show, but has to be somewhere" {
+  rig = `{"devices": {}, "outputs": [], "max_gain": 50, "unplugged": ["spare"]}`
+  show = `{"spare/out": {"gain": -6}, "old/sub": {"muted": true}}`
+  scenarios.run(main, autostart: false, files: [("rig", rig), ("show", show)], () => {
+    expect run_command("rig show --except spare --except old/sub --dry-run")
+      == CommandResult { stdout: "nothing to change\n" }
+    expect run_command("rig band --save --except spare").exit_code == 0
+    expect refusal("rig show --except spare --except old --except old/top")
+      == "--except old/top matches no channel or device"
+    expect refusal("rig show --save --replace --except old")
+      == "--except old matches no channel or device"
+  })
+}
+
+test "a device that's left out still has to be read" {
+  with_rig(() => {
+    set_peer("amp", :down)
+    expect refusal("rig {each("show", "band --save")} --except amp")
+      .starts_with("amp can't be read")
   })
 }

@@ -201,10 +201,14 @@ fn feeders(progress: Changeover, links: Routing, output: Text) -> List<Text> {
   found.keys().filter(name => progress.present.has(name))
 }
 
-// A line for each output.
-pub fn format(results: Map<Text, Outcome>, present: Setup) -> Text {
+// A line for each output. `lacking` names the channels that were left out of the show, and don't
+// have its settings.
+pub fn format(results: Map<Text, Outcome>, present: Setup, lacking: [Text] = []) -> Text {
+  fed = channels_fed(present, lacking)
   rows = results.map((output, result) => {
-    (state, remarks) = describe(result, present[output].muted)
+    excepted =
+      fed.filter_map((name, listeners) => if listeners.has(output) { copy name } else { none })
+    (state, remarks) = describe(result, present[output].muted, excepted.sorted())
     var row: List<Text> = [output, state]
     if not remarks.is_empty() { row.push(remarks.join("; ")) }
     row
@@ -213,8 +217,15 @@ pub fn format(results: Map<Text, Outcome>, present: Setup) -> Text {
   unicode.format_table(rows, [])
 }
 
+// Each of these channels, with itself and all that it feeds.
+fn channels_fed(present: Setup, names: [Text]) -> Map<Text, Set<Text>> {
+  if names.is_empty() { return Map() }
+  links = Routing.of([present])
+  Map.of(names, name => (name, links.downstream([name])))
+}
+
 // An output's state, and what else its line has to say.
-fn describe(result: Outcome, is_muted: Bool) -> (Text, List<Text>) {
+fn describe(result: Outcome, is_muted: Bool, excepted: [Text]) -> (Text, List<Text>) {
   var remarks = List<Text>()
   state = match result {
     :ready(without) => {
@@ -243,6 +254,10 @@ fn describe(result: Outcome, is_muted: Bool) -> (Text, List<Text>) {
 
   if result is :untouched(lost) | :as_before(_, lost) and not lost.is_empty() {
     remarks.push("as last read, so check {some_of(lost)}")
+  }
+
+  if result is :ready(_) | :untouched(_) | :as_before(_, _) and not excepted.is_empty() {
+    remarks.push("except {some_of(excepted)}")
   }
 
   (state, remarks)

@@ -2,6 +2,7 @@ import ./bench { Bench, Mishaps, Refusal, Refusals, RoundNumber, Silence, Silenc
 import ./changeover { Objection }
 import ./model
 import ./setup { Channel, Gain, Send }
+import ./sketch
 
 fn two_zones(show: Str) -> Bench {
   bench.sketched_bench(
@@ -74,6 +75,23 @@ test "an output with a stopped trade is only called muted if something is" {
   rig.rules.playing = [["desk/main", "amp/left"]]
   rig.stop = each(3, 4, 5)
   expect line_for(rig.run(), "amp/left") == line
+}
+
+test "channels that were left out are named last, in order, where they feed by unmuted sends" {
+  present = sketch.sketch("e\nd\n!c < d\nb < !e\nout < c b gone\nother < e")
+  lacking: List<Text> = ["out", "gone", "e", "d", "c"]
+  (result, line) = each(
+    (Outcome.ready(["x"]), "ready  without x; except c, d, gone and 1 more"),
+    (:untouched(["x"]), "unchanged  as last read, so check x; except c, d, gone and 1 more"),
+    (
+      :as_before([], []),
+      "unchanged  has the old setup, not the show's; except c, d, gone and 1 more",
+    ),
+    (:still_muted(["b"]), "still muted  waiting for b"),
+    (:unconfirmed(["b"]), "unconfirmed  may be sounding: check b"),
+  )
+  expect format(Map.of_pairs([("out", result)]), present, lacking) == "out  {line}\n"
+  expect format(Map.of_pairs([("b", Outcome.ready([]))]), present, lacking) == "b  ready\n"
 }
 
 expect some_of(["a", "b", "c"]) == "a, b, c"

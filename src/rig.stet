@@ -28,6 +28,13 @@ pub fn Rig.rules(self) -> Rules {
   }
 }
 
+// Every device and channel that the file names.
+pub fn Rig.names(self) -> List<Text> {
+  rules = @rules()
+  devices: List<Text> = @devices.keys().map(name => name)
+  devices + rules.unplugged + @outputs + rules.playing.flat_map(path => path)
+}
+
 pub fn Rig.addressed_devices(self, timeout: Duration) -> List<Device> {
   @devices.map((name, address) => {
     url = settings.parse_url(address) else fail BadAddress { device: name }

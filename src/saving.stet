@@ -2,8 +2,9 @@
 import file_details
 import io
 import json
+import ./leaving_out { Exceptions }
 import ./playing
-import ./setup { Channel, Setup, SignalPath }
+import ./setup { Channel, Send, Setup, SignalPath }
 
 // Every setting is spelled out on a line of its own, with the channels and sends in order of name.
 pub fn format(show: Setup) -> Text {
@@ -17,12 +18,30 @@ fn by_name<T: Copy>(items: Map<Text, T>) -> Map<Text, T> {
   Map.of(items.keys().sorted(), name => (name, items[name]))
 }
 
-// The paths that wouldn't play with these channels.
-pub fn broken_paths(show: Setup, paths: [SignalPath]) -> List<SignalPath> {
+// The paths that the saved channels keep from playing.
+pub fn broken_paths(present: Setup, left_out: Exceptions, paths: [SignalPath]) -> List<SignalPath> {
   paths.filter(path => {
-    playing.check(show, Map(), path) catch _ { return true }
+    var channels = Map<Text, Channel>()
+    for at, name in path {
+      if left_out.covers(name) {
+        channels[name] = opened(present.get(name) else Channel {}, path[..at].last_items(1))
+      } else if present.get(name) is some(channel) {
+        channels[name] = channel
+      }
+    }
+
+    playing.check(channels, Map(), path) catch _ { return true }
     false
   })
+}
+
+// A channel that isn't saved is given the benefit of the doubt: it plays, and takes nothing away.
+fn opened(channel: Channel, sources: [Text]) -> Channel {
+  from = Map.of(sources, source => {
+    (source, Send { gain: max(channel.from.get(source)?.gain else 0, 0) })
+  })
+
+  Channel { gain: max(channel.gain, 0), from }
 }
 
 // Whether saving to `path` would replace or create `other`, by whatever name or link.

@@ -37,5 +37,20 @@ test "a path is called broken just if it doesn't play" (tweaks: Tweaks) {
   music: SignalPath = ["stage/keys", "desk/main", "amp/left"]
   var show = bench.generated_bench([], [], is_playing: true).original
   for tweak in tweaks { model.apply(edit show, tweak) }
-  expect broken_paths(show, [music]).is_empty() == model.plays(show, music)
+  expect broken_paths(show, Exceptions { names: [] }, [music]).is_empty()
+    == model.plays(show, music)
+}
+
+test "a channel that's left out doesn't break a path, or excuse one that's saved" {
+  (present, is_broken) = each(
+    ("a\n!b:-70\nc < b", false),
+    ("a\nc < b", false),
+    ("a:-40\nb:-30 < a\nc < b", false),
+    ("a:-40\nb:10 < a:10\nc:-39 < b", false),
+    ("a:-40\nb:10 < a:10\nc:-40 < b", true),
+    ("!a\n!b\nc < b", true),
+    ("a\n!b\nc < !b", true),
+  )
+  broken = broken_paths(sketch(present), Exceptions { names: ["b"] }, [["a", "b", "c"]])
+  expect broken.size == if is_broken { 1 } else { 0 }
 }
