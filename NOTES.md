@@ -87,7 +87,7 @@
 - A dry run is refused if the way back is damaged, and gives a load's warning of kept channels. It
   finishes no load.
 - A load with nothing to change only needs to write the way back if there's a load to finish.
-- Loads with a way back take turns to begin. One that can't get its turn within `--timeout` is
-  refused. So is a `--back`, if another load has changed what's kept since it was read.
+- A load is refused if another begins between its reading the way back and writing it, since the
+  settings that it would keep may be out of date.
 - `--except` doesn't excuse a device from being read. A dead one has to be listed as unplugged.
 - A name for `--except` may be the source of a send, or its device, even if no device has it.

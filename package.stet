@@ -2,8 +2,9 @@ stet 55 sha384:26ddffcae810c9e652173bd82c143449b901fbec22662ef3d37be99e9c436ea6b
 
 // All that this program may access. If its code needs more, stet check says what to add.
 limits src/main.stet
-  may read args, config
-  may edit $2
+  may read args
+  // The only path that `config` covers is the way back's. The rig file has no field for one.
+  may edit $2, config
   may connect to config
   only src/main, src/device may use network
-  only src/saving may use files except files.read
+  only src/saving, src/way_back may use files except files.read

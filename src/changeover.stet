@@ -604,6 +604,16 @@ pub fn Changeover.loudest_allowed(self, name: Text) -> Channel {
   levels.copied(@goal(name), trade.top_levels(name), @playing_from[name])
 }
 
+// The channels that the show changes, as this run found them.
+pub fn Changeover.changing(self) -> Setup {
+  claim every name: Text {
+    result.get(name)
+      == if @wanted.get(name) == @original.get(name) { none } else { @original.get(name) }
+  }
+
+  @original.filter((name, channel) => @wanted.get(name) != channel)
+}
+
 // Whether every channel has the show's settings, even those that reach no output.
 pub fn Changeover.is_loaded(self) -> Bool { @unsettled.is_empty() and @present == @wanted }
 

@@ -16,6 +16,7 @@ import ./report
 import ./rig { Rig }
 import ./saving
 import ./setup { Setup }
+import ./way_back { WayBack }
 
 // Loads a show's routing and levels into a rig's devices, muting only what changes.
 data Options {
@@ -40,7 +41,7 @@ fn Options.exceptions(self) -> Exceptions { Exceptions { names: @left_out } }
 
 const partly_loaded: u8 = 1
 const not_started: u8 = 2
-const output_lost: u8 = 3
+const not_recorded: u8 = 3  // The list, or the mark that a load is finished, was lost.
 
 // The command is refused, and no setting or file has been changed.
 data CannotStart { problems: List<Text> }
@@ -68,6 +69,12 @@ fn way_back_path() -> Path {
     name = "{options.rig.text()}.back"
     Path.read(name) else fail cannot_start("\"{name}\": the way back can't be the rig file")
   })
+}
+
+fn read_way_back(rig_file: Rig) -> WayBack {
+  WayBack.read(if rig_file.way_back { way_back_path() } else { none }) catch way_back.Unusable(e) {
+    fail cannot_start(e.problem)
+  }
 }
 
 // The show without the channels that `--except` names.
@@ -122,11 +129,24 @@ fn save_show(options: Options) -> u8 {
     fail cannot_start("{e}")
   }
 
+  warn_if_unfinished(rig_file)
   for broken in saving.broken_paths(present, options.exceptions(), rig_file.rules().playing) {
     warn("the saved show breaks a path that's marked as playing: {broken.join(" > ")}")
   }
 
   print("saved {show.size} {if show.size == 1 { "channel" } else { "channels" }}\n", 0)
+}
+
+// A save doesn't need the way back, so it goes ahead even if that's damaged.
+fn warn_if_unfinished(rig_file: Rig) {
+  back = read_way_back(rig_file) catch e {
+    for problem in e.problems { warn(problem) }
+    return
+  }
+
+  if back.kept.is_unfinished {
+    warn("a load is unfinished, so the saved show may have its mutes")
+  }
 }
 
 fn load_show(options: Options) -> u8 {
@@ -135,25 +155,48 @@ fn load_show(options: Options) -> u8 {
   claim before load.run(_, _, _) { Fleet.take_control returned _ }
   claim if options.dry_run { Fleet.take_control never called and load.run never called }
 
+  // The settings are kept before any is changed, and only once the load is sure to begin.
+  claim before Fleet.take_control(_) { read_way_back returned _ }
+  claim before WayBack.begin(_, _) { Fleet.take_control returned _ }
+  claim before load.run(_, _, _) { WayBack.begin returned _ }
+  claim before WayBack.finish(_) { print_outcomes returned 0 }
+
   (rig_file, devices) = read_rig(options)
   whole_show = settings.json_file<Setup>(options.show.path()) catch e { fail cannot_start("{e}") }
   var surveyed = Fleet.survey(devices) catch e { fail CannotStart { problems: e.problems } }
+  var back = read_way_back(rig_file)
   present = surveyed.readings()
   show = without_exceptions(options, rig_file, present, whole_show)
   var progress = prepare(options, rig_file, present, show)
+  overlooked = back.kept.overlooked(show, present)
+  if not overlooked.is_empty() {
+    warn(
+      "a load is unfinished, and these differ from what's kept, but are left out: {overlooked.join(", ")}"
+    )
+  }
+
   if options.dry_run {
     plan = preview.format(progress) catch _ { panic("a round between two safe setups is safe") }
     return print(plan, 0)
   }
 
   surveyed.take_control() catch e { fail CannotStart { problems: e.problems } }
+  back.begin(progress.changing()) catch e { fail cannot_start(e.problem) }
   (_, received) = sockets.until_signal([:int, :term, :hup], forever, () => {
     load.run(edit progress, edit surveyed, options.fade)
   })
 
   lacking = options.exceptions().lacking(whole_show, progress.present)
   exit_code = print_outcomes(progress, rig_file.outputs, lacking)
-  if received is some(signal) { Signals.exit_with_signal(signal) }
+  if received is some(signal) {
+    Signals.exit_with_signal(signal)
+  } else if exit_code == 0 {
+    back.finish() catch e {
+      warn("the show is loaded, but the load is still unfinished: {e.problem}")
+      return not_recorded
+    }
+  }
+
   exit_code
 }
 
@@ -166,7 +209,7 @@ fn print_outcomes(progress: Changeover, outputs: [Text], lacking: [Text]) -> u8 
 
 fn print(text: Str, exit_code: u8) -> u8 {
   io.write_stdout(text) catch e {
-    return io.report(output_lost, "quiet-load: output was lost: {e}")
+    return io.report(not_recorded, "quiet-load: output was lost: {e}")
   }
 
   exit_code

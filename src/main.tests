@@ -2,12 +2,14 @@
 import file_details
 import json
 import tasks
+import unix
 import server/scenarios {
   CommandResult, Peers, check_all_or_nothing, check_concurrent, main_host, peer_address, read_file,
-  run_command, set_peer, start_command, wait, write_file,
+  run_command, set_disk_fault, set_peer, start_command, wait, write_file,
 }
 import ./bench
 import ./fake_rig { FakeRig, HandChange, Outage, first_band, second_band }
+import ./kept { Kept }
 import ./model
 import ./setup { Decibels, Gain, Setup, SignalPath }
 import ./sketch { sketch }
@@ -694,5 +696,142 @@ test "a device that's left out still has to be read" {
     set_peer("amp", :down)
     expect refusal("rig {each("show", "band --save")} --except amp")
       .starts_with("amp can't be read")
+  })
+}
+
+// The way back
+
+const soundcheck = "{fake_rig.small_pa}\nstage/keys"
+const louder = "stage/vocal:30\ndesk/main < stage/vocal desk/music stage/keys"
+
+fn with_way_back(show: Str, scene: fn()) {
+  with_small_pa("stage/keys", show, () => {
+    write_file("rig", fake_rig.small_pa_json().replace(`"playing"`, `"way_back":true,"playing"`))
+    scene()
+  })
+}
+
+fn read_kept() -> Kept {
+  json.decode_saved<Kept>(read_file("rig.back") else panic("it's there"))
+}
+
+fn expect_kept(channels: Str, is_unfinished: Bool) {
+  expect read_kept().channels == sketch(channels) and read_kept().is_unfinished == is_unfinished
+}
+
+fn stop_once_muted(signal: unix.SignalKind, command: Str = "rig show") {
+  process = start_command("{command} --fade 10s")
+  wait(5s)
+  expect Peers.channels["stage/vocal"].muted
+  process.signal(signal)
+  expect process.wait_for_exit(1m) is some(code) and code != 0
+}
+
+test "a load keeps the channels that it changes, in place of what was kept" {
+  with_way_back("stage/vocal:25\nstage/keys", () => {
+    expect run_command("rig show") == house_ready
+    expect_kept("stage/vocal:20", is_unfinished: false)
+    write_show("amp/house:6 < desk/main\nstage/keys:3")
+    expect run_command("rig show --except stage/keys") == house_ready
+    expect_kept("amp/house:10 < desk/main", is_unfinished: false)
+  })
+}
+
+test "without a way back, nothing is kept, and a file of that name is ignored" {
+  with_small_pa("", "stage/vocal:25", () => {
+    if each(true, false) { write_file("rig.back", "damaged") }
+    before = files()
+    expect run_command("rig show") == house_ready and files() == before
+  })
+}
+
+test "a dry run, a load that can't begin and one with nothing to change keep nothing new" {
+  with_way_back("stage/vocal:25", () => {
+    if each(true, false) { expect run_command("rig show") == house_ready }
+    write_show(louder)
+    write_file("same", `{"stage/keys": {}}`)
+    write_file("loud", `{"stage/vocal": {"gain": 41}}`)
+    before = files()
+    expect run_command("rig show --dry-run").exit_code == 0
+    expect run_command("rig same").exit_code == 0
+    expect run_command("rig loud").exit_code == 2
+
+    // It's read, but not claimed.
+    Peers.outage = Outage { device: "amp", answers: 1, obeys: false }
+    expect run_command("rig show").exit_code == 2
+    expect files() == before
+  })
+}
+
+test "until a load finishes, others only add channels, and warn of those that they leave out" {
+  with_way_back("stage/vocal:30\nstage/keys:3", () => {
+    stop_once_muted(each(:kill, :int))
+    expect_kept("stage/vocal:20\nstage/keys", is_unfinished: true)
+    expect run_command("rig band --save").stderr
+      == "quiet-load: a load is unfinished, so the saved show may have its mutes\n"
+
+    set_by_hand("stage/keys:7")
+    write_show("stage/keys:9\namp/house:6 < desk/main")
+    warning = "quiet-load: a load is unfinished, and these differ from what's kept, but are left out: stage/vocal\n"
+    expect run_command("rig show --dry-run").stderr == warning and read_kept().is_unfinished
+    expect run_command("rig show") == CommandResult { ..house_ready, stderr: warning }
+    expect_kept("stage/vocal:20\nstage/keys\namp/house:10 < desk/main", is_unfinished: false)
+    expect run_command("rig show").stderr == ""
+    expect run_command("rig band --save --replace").stderr == ""
+  })
+}
+
+test "a refused load is unfinished, and a load with nothing to change finishes it" {
+  Peers.locked = ["stage/vocal"]
+  with_way_back("stage/vocal:30", () => {
+    expect run_command("rig show").exit_code == 1
+    expect_kept("stage/vocal:20", is_unfinished: true)
+    write_show("stage/keys")
+    expect run_command("rig show") == CommandResult { stdout: "amp/house  unchanged\n" }
+    expect_kept("stage/vocal:20", is_unfinished: false)
+  })
+}
+
+test "no load begins if the way back is damaged, but a save goes ahead" {
+  with_way_back(louder, () => {
+    write_file("rig.back", each(`{"desk/main": {"ga`, "", `{}`, `{"stage/vocal": {"gain": 3}}`))
+    problem = refusal(each("rig show", "rig show --dry-run"))
+    expect problem.starts_with(`the way back is damaged: "rig.back": `)
+    expect run_command("rig band --save")
+      == CommandResult { stdout: "saved 5 channels\n", stderr: "quiet-load: {problem}\n" }
+  })
+}
+
+test "a damaged way back stops even a load with nothing to change" {
+  rig = empty_rig.replace("50", `50, "way_back": true`)
+  given: [(Str, [u8])] = [
+    ("rig.json", rig),
+    ("show", `{}`),
+    ("rig.json.back", `{"desk/main": {"ga`),
+  ]
+  scenarios.run(main, autostart: false, files: given, () => {
+    expect refusal("rig.json show").contains("rig.json.back")
+  })
+}
+
+test "no load begins if the way back can't be read or written" {
+  with_way_back(louder, () => {
+    if each(true, false) {
+      main_host().edit_disk(disk => disk.denied = ["rig.back"])
+      expect refusal() == `the way back can't be read: "rig.back": access is denied`
+    } else {
+      set_disk_fault(:full)
+      expect refusal().starts_with(`the way back can't be written: "rig.back": `)
+    }
+  })
+}
+
+test "a load that can't print its list, or be marked as finished, doesn't exit with 0" {
+  with_way_back("stage/vocal:30", () => {
+    process = start_command("rig show --fade 10s", has_piped_output: true)
+    wait(5s)
+    if each(true, false) { process.close_output() } else { set_disk_fault(:full) }
+    expect process.wait_for_exit(1m) == 3
+    expect_kept("stage/vocal:20", is_unfinished: true)
   })
 }

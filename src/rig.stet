@@ -16,6 +16,7 @@ pub data Rig is Json {
   max_gain: Gain,
   playing: List<PlayingPath> = [],
   unplugged: List<DeviceName> = [],
+  way_back: Bool = false,
 }
 
 pub data BadAddress { device: Text }

@@ -1,0 +1,63 @@
+// The file that keeps the settings from before a load.
+//
+// A load reads it, takes control of the devices, and then begins. If no other load has begun in
+// between, none has changed a device since the survey, so the settings that it keeps are current.
+// No lock is held across a request, so a run that hangs can't keep the next one out.
+import io
+import json
+import ./kept { Kept }
+import ./setup { Setup }
+
+// There's no path if the rig file doesn't ask for a way back, and then nothing is kept.
+pub type WayBack { path: Path?, pub readonly kept: Kept }
+
+// It names the file.
+pub data Unusable { problem: Text }
+
+pub fn WayBack.read(take place: Path?) -> WayBack {
+  path = place else return WayBack { path: none, kept: kept.nothing() }
+  contents = io.read(path) catch e {
+    if e.reason is :missing { return WayBack { path, kept: kept.nothing() } }
+    fail Unusable { problem: "the way back can't be read: {e}" }
+  }
+
+  WayBack { path, kept: decode(path, contents) }
+}
+
+// Keeps the present settings of the channels that a load is to change.
+pub fn WayBack.begin(edit self, changing: Setup) {
+  path = @path else return
+  if changing.is_empty() and not @kept.is_unfinished { return }
+  @kept = update(path, current => {
+    if current.last_load != @kept.last_load {
+      fail Unusable { problem: "another load has just begun, and has changed \"{path}\"" }
+    }
+
+    current.begun(changing)
+  })
+}
+
+pub fn WayBack.finish(self) {
+  path = @path else return
+  if @kept.is_unfinished {
+    _ = update(path, current => current.finished(@kept.last_load))
+  }
+}
+
+fn update(path: Path, change: pure fn(Kept) -> Kept fails Unusable) -> Kept {
+  var written = kept.nothing()
+  io.update(path, contents => {
+    written = change(if contents is some(saved) { decode(path, saved) } else { kept.nothing() })
+    (json.encode(written) + "\n").into_bytes()
+  }) catch io.Error(e) {
+    fail Unusable { problem: "the way back can't be written: {e}" }
+  }
+
+  written
+}
+
+fn decode(path: Path, contents: [u8]) -> Kept {
+  json.decode_saved<Kept>(contents) catch e {
+    fail Unusable { problem: "the way back is damaged: \"{path}\": {e}" }
+  }
+}
