@@ -10,27 +10,32 @@ pub Kept is Json { is_saved = true }
 pub fn nothing() -> Kept { Kept { last_load: 0, is_unfinished: false, channels: Map() } }
 
 // Begins a load that's to change these channels, which are given with their present settings.
-pub fn Kept.begun(self, changing: Setup) -> Kept {
-  claim if @is_unfinished { result.is_unfinished and result.has_all(@channels) }
-  claim if not changing.is_empty() {
-    result.is_unfinished and result.last_load != @last_load and every name: Text {
+pub fn Kept.begun(self, changing: Setup, is_going_back: Bool) -> Kept {
+  // Nothing that's kept is lost while a load is unfinished, or by going back.
+  claim if @is_unfinished or is_going_back { result.has_all(@channels) }
+  claim if is_going_back { result.channels == @channels }
+  claim result.is_unfinished == (@is_unfinished or not changing.is_empty())
+  claim if changing.is_empty() {
+    result.channels == @channels
+  } else {
+    result.last_load != @last_load
+  }
+
+  claim if not changing.is_empty() and not is_going_back {
+    every name: Text {
       result.channels.get(name)
-        == if @is_unfinished {
-          @channels.get(name) else changing.get(name)
+        == if @is_unfinished and @channels.has(name) {
+          @channels.get(name)
         } else {
           changing.get(name)
         }
     }
   }
 
-  claim if changing.is_empty() {
-    result.channels == @channels and result.is_unfinished == @is_unfinished
-  }
-
   if changing.is_empty() and not @is_unfinished { return self }
-  var channels: Setup = if @is_unfinished { copy @channels } else { Map() }
+  var channels: Setup = if @is_unfinished or is_going_back { copy @channels } else { Map() }
   for name, channel in changing {
-    if not channels.has(name) { channels[name] = channel }
+    if not is_going_back and not channels.has(name) { channels[name] = channel }
   }
 
   Kept { last_load: @last_load +% 1, is_unfinished: true, channels }

@@ -1,4 +1,4 @@
-// quiet-load RIG SHOW [--save]
+// quiet-load RIG SHOW [--save], or quiet-load RIG --back
 import cli
 import client
 import io
@@ -21,15 +21,19 @@ import ./way_back { WayBack }
 // Loads a show's routing and levels into a rig's devices, muting only what changes.
 data Options {
   rig: cli.File,          // the devices, the outputs, the gain limit and what's playing
-  show: cli.File,         // the settings to load, or where to save them
+  show: cli.File?,        // the settings to load, or where to save them
   dry_run: Bool,          // print the plan, and change nothing
   save: Bool,             // store the devices' settings in SHOW
   replace: Bool,          // let --save replace a file
+  back: Bool,             // load the settings that were kept before the last load
   left_out: List<Text>,   // leave out a channel or a whole device
   fade: Fade = 1s,        // how long each fade takes
   timeout: Timeout = 2s,  // how long a device has to answer
 }
-  where not (save and dry_run), "--save can't go with --dry-run",
+  where not (save and back), "--save can't go with --back",
+    not (back and show is not none), "--back can't go with SHOW",
+    back or show is not none, "SHOW is needed, unless there's --back",
+    not (save and dry_run), "--save can't go with --dry-run",
     save or not replace, "--replace needs --save"
 
 type Fade = Duration where it >= 0s, "can't be negative"
@@ -77,6 +81,9 @@ fn read_way_back(rig_file: Rig) -> WayBack {
   }
 }
 
+// The file that the show is in, or is to be saved in.
+fn show_path(options: Options) -> Path { options.show?.path() else way_back_path() }
+
 // The show without the channels that `--except` names.
 fn without_exceptions(options: Options, rig_file: Rig, present: Setup, show: Setup) -> Setup {
   if options.exceptions().first_unknown(rig_file.names(), [present, show]) is some(name) {
@@ -96,7 +103,7 @@ fn prepare(options: Options, rig_file: Rig, present: Setup, show: Setup) -> Chan
   Changeover.new(present, show, rig_file.rules()) catch objection {
     fail match objection {
       :unknown_channel(_) | :in_show(_) | :no_room_to_trade(_) =>
-        faulty(options.show.path(), "{objection}")
+        faulty(show_path(options), "{objection}")
       :unknown_source(_, _) => faulty(rig_path, "{objection}")
       :in_present(_) => cannot_start("{objection}")
     }
@@ -107,7 +114,7 @@ fn save_show(options: Options) -> u8 {
   claim Device.write never called
   claim before saving.write(_, _, may_replace) { may_replace == options.replace }
 
-  path = options.show.path()
+  path = show_path(options)
   is_rig = io.is_same_file(path, options.rig.path()) catch e { fail cannot_start("{e}") }
   if is_rig { fail faulty(path, "a show can't replace the rig file") }
 
@@ -157,14 +164,23 @@ fn load_show(options: Options) -> u8 {
 
   // The settings are kept before any is changed, and only once the load is sure to begin.
   claim before Fleet.take_control(_) { read_way_back returned _ }
-  claim before WayBack.begin(_, _) { Fleet.take_control returned _ }
+  claim before WayBack.begin(_, _, is_going_back) {
+    Fleet.take_control returned _ and is_going_back == options.back
+  }
+
   claim before load.run(_, _, _) { WayBack.begin returned _ }
   claim before WayBack.finish(_) { print_outcomes returned 0 }
 
   (rig_file, devices) = read_rig(options)
-  whole_show = settings.json_file<Setup>(options.show.path()) catch e { fail cannot_start("{e}") }
+  from_file = options.show.map(file => settings.json_file<Setup>(file.path())) catch e {
+    fail cannot_start("{e}")
+  }
+
   var surveyed = Fleet.survey(devices) catch e { fail CannotStart { problems: e.problems } }
   var back = read_way_back(rig_file)
+  if options.back and back.kept.channels.is_empty() { fail cannot_start("nothing to go back to") }
+
+  whole_show = from_file else back.kept.channels
   present = surveyed.readings()
   show = without_exceptions(options, rig_file, present, whole_show)
   var progress = prepare(options, rig_file, present, show)
@@ -181,7 +197,7 @@ fn load_show(options: Options) -> u8 {
   }
 
   surveyed.take_control() catch e { fail CannotStart { problems: e.problems } }
-  back.begin(progress.changing()) catch e { fail cannot_start(e.problem) }
+  back.begin(progress.changing(), options.back) catch e { fail cannot_start(e.problem) }
   (_, received) = sockets.until_signal([:int, :term, :hup], forever, () => {
     load.run(edit progress, edit surveyed, options.fade)
   })

@@ -567,6 +567,10 @@ test "options that don't go together are refused" {
   with_rig(() => {
     expect refusal("rig band --save --dry-run").contains("--save can't go with --dry-run")
     expect refusal("rig show --replace").contains("--replace needs --save")
+    expect refusal(each("rig --back --save", "rig band --back --save"))
+      .contains("--save can't go with --back")
+    expect refusal("rig show --back").contains("--back can't go with SHOW")
+    expect refusal(each("rig", "rig --save")).contains("SHOW is needed")
   })
 }
 
@@ -795,7 +799,7 @@ test "a refused load is unfinished, and a load with nothing to change finishes i
 test "no load begins if the way back is damaged, but a save goes ahead" {
   with_way_back(louder, () => {
     write_file("rig.back", each(`{"desk/main": {"ga`, "", `{}`, `{"stage/vocal": {"gain": 3}}`))
-    problem = refusal(each("rig show", "rig show --dry-run"))
+    problem = refusal(each("rig show", "rig show --dry-run", "rig --back"))
     expect problem.starts_with(`the way back is damaged: "rig.back": `)
     expect run_command("rig band --save")
       == CommandResult { stdout: "saved 5 channels\n", stderr: "quiet-load: {problem}\n" }
@@ -832,6 +836,68 @@ test "a load that can't print its list, or be marked as finished, doesn't exit w
     wait(5s)
     if each(true, false) { process.close_output() } else { set_disk_fault(:full) }
     expect process.wait_for_exit(1m) == 3
+    expect_kept("stage/vocal:20", is_unfinished: true)
+  })
+}
+
+// Going back
+
+test "--back undoes a killed load, even after a second run was refused, and can be repeated" {
+  with_way_back(louder, () => {
+    stop_once_muted(:kill)
+    Peers.max_gains["stage/vocal"] = 29
+    expect run_command("rig show").exit_code == 1 and Peers.channels["stage/vocal"].muted
+    expect run_command("rig --back") == house_ready and Peers.channels == sketch(soundcheck)
+    expect run_command("rig --back") == CommandResult { stdout: "amp/house  unchanged\n" }
+  })
+}
+
+test "--back undoes the last load that changed something, and no more" {
+  with_way_back("stage/vocal:25", () => {
+    expect refusal("rig --back") == "nothing to go back to"
+    expect run_command("rig show").exit_code == 0
+    write_show("stage/vocal:30")
+    for _ in 0..2 { expect run_command("rig show").exit_code == 0 }
+
+    set_by_hand("stage/keys:3")
+    expect run_command("rig --back") == house_ready
+    expect Peers.channels == sketch("{soundcheck}\nstage/vocal:25\nstage/keys:3")
+
+    write_file("rig", fake_rig.small_pa_json())
+    expect refusal("rig --back") == "nothing to go back to"
+  })
+}
+
+test "--back can be unfinished, and then the next load keeps what it was going back to" {
+  with_way_back("stage/vocal:30", () => {
+    expect run_command("rig show") == house_ready
+    stop_once_muted(each(:kill, :int), "rig --back")
+    expect_kept("stage/vocal:20", is_unfinished: true)
+    expect run_command("rig show") == house_ready
+    expect run_command("rig --back") == house_ready and Peers.channels == sketch(soundcheck)
+  })
+}
+
+test "--back has a load's rules and options" {
+  with_way_back("stage/vocal\namp/house:20 < desk/main", () => {
+    expect run_command("rig show") == house_ready
+    expect run_command("rig --back --dry-run --except stage").stdout
+      == "mute  amp/house: level to 10.00 dB\n"
+    set_by_hand("desk/main:25 < stage/vocal desk/music")
+    expect refusal("rig --back")
+      == `"rig.back": the show has 55.00 dB of gain, which is over the limit: stage/vocal > desk/main > amp/house`
+    expect run_command("rig --back --except stage")
+      == CommandResult { stdout: "amp/house  ready  except stage/vocal\n" }
+    expect_kept("stage/vocal:20\namp/house:10 < desk/main", is_unfinished: false)
+  })
+}
+
+test "a refusal while going back restores what that run found" {
+  with_way_back("stage/vocal:30", () => {
+    expect run_command("rig show") == house_ready
+    Peers.locked = ["stage/vocal"]
+    expect run_command("rig --back").exit_code == 1
+    expect Peers.channels == sketch("{soundcheck}\nstage/vocal:30")
     expect_kept("stage/vocal:20", is_unfinished: true)
   })
 }

@@ -25,7 +25,7 @@ pub fn WayBack.read(take place: Path?) -> WayBack {
 }
 
 // Keeps the present settings of the channels that a load is to change.
-pub fn WayBack.begin(edit self, changing: Setup) {
+pub fn WayBack.begin(edit self, changing: Setup, is_going_back: Bool) {
   path = @path else return
   if changing.is_empty() and not @kept.is_unfinished { return }
   @kept = update(path, current => {
@@ -33,7 +33,7 @@ pub fn WayBack.begin(edit self, changing: Setup) {
       fail Unusable { problem: "another load has just begun, and has changed \"{path}\"" }
     }
 
-    current.begun(changing)
+    current.begun(changing, is_going_back)
   })
 }
 
