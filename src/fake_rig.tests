@@ -54,6 +54,8 @@ pub shared type FakeRig {
   pub delays_unmuting: Bool = false,         // keep such writes in flight, and answer with an error
   pub outage: Outage? = none,
   pub by_hand: List<HandChange?> = [],  // what happens after each of the next reads
+  pub requests: Int = 0,
+  pub slow_request: Int? = none,  // Its reply takes a minute more.
   pub in_flight: List<PeerRequest> = [],
   pub history: List<Setup> = [],  // the rig after each change to a channel
   pub fades: List<Moment> = [],   // when each write with a fade arrived
@@ -67,7 +69,10 @@ pub FakeRig is Peers {
       if outage.answers <= 0 { return FakeResponse { status: 0 } }
     }
 
-    @answer(request)
+    var response = @answer(request)
+    if @slow_request == @requests { response.delay_ms += 60_000 }
+    @requests += 1
+    response
   }
 }
 

@@ -901,3 +901,81 @@ test "a refusal while going back restores what that run found" {
     expect_kept("stage/vocal:20", is_unfinished: true)
   })
 }
+
+// Never losing the way back
+
+const other_show = "stage/vocal:10\namp/house:6 < desk/main"
+
+// Going back has to undo everything, though there may be nothing to undo.
+fn expect_way_back_to_soundcheck() {
+  result = run_command("rig --back")
+  expect result.exit_code == 0 or result.stderr.contains("nothing to go back to")
+  expect Peers.channels == sketch(soundcheck)
+}
+
+test "whatever stops a load, and whatever follows it, the settings from before it aren't lost" {
+  with_way_back(louder, () => {
+    write_file("other", json.encode(sketch(other_show)))
+    _ = simulate(() => run_command("rig show"))
+    if Peers.channels != sketch("{soundcheck}\n{louder}") { stop_once_muted(:kill, "rig other") }
+    expect_way_back_to_soundcheck()
+  })
+}
+
+test "whatever stops a second run or a --back, the settings from before the first aren't lost" {
+  with_way_back(louder, () => {
+    write_file("other", json.encode(sketch(other_show)))
+    stop_once_muted(:kill)
+    command = each("rig other", "rig --back")
+    _ = simulate(() => run_command(command))
+    expect_way_back_to_soundcheck()
+  })
+}
+
+const requests_in_a_load = 27
+
+test "the next test covers every request of its load" {
+  with_way_back("stage/vocal:30\nstage/keys:3", () => {
+    expect run_command("rig show") == house_ready and Peers.requests == requests_in_a_load
+  })
+}
+
+test "a load that's overtaken at any request neither replaces nor finishes the other's way back" {
+  Peers.slow_request = each(0..requests_in_a_load)
+  with_way_back("stage/vocal:30\nstage/keys:3", () => {
+    write_file("other", json.encode(sketch(other_show)))
+    slow = start_command("rig show --timeout 5m --fade 0s")
+    wait(1s)
+    expect slow.exit_code() is none
+
+    finishes = each(true, false)
+    if finishes {
+      expect run_command("rig other").exit_code == 0
+    } else {
+      stop_once_muted(:kill, "rig other")
+    }
+
+    expect slow.wait_for_exit(5m) is not none
+    expect read_kept().is_unfinished != finishes
+    expect_way_back_to_soundcheck()
+  })
+}
+
+test "three engineers who load at once don't lose the way back" (lags: [u8; 3]) {
+  Peers.locked = ["stage/keys"]  // None of them can finish.
+  with_way_back(louder, () => {
+    for i in 0..3 {
+      write_file(
+        "show{i}",
+        json.encode(sketch("stage/keys:1\nstage/vocal:{i}\namp/house:{i} < desk/main")),
+      )
+    }
+
+    _ = simulate(only: [], () => tasks.map_index(3, i => {
+      wait(1ms * lags[i])
+      run_command("rig show{i} --fade 20ms")
+    }))
+
+    expect_way_back_to_soundcheck()
+  })
+}
