@@ -25,14 +25,14 @@ def devices(show, *options):
             server.terminate()
 
 
-def start(show, *options):
-    command = [PROGRAM, "rig.json", show, "--timeout", "20s", *options]
+def start(*arguments, rig="rig.json"):
+    command = [PROGRAM, "--timeout", "20s", rig, *arguments]
     return subprocess.Popen(command, stdout=subprocess.PIPE, text=True)
 
 
-def load(show):
+def load(*arguments, rig="rig.json"):
     """Returns the exit code, and the first word of each output's state."""
-    process = start(show, "--fade", "50ms")
+    process = start(*arguments, "--fade", "50ms", rig=rig)
     lines = process.communicate()[0].splitlines()
     return process.returncode, [line.split()[1] for line in lines]
 
@@ -93,6 +93,40 @@ def test_festival():
         assert load("second.json") == (1, ["unchanged"] * 128)
 
 
+def test_festival_way_back():
+    """The rig file is in another folder, which the limits in package.stet have to allow for."""
+    save_festival(festival(10), festival(20))
+    os.mkdir("venue")
+    rig = "venue/rig.json"
+    save(rig, json.loads(pathlib.Path("rig.json").read_text()) | {"way_back": True})
+
+    def saved(name):
+        assert start(name, "--save", rig=rig).communicate()[0] == "saved 704 channels\n"
+        return pathlib.Path(name).read_text()
+
+    with devices("first.json"):
+        began = time.monotonic()
+        before = saved("before.json")
+        print(f"saving the large rig took {time.monotonic() - began:.1f} s")
+        assert load("before.json", rig=rig) == (0, ["unchanged"] * 128)
+        assert os.listdir("venue") == ["rig.json"]
+
+        process = start("second.json", "--fade", "2s", rig=rig)
+        while not os.path.exists(rig + ".back"):
+            assert process.poll() is None
+            time.sleep(0.05)
+        time.sleep(1)
+        process.kill()
+        process.communicate()
+
+        boxes = [f"--except=box{n}" for n in range(8)]
+        assert load("second.json", *boxes, rig=rig)[0] == 0
+        began = time.monotonic()
+        assert load("--back", rig=rig) == (0, ["ready"] * 128)
+        print(f"going back took {time.monotonic() - began:.1f} s")
+        assert saved("after.json") == before
+
+
 def test_festival_trade():
     """The music plays at every output, and 30 dB moves from the amplifiers to its source."""
     def with_music(gain):
@@ -134,5 +168,6 @@ def test_many_refusals():
 
 test_demo()
 test_festival()
+test_festival_way_back()
 test_festival_trade()
 test_many_refusals()
