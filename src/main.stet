@@ -161,11 +161,14 @@ fn load_show(options: Options) -> u8 {
   claim never uses Device.write except [Fleet.take_control, load.run]
   claim before load.run(_, _, _) { Fleet.take_control returned _ }
   claim if options.dry_run { Fleet.take_control never called and load.run never called }
+  claim if options.dry_run { io.update never called }
 
   // The settings are kept before any is changed, and only once the load is sure to begin.
   claim before Fleet.take_control(_) { read_way_back returned _ }
-  claim before WayBack.begin(_, _, is_going_back) {
-    Fleet.take_control returned _ and is_going_back == options.back
+  claim before WayBack.begin(_, changing, is_going_back) {
+    Fleet.take_control returned _
+      and (last Changeover.changing returned found and identical(found, changing))
+      and is_going_back == options.back
   }
 
   claim before load.run(_, _, _) { WayBack.begin returned _ }
