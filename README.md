@@ -33,6 +33,7 @@ The rig file ([demo/rig.json](demo/rig.json)) has these. A channel is named `DEV
 | `max_gain` | The most gain, in dB, that any unmuted path may have |
 | `playing` | Optional. Paths that mustn't be interrupted or fall to -60 dB, each a list of channels from the source on |
 | `unplugged` | Optional. Devices that are gone, though others still have sends from them |
+| `way_back` | Optional. If it's `true`, a load keeps the settings that it replaces, for `--back` |
 
 A show ([demo/second-band.json](demo/second-band.json)) gives each channel a `gain`, whether it's
 `muted`, and its sends in `from`, each with its own `gain` and `muted`. What's left out of a channel
@@ -40,6 +41,31 @@ is 0 dB, unmuted and no sends. A channel that's left out of the show stays as it
 
 A show may only name a send whose source no device has if the channel has that send already, and
 either the show mutes it or its device is listed as `unplugged`. So a dead cable can stay.
+
+## Saving a soundcheck
+
+`quiet-load RIG SHOW --save` reads the devices, and stores every channel's settings in SHOW, as they
+all were at one moment. It only replaces a file with `--replace`, and never the rig file or its way
+back. It's refused if the rig is still changing after three tries, or couldn't begin a load. Playing
+paths needn't play, but a warning names any that the saved channels break.
+
+## Going back
+
+With `"way_back": true`, a load first keeps the settings of the channels that it's to change, in a
+file with the rig file's name plus `.back`. `quiet-load RIG --back` loads those as a show, and can
+be repeated.
+
+A load is unfinished until one ends with exit code 0. Meanwhile, later loads only add channels to
+what's kept, so `--back` still leads to the setup from before the first. They warn of kept channels
+that they leave out and that now differ. No load begins if the way back is damaged. Remove it to
+start afresh.
+
+## Leaving channels out
+
+`--except NAME` leaves a channel or a whole device out of a save, a load or `--back`, and may be
+repeated. If such a channel lacks the show's settings, each `ready` or `unchanged` output that it
+is or feeds says so, as in `amp/house  ready  except stage/vocal`. A device that no longer answers
+also has to be moved to `unplugged`, and its channels taken out of `outputs` and `playing`.
 
 ## Trading gain under the music
 
@@ -57,9 +83,10 @@ them, and a restore takes the same steps back. `--dry-run` lists them as `turn d
 | `still muted` | It doesn't play all that it did, or a change that feeds it hasn't been faded up. Paths that don't change still play, and so may its other changes |
 | `unconfirmed` | A device is in an unknown or wrong state, or a change is unfinished with no path to the output muted, so it may be sounding |
 
-The exit code is 0 if the whole show is loaded, 1 if it isn't, 2 if nothing was changed because the
-load couldn't begin, and 3 if the list couldn't be printed. After Ctrl-C, or once a faulty device is
-put right, run the same command again, and it finishes the load.
+The exit code is 0 if the whole show is loaded, 1 if it isn't, 2 if the command was refused and
+nothing was changed, and 3 if the list couldn't be printed or the way back couldn't be marked as
+finished. After Ctrl-C, or once a faulty device is put right, run the same command again, and it
+finishes the load.
 
 ## What's proved, and what's tested
 
@@ -98,6 +125,14 @@ round.
 - The load sends each round as it was checked, once, and takes in new readings before the next. A
   device's reading only counts if it was taken when the write could no longer land. A dry run
   writes nothing.
+- `--back` and `--except` only choose the show, so all of the above holds for them too.
+- A save sends no write to a device.
+- The rule for what's kept never drops or replaces a channel while a load is unfinished, and changes
+  none for `--back`. After a finished load, it keeps just the channels that are to change, as they
+  were found. Only the last load to begin can be marked as finished.
+- A load asks for those channels to be kept after it takes control of the devices, and before its
+  first round. It only asks to be marked as finished if its list gave exit code 0. That the file
+  then holds what the rule says is only tested.
 
 A load that sent nothing, and called every output `unconfirmed`, would satisfy those proofs. So the
 tests matter too.
@@ -121,6 +156,10 @@ in about a second plus its fades, or two with a trade of 30 dB.
   be faded up.
 - A device that takes part of a write breaks no rule. Nor does one that rounds a gain, unless that's
   on a playing path (see NOTES.md).
+- A saved show is a setup that the rig really had, even while it's being changed by hand, and loading
+  it changes nothing. It's written whole or not at all, and never over the rig file or its way back.
+- `--back` restores the setup from before an unfinished load, after kills, power cuts, disk faults
+  and overlapping runs.
 - The files are read, each round is split among the devices, their answers are gathered, and the
   plan, the list, its remarks and the exit code are given, correctly.
 
