@@ -75,8 +75,8 @@
 - Ctrl-C, SIGTERM or a closed terminal stops the load after the round that's under way, and restores
   nothing. A second Ctrl-C stops it at once, with no list.
 - The old setup is whatever a run finds, including an earlier run's mutes, and is never taken from
-  the way back. So a refusal in a second run restores those mutes. Without a way back, a channel that
-  one run left muted stays muted, with no remark, until a show names it.
+  the way back. So a refusal in a second run restores those mutes. Without a way back, a channel
+  that one run left muted stays muted, with no remark, until a show names it.
 - A refused command has exit code 2, names any file at fault, and changes no setting or file.
 - Each of a save's three tries reads every device twice. Any change between the two spoils the try,
   even one that's undone again, or is on a channel that's left out.

@@ -156,8 +156,9 @@ in about a second plus its fades, or two with a trade of 30 dB.
   be faded up.
 - A device that takes part of a write breaks no rule. Nor does one that rounds a gain, unless that's
   on a playing path (see NOTES.md).
-- A saved show is a setup that the rig really had, even while it's being changed by hand, and loading
-  it changes nothing. It's written whole or not at all, and never over the rig file or its way back.
+- A saved show is a setup that the rig really had, even while it's being changed by hand, and
+  loading it changes nothing. It's written whole or not at all, and never over the rig file or its
+  way back.
 - `--back` restores the setup from before an unfinished load, after kills, power cuts, disk faults
   and overlapping runs.
 - The files are read, each round is split among the devices, their answers are gathered, and the

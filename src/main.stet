@@ -69,7 +69,7 @@ fn read_rig(options: Options) -> (Rig, List<Device>) {
 // The limits can't name a file beside an argument, except as `config`, which covers this one path.
 fn way_back_path() -> Path {
   settings.load(() => {
-    options = cli.given<Options>() catch _ { panic("main has read them") }
+    options = cli.given<Options>() catch e { fail cannot_start("{e}") }
     name = "{options.rig.text()}.back"
     Path.read(name) else fail cannot_start("\"{name}\": the way back can't be the rig file")
   })
