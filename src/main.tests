@@ -923,6 +923,7 @@ test "whatever stops a load, and whatever follows it, the settings from before i
 }
 
 test "whatever stops a second run or a --back, the settings from before the first aren't lost" {
+  set_time_limit(120s)
   with_way_back(louder, () => {
     write_file("other", json.encode(sketch(other_show)))
     stop_once_muted(:kill)
