@@ -1,12 +1,14 @@
 # Notes
 
 ## Open questions
-- **What is the exit code if a show is loaded, but the way back can't be marked as finished?** Taken
-  as 3, with the list and a message, since 0 would say that the load is finished.
-- **Does a load that ends with 0 finish another that began while it was ending?** Taken as no. The
-  later one may be halfway through, so the way back stays unfinished until a load ends after it.
-- **Do the saved channels break a playing path by its total, if a part of it is left out?** Taken as
-  yes only if the total is -60 dB or less with the omitted levels at 0 dB, or as they are if higher.
+- **Is a show's gain rounded if the device has that very gain now, though it's between its steps?**
+  Taken as no, and there's no warning. Otherwise loading a show that was just saved would change the
+  rig, against rule 9.
+- **Does `--back` round the kept gains?** Taken as no. They came from the devices, and rounding
+  would lose them, against rule 8.
+- **What if the devices' steps are too coarse for a trade to keep rules 2 and 3,** as when 6 dB is
+  to move between two devices with steps of 6 dB? Taken as a refusal of the show, with exit code 2
+  and the path's name.
 
 ## Rules that must always hold
 1. The rig never has an unmuted loop, in whatever order the devices obey.
@@ -23,13 +25,20 @@
    before one finishes, the settings from before it are never lost.
 9. A saved show is a setup that the rig really had, and loading it straight away changes nothing.
 10. `--back` and `--except` keep every rule of a load.
+11. A device in `gain_steps` is never sent a gain between its steps, even during a trade, unless
+    that gain came from the device itself.
+12. Once a show is loaded, loading it again changes nothing, even if it was rounded.
+13. A rig file with no `gain_steps` gives every answer that it gave before there was such a field.
 
 ## Other rules
 - The command speaks only the protocol in PROTOCOL.md, so real equipment needs a bridge to it.
 - A path is any chain of unmuted channels and sends, and its gain is the sum of theirs. So a cut
   before or after a boost doesn't excuse it. A loop counts however low its gain is.
 - Sound that travels through the air, from a speaker to a microphone, isn't part of any path.
-- A gain is from -1000 to 1000 dB, with at most two decimal places.
+- A gain is from -1000 to 1000 dB, with at most two decimal places. If its nearest step is beyond
+  those ends, it's rounded to the last step within them.
+- A show is judged by its rounded gains, so rounding can take it over the limit, or its music down
+  to -60 dB. The warning comes before such a refusal too. A save rounds nothing.
 - A load doesn't begin unless every device can be read, and every path marked as playing plays.
 - A load doesn't begin if the show sets, or the outputs list, a channel that no device has, even one
   on an unplugged device. Nor does it if a device has an unmuted send from an unknown one that isn't
@@ -47,10 +56,11 @@
 - A trade stops where it is if one of its devices is unconfirmed, or its next step would come up
   where such a device is heard. Changes stay muted if they'd be heard with its unfinished levels.
   A level that was rounded above its step is still turned down.
-- A step dips by at most half of the way to -60 dB, so that a second run has room too. A trade is
-  only refused if that, or 3 dB, is no more than 0.01 dB for each level that changes on the path.
-- A step may be any hundredth of a decibel, so a device that only has whole or half decibels can
-  refuse a trade whose two ends it could take.
+- A step dips by at most half of the way to -60 dB, so that a second run has room too. Unless
+  `gain_steps` is in its way, a trade is only refused if that, or 3 dB, is no more than 0.01 dB for
+  each level that changes on the path.
+- A trade's levels keep to `gain_steps`, and each only moves toward its goal. A device that isn't
+  listed may be sent any hundredth of a decibel, and so can refuse a trade whose ends it could take.
 - An output whose trade has stopped halfway, with nothing muted, is `unconfirmed`, even if every
   device answers.
 - A second run's 3 dB count from the total that it finds, which may be in the first run's dip.
@@ -91,3 +101,9 @@
   settings that it would keep may be out of date.
 - `--except` doesn't excuse a device from being read. A dead one has to be listed as unplugged.
 - A name for `--except` may be the source of a send, or its device, even if no device has it.
+- If a show is loaded but the way back can't be marked as finished, the list is printed with a
+  message, and the exit code is 3.
+- A load that ends with 0 doesn't finish another that began while it was ending. The way back stays
+  unfinished until a load ends after that one.
+- If a part of a playing path is left out of a save, the saved channels only break it by its total
+  if that's -60 dB or less with the omitted levels at 0 dB, or as they are if higher.
