@@ -2,6 +2,7 @@
 //
 // A changeover goes in rounds, and within a round the devices may obey in any order. Each round is
 // worked out from the present settings and the goal, and is checked before it's handed out.
+import ./gain_steps { GainSteps }
 import ./holding
 import ./levels
 import ./muting
@@ -32,7 +33,12 @@ pub type Round {
   claim if @step is :read_back { @writes.is_empty() }
 
 // `unplugged` names devices that others may still have sends from, but that carry no signal.
-pub data Rules { limit: Gain, playing: List<SignalPath> = [], unplugged: List<Text> = [] }
+pub data Rules {
+  limit: Gain,
+  playing: List<SignalPath> = [],
+  unplugged: List<Text> = [],
+  steps: GainSteps = Map(),
+}
 
 pub type Danger = hazard(safety.Hazard) | interruption(playing.Interruption) | stray(range.Stray)
 

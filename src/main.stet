@@ -59,6 +59,7 @@ fn read_rig(options: Options) -> (Rig, List<Device>) {
     fail cannot_start("{e}")
   }
 
+  _ = rig_file.steps() catch e { fail faulty(options.rig.path(), "{e}") }
   devices = rig_file.addressed_devices(options.timeout) catch e {
     fail faulty(options.rig.path(), "the address of {e.device} isn't an http:// URL")
   }

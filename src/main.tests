@@ -980,3 +980,36 @@ test "three engineers who load at once don't lose the way back" (lags: [u8; 3]) 
     expect_way_back_to_soundcheck()
   })
 }
+
+// Gain steps
+
+fn with_steps_alone(steps: Str, scene: fn()) {
+  rig = empty_rig.replace("50", `50, "unplugged": ["spare", "old"], "gain_steps": ` + steps)
+  scenarios.run(main, autostart: false, files: [("rig", rig), ("show", `{}`)], scene)
+}
+
+fn any_command() -> Str {
+  each("rig show", "rig show --dry-run", "rig --back", "rig band --save")
+}
+
+test "a step is from 0.01 to 10 dB, and its device may be unplugged" {
+  with_steps_alone(`{"spare": 0.01, "old": 10}`, () => {
+    expect run_command("rig show --dry-run") == CommandResult { stdout: "nothing to change\n" }
+  })
+}
+
+test "any other step refuses every command" {
+  step = each("0", "0.125", "10.01", "-1", "1e400", "null", `"fine"`)
+  with_steps_alone("\{\"spare\": {step}}", () => {
+    expect refusal(any_command())
+      == `"rig": gain_steps must give spare a step from 0.01 to 10 dB, with at most two decimal places`
+  })
+}
+
+test "a step for an unknown device refuses every command" {
+  name = each("dsek", "spare/out")
+  with_steps_alone("\{\"spare\": 1, \"{name}\": 0.5}", () => {
+    expect refusal(any_command())
+      == "\"rig\": gain_steps names {name}, which is in neither devices nor unplugged"
+  })
+}

@@ -5,6 +5,7 @@ import system
 import web
 import ./changeover { Rules }
 import ./device { Device }
+import ./gain_steps { GainStep, GainSteps }
 import ./setup { Gain }
 
 type DeviceName = Text where not it.is_empty() and not it.has('/'), "must be a name with no slash"
@@ -17,15 +18,40 @@ pub data Rig is Json {
   playing: List<PlayingPath> = [],
   unplugged: List<DeviceName> = [],
   way_back: Bool = false,
+
+  // `Rig.steps` decodes these, since the reader's message for a bad one wouldn't name the field.
+  gain_steps: Map<Text, json.RawJson> = Map(),
 }
 
 pub data BadAddress { device: Text }
+
+pub type BadStep = unknown_device(Text) | invalid(device: Text)
+
+pub BadStep is Shown {
+  fn text(self) -> Text {
+    match self {
+      :unknown_device(name) => "gain_steps names {name}, which is in neither devices nor unplugged"
+      :invalid(name) =>
+        "gain_steps must give {name} a step from 0.01 to 10 dB, with at most two decimal places"
+    }
+  }
+}
+
+pub fn Rig.steps(self) -> GainSteps {
+  known: List<Text> = (@devices.keys() + @unplugged).map(name => name)
+  Map.of(@gain_steps.keys(), name => {
+    if not known.has(name) { fail BadStep.unknown_device(name) }
+    step = @gain_steps[name].decode<GainStep>() catch _ { fail BadStep.invalid(name) }
+    (name, step)
+  })
+}
 
 pub fn Rig.rules(self) -> Rules {
   Rules {
     limit: @max_gain,
     playing: @playing.map(path => path),
     unplugged: @unplugged.map(name => name),
+    steps: @steps() catch _ { panic("they were checked when the file was read") },
   }
 }
 
