@@ -48,6 +48,8 @@ pub shared type FakeRig {
   pub revisions: Map<Text, Text> = Map.of(device_names, name => (name, "booted")),
   pub locked: List<Text> = [],               // channels that refuse a change of gain
   pub max_gains: Map<Text, Gain> = Map(),    // what channels refuse to go above
+  pub steps: Map<Text, Gain> = Map(),        // devices that refuse any gain between these steps
+  pub takes_instead: Gain? = none,           // what the next channel to change its gain takes
   pub deaf: List<Text> = [],                 // channels that ignore one, and don't say so
   pub cables: List<Text> = [],               // sources whose sends can't be dropped
   pub slips: Map<Text, model.Slip> = Map(),  // how channels mistake their next change of gain
@@ -120,8 +122,17 @@ fn FakeRig.write(edit self, request: PeerRequest) -> FakeResponse {
       continue
     }
 
+    if @steps.get(request.peer) is some(step) and not model.is_on_steps(channel, step, []) {
+      receipt.refused[own_name] = "a gain is between its steps"
+      continue
+    }
+
     slip = if channel.gain == before.gain { none } else { @slips.swap_remove(name) }
     @channels[name] = if slip is some(how) { model.slipped(before, channel, how) } else { channel }
+    if channel.gain != before.gain and @takes_instead.take() is some(gain) {
+      @channels[name].gain = gain
+    }
+
     @history.push(@channels)
     @expect_rules()
   }

@@ -9,6 +9,7 @@ import web { Http }
 import ./changeover { Changeover, Danger, Objection }
 import ./device { Device }
 import ./fleet { Fleet }
+import ./gain_steps
 import ./leaving_out { Exceptions }
 import ./load { warn }
 import ./preview
@@ -184,9 +185,14 @@ fn load_show(options: Options) -> u8 {
   var back = read_way_back(rig_file)
   if options.back and back.kept.channels.is_empty() { fail cannot_start("nothing to go back to") }
 
-  whole_show = from_file else back.kept.channels
+  // The kept gains came from the devices, so they go back as they were.
   present = surveyed.readings()
+  whole_show = from_file.map(
+    written => gain_steps.rounded(written, present, rig_file.rules().steps)
+  ) else back.kept.channels
   show = without_exceptions(options, rig_file, present, whole_show)
+  if from_file is some(written) { warn_if_rounded(written, show) }
+
   var progress = prepare(options, rig_file, present, show)
   overlooked = back.kept.overlooked(show, present)
   if not overlooked.is_empty() {
@@ -218,6 +224,13 @@ fn load_show(options: Options) -> u8 {
   }
 
   exit_code
+}
+
+fn warn_if_rounded(written: Setup, show: Setup) {
+  names = show.keys().filter(name => show[name] != written[name])
+  if not names.is_empty() {
+    warn("rounded to their devices' steps: {names.sorted().join(", ")}")
+  }
 }
 
 fn print_outcomes(progress: Changeover, outputs: [Text], lacking: [Text]) -> u8 {

@@ -1013,3 +1013,91 @@ test "a step for an unknown device refuses every command" {
       == "\"rig\": gain_steps names {name}, which is in neither devices nor unplugged"
   })
 }
+
+const usual_steps = `{"stage": 1, "desk": 0.5}`
+
+// The devices refuse any gain between their steps.
+fn with_steps(steps: Str, show: Str, scene: fn()) {
+  Peers.steps = json.decode<Map<Text, Gain>>(steps)
+  with_way_back(show, () => {
+    fields = "\"gain_steps\":{steps},\"way_back\":true,\"playing\""
+    write_file("rig", fake_rig.small_pa_json().replace(`"playing"`, fields))
+    scene()
+  })
+}
+
+fn warning_of(names: Str) -> Text { "quiet-load: rounded to their devices' steps: {names}\n" }
+
+test "a show's gains are rounded, and loading it again changes nothing" {
+  house = "amp/house:6.25 < desk/main"
+  show = "stage/vocal:22.4\ndesk/main < stage/vocal:-3.3 desk/music\n{house}"
+  with_steps(usual_steps, show, () => {
+    stderr = warning_of("desk/main, stage/vocal")
+    expect run_command("rig show") == CommandResult { ..house_ready, stderr }
+    expect Peers.channels
+      == sketch("{soundcheck}\nstage/vocal:22\ndesk/main < stage/vocal:-3.5 desk/music\n{house}")
+
+    changes = Peers.history.size
+    expect run_command("rig show") == CommandResult { stdout: "amp/house  unchanged\n", stderr }
+    expect Peers.history.size == changes and saved_show("show") == sketch(show)
+  })
+}
+
+test "a tie goes to the lower gain" {
+  with_steps(usual_steps, "stage/vocal:22.5\nstage/keys:-2.5", () => {
+    loaded = CommandResult { ..house_ready, stderr: warning_of("stage/keys, stage/vocal") }
+    expect run_command("rig show") == loaded
+    expect Peers.channels == sketch("{soundcheck}\nstage/vocal:22\nstage/keys:-3")
+
+    write_show("stage/vocal:22.51\nstage/keys:-2.49")
+    expect run_command("rig show") == loaded
+    expect Peers.channels == sketch("{soundcheck}\nstage/vocal:23\nstage/keys:-2")
+  })
+}
+
+test "the plan and the remarks go by the rounded gains, and the warning omits what's left out" {
+  with_steps(usual_steps, "stage/vocal:20.3", () => {
+    expect run_command("rig show --dry-run")
+      == CommandResult { stdout: "nothing to change\n", stderr: warning_of("stage/vocal") }
+
+    write_show("stage/vocal:20.3\namp/house:6 < desk/main")
+    expect run_command("rig show --except stage/vocal") == house_ready
+    write_show("stage/vocal:20.6\namp/house:4 < desk/main")
+    expect run_command("rig show --except stage/vocal")
+      == CommandResult { stdout: "amp/house  ready  except stage/vocal\n" }
+  })
+}
+
+test "a device that reads back another step than it was sent has refused" {
+  Peers.takes_instead = 21
+  with_steps(usual_steps, "stage/vocal:22.4", () => {
+    result = run_command("rig show")
+    expect result.stdout == "amp/house  unchanged  has the old setup, not the show's\n"
+    expect result.exit_code == 1 and Peers.channels == sketch(soundcheck)
+    expect Peers.history.any(channels => channels["stage/vocal"].gain == 21)
+  })
+}
+
+test "a show is judged by its rounded gains" {
+  with_steps(usual_steps, "stage/vocal:39.6\namp/house:10.4 < desk/main", () => {
+    expect refusal().starts_with("rounded to their devices' steps: stage/vocal\n")
+    expect refusal().contains("50.40 dB of gain")
+    expect refusal_of("desk/music:-59.75").contains("breaks a path that's marked as playing")
+
+    write_show("stage/vocal:40.5")
+    expect run_command("rig show").exit_code == 0
+  })
+}
+
+test "a gain that a device has between its steps is saved, left alone and gone back to" {
+  with_steps(usual_steps, "stage/vocal:25\ndesk/main < stage/vocal desk/music", () => {
+    Peers.steps = Map()
+    set_by_hand("stage/vocal:20.3\ndesk/main < stage/vocal:-0.2 desk/music")
+    found = copy Peers.channels
+    expect run_command("rig band --save") == CommandResult { stdout: "saved 5 channels\n" }
+    expect run_command("rig band") == CommandResult { stdout: "amp/house  unchanged\n" }
+
+    expect run_command("rig show") == house_ready
+    expect run_command("rig --back") == house_ready and Peers.channels == found
+  })
+}

@@ -120,6 +120,15 @@ pub fn is_no_quieter(channels: Setup, other: Setup, names: SignalPath) -> Bool {
   true
 }
 
+// Each of the channel's gains is a multiple of the step, or is as it is in one of `had`.
+pub fn is_on_steps(channel: Channel, step: Decibels, had: [Channel]) -> Bool {
+  (channel.gain.units % step.units == 0 or had.any(other => other.gain == channel.gain))
+    and channel.from.all((source, send) => {
+      send.gain.units % step.units == 0
+        or had.any(other => other.from.get(source)?.gain == send.gain)
+    })
+}
+
 // A channel, and all that are patched into it by sends that are unmuted in any of these setups.
 pub fn feeders(setups: [Setup], end: Text) -> List<Text> {
   var names: List<Text> = [end], at = 0
