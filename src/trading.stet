@@ -15,8 +15,7 @@ pub type StepCount = Int where it >= 1
 // The levels are on their way from the step `from` to the step `to`, and those are the same once
 // the trade is over. Step 0 is the original setup.
 pub type Trade {
-  start: Setup,  // just the playing levels
-  end: Setup,
+  stages: Frozen<List<Setup>>,  // just the playing levels, at each step from 0 to `steps`
   pub readonly steps: StepCount,
   from: Int = 0,
   to: Int = 1,
@@ -39,11 +38,17 @@ pub fn plan(original: Setup, wanted: Setup, paths: [SignalPath]) -> List<Trade> 
   both = Routing.of([original, wanted])
   both.groups(both.downstream(changed)).map(group => {
     own = changed.filter(name => group.has(name))
-    Trade {
-      start: Map.of(own, name => (name, start[name])),
-      end: Map.of(own, name => (name, end[name])),
-      steps: count_steps(shifts.filter(shift => shift.path.any(name => group.has(name)))),
-    }
+    steps = count_steps(shifts.filter(shift => shift.path.any(name => group.has(name))))
+    stages = List.filled_by(steps + 1, step => {
+      Map.of(own, name => {
+        (
+          name,
+          combined(start[name], end[name], (first, last) => level_at(step, steps, first, last)),
+        )
+      })
+    })
+
+    Trade { stages: Frozen.of(stages), steps }
   })
 }
 
@@ -100,27 +105,21 @@ fn count_steps(shifts: [Shift]) -> StepCount {
   shifts.map(shift => shift.steps_needed(shift.changes.size)).max() else panic("a trade has a path")
 }
 
-pub fn Trade.names(self) -> List<Text> { @start.keys() }
+pub fn Trade.names(self) -> List<Text> { @stages.value[0].keys() }
 
 pub fn Trade.is_over(self) -> Bool { @from == @to }
 
-pub fn Trade.is_moving(self, name: Text) -> Bool { not @is_over() and @start.has(name) }
+pub fn Trade.is_moving(self, name: Text) -> Bool { not @is_over() and @stages.value[0].has(name) }
 
 // The levels that a channel is to have when the present step is done.
-pub fn Trade.next_levels(self, name: Text) -> Channel {
-  @levels(name, (first, last) => level_at(@to, @steps, first, last))
-}
+pub fn Trade.next_levels(self, name: Text) -> Channel { @stages.value[@to][name] }
 
 // The highest levels that a channel has during the present step.
 pub fn Trade.top_levels(self, name: Text) -> Channel {
-  @levels(name, (first, last) => {
-    max(level_at(@from, @steps, first, last), level_at(@to, @steps, first, last))
-  })
+  combined(@stages.value[@from][name], @stages.value[@to][name], (from, to) => max(from, to))
 }
 
-fn Trade.levels(self, name: Text, choose: fn(Gain, Gain) -> Gain) -> Channel {
-  first = @start[name]
-  last = @end[name]
+fn combined(first: Channel, last: Channel, choose: fn(Gain, Gain) -> Gain) -> Channel {
   var from = Map<Text, Send>()
   for source, send in first.from {
     from[source] = Send { gain: choose(send.gain, last.from[source].gain) }
