@@ -1,5 +1,6 @@
 // Runs a changeover on plain values, a write at a time, and expects the rules to hold after each.
 import ./changeover { Changeover, Round, Rules, Step }
+import ./gain_steps { GainStep }
 import ./model { Tweak }
 import ./setup { Channel, Decibels, Gain, Setup, SignalPath }
 import ./sketch { sketch }
@@ -110,15 +111,44 @@ pub fn trading_bench(trades: Trades) -> Bench {
 
   original = moved(start, trades.first)
   wanted = moved(original, trades.second)
-  gains = (model.open_paths(original) + model.open_paths(wanted)).map(path => path.gain)
-  limit = Gain.of(gains.max() else 0) else panic("five levels add up to a gain")
   Bench {
     original,
     wanted,
-    rules: Rules { limit, playing },
+    rules: Rules { limit: lowest_limit(original, wanted), playing },
     actual: original,
     head_start: trades.head_start,
   }
+}
+
+pub fn lowest_limit(original: Setup, wanted: Setup) -> Gain {
+  gains = (model.open_paths(original) + model.open_paths(wanted)).map(path => path.gain)
+  Gain.of(gains.max() else 0) else panic("five levels add up to a gain")
+}
+
+pub table Grain | step: GainStep {
+  unlisted      | 0.01
+  odd           | 0.3
+  half          | 0.5
+  whole         | 1
+  double        | 2
+  triple        | 3
+  coarse        | 5
+}
+
+// One for each Device.
+pub type Grains = [Grain; 3]
+
+// A trading bench whose show is rounded to its devices' steps. Its levels may start between them.
+pub fn stepped_bench(trades: Trades, grains: Grains) -> Bench {
+  var rig = trading_bench(trades)
+  for device in Device.all {
+    grain = grains[Int(device)]
+    if grain is not :unlisted { rig.rules.steps[device.name] = grain.step }
+  }
+
+  rig.wanted = gain_steps.rounded(rig.wanted, rig.original, rig.rules.steps)
+  rig.rules.limit = lowest_limit(rig.original, rig.wanted)
+  rig
 }
 
 fn moved(take start: Setup, moves: Moves) -> Setup {
@@ -178,6 +208,12 @@ pub fn Bench.run(edit self) -> Changeover {
   progress
 }
 
+// Whether the load is refused, because its devices' steps are too coarse for a trade.
+pub fn Bench.is_too_coarse(self) -> Bool {
+  _ = Changeover.new(@original, @wanted, @rules) catch :too_coarse_to_trade(_) { return true }
+  false
+}
+
 pub fn Bench.is_stopped(self) -> Bool { @stop == @rounds.size - @head_start }
 
 fn Bench.deliver(edit self, round: Round) {
@@ -188,6 +224,10 @@ fn Bench.deliver(edit self, round: Round) {
     expect not @is_silent(name) and not @stuck.has(name)
     silence = @silence_of(name, @rounds.size)
     sent = round.writes[name]
+    if @rules.steps.get(name.cut('/').0) is some(step) {
+      expect model.is_on_steps(sent, step, [@original[name], before[name]])
+    }
+
     if silence is not none { @in_flight[name] = InFlight { before: before[name], sent } }
     if silence?.obeys == false or @refuses(name, @rounds.size) { continue }
 

@@ -12,6 +12,7 @@ import ./restoring
 import ./routing { Routing }
 import ./safety
 import ./setup { Channel, Gain, Setup, SignalPath, device_of }
+import ./staging
 import ./trading { Trade }
 
 // A trade repeats turn_down, read_back and turn_up for each of its steps.
@@ -63,6 +64,7 @@ pub type Objection =
   | in_present(Danger)
   | in_show(Danger)
   | no_room_to_trade(SignalPath)
+  | too_coarse_to_trade(SignalPath)
 
 pub Objection is Shown {
   fn text(self) -> Text {
@@ -73,6 +75,7 @@ pub Objection is Shown {
       :in_show(danger) => "the show {danger}"
       :no_room_to_trade(path) =>
         "the change would dip a path that's marked as playing to -60 dB: {path.join(" > ")}"
+      :too_coarse_to_trade(path) => "gain_steps are too coarse to trade gain on a path that's marked as playing: {path.join(" > ")}"
     }
   }
 }
@@ -182,8 +185,11 @@ pub fn Changeover.new(present: Setup, show: Setup, rules: Rules) -> Changeover {
   check_setup(present, rules) catch danger { fail Objection.in_present(danger) }
   check_setup(wanted, rules) catch danger { fail Objection.in_show(danger) }
 
-  trades = trading.plan(present, wanted, rules.playing) catch e {
-    fail Objection.no_room_to_trade(e.path)
+  trades = trading.plan(present, wanted, rules) catch e {
+    fail match e {
+      trading.NoRoom(cramped) => Objection.no_room_to_trade(cramped.path)
+      staging.TooCoarse(coarse) => Objection.too_coarse_to_trade(coarse.path)
+    }
   }
 
   playing_from = playing.sources_by_channel(rules.playing)

@@ -43,3 +43,12 @@ fn nearest(gain: Gain, step: GainStep) -> Gain {
   (nearer, other) = if gain - below <= above - gain { (below, above) } else { (above, below) }
   Gain.of(nearer) else Gain.of(other) else panic("one of them is between the gain and 0 dB")
 }
+
+// Whether each gain is a multiple of the step, or is the same in one of the `known` settings.
+pub fn keeps_to(channel: Channel, step: GainStep, known: [Channel]) -> Bool {
+  (channel.gain.units % step.units == 0 or known.any(other => other.gain == channel.gain))
+    and channel.from.all((source, send) => {
+      send.gain.units % step.units == 0
+        or known.any(other => other.from.get(source)?.gain == send.gain)
+    })
+}

@@ -104,7 +104,7 @@ fn prepare(options: Options, rig_file: Rig, present: Setup, show: Setup) -> Chan
 
   Changeover.new(present, show, rig_file.rules()) catch objection {
     fail match objection {
-      :unknown_channel(_) | :in_show(_) | :no_room_to_trade(_) =>
+      :unknown_channel(_) | :in_show(_) | :no_room_to_trade(_) | :too_coarse_to_trade(_) =>
         faulty(show_path(options), "{objection}")
       :unknown_source(_, _) => faulty(rig_path, "{objection}")
       :in_present(_) => cannot_start("{objection}")

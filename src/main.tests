@@ -1101,3 +1101,27 @@ test "a gain that a device has between its steps is saved, left alone and gone b
     expect run_command("rig --back") == house_ready and Peers.channels == found
   })
 }
+
+const uneven_trade =
+  "desk/music:-20\ndesk/main:-3 < stage/vocal desk/music\namp/house:3 < desk/main"
+
+test "a trade keeps to its devices' steps, and so does its way back if it's refused" {
+  is_refused = each(false, true)
+  if is_refused { Peers.max_gains["desk/music"] = -22 }
+  with_steps(`{"desk": 1, "amp": 0.5}`, uneven_trade, () => {
+    result = run_command("rig show")
+    expect result.exit_code == if is_refused { 1 } else { 0 }
+    expect not result.stderr.contains("between its steps")
+    expect Peers.channels
+      == sketch(if is_refused { soundcheck } else { "{soundcheck}\n{uneven_trade}" })
+    expect_always_between(-23, -20, fake_rig.music)
+    expect run_command("rig --back").exit_code == 0 and Peers.channels == sketch(soundcheck)
+  })
+}
+
+test "a trade that its devices' steps are too coarse for is refused" {
+  with_steps(`{"desk": 6}`, "desk/music:-24\ndesk/main:-6 < stage/vocal desk/music", () => {
+    expect refusal(each("rig show", "rig show --dry-run"))
+      == `"show": gain_steps are too coarse to trade gain on a path that's marked as playing: desk/music > desk/main > amp/house`
+  })
+}

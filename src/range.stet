@@ -72,7 +72,7 @@ pub fn check(present: Setup, writes: Setup, original: Setup, wanted: Setup, path
   if highest > max(first, last) { fail Stray { path, total: highest } }
 }
 
-fn total(channels: Setup, path: [Text]) -> Decibels {
+pub fn total(channels: Setup, path: [Text]) -> Decibels {
   claim result.units == total_gain(channels, path)
 
   var sum: Decibels = 0

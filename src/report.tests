@@ -131,6 +131,18 @@ test "the list tells the truth wherever a trade stops" (
   expect_true_list(edit rig)
 }
 
+test "the list tells the truth wherever a trade stops, on devices with gain steps" (
+  trades: Trades,
+  grains: bench.Grains,
+  silences: Silences,
+  refusals: Refusals,
+  mishaps: Mishaps,
+  stop: RoundNumber?,
+) {
+  var rig = Bench { ..bench.stepped_bench(trades, grains), silences, refusals, mishaps, stop }
+  if not rig.is_too_coarse() { expect_true_list(edit rig) }
+}
+
 // The show's changes are often ones that can't be heard, and the load never finishes.
 test "an output is only called muted if it's missing something" (
   first: Tweaks,

@@ -3,10 +3,15 @@
 // Levels go down before any come up, so a large trade made at once would be a deep dip. It's cut
 // into steps instead, and in each, every level goes the same part of its way, rounded down. So
 // after a step no open path has more gain than it has before the trade or after it.
+// If a device couldn't take those levels, staging.stet looks for others.
+import ./changeover { Rules }
+import ./gain_steps { GainSteps }
+import ./muting
 import ./playing { inaudible }
 import ./range { max_dip }
 import ./routing { Routing }
 import ./setup { Channel, Decibels, Gain, Send, Setup, SignalPath }
+import ./staging
 
 pub type StepCount = Int where it >= 1
 
@@ -25,12 +30,13 @@ pub type Trade {
 pub data NoRoom { path: SignalPath }
 
 // The trades that are too large to make at once. The paths have to play in both setups.
-pub fn plan(original: Setup, wanted: Setup, paths: [SignalPath]) -> List<Trade> {
-  shifts = paths.map(path => Shift.of(original, wanted, path)).filter(shift => shift.needs_steps())
-  if shifts.is_empty() { return [] }
+pub fn plan(original: Setup, wanted: Setup, rules: Rules) -> List<Trade> {
+  shifts = rules.playing.map(path => Shift.of(original, wanted, path))
+  large = shifts.filter(shift => shift.needs_steps())
+  if large.is_empty() { return [] }
 
-  playing_from = playing.sources_by_channel(paths)
-  names = Set.of(shifts.flat_map(shift => shift.path)).keys()
+  playing_from = playing.sources_by_channel(rules.playing)
+  names = Set.of(large.flat_map(shift => shift.path)).keys()
   start = Map.of(names, name => (name, playing_levels(original[name], playing_from[name])))
   end = Map.of(names, name => (name, playing_levels(wanted[name], playing_from[name])))
   changed = names.filter(name => start[name] != end[name])
@@ -38,17 +44,41 @@ pub fn plan(original: Setup, wanted: Setup, paths: [SignalPath]) -> List<Trade> 
   both = Routing.of([original, wanted])
   both.groups(both.downstream(changed)).map(group => {
     own = changed.filter(name => group.has(name))
-    steps = count_steps(shifts.filter(shift => shift.path.any(name => group.has(name))))
-    stages = List.filled_by(steps + 1, step => {
-      Map.of(own, name => {
-        (
-          name,
-          combined(start[name], end[name], (first, last) => level_at(step, steps, first, last)),
-        )
+    first = Map.of(own, name => (name, start[name]))
+    last = Map.of(own, name => (name, end[name]))
+    heard = shifts.filter(shift => shift.path.any(name => group.has(name)))
+    var stages = equal_stages(first, last, count_steps(heard.filter(shift => shift.needs_steps())))
+    if not can_be_sent(stages, rules.steps) {
+      feeders = both.upstream(group.keys()).keys().filter(name => original.has(name))
+      stages = staging.find(staging.Problem {
+        start: first,
+        end: last,
+        backdrop: Map.of(feeders, name => {
+          (name, muting.hush(original[name], wanted[name], playing_from.get(name)))
+        }),
+        bounds: heard.map(shift => shift.bound(original, wanted)),
+        limit: rules.limit,
+        steps: copy rules.steps,
       })
-    })
+    }
 
-    Trade { stages: Frozen.of(stages), steps }
+    Trade { steps: stages.size - 1, stages: Frozen.of(stages) }
+  })
+}
+
+fn equal_stages(start: Setup, end: Setup, steps: StepCount) -> List<Setup> {
+  List.filled_by(steps + 1, step => {
+    Map.of(start.keys(), name => {
+      (name, combined(start[name], end[name], (first, last) => level_at(step, steps, first, last)))
+    })
+  })
+}
+
+// Whether every level is on one of its device's steps, or else where it starts or ends.
+fn can_be_sent(stages: [Setup], steps: GainSteps) -> Bool {
+  stages[0].all((name, first) => {
+    ends: List<Channel> = [first, stages[stages.size - 1][name]]
+    stages.all(stage => gain_steps.keeps_to(stage[name], gain_steps.step_of(steps, name), ends))
   })
 }
 
@@ -91,8 +121,17 @@ fn Shift.dip(self) -> Int {
 fn Shift.needs_steps(self) -> Bool { @dip() > max_dip.units or @dip() >= @headroom }
 
 // Only half of the headroom is used, so that if the load stops in a dip, the next has room too.
+fn Shift.room(self) -> Int { min(max_dip.units, @headroom / 2) }
+
+// A path that needs no steps of its own may dip as far as it would without any.
+fn Shift.bound(self, original: Setup, wanted: Setup) -> staging.Bound {
+  (before, after) = (range.total(original, @path), range.total(wanted, @path))
+  dip = Decibels.units(if @needs_steps() { @room() } else { @dip() })
+  staging.Bound { path: @path, low: min(before, after) - dip, high: max(before, after) }
+}
+
 fn Shift.steps_needed(self, reserve: Int) -> Int {
-  room = min(max_dip.units, @headroom / 2) - reserve
+  room = @room() - reserve
   if room <= 0 { fail NoRoom { path: @path } }
   @dip().ceil_div(room)
 }

@@ -1,7 +1,7 @@
 import ./sketch { sketch }
 
 fn plan_of(original: Str, wanted: Str, paths: List<SignalPath> = [["a", "b"]]) -> List<Trade> {
-  plan(sketch(original), sketch(wanted), paths)
+  plan(sketch(original), sketch(wanted), Rules { limit: 1000, playing: paths })
 }
 
 // The steps of each trade, when the path a > b goes from the first two gains to the last two.

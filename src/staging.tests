@@ -1,0 +1,173 @@
+// These plan trades as a load does, and run them on the bench, which expects every rule to hold.
+import arrays
+import ./bench { Bench, Grain, Grains, Mishaps, Refusals, RoundNumber, Silences, Trades }
+import ./changeover { Objection, Rules }
+import ./model
+import ./setup { Channel }
+
+const music: SignalPath = ["stage/keys", "desk/main", "amp/left"]
+
+// The gains of the music's three channels.
+fn music_at(gains: Str) -> Text {
+  [keys, main, left] = gains.words().list() else panic("there are three")
+  "stage/keys:{keys}\ndesk/main:{main} < stage/keys\namp/left:{left} < desk/main"
+}
+
+fn trade(steps: Str, before: Str, after: Str) -> Bench {
+  var rig = bench.sketched_bench(music_at(before), music_at(after))
+  rig.rules = Rules { limit: 50, playing: [music] }
+  for at, word in steps.words().list() {
+    step = Decibels.read(word) else panic("not a number")
+    rig.rules.steps[bench.Device.all[at].name] =
+      gain_steps.GainStep.of(step) else panic("not a step")
+  }
+
+  rig
+}
+
+// The gains of the music's channels after each step up.
+fn stages(steps: Str, before: Str, after: Str) -> Text {
+  var rig = trade(steps, before, after), channels = copy rig.original, seen = List<Text>()
+  _ = rig.run()
+  for round in rig.rounds {
+    for name, channel in round.writes { channels[name] = channel }
+    gains = music.map(name => channels[name].gain.text().without_trailing_zeros())
+    if round.step is :turn_up { seen.push(gains.join(" ")) }
+  }
+
+  seen.join(", ")
+}
+
+test stages {
+  "1 0.5", "0 0 0", "10 -10 0" => "3 -3 0, 6 -6 0, 9 -9 0, 10 -10 0"
+  "1 1", "0 0 0", "8 -8 0"     => "3 -3 0, 6 -6 0, 8 -8 0"
+  "1 1", "0 0 0", "4 -4 0"     => "2 -2 0, 4 -4 0"
+  "2 2", "0 0 0", "6 -6 0"     => "2 -2 0, 4 -4 0, 6 -6 0"
+  "1 1", "0.3 0.3 0", "5 -4 0" => "2 -2 0, 5 -4 0"
+  "3", "0 0.07 0", "6 -5.93 0" => "3 -2.93 0, 6 -5.93 0"
+  "1 10", "0 0 0", "20 -10 0"  => "7 0 0, 20 -10 0"
+  "3 2", "0 0 0", "9 -12 3"    => "0 -2 1, 3 -4 1, 3 -6 2, 6 -8 2, 6 -10 3, 9 -12 3"
+  "1 1", "-58 0 0", "-55 -3 0" => "-57 -1 0, -56 -2 0, -55 -3 0"
+}
+
+test "a trade is refused if its steps would dip the music too far, or lift it" {
+  (steps, before, after) = each(
+    ("6 6", "0 0 0", "6 -6 0"),
+    ("3 2", "0 0 0", "6 -6 0"),
+    ("4", "0 0 0", "4 -4 0"),
+    ("1 1", "-59 0 0", "-58 -1 0"),
+  )
+  var rig = trade(steps, before, after)
+  expect rig.run() fails Objection.too_coarse_to_trade(_)
+}
+
+// The music has to come up 7 dB before the desk can take away 10, and the amplifier may only
+// give 2.
+test "a raise can't make room for a coarse cut by taking a microphone over the limit" {
+  var rig = bench.sketched_bench(
+    "{music_at("0 0 0")}\nstage/mic:20\ndesk/main < stage/keys stage/mic",
+    "stage/keys:5\ndesk/main:-10 < stage/keys stage/mic\namp/left:12 < desk/main",
+  )
+  rig.rules = Rules { limit: 22, playing: [music], steps: Map.of_pairs([("desk", 10)]) }
+  _ = rig.run()
+  expect rig.actual == rig.wanted
+}
+
+test "steps of up to 1 dB never stop a trade, or a second run" (
+  trades: Trades,
+  grains: [FineGrain; 3],
+  stop: RoundNumber?,
+) {
+  rig = bench.stepped_bench(trades, arrays.map(grains, grain => grain))
+  var first = Bench { ..rig, stop }
+  _ = first.run()
+  if stop is none { expect first.actual == first.wanted }
+
+  var second = Bench { ..rig, original: first.actual, actual: first.actual }
+  _ = second.run()
+  expect second.actual == second.wanted
+}
+
+type FineGrain = Grain where it.step <= 1
+
+test "a trade keeps to its steps and the music stays up, whatever the devices do" (
+  trades: Trades,
+  grains: Grains,
+  silences: Silences,
+  refusals: Refusals,
+  mishaps: Mishaps,
+) {
+  var rig = Bench { ..bench.stepped_bench(trades, grains), silences, refusals, mishaps }
+  if rig.is_too_coarse() { return }
+  _ = rig.run()
+  rig.expect_as_far_as_possible()
+}
+
+type ListedGrain = Grain where it.step >= 1
+type Notches = Int where -3 <= it <= 3
+
+test "a trade is only refused if no order of its steps keeps the rules" (
+  grains: [ListedGrain; 3],
+  notches: [Notches; 4],
+  microphone: bench.Device,
+) {
+  // The music stays far above -60 dB, and the microphone joins it at any of its channels.
+  var rig = trade(grains.map(grain => grain.step.text()).join(" "), "30 0 0", "30 0 0")
+  rig.original["stage/mic"] = Channel { gain: 50 }
+  rig.original[music[Int(microphone)]].from["stage/mic"] = setup.Send {}
+  rig.actual = rig.original
+  rig.wanted = rig.original
+  for at, name in music { rig.wanted[name].gain += times(grains[at], notches[at]) }
+  rig.wanted["desk/main"].from["stage/keys"].gain = times(grains[1], notches[3])
+  rig.rules.limit = bench.lowest_limit(rig.original, rig.wanted)
+
+  is_possible = not model.is_large_trade(rig.original, rig.wanted, music) or can_reach_show(rig)
+  expect rig.is_too_coarse() != is_possible
+  if is_possible {
+    _ = rig.run()
+    expect rig.actual == rig.wanted
+  }
+}
+
+fn times(grain: Grain, count: Int) -> Gain { Gain.of(grain.step * count) else panic("it's small") }
+
+// Tries every order of single steps toward the show.
+fn can_reach_show(rig: Bench) -> Bool {
+  totals = (model.total(rig.original, music), model.total(rig.wanted, music))
+  var reached: List<Setup> = [rig.original], seen = Set<List<Decibels>>()
+  while reached.pop() is some(channels) {
+    if channels == rig.wanted { return true }
+    for next in one_step_on(rig, channels) {
+      total = model.total(next, music)
+      if seen.has(model.levels(next, music)) or not model.is_safe(next, rig.rules.limit) {
+        continue
+      }
+
+      seen.add(model.levels(next, music))
+      if min(totals.0, totals.1) - 3 <= total <= max(totals.0, totals.1) { reached.push(next) }
+    }
+  }
+
+  false
+}
+
+fn one_step_on(rig: Bench, channels: Setup) -> List<Setup> {
+  var setups = List<Setup>()
+  for name in music {
+    step = rig.rules.steps[name.cut('/').0]
+    var next = copy channels
+    next[name].gain = toward(channels[name].gain, rig.wanted[name].gain, step)
+    setups.push(next)
+    for source, send in channels[name].from {
+      next = copy channels
+      next[name].from[source].gain = toward(send.gain, rig.wanted[name].from[source].gain, step)
+      setups.push(next)
+    }
+  }
+
+  setups
+}
+
+fn toward(gain: Gain, goal: Gain, step: Decibels) -> Gain {
+  Gain.of(gain + step * (goal - gain).units.sign()) else panic("it's small")
+}
