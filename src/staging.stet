@@ -41,19 +41,33 @@ fn find_by(take given: Problem, least_notch: Decibels) -> List<Setup> {
   loop {
     start = Position.start(problem, least_notch)
     stages = start.stages_of(start.search()).map(position => position.applied_to(problem.start))
-    path = problem.first_too_loud(stages) else return stages
-    problem.bounds.push(Bound { path, low: none, high: problem.limit })
+    loud = problem.paths_over_limit(stages)
+    if loud.is_empty() { return stages }
+    for path in loud {
+      problem.bounds.push(Bound { path, low: none, high: problem.limit })
+    }
   }
 }
 
-fn Problem.first_too_loud(self, stages: [Setup]) -> SignalPath? {
-  var channels = copy @backdrop
+// One for each place where a stage is too loud. Bounding only some would lead the next search into
+// dead ends, since the others could use up the room that those need.
+fn Problem.paths_over_limit(self, stages: [Setup]) -> List<SignalPath> {
+  var channels = copy @backdrop, paths = List<SignalPath>()
   for stage in stages {
     set_levels(edit channels, stage)
-    safety.check(channels, Map(), @limit) catch hazard {
-      :too_loud(path, _) = hazard else panic("moving levels makes no loop")
-      return path
+    while path_over_limit(channels, @limit) is some(path) {
+      channels[path[path.size - 1]].muted = true
+      paths.push(path)
     }
+  }
+
+  paths
+}
+
+fn path_over_limit(channels: Setup, limit: Gain) -> SignalPath? {
+  safety.check(channels, Map(), limit) catch hazard {
+    :too_loud(path, _) = hazard else panic("moving levels makes no loop")
+    return path
   }
 
   none

@@ -4,6 +4,7 @@ import ./bench { Bench, Grain, Grains, Mishaps, Refusals, RoundNumber, Silences,
 import ./changeover { Objection, Rules }
 import ./model
 import ./setup { Channel }
+import ./sketch
 
 const music: SignalPath = ["stage/keys", "desk/main", "amp/left"]
 
@@ -61,6 +62,12 @@ test "a trade is refused if its steps would dip the music too far, or lift it" {
   expect rig.run() fails Objection.too_coarse_to_trade(_)
 }
 
+test "a trade is loaded even if the first order that's tried is a dead end" {
+  var rig = trade("0.5 3 4", "0 0 0", "5.5 -12 4")
+  _ = rig.run()
+  expect rig.actual == rig.wanted
+}
+
 // The music has to come up 7 dB before the desk can take away 10, and the amplifier may only
 // give 2.
 test "a raise can't make room for a coarse cut by taking a microphone over the limit" {
@@ -71,6 +78,22 @@ test "a raise can't make room for a coarse cut by taking a microphone over the l
   rig.rules = Rules { limit: 22, playing: [music], steps: Map.of_pairs([("desk", 10)]) }
   _ = rig.run()
   expect rig.actual == rig.wanted
+}
+
+test "the same trade is found when it has many amplifiers" {
+  var rig = bench.sketched_bench(
+    "stage/keys\nstage/mic:20\ndesk/main < stage/keys stage/mic",
+    "stage/keys:5\ndesk/main:-10 < stage/keys stage/mic",
+  )
+  rig.rules = Rules { limit: 22, steps: Map.of_pairs([("desk", 10)]) }
+  for n in 0..12 {
+    name = "amp/{n}"
+    rig.original[name] = sketch.sketch("{name} < desk/main")[name]
+    rig.wanted[name] = Channel { ..rig.original[name], gain: 12 }
+    rig.rules.playing.push(["stage/keys", "desk/main", name])
+  }
+
+  expect not rig.is_too_coarse()
 }
 
 test "steps of up to 1 dB never stop a trade, or a second run" (
