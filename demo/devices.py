@@ -15,7 +15,7 @@ class Device:
         self.channels = {}
         self.busy = threading.Lock()  # A device handles one request at a time.
 
-    def write(self, write, locked):
+    def write(self, write, locked, step):
         if write["if_revision"] != self.revision:
             return 409, {}
         self.revision = write["revision"]
@@ -23,6 +23,9 @@ class Device:
         for name, channel in write["channels"].items():
             if name in locked and channel["gain"] != self.channels[name].get("gain", 0):
                 refused[name] = "its gain is locked"
+            elif any(round(part.get("gain", 0) * 100) % round(step * 100)
+                     for part in [channel, *channel.get("from", {}).values()]):
+                refused[name] = "a gain is between its steps"
             else:
                 self.channels[name] = channel
         time.sleep(write["fade_ms"] / 1000)
@@ -40,7 +43,7 @@ class Handler(BaseHTTPRequestHandler):
         write = json.loads(self.rfile.read(int(self.headers["content-length"])))
         locked = [full.split("/", 1)[1] for full in options.lock if full.startswith(name + "/")]
         with devices[name].busy:
-            self.answer(*devices[name].write(write, locked))
+            self.answer(*devices[name].write(write, locked, steps.get(name, 0.01)))
 
     def answer(self, status, value):
         body = json.dumps(value).encode()
@@ -58,7 +61,10 @@ parser.add_argument("show", metavar="SHOW")
 parser.add_argument("--port", type=int, default=7400)
 parser.add_argument("--lock", action="append", default=[], metavar="DEVICE/CHANNEL",
                     help="refuse to change this channel's gain")
+parser.add_argument("--step", action="append", default=[], metavar="DEVICE=DB",
+                    help="refuse any gain between this device's steps")
 options = parser.parse_args()
+steps = {name: float(step) for name, step in (option.split("=") for option in options.step)}
 
 devices = {}
 with open(options.show) as show:

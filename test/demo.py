@@ -71,7 +71,7 @@ def festival(gain):
     return show
 
 
-def save_festival(first, show, playing=()):
+def save_festival(first, show, playing=(), **fields):
     save("first.json", first)
     save("second.json", show)
     save("rig.json", {
@@ -79,7 +79,7 @@ def save_festival(first, show, playing=()):
         "outputs": [name for name in show if name.startswith("amp")],
         "max_gain": 30,
         "playing": playing,
-    })
+    } | fields)
 
 
 def test_festival():
@@ -127,21 +127,40 @@ def test_festival_way_back():
         assert saved("after.json") == before
 
 
+MUSIC = [["box0/0", f"desk/{n // 2}", f"amp{n // 4}/{n}"] for n in range(128)]
+
+
+def with_music(gain, others=0):
+    show = festival(others)
+    show["box0/0"]["gain"] = gain
+    for n in range(64):
+        show[f"desk/{n}"]["from"]["box0/0"]["gain"] = 0
+    for n in range(128):
+        show[f"amp{n // 4}/{n}"]["gain"] = -gain
+    return show
+
+
 def test_festival_trade():
     """The music plays at every output, and 30 dB moves from the amplifiers to its source."""
-    def with_music(gain):
-        show = festival(0)
-        show["box0/0"]["gain"] = gain
-        for n in range(128):
-            show[f"amp{n // 4}/{n}"]["gain"] = -gain
-        return show
-
-    paths = [["box0/0", f"desk/{n // 2}", f"amp{n // 4}/{n}"] for n in range(128)]
-    save_festival(with_music(0), with_music(30), paths)
+    save_festival(with_music(0), with_music(30), MUSIC)
     with devices("first.json"):
         began = time.monotonic()
         work = seconds_of_work("second.json", (0, ["ready"] * 128))
         print(f"the large trade took {time.monotonic() - began:.1f} s, with {work:.1f} s of work")
+
+
+def test_festival_steps():
+    """Every gain in the show is rounded, and the trade's equal parts fall between the steps."""
+    steps = {"desk": 0.5} | {f"box{n}": 1 for n in range(8)} | {f"amp{n}": 2 for n in range(32)}
+    save_festival(with_music(0), with_music(27.9, others=5.3), MUSIC, gain_steps=steps)
+    with devices("first.json", *(f"--step={name}={step}" for name, step in steps.items())):
+        work = seconds_of_work("second.json", (0, ["ready"] * 128))
+        print(f"the large trade on gain steps took {work:.1f} s of work")
+        assert load("second.json") == (0, ["unchanged"] * 128)
+
+        save_festival({}, with_music(0), MUSIC, gain_steps=steps | {"box0": 4})
+        work = seconds_of_work("second.json", (2, []))
+        print(f"refusing it for steps that are too coarse took {work:.1f} s of work")
 
 
 def seconds_of_work(show, expected):
@@ -170,4 +189,5 @@ test_demo()
 test_festival()
 test_festival_way_back()
 test_festival_trade()
+test_festival_steps()
 test_many_refusals()
