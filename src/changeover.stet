@@ -250,6 +250,9 @@ pub fn Changeover.next_round(edit self) -> Round? {
     }
   }
 
+  // A gain between a device's steps can only be one that it has or had, or the show's own.
+  claim if succeeds and result is some(round) { (old self).keeps_to_steps(round.writes) }
+
   // No round touches a level that's already as it should end up.
   claim if succeeds and result is some(round) { (old self).spares_unchanged(round.writes) }
 
@@ -306,6 +309,7 @@ pub fn Changeover.next_round(edit self) -> Round? {
   at_risk = @rules.playing.filter(path => playing.may_lower(@present, round.writes, path))
   check_playing(@present, unsettled, at_risk)
   @check_ranges(unsettled)
+  @check_steps(round.writes)
   @unsettled = unsettled
   @is_read_back = false
   round
@@ -322,6 +326,28 @@ fn Changeover.check_ranges(self, writes: Setup) {
   for path in @rules.playing {
     if path.any(name => @mistaken.has(name)) { continue }
     range.check(@present, writes, @original, @wanted, path) catch e { fail Danger.stray(e) }
+  }
+}
+
+fn Changeover.check_steps(self, writes: Setup) {
+  claim @keeps_to_steps(writes)
+
+  for name, write in writes {
+    step = @rules.steps.get(device_of(name)) else continue
+    if not gain_steps.keeps_to(write, step, [@present[name], @original[name], @wanted[name]]) {
+      panic("a trade keeps to its devices' steps")
+    }
+  }
+}
+
+spec fn Changeover.keeps_to_steps(self, writes: Setup) -> Bool {
+  every name, write in writes {
+    if @rules.steps.get(device_of(name)) is some(step) {
+      @present.get(name) is some(reading)
+        and @original.get(name) is some(found)
+        and @wanted.get(name) is some(shown)
+        and gain_steps.is_on_steps(write, step, [reading, found, shown])
+    }
   }
 }
 
