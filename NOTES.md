@@ -9,6 +9,10 @@
 - **What if the devices' steps are too coarse for a trade to keep rules 2 and 3,** as when 6 dB is
   to move between two devices with steps of 6 dB? Taken as a refusal of the show, with exit code 2
   and the path's name.
+- **Should a trade begin if its gain steps might keep a second run from finishing it?** Taken as
+  yes. A second run's range counts from the total that it finds, so it can be narrower than the
+  first's. With steps of 5 dB, a run that's to take one level down 15 dB and another up 10 can be
+  stopped 5 dB down, and then the rest is refused, with any other changes still muted.
 
 ## Rules that must always hold
 1. The rig never has an unmuted loop, in whatever order the devices obey.
@@ -61,6 +65,10 @@
   each level that changes on the path.
 - A trade's levels keep to `gain_steps`, and each only moves toward its goal. A device that isn't
   listed may be sent any hundredth of a decibel, and so can refuse a trade whose ends it could take.
+- The search for an order of gain steps gives up after backing out of 50,000 moves, so a trade of
+  many levels with coarse steps may be refused even though some order would do.
+- On gain steps, a path that isn't playing may have more gain during a trade than before or after
+  it, though never more than the limit.
 - An output whose trade has stopped halfway, with nothing muted, is `unconfirmed`, even if every
   device answers.
 - A second run's 3 dB count from the total that it finds, which may be in the first run's dip.

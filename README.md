@@ -34,6 +34,7 @@ The rig file ([demo/rig.json](demo/rig.json)) has these. A channel is named `DEV
 | `playing` | Optional. Paths that mustn't be interrupted or fall to -60 dB, each a list of channels from the source on |
 | `unplugged` | Optional. Devices that are gone, though others still have sends from them |
 | `way_back` | Optional. If it's `true`, a load keeps the settings that it replaces, for `--back` |
+| `gain_steps` | Optional. For devices that only take some gains, the step between them in dB, as in `{"stage": 1, "desk": 0.5}` |
 
 A show ([demo/second-band.json](demo/second-band.json)) gives each channel a `gain`, whether it's
 `muted`, and its sends in `from`, each with its own `gain` and `muted`. What's left out of a channel
@@ -41,6 +42,22 @@ is 0 dB, unmuted and no sends. A channel that's left out of the show stays as it
 
 A show may only name a send whose source no device has if the channel has that send already, and
 either the show mutes it or its device is listed as `unplugged`. So a dead cable can stay.
+
+## Devices with gain steps
+
+A device in `gain_steps` only takes whole multiples of its step, for its channels' own gains and for
+the sends into them. A step is from 0.01 to 10 dB, with at most two decimal places, and its device
+has to be in `devices` or `unplugged`. A device that isn't listed takes any gain.
+
+A load or a dry run rounds each of the show's gains to the nearest step, and a tie to the lower. The
+file is left alone, but the rounded gains then count as the show's. One warning names the channels,
+apart from any that `--except` leaves out:
+
+    quiet-load: rounded to their devices' steps: desk/main, stage/vocal
+
+A gain that the device has already isn't rounded, and nor are those that `--back` puts back. A
+device that reads back other settings than it was sent has still refused them. To try it, give the
+demo's devices `--step stage=1`.
 
 ## Saving a soundcheck
 
@@ -74,6 +91,10 @@ by at most 3 dB, a read-back, and up again. So the music's total stays from 3 dB
 its old and new totals up to the higher, wherever the load stops. The steps share one fade between
 them, and a restore takes the same steps back. `--dry-run` lists them as `turn down` and `turn up`.
 
+A trade's levels keep to `gain_steps`. If those are too coarse to hold the music in that range and
+every path within the limit, the show is refused. Leave one of the levels as it is, or load the show
+while the path isn't marked as playing.
+
 ## The list of outputs
 
 | State | What it means |
@@ -104,6 +125,8 @@ round.
 - No such mix takes a playing path more than 3 dB below the lower of its old and new totals, or
   above the higher. A path is only exempt once a channel on it has read back settings that are
   neither what it was sent nor what it had.
+- A device in `gain_steps` is only sent a gain between its steps if that's the gain as this run
+  found it or last read it, or the show's once it's been rounded.
 
 **Proved.**
 - Only a fade-up or a trade's step up makes anything louder than it was last read. It comes straight
@@ -126,6 +149,9 @@ round.
   device's reading only counts if it was taken when the write could no longer land. A dry run
   writes nothing.
 - `--back` and `--except` only choose the show, so all of the above holds for them too.
+- Rounding takes each gain to the nearest step that's within 1000 dB, and a tie to the lower, unless
+  the device has that gain now. It changes nothing else, and gives the same gain again once the
+  device has it. That a load rounds its show, and `--back` doesn't, is only tested.
 - A save sends no write to a device.
 - The rule for what's kept never drops or replaces a channel while a load is unfinished, and changes
   none for `--back`. After a finished load, it keeps just the channels that are to change, as they
@@ -141,10 +167,14 @@ tests matter too.
 take part of a write or round a gain. The whole command is run on simulated devices, with lost and
 late requests, kills and a second engineer, and on a rig of 41 devices and 33,000 sends, which loads
 in about a second plus its fades, or two with a trade of 30 dB.
-- A safe show passes the checks and gets loaded, unless a trade has no room to dip above -60 dB. A
-  path that it doesn't change is never muted.
-- A trade finishes in one run, or in a second if it's stopped, and adds at most two fades. A show
-  that trades nothing has no steps.
+- A safe show passes the checks and gets loaded, unless a trade has no room to dip above -60 dB, or
+  its gain steps are too coarse. A path that it doesn't change is never muted.
+- A trade finishes in one run, and adds at most two fades. If it's stopped, a second run finishes
+  it, though gain steps of over 1 dB may prevent that (see NOTES.md). A show that trades nothing has
+  no steps.
+- Gain steps of up to 1 dB don't stop a trade that's well above -60 dB. On small rigs, coarser ones
+  only do if no order of single steps keeps the rules.
+- A rounded show that's loaded again changes nothing.
 - A show may name just the sends from absent devices that are described above.
 - After any number of refusals the old setup really comes back, and only where it has to. A change
   only stays muted if a faulty device, or a trade that one has held up, is heard in the same place,
@@ -162,6 +192,6 @@ in about a second plus its fades, or two with a trade of 30 dB.
 - `--back` restores the setup from before an unfinished load, after kills, power cuts, disk faults
   and overlapping runs.
 - The files are read, each round is split among the devices, their answers are gathered, and the
-  plan, the list, its remarks and the exit code are given, correctly.
+  plan, the list, its remarks, the warnings and the exit code are given, correctly.
 
 It has never been run against real audio equipment.

@@ -96,6 +96,13 @@ test "the same trade is found when it has many amplifiers" {
   expect not rig.is_too_coarse()
 }
 
+test "coarse steps may leave a second run too little room" {
+  var whole = trade("5 5", "0 0 0", "10 -15 0"), rest = trade("5 5", "0 -5 0", "10 -15 0")
+  _ = whole.run()
+  expect whole.rounds[0].writes["desk/main"].gain == -5 and whole.actual == whole.wanted
+  expect rest.run() fails Objection.too_coarse_to_trade(_)
+}
+
 test "steps of up to 1 dB never stop a trade, or a second run" (
   trades: Trades,
   grains: [FineGrain; 3],
