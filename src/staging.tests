@@ -1,5 +1,4 @@
 // These plan trades as a load does, and run them on the bench, which expects every rule to hold.
-import arrays
 import ./bench { Bench, Grain, Grains, Mishaps, Refusals, RoundNumber, Silences, Trades }
 import ./changeover { Objection, Rules }
 import ./model
@@ -108,7 +107,7 @@ test "steps of up to 1 dB never stop a trade, or a second run" (
   grains: [FineGrain; 3],
   stop: RoundNumber?,
 ) {
-  rig = bench.stepped_bench(trades, arrays.map(grains, grain => grain))
+  rig = bench.stepped_bench(trades, [grains[0], grains[1], grains[2]])
   var first = Bench { ..rig, stop }
   _ = first.run()
   if stop is none { expect first.actual == first.wanted }
