@@ -114,7 +114,8 @@ finishes the load.
 A load goes in rounds, each sent to all the devices at once. The proofs are about the rig as it was
 last read, in every order in which the devices may obey, and with any writes that were never
 confirmed. They assume that devices keep to PROTOCOL.md, and that nobody else changes them during a
-round.
+round. They hold for `--back` and `--except` too. That a load is given the right show, and the rig
+file's limit, playing paths and steps, is only tested.
 
 **Checked before every round, by checks that are proved.** A round that fails one isn't sent.
 - No mix of the present and written settings has an unmuted loop, or a path over the gain limit. A
@@ -125,8 +126,9 @@ round.
 - No such mix takes a playing path more than 3 dB below the lower of its old and new totals, or
   above the higher. A path is only exempt once a channel on it has read back settings that are
   neither what it was sent nor what it had.
-- A device in `gain_steps` is only sent a gain between its steps if that's the gain as this run
-  found it or last read it, or the show's once it's been rounded.
+- A device in `gain_steps` is never sent a gain between its steps, unless the device had that gain
+  during this run, or the show has it. So this covers a trade's levels, and relies on rounding for
+  the show's own.
 
 **Proved.**
 - Only a fade-up or a trade's step up makes anything louder than it was last read. It comes straight
@@ -137,28 +139,28 @@ round.
   a playing path. Before a fade-up, no trade has left a level that feeds that place above its goal.
 - A write counts as possibly in flight until its device has been read back, and for good if the
   device is lost. So if the readings are true, the checks cover the real rig.
-- If a channel is unmuted at the gain that it's to end up with, no round mutes it or changes that
-  gain, or touches a send of it that's already right.
+- If a channel is to stay unmuted at the gain that it has, no round mutes it or changes that gain,
+  or touches a send into it that's already right.
 - A change that's read back with other settings than were sent is given up, and so is every other
   that feeds the same place. Their goal is then the old setup. Only a refusal gives anything up.
-- An output that's `ready` or `unchanged` was read with that setup, as were all that feed it, and
-  none has a write in flight. One that's `still muted` can only play what it's to end up with, and
-  no louder, apart from the playing levels of an unfinished trade. That anything there is really
-  muted or turned down is only tested.
+- An output that's `ready` was read with the show's settings, and one that's `unchanged` with the old
+  ones. So were all the channels that feed it, and none has a write in flight.
+- An output that's `still muted` can only play what it's to end up with, and no louder, apart from
+  the playing levels of an unfinished trade. That anything there is really muted or turned down is
+  only tested.
 - The load sends each round as it was checked, once, and takes in new readings before the next. A
   device's reading only counts if it was taken when the write could no longer land. A dry run
   writes nothing.
-- `--back` and `--except` only choose the show, so all of the above holds for them too.
 - Rounding takes each gain to the nearest step that's within 1000 dB, and a tie to the lower, unless
   the device has that gain now. It changes nothing else, and gives the same gain again once the
-  device has it. That a load rounds its show, and `--back` doesn't, is only tested.
+  device has it. That each channel gets its own device's step, and that a load rounds its show while
+  `--back` doesn't, is only tested.
 - A save sends no write to a device.
-- The rule for what's kept never drops or replaces a channel while a load is unfinished, and changes
-  none for `--back`. After a finished load, it keeps just the channels that are to change, as they
-  were found. Only the last load to begin can be marked as finished.
-- A load asks for those channels to be kept after it takes control of the devices, and before its
-  first round. It only asks to be marked as finished if its list gave exit code 0. That the file
-  then holds what the rule says is only tested.
+- The way back loses nothing while a load is unfinished, and `--back` doesn't change what it keeps.
+  Otherwise, a load that changes something keeps just those channels, as it found them, before its
+  first round. A load is only marked as finished if its list gave exit code 0, and no later load has
+  begun to change things. Reading and writing the file is only tested, and nothing proves that
+  `--back` will accept what was kept.
 
 A load that sent nothing, and called every output `unconfirmed`, would satisfy those proofs. So the
 tests matter too.
@@ -172,8 +174,9 @@ in about a second plus its fades, or two with a trade of 30 dB.
 - A trade finishes in one run, and adds at most two fades. If it's stopped, a second run finishes
   it, though gain steps of over 1 dB may prevent that (see NOTES.md). A show that trades nothing has
   no steps.
-- Gain steps of up to 1 dB don't stop a trade that's well above -60 dB. On small rigs, coarser ones
-  only do if no order of single steps keeps the rules.
+- Gain steps of up to 1 dB don't stop a trade that's well above -60 dB. With one short playing path,
+  coarser ones only do if no order of single steps keeps the rules. With several paths, a trade may
+  be refused though some order would do.
 - A rounded show that's loaded again changes nothing.
 - A show may name just the sends from absent devices that are described above.
 - After any number of refusals the old setup really comes back, and only where it has to. A change
@@ -190,7 +193,8 @@ in about a second plus its fades, or two with a trade of 30 dB.
   loading it changes nothing. It's written whole or not at all, and never over the rig file or its
   way back.
 - `--back` restores the setup from before an unfinished load, after kills, power cuts, disk faults
-  and overlapping runs.
+  and overlapping runs. But it's refused if the load dropped a send from an unplugged device, and
+  may be if a trade stopped halfway on steps of over 1 dB (see [REVIEWS.md](REVIEWS.md)).
 - The files are read, each round is split among the devices, their answers are gathered, and the
   plan, the list, its remarks, the warnings and the exit code are given, correctly.
 
