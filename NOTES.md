@@ -1,18 +1,7 @@
 # Notes
 
 ## Open questions
-- **Is a show's gain rounded if the device has that very gain now, though it's between its steps?**
-  Taken as no, and there's no warning. Otherwise loading a show that was just saved would change the
-  rig, against rule 9.
-- **Does `--back` round the kept gains?** Taken as no. They came from the devices, and rounding
-  would lose them, against rule 8.
-- **What if the devices' steps are too coarse for a trade to keep rules 2 and 3,** as when 6 dB is
-  to move between two devices with steps of 6 dB? Taken as a refusal of the show, with exit code 2
-  and the path's name.
-- **Should a trade begin if its gain steps might keep a second run from finishing it?** Taken as
-  yes. A second run's range counts from the total that it finds, so it can be narrower than the
-  first's. With steps of 5 dB, a run that's to take one level down 15 dB and another up 10 can be
-  stopped 5 dB down, and then the rest is refused, with any other changes still muted.
+None.
 
 ## Rules that must always hold
 1. The rig never has an unmuted loop, in whatever order the devices obey.
@@ -32,7 +21,6 @@
 11. A device in `gain_steps` is never sent a gain between its steps, even during a trade, unless
     that gain came from the device itself.
 12. Once a show is loaded, loading it again changes nothing, even if it was rounded.
-13. A rig file with no `gain_steps` gives every answer that it gave before there was such a field.
 
 ## Other rules
 - The command speaks only the protocol in PROTOCOL.md, so real equipment needs a bridge to it.
@@ -67,6 +55,10 @@
   listed may be sent any hundredth of a decibel, and so can refuse a trade whose ends it could take.
 - The search for an order of gain steps gives up after backing out of 50,000 moves, so a trade of
   many levels with coarse steps may be refused even though some order would do.
+- A trade begins even if its gain steps might keep a second run from finishing it. That run's range
+  counts from the total that it finds, so it can be narrower than the first's. With steps of 5 dB, a
+  run that's to take one level down 15 dB and another up 10 can be stopped 5 dB down, and then the
+  rest is refused, with any other changes still muted.
 - On gain steps, a path that isn't playing may have more gain during a trade than before or after
   it, though never more than the limit.
 - An output whose trade has stopped halfway, with nothing muted, is `unconfirmed`, even if every
