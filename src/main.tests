@@ -902,6 +902,51 @@ test "a refusal while going back restores what that run found" {
   })
 }
 
+// Going back after a refusal
+
+fn load_of(show: Str) -> CommandResult {
+  write_show(show)
+  run_command("rig show")
+}
+
+fn save_warning() -> Text { run_command("rig band --save --replace").stderr }
+
+test "a load that's refused and changes nothing leaves the way back as it was" {
+  Peers.max_gains["stage/vocal"] = 38
+  with_way_back("stage/vocal:39", () => {
+    expect run_command("rig show").exit_code == 1
+    expect refusal("rig --back") == "nothing to go back to"
+
+    expect load_of("stage/vocal:25") == house_ready
+    expect load_of("stage/vocal:39").exit_code == 1 and save_warning() == ""
+    expect run_command("rig --back") == house_ready and Peers.channels == sketch(soundcheck)
+  })
+}
+
+test "--back doesn't bring up the gain that a refused channel once had" {
+  Peers.max_gains["stage/vocal"] = 38
+  with_way_back("stage/vocal:39\nstage/keys:3", () => {
+    expect run_command("rig show").exit_code == 1
+    expect Peers.channels == sketch("{soundcheck}\nstage/keys:3")
+
+    set_by_hand("stage/vocal:8")
+    result = load_of("stage/vocal:12")
+    expect result.exit_code == 0 and result.stderr.ends_with("are left out: stage/keys\n")
+    expect run_command("rig --back") == house_ready
+    expect Peers.channels == sketch("{soundcheck}\nstage/vocal:8")
+  })
+}
+
+test "a refused load doesn't forget or finish what a killed one kept" {
+  with_way_back("stage/vocal:30", () => {
+    stop_once_muted(:kill)
+    Peers.max_gains["stage/vocal"] = 29
+    expect run_command("rig show").exit_code == 1
+    expect save_warning().contains("a load is unfinished")
+    expect run_command("rig --back") == house_ready and Peers.channels == sketch(soundcheck)
+  })
+}
+
 // Never losing the way back
 
 const other_show = "stage/vocal:10\namp/house:6 < desk/main"
