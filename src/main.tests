@@ -947,6 +947,91 @@ test "a refused load doesn't forget or finish what a killed one kept" {
   })
 }
 
+table Input | channel: Text {
+  vocal     | "stage/vocal"
+  keys      | "stage/keys"
+}
+
+type InputGain = Gain where it == 0 or it == 8 or it == 20
+
+// The signal comes during the mutes, or during the next fade.
+data Stop { is_kill: Bool, is_early: Bool }
+
+// There's no show if the run goes back.
+data Run { by_hand: (Input, InputGain)?, show: [InputGain; 2]?, locked: Input?, stop: Stop? }
+type Runs = List<Run> where 2 <= it.size <= 4
+
+// What the way back should hold.
+data Expected { channels: Setup = Map(), is_unfinished: Bool = false }
+
+fn exit_code_of(command: Str, stop: Stop?) -> Int {
+  process = start_command("{command} --fade 10s")
+  if stop is some(how) {
+    wait(if how.is_early { 5s } else { 15s })
+    if process.exit_code() is none {
+      process.signal(if how.is_kill { :kill } else { :int })
+    }
+  }
+
+  process.wait_for_exit(1m) else panic("it ends")
+}
+
+fn Expected.after(self, found: Setup, show: Setup, is_going_back: Bool, code: Int) -> Expected {
+  changing = show.keys().filter(name => show[name] != found[name])
+  is_killed = code == 137
+  if code != 0 and not is_killed and Peers.channels == found { return self }
+
+  carries_over = @is_unfinished or is_going_back or changing.is_empty()
+  var channels: Setup = if carries_over { copy @channels } else { Map() }
+  for name in changing {
+    if not channels.has(name) and (is_killed or Peers.channels[name] != found[name]) {
+      channels[name] = found[name]
+    }
+  }
+
+  Expected { channels, is_unfinished: code != 0 }
+}
+
+test "after any runs, the way back has just what they may have left changed" (runs: Runs) {
+  with_way_back("stage/keys", () => {
+    var expected = Expected {}
+    for run in runs {
+      if run.by_hand is some((input, gain)) { set_by_hand("{input.channel}:{gain}") }
+      Peers.locked = if run.locked is some(input) { [input.channel] } else { [] }
+      show = run.show.map(gains => sketch("stage/vocal:{gains[0]}\nstage/keys:{gains[1]}"))
+        else copy expected.channels
+      write_file("show", json.encode(show))
+
+      found = copy Peers.channels
+      code = exit_code_of(if run.show is none { "rig --back" } else { "rig show" }, run.stop)
+      expect (code == 2) == show.is_empty()
+      expected = expected.after(found, show, run.show is none, code)
+      held = if read_file("rig.back") is none { kept.nothing() } else { read_kept() }
+      expect Expected { channels: held.channels, is_unfinished: held.is_unfinished } == expected
+    }
+  })
+}
+
+test "whenever a device dies, a channel is only forgotten if it's sure to be as it was" {
+  Peers.locked = ["stage/vocal"]
+  Peers.outage = Outage {
+    device: each("stage", "amp"),
+    answers: each(2..=11),
+    obeys: each(true, false),
+  }
+
+  with_way_back("stage/vocal:30", () => {
+    list = run_command("rig show").stdout
+    if list.contains("unchanged") {
+      expect_kept("", is_unfinished: false)
+    } else if list.contains("still muted") or list.contains("check stage/vocal") {
+      expect_kept("stage/vocal:20", is_unfinished: true)
+    } else {
+      expect list == ""
+    }
+  })
+}
+
 // Never losing the way back
 
 const other_show = "stage/vocal:10\namp/house:6 < desk/main"
