@@ -1,7 +1,13 @@
 # Notes
 
 ## Open questions
-None.
+- **Does a load with nothing to change still finish an unfinished one?** It leaves every channel as
+  it found it, so the way back could be meant to stay unfinished. Taken as yes, since it ends with
+  exit code 0. Otherwise running a show again couldn't finish a load that was killed in its last fade.
+- **Is "every channel confirmed as it found it" every channel of the rig?** Taken as every one that
+  the load was to change. So a change by hand elsewhere doesn't cost the earlier way back. One
+  counts as confirmed if it was last read so and has no write in flight, even if its device then
+  stopped answering.
 
 ## Rules that must always hold
 1. The rig never has an unmuted loop, in whatever order the devices obey.
@@ -15,7 +21,7 @@ None.
 6. When a device refuses, the outputs that depend on the refused change get the old setup back.
 7. The list of outputs tells the truth.
 8. With a way back, however a load is stopped or killed, and whatever runs follow or overlap it
-   before one finishes, the settings from before it are never lost.
+   before one finishes, the old settings of every channel that it may have left changed are kept.
 9. A saved show is a setup that the rig really had, and loading it straight away changes nothing.
 10. `--back` and `--except` keep every rule of a load.
 11. A device in `gain_steps` is never sent a gain between its steps, even during a trade, unless
@@ -98,11 +104,14 @@ None.
   finishes no load.
 - A load with nothing to change only needs to write the way back if there's a load to finish.
 - A load is refused if another begins between its reading the way back and writing it, since the
-  settings that it would keep may be out of date.
+  settings that it would keep may be out of date. So is `--back`, if a channel that it's to change
+  is forgotten in that time.
 - `--except` doesn't excuse a device from being read. A dead one has to be listed as unplugged.
 - A name for `--except` may be the source of a send, or its device, even if no device has it.
 - If a show is loaded but the way back can't be marked as finished, the list is printed with a
   message, and the exit code is 3.
+- If the way back can't be written when a load ends unfinished, it forgets nothing. There's a
+  warning, and the exit code is the same.
 - A load that ends with 0 doesn't finish another that began while it was ending. The way back stays
   unfinished until a load ends after that one.
 - If a part of a playing path is left out of a save, the saved channels only break it by its total

@@ -77,6 +77,11 @@ what's kept, so `--back` still leads to the setup from before the first. They wa
 that they leave out and that now differ. No load begins if the way back is damaged. Remove it to
 start afresh.
 
+When a load ends without finishing, the way back forgets each channel that this load added to it and
+has confirmed to be as it found it. If it has left every channel so, as after a clean refusal, the
+way back is as it was before that load. Neither happens if the load is killed, or another has begun
+meanwhile.
+
 ## Leaving channels out
 
 `--except NAME` leaves a channel or a whole device out of a save, a load or `--back`, and may be
@@ -156,11 +161,14 @@ file's limit, playing paths and steps, is only tested.
   device has it. That each channel gets its own device's step, and that a load rounds its show while
   `--back` doesn't, is only tested.
 - A save sends no write to a device.
-- The way back loses nothing while a load is unfinished, and `--back` doesn't change what it keeps.
+- A load loses nothing that an earlier, unfinished one kept, and `--back` doesn't change what's kept.
   Otherwise, a load that changes something keeps just those channels, as it found them, before its
   first round. A load is only marked as finished if its list gave exit code 0, and no later load has
-  begun to change things. Reading and writing the file is only tested, and nothing proves that
-  `--back` will accept what was kept.
+  begun to change things.
+- A load that ends unfinished forgets just the channels that it added, and that were last read as it
+  found them, with no write in flight. If all that it was to change were, the earlier way back
+  returns. Neither happens once another load has begun. Reading and writing the file is only tested,
+  as is remembering the earlier way back, and nothing proves that `--back` will accept what was kept.
 
 A load that sent nothing, and called every output `unconfirmed`, would satisfy those proofs. So the
 tests matter too.

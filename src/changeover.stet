@@ -652,6 +652,16 @@ pub fn Changeover.changing(self) -> Setup {
   @original.filter((name, channel) => @wanted.get(name) != channel)
 }
 
+// Those of them that aren't known to be as this run found them.
+pub fn Changeover.left_changed(self) -> Set<Text> {
+  claim every name, found in @original {
+    result.has(name)
+      == (@wanted.get(name) != found and (@present.get(name) != found or @unsettled.has(name)))
+  }
+
+  Set.of(@changing().filter((name, found) => not @is_settled_at(name, found)).keys())
+}
+
 // Whether every channel has the show's settings, even those that reach no output.
 pub fn Changeover.is_loaded(self) -> Bool { @unsettled.is_empty() and @present == @wanted }
 

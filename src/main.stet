@@ -176,6 +176,13 @@ fn load_show(options: Options) -> u8 {
   claim before load.run(_, _, _) { WayBack.begin returned _ }
   claim before WayBack.finish(_) { print_outcomes returned 0 }
 
+  // Nothing is forgotten until the last round is over, and then only what's known to be unchanged.
+  claim before Changeover.left_changed(_) { load.run returned _ }
+  claim before WayBack.abandon(_, left_changed, is_going_back) {
+    (last Changeover.left_changed returned names and identical(names, left_changed))
+      and is_going_back == options.back
+  }
+
   (rig_file, devices) = read_rig(options)
   from_file = options.show.map(file => settings.json_file<Setup>(file.path())) catch e {
     fail cannot_start("{e}")
@@ -214,15 +221,18 @@ fn load_show(options: Options) -> u8 {
 
   lacking = options.exceptions().lacking(whole_show, progress.present)
   exit_code = print_outcomes(progress, rig_file.outputs, lacking)
-  if received is some(signal) {
-    Signals.exit_with_signal(signal)
-  } else if exit_code == 0 {
+  if exit_code == 0 and received is none {
     back.finish() catch e {
       warn("the show is loaded, but the load is still unfinished: {e.problem}")
       return not_recorded
     }
+  } else {
+    back.abandon(progress.left_changed(), options.back) catch e {
+      warn("what this load left unchanged is still kept: {e.problem}")
+    }
   }
 
+  if received is some(signal) { Signals.exit_with_signal(signal) }
   exit_code
 }
 

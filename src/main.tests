@@ -785,14 +785,14 @@ test "until a load finishes, others only add channels, and warn of those that th
   })
 }
 
-test "a refused load is unfinished, and a load with nothing to change finishes it" {
+test "a load that's partly refused is unfinished, and one with nothing to change finishes it" {
   Peers.locked = ["stage/vocal"]
-  with_way_back("stage/vocal:30", () => {
+  with_way_back("stage/vocal:30\nstage/keys:3", () => {
     expect run_command("rig show").exit_code == 1
-    expect_kept("stage/vocal:20", is_unfinished: true)
-    write_show("stage/keys")
+    expect_kept("stage/keys", is_unfinished: true)
+    write_show("stage/keys:3")
     expect run_command("rig show") == CommandResult { stdout: "amp/house  unchanged\n" }
-    expect_kept("stage/vocal:20", is_unfinished: false)
+    expect_kept("stage/keys", is_unfinished: false)
   })
 }
 
@@ -898,7 +898,7 @@ test "a refusal while going back restores what that run found" {
     Peers.locked = ["stage/vocal"]
     expect run_command("rig --back").exit_code == 1
     expect Peers.channels == sketch("{soundcheck}\nstage/vocal:30")
-    expect_kept("stage/vocal:20", is_unfinished: true)
+    expect_kept("stage/vocal:20", is_unfinished: false)
   })
 }
 
@@ -944,6 +944,32 @@ test "a refused load doesn't forget or finish what a killed one kept" {
     expect run_command("rig show").exit_code == 1
     expect save_warning().contains("a load is unfinished")
     expect run_command("rig --back") == house_ready and Peers.channels == sketch(soundcheck)
+  })
+}
+
+test "a change by hand that stops a load before it changes anything doesn't cost the way back" {
+  with_way_back("stage/vocal:25", () => {
+    expect run_command("rig show") == house_ready
+    write_show("stage/vocal:30")
+    Peers.slow_request = Peers.requests + 5  // The last device is claimed.
+    process = start_command("rig show --timeout 5m")
+    wait(1s)
+    set_by_hand("stage/keys:3")
+    expect process.wait_for_exit(5m) == 1
+    expect_kept("stage/vocal:20", is_unfinished: false)
+  })
+}
+
+test "a refused load that can't write the way back says so, and has the same list and exit code" {
+  Peers.locked = ["stage/vocal"]
+  with_way_back("stage/vocal:30", () => {
+    process = start_command("rig show --fade 10s")
+    wait(5s)
+    set_disk_fault(:full)
+    expect process.wait_for_exit(1m) == 1
+    expect process.stdout() == "amp/house  unchanged  has the old setup, not the show's\n"
+    expect process.stderr().contains("is still kept: the way back can't be written")
+    expect_kept("stage/vocal:20", is_unfinished: true)
   })
 }
 
@@ -1073,6 +1099,7 @@ test "the next test covers every request of its load" {
 
 test "a load that's overtaken at any request neither replaces nor finishes the other's way back" {
   Peers.slow_request = each(0..requests_in_a_load)
+  if each(false, true) { Peers.max_gains["stage/vocal"] = 29 }
   with_way_back("stage/vocal:30\nstage/keys:3", () => {
     write_file("other", json.encode(sketch(other_show)))
     slow = start_command("rig show --timeout 5m --fade 0s")
@@ -1089,6 +1116,40 @@ test "a load that's overtaken at any request neither replaces nor finishes the o
     expect slow.wait_for_exit(5m) is not none
     expect read_kept().is_unfinished != finishes
     expect_way_back_to_soundcheck()
+  })
+}
+
+// The run reads the way back while a load of the vocal is ending, and only begins after that.
+fn across_the_end_of_a_load(command: Str, exit_code: Int, meanwhile: fn()) -> CommandResult {
+  write_file("first", json.encode(sketch("stage/vocal:30")))
+  first = start_command("rig first --timeout 5m --fade 10s")
+  wait(15s)
+  Peers.slow_request = Peers.requests + 2  // This is in the last read-back.
+  wait(15s)
+  expect first.exit_code() is none
+  meanwhile()
+
+  Peers.slow_request = Peers.requests + 3  // The first device is claimed.
+  second = start_command("{command} --timeout 5m")
+  expect first.wait_for_exit(5m) == exit_code and second.exit_code() is none
+  code = second.wait_for_exit(5m) else panic("it ends")
+  CommandResult { exit_code: code, stdout: second.stdout(), stderr: second.stderr() }
+}
+
+test "a refused load leaves the way back as it was when it began, and not when it was first read" {
+  Peers.max_gains["stage/vocal"] = 38
+  with_way_back("stage/vocal:39", () => {
+    expect across_the_end_of_a_load("rig show", 0, () => {}).exit_code == 1
+    expect_kept("stage/vocal:20", is_unfinished: false)
+  })
+}
+
+test "--back doesn't change a channel that has been forgotten since it read the way back" {
+  Peers.max_gains["stage/vocal"] = 29
+  with_way_back("stage/keys", () => {
+    result = across_the_end_of_a_load("rig --back", 1, () => set_by_hand("stage/vocal:8"))
+    expect result.exit_code == 2 and result.stderr.contains("another load has just ended")
+    expect Peers.channels == sketch("{soundcheck}\nstage/vocal:8")
   })
 }
 
@@ -1245,7 +1306,11 @@ test "a trade keeps to its devices' steps, and so does its way back if it's refu
     expect Peers.channels
       == sketch(if is_refused { soundcheck } else { "{soundcheck}\n{uneven_trade}" })
     expect_always_between(-23, -20, fake_rig.music)
-    expect run_command("rig --back").exit_code == 0 and Peers.channels == sketch(soundcheck)
+    if is_refused {
+      expect refusal("rig --back") == "nothing to go back to"
+    } else {
+      expect run_command("rig --back").exit_code == 0 and Peers.channels == sketch(soundcheck)
+    }
   })
 }
 

@@ -9,7 +9,11 @@ import ./kept { Kept }
 import ./setup { Setup }
 
 // There's no path if the rig file doesn't ask for a way back, and then nothing is kept.
-pub type WayBack { path: Path?, pub readonly kept: Kept }
+pub type WayBack {
+  path: Path?,
+  pub readonly kept: Kept,
+  earlier: Kept = kept.nothing(),  // what the file held just as this load began
+}
 
 // It names the file.
 pub data Unusable { problem: Text }
@@ -28,9 +32,15 @@ pub fn WayBack.read(take place: Path?) -> WayBack {
 pub fn WayBack.begin(edit self, changing: Setup, is_going_back: Bool) {
   path = @path else return
   if changing.is_empty() and not @kept.is_unfinished { return }
-  @kept = update(path, current => {
+  (@earlier, @kept) = update(path, current => {
     if current.last_load != @kept.last_load {
       fail Unusable { problem: "another load has just begun, and has changed \"{path}\"" }
+    }
+
+    // Going back keeps nothing, so it can't change a channel that has been forgotten since.
+    if is_going_back
+        and changing.any((name, _) => current.channels.get(name) != @kept.channels.get(name)) {
+      fail Unusable { problem: "another load has just ended, and has changed \"{path}\"" }
     }
 
     current.begun(changing, is_going_back)
@@ -44,16 +54,29 @@ pub fn WayBack.finish(self) {
   }
 }
 
-fn update(path: Path, change: pure fn(Kept) -> Kept fails Unusable) -> Kept {
-  var written = kept.nothing()
+// Takes back what an unfinished load kept of the channels that it has left as it found them.
+pub fn WayBack.abandon(self, left_changed: Set<Text>, is_going_back: Bool) {
+  path = @path else return
+  if @kept.is_unfinished {
+    _ = update(
+      path,
+      current => current.abandoned(@kept.last_load, @earlier, is_going_back, left_changed),
+    )
+  }
+}
+
+// Returns what the file held, and what it holds now.
+fn update(path: Path, change: pure fn(Kept) -> Kept fails Unusable) -> (Kept, Kept) {
+  var found = kept.nothing(), written = kept.nothing()
   io.update(path, contents => {
-    written = change(if contents is some(saved) { decode(path, saved) } else { kept.nothing() })
+    found = if contents is some(saved) { decode(path, saved) } else { kept.nothing() }
+    written = change(found)
     (json.encode(written) + "\n").into_bytes()
   }) catch io.Error(e) {
     fail Unusable { problem: "the way back can't be written: {e}" }
   }
 
-  written
+  (found, written)
 }
 
 fn decode(path: Path, contents: [u8]) -> Kept {
