@@ -902,6 +902,18 @@ test "a refusal while going back restores what that run found" {
   })
 }
 
+test "--back restores the dead cables that a load dropped" {
+  with_way_back("desk/main < stage/vocal:-5 desk/music", () => {
+    set_by_hand("desk/main < stage/vocal desk/music spare/out !old/out")
+    found = copy Peers.channels
+    expect run_command("rig show") == house_ready
+    expect run_command("rig --back")
+      == CommandResult { stdout: "amp/house  ready  without spare\n" }
+    expect Peers.channels == found
+    expect run_command("rig --back") == CommandResult { stdout: "amp/house  unchanged\n" }
+  })
+}
+
 // Going back after a refusal
 
 fn load_of(show: Str) -> CommandResult {
