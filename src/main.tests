@@ -914,6 +914,38 @@ test "--back restores the dead cables that a load dropped" {
   })
 }
 
+// Any send that a load can begin with. `spare` is unplugged, and the rig file doesn't know the
+// rest.
+table Cable     | send: Text {
+  live          | "stage/keys:-2"
+  unplugged     | "spare/out:-3"
+  also_muted    | "!spare/aux"
+  unknown       | "!old/out:4"
+  gone_from_box | "!stage/gone"
+}
+
+data Patch { cable: Cable, is_into_amp: Bool, is_dropped: Bool }
+type Patches = List<Patch> where 1 <= it.size <= 4
+
+fn patched(patches: [Patch]) -> Text {
+  sends = patches.map(patch => (patch.is_into_amp, patch.cable.send))
+  into_desk = sends.filter_map(((is_into_amp, send)) => if is_into_amp { none } else { send })
+  into_amp = sends.filter_map(((is_into_amp, send)) => if is_into_amp { send } else { none })
+  "desk/main < stage/vocal desk/music {into_desk.join(" ")}\namp/house:10 < desk/main {into_amp.join(" ")}"
+}
+
+test "--back restores any sends that a load began with, wherever it stopped" (
+  patches: Patches,
+  stop: Stop?,
+) {
+  with_way_back("stage/vocal:25\n{patched(patches.filter(patch => not patch.is_dropped))}", () => {
+    set_by_hand(patched(patches))
+    found = copy Peers.channels
+    expect exit_code_of("rig show", stop) != 2
+    expect run_command("rig --back").exit_code == 0 and Peers.channels == found
+  })
+}
+
 // Going back after a refusal
 
 fn load_of(show: Str) -> CommandResult {
