@@ -41,7 +41,8 @@ A show ([demo/second-band.json](demo/second-band.json)) gives each channel a `ga
 is 0 dB, unmuted and no sends. A channel that's left out of the show stays as it is.
 
 A show may only name a send whose source no device has if the channel has that send already, and
-either the show mutes it or its device is listed as `unplugged`. So a dead cable can stay.
+either the show mutes it or its device is listed as `unplugged`. So a dead cable can stay. `--back`
+also restores such a send to a channel that no longer has it.
 
 ## Devices with gain steps
 
@@ -201,8 +202,8 @@ in about a second plus its fades, or two with a trade of 30 dB.
   loading it changes nothing. It's written whole or not at all, and never over the rig file or its
   way back.
 - `--back` restores the setup from before an unfinished load, after kills, power cuts, disk faults
-  and overlapping runs. But it's refused if the load dropped a send from an unplugged device, and
-  may be if a trade stopped halfway on steps of over 1 dB (see [REVIEWS.md](REVIEWS.md)).
+  and overlapping runs, with any dead cables that the load dropped. But it may be refused if a trade
+  stopped halfway on steps of over 1 dB (see [REVIEWS.md](REVIEWS.md)).
 - The files are read, each round is split among the devices, their answers are gathered, and the
   plan, the list, its remarks, the warnings and the exit code are given, correctly.
 

@@ -134,7 +134,12 @@ pub type Changeover {
   }
 
 // A channel that the show leaves out keeps its settings.
-pub fn Changeover.new(present: Setup, show: Setup, rules: Rules) -> Changeover {
+pub fn Changeover.new(
+  present: Setup,
+  show: Setup,
+  rules: Rules,
+  is_going_back: Bool = false,
+) -> Changeover {
   claim if succeeds {
     result.rules == rules
       and identical(result.original, present)
@@ -173,10 +178,11 @@ pub fn Changeover.new(present: Setup, show: Setup, rules: Rules) -> Changeover {
 
     existing = present.get(name) else fail Objection.unknown_channel(name)
     for source, send in channel.from {
-      // A device may be unable to drop such a send, as when it's a fixed cable.
+      // A device may be unable to drop such a send, as when it's a fixed cable. And one that a load
+      // has dropped is part of the way back.
       is_silent = send.muted or rules.unplugged.has(device_of(source))
-      may_stay = is_silent and existing.from.has(source)
-      if not present.has(source) and not may_stay { fail Objection.unknown_channel(source) }
+      is_allowed = is_silent and (existing.from.has(source) or is_going_back)
+      if not present.has(source) and not is_allowed { fail Objection.unknown_channel(source) }
     }
 
     wanted[name] = channel

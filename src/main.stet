@@ -102,7 +102,7 @@ fn prepare(options: Options, rig_file: Rig, present: Setup, show: Setup) -> Chan
     fail faulty(rig_path, "the rig file lists the output {name}, which no device has")
   }
 
-  Changeover.new(present, show, rig_file.rules()) catch objection {
+  Changeover.new(present, show, rig_file.rules(), options.back) catch objection {
     fail match objection {
       :unknown_channel(_) | :in_show(_) | :no_room_to_trade(_) | :too_coarse_to_trade(_) =>
         faulty(show_path(options), "{objection}")

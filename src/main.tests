@@ -914,6 +914,27 @@ test "--back restores the dead cables that a load dropped" {
   })
 }
 
+test "--back doesn't restore an unmuted send from a source that could be anywhere" {
+  with_way_back("desk/main < stage/vocal desk/music", () => {
+    set_by_hand("desk/main < stage/vocal desk/music stage/keys")
+    expect run_command("rig show") == house_ready
+    Peers.channels.swap_remove("stage/keys")
+    expect refusal("rig --back") == `"rig.back": the show names stage/keys, which no device has`
+  })
+}
+
+test "a kept channel on an unplugged device has to be left out of --back" {
+  rig = empty_rig.replace("50", `50, "unplugged": ["spare"], "way_back": true`)
+  back = `{"last_load":1,"is_unfinished":false,"channels":{"spare/out":{"gain":-6.00,"muted":false,"from":{}}}}`
+  scenarios.run(main, autostart: false, files: [("rig", rig), ("rig.back", back + "\n")], () => {
+    expect refusal("rig --back") == `"rig.back": the show names spare/out, which no device has`
+    before = files()
+    expect run_command("rig --back --except spare --dry-run")
+      == CommandResult { stdout: "nothing to change\n" }
+    expect files() == before
+  })
+}
+
 // Any send that a load can begin with. `spare` is unplugged, and the rig file doesn't know the
 // rest.
 table Cable     | send: Text {
