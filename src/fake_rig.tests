@@ -54,6 +54,7 @@ pub shared type FakeRig {
   pub cables: List<Text> = [],               // sources whose sends can't be dropped
   pub slips: Map<Text, model.Slip> = Map(),  // how channels mistake their next change of gain
   pub delays_unmuting: Bool = false,         // keep such writes in flight, and answer with an error
+  pub failing: List<Text> = [],              // devices that fail every write that names a channel
   pub outage: Outage? = none,
   pub by_hand: List<HandChange?> = [],  // what happens after each of the next reads
   pub requests: Int = 0,
@@ -97,6 +98,10 @@ fn FakeRig.write(edit self, request: PeerRequest) -> FakeResponse {
   if @delays_unmuting and write.channels.any((_, channel) => not channel.muted) {
     @in_flight.push(request)
     return FakeResponse { status: 500 }
+  }
+
+  if @failing.has(request.peer) and not write.channels.is_empty() {
+    return FakeResponse { status: 503 }
   }
 
   if write.if_revision != @revisions[request.peer] { return FakeResponse { status: 409 } }

@@ -233,6 +233,21 @@ test "whatever fails, the music stays up, and a second run finishes the trade" {
   })
 }
 
+test "retries don't fade the music while the amplifier fails its writes" {
+  traded_gain = each(12, 6)
+  show = "desk/music:{-30 - traded_gain}\namp/house:{10 + traded_gain} < desk/main"
+  Peers.failing = ["amp"]
+  with_small_pa("stage/keys", show, () => {
+    for _ in 0..5 { expect run_command("rig show").exit_code == 1 }
+    expect_always_between(-23, -20, fake_rig.music)
+
+    Peers.failing = []
+    expect run_command("rig show") == house_ready
+    expect_always_between(-23, -20, fake_rig.music)
+    expect Peers.channels == sketch("{soundcheck}\n{show}")
+  })
+}
+
 const cabled_house = "amp/house:10 < desk/main spare/out"
 
 test "a channel with a fixed cable from an unplugged device can be changed" {
