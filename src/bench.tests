@@ -31,6 +31,7 @@ pub data Bench {
   wanted: Setup,
   rules: Rules,
   actual: Setup,
+  first_found: Setup? = none,  // what the show's first run found, if this is a later one
   silences: Silences = [],
   refusals: Refusals = [],
   mishaps: Mishaps = [],
@@ -88,7 +89,7 @@ pub data Trades {
   head_start: HeadStart,
 }
 
-type HeadStart = Int where 0 <= it <= 24
+pub type HeadStart = Int where 0 <= it <= 24
 
 // The gain limit is as low as the two setups allow.
 pub fn trading_bench(trades: Trades) -> Bench {
@@ -208,6 +209,17 @@ pub fn Bench.run(edit self) -> Changeover {
   progress
 }
 
+// The same show is run again, with the devices mended.
+pub fn Bench.again(self) -> Bench {
+  Bench {
+    original: @actual,
+    wanted: @wanted,
+    rules: @rules,
+    actual: @actual,
+    first_found: @first_found else @original,
+  }
+}
+
 // Whether the load is refused, because its devices' steps are too coarse for a trade.
 pub fn Bench.is_too_coarse(self) -> Bool {
   _ = Changeover.new(@original, @wanted, @rules) catch :too_coarse_to_trade(_) { return true }
@@ -276,6 +288,7 @@ fn Bench.expect_music_steady(self, round: Round) {
     (lowest, highest) = model.extremes(@possible_setups() + [written], path)
     totals = (model.total(@original, path), model.total(@wanted, path))
     expect lowest >= min(totals.0, totals.1) - 3 and highest <= max(totals.0, totals.1)
+    if @first_found is some(first) { expect lowest >= min(model.total(first, path), totals.1) - 3 }
   }
 }
 

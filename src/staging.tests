@@ -119,6 +119,35 @@ test "steps of up to 1 dB never stop a trade, or a second run" (
 
 type FineGrain = Grain where it.step <= 1
 
+// What cuts a run short.
+type Setback = stop(RoundNumber) | silence(bench.Silence) | refusal(bench.Refusal)
+type Setbacks = List<Setback> where 1 <= it.size <= 4
+
+fn run_until_loaded(take first: Bench, setbacks: Setbacks) {
+  var rig = first
+  for setback in setbacks {
+    match setback {
+      :stop(round) => rig.stop = round
+      :silence(silence) => rig.silences = [silence]
+      :refusal(refusal) => rig.refusals = [refusal]
+    }
+
+    _ = rig.run()
+    rig = rig.again()
+  }
+
+  _ = rig.run()
+  expect rig.actual == rig.wanted
+}
+
+test "however often a show is run again, the music keeps to the first run's range" (
+  trades: Trades,
+  grains: [FineGrain; 3],
+  setbacks: Setbacks,
+) {
+  run_until_loaded(bench.stepped_bench(trades, [grains[0], grains[1], grains[2]]), setbacks)
+}
+
 test "a trade keeps to its steps and the music stays up, whatever the devices do" (
   trades: Trades,
   grains: Grains,
