@@ -14,7 +14,8 @@
 2. No unmuted path ever has more gain than the limit.
 3. A path that's marked as playing is never interrupted. Its total gain is never more than 3 dB
    below the lower of its totals before the run and in the show, and never above the higher. The one
-   exception is a device that takes other settings than it was sent.
+   exception is a device that takes other settings than it was sent. Running a stopped show again
+   never takes it lower than the first run was allowed to, within the limit that README.md gives.
 4. Nothing comes up at an output, not even a step of a trade, until every device that feeds it has
    confirmed its settings.
 5. A path that the show doesn't change is never muted.
@@ -49,8 +50,9 @@
   it's traded in steps, it goes down with the mutes, or up with the fade. If the fade is held back,
   the path plays on at its lower levels. Its output is listed as `still muted` or `unconfirmed`, or
   as `unchanged` if nothing that feeds it was muted or turned down.
-- A trade only goes in steps if making it at once would dip by more than 3 dB, or to -60 dB. Trades
-  that are heard in the same place move together, and stop together.
+- A trade only goes in steps if making it at once would dip by more than 3 dB, or to -60 dB, or from
+  within 3 dB of the show's total to more than 3 dB below it. Trades that are heard in the same
+  place move together, and stop together.
 - A trade stops where it is if one of its devices is unconfirmed, or its next step would come up
   where such a device is heard. Changes stay muted if they'd be heard with its unfinished levels.
   A level that was rounded above its step is still turned down.
@@ -65,11 +67,12 @@
   counts from the total that it finds, so it can be narrower than the first's. With steps of 5 dB, a
   run that's to take one level down 15 dB and another up 10 can be stopped 5 dB down, and then the
   rest is refused, with any other changes still muted.
-- On gain steps, a path that isn't playing may have more gain during a trade than before or after
-  it, though never more than the limit.
+- On gain steps, or where a trade begins with a step up, a path that isn't playing may have more
+  gain during the trade than before or after it, though never more than the limit.
 - An output whose trade has stopped halfway, with nothing muted, is `unconfirmed`, even if every
   device answers.
-- A second run's 3 dB count from the total that it finds, which may be in the first run's dip.
+- A run can't tell whether the music is in an earlier run's dip. So any trade that finds it below
+  the show's total may begin with a step up, even in a first run.
 - A channel that reads back other settings than it was sent has refused them, even if it only took
   a part of them or rounded a gain. A level on a playing path can't be muted while it's tried, so
   there a rounded gain is heard until it's restored, and can break rule 2 or 3 by that much.

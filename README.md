@@ -97,6 +97,15 @@ by at most 3 dB, a read-back, and up again. So the music's total stays from 3 dB
 its old and new totals up to the higher, wherever the load stops. The steps share one fade between
 them, and a restore takes the same steps back. `--dry-run` lists them as `turn down` and `turn up`.
 
+Running a stopped show again doesn't take the music lower than the first run was allowed to. Where it has
+to, a trade in steps turns up before it turns down. So the music stays at or above its floor: 3 dB
+below the show's total, or the total that the run found if that's lower.
+
+The limit is a trade for which no such order is found. That can happen on gain steps of over 1 dB, or
+where each level that could come up would take another playing path above its range, or any path over
+`max_gain`. The run then goes as little below the floor as it can, in halves of a decibel, and at
+most 3 dB below the total that it found. Later runs count from where that one leaves the music.
+
 A trade's levels keep to `gain_steps`. If those are too coarse to hold the music in that range and
 every path within the limit, the show is refused. Leave one of the levels as it is, or load the show
 while the path isn't marked as playing.
@@ -180,6 +189,8 @@ late requests, kills and a second engineer, and on a rig of 41 devices and 33,00
 in about a second plus its fades, or two with a trade of 30 dB.
 - A safe show passes the checks and gets loaded, unless a trade has no room to dip above -60 dB, or
   its gain steps are too coarse. A path that it doesn't change is never muted.
+- However often a show is stopped and run again, the music keeps to the first run's range, within
+  the limit above. The check before each round only goes by the total that its own run found.
 - A trade finishes in one run, and adds at most two fades. If it's stopped, a second run finishes
   it, though gain steps of over 1 dB may prevent that (see NOTES.md). A show that trades nothing has
   no steps.

@@ -346,7 +346,7 @@ pub fn Bench.expect_as_far_as_possible(self) {
 
 // Whether the channel has a playing level that changes, on a path that couldn't be changed at once.
 pub fn Bench.is_traded(self, name: Text) -> Bool {
-  @rules.playing.any(path => path.has(name) and model.is_large_trade(@original, @wanted, path))
+  @rules.playing.any(path => path.has(name) and model.needs_steps(@original, @wanted, path))
     and @rules.playing.any(path => {
       path.find(name) is some(at)
         and model.levels(@original, path[..at + 1]).last_items(2)

@@ -88,10 +88,12 @@ pub fn levels(channels: Setup, names: SignalPath) -> List<Decibels> {
   found
 }
 
-// With each level at the lower of the two, the path would dip by more than 3 dB, or to -60 dB.
-pub fn is_large_trade(first: Setup, second: Setup, names: SignalPath) -> Bool {
+// With each level at the lower of the two, the path would dip by more than 3 dB, or to -60 dB, or
+// from within 3 dB of its second total to more than 3 dB below it.
+pub fn needs_steps(first: Setup, second: Setup, names: SignalPath) -> Bool {
   lowest = extremes([first, second], names).0
-  lowest < min(total(first, names), total(second, names)) - 3 or lowest <= -60
+  (before, after) = (total(first, names), total(second, names))
+  lowest < min(before, after) - 3 or lowest <= -60 or (before >= after - 3 and lowest < after - 3)
 }
 
 pub fn total(channels: Setup, names: SignalPath) -> Decibels { levels(channels, names).sum() }

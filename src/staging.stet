@@ -1,4 +1,5 @@
-// Finds the stages of a trade whose equal parts would fall between a device's gain steps.
+// Finds the stages of a trade whose equal parts would fall between a device's gain steps, or dip
+// too far.
 //
 // A search moves the levels to their goals one notch at a time, as nearly abreast as the bounds on
 // their paths allow, and backs out of dead ends. The moves are then gathered into as few stages as
@@ -8,8 +9,8 @@ import ./range
 import ./safety
 import ./setup { Decibels, Gain, Setup, SignalPath }
 
-// The totals that a path has to keep to.
-pub data Bound { path: SignalPath, low: Decibels?, high: Decibels }
+// The totals that a path has to keep to. Its raises go before any cut until it reaches `lead_to`.
+pub data Bound { path: SignalPath, low: Decibels?, high: Decibels, lead_to: Decibels? = none }
 
 pub data Problem {
   start: Setup,  // the trade's levels
@@ -39,7 +40,7 @@ pub fn find(take given: Problem) -> List<Setup> {
 fn find_by(take given: Problem, least_notch: Decibels) -> List<Setup> {
   var problem = given
   loop {
-    start = Position.start(problem, least_notch)
+    start = Position.start(problem, least_notch).with_leads()
     stages = start.stages_of(start.search()).map(position => position.applied_to(problem.start))
     loud = problem.paths_over_limit(stages)
     if loud.is_empty() { return stages }
@@ -88,6 +89,7 @@ data Level {
   first: Int,
   last: Int,
   notch: Int,
+  lead: Int = 0,           // how far it's raised before any cut
   bounds: List<Int> = [],  // those of the paths that it's on, by their places in the list
 }
 
@@ -105,8 +107,8 @@ fn Level.gain_after(self, gain: Int) -> Int {
   }
 }
 
-// Moves are tried in this order. A cut is due as it begins and a raise as it ends, so if none is
-// blocked, no open path gets more gain than it has before the trade or after it.
+// Moves are tried in this order. A cut is due as it begins and a raise as it ends, so if none leads
+// or is blocked, no open path gets more gain than it has before the trade or after it.
 data Move { due: F64, is_cut: Bool, level: Int, change: Int }
 
 Move is Ordered
@@ -149,6 +151,32 @@ fn Position.start(problem: Problem, least_notch: Decibels) -> Position {
     levels: Frozen.of(levels),
     bounds: Frozen.of(problem.bounds),
   }
+}
+
+fn Position.with_leads(self) -> Position {
+  var ahead = copy self, levels = copy @levels.value
+  while ahead.next_lead() is some(move) {
+    ahead.shift(move.level, move.change)
+    levels[move.level].lead += move.change
+  }
+
+  Position { ..self, levels: Frozen.of(levels) }
+}
+
+// The first raise that keeps to the bounds, on a path that has yet to reach its `lead_to`.
+fn Position.next_lead(self) -> Move? {
+  var best: Move? = none
+  for at, level in @levels.value {
+    move = @move_of(at) else continue
+    if move.is_cut or (best is some(better) and better < move) { continue }
+    if level.bounds.any(bound => @is_short(bound)) and @broken_bound(move) is none { best = move }
+  }
+
+  best
+}
+
+fn Position.is_short(self, bound: Int) -> Bool {
+  @bounds.value[bound].lead_to is some(total) and @totals[bound] < total.units
 }
 
 // Moves that take every level to its goal, and keep to the bounds after each.
@@ -194,7 +222,13 @@ fn Position.move_of(self, at: Int) -> Move? {
   gain = @gains[at]
   if gain == level.last { return none }
   next = level.gain_after(gain)
-  due = F64(max(gain, next) - level.first) / F64(level.last - level.first)
+  from = level.first + level.lead
+  due = if gain < next <= from {
+    -1.0
+  } else {
+    F64(max(gain, next) - from) / F64(level.last - from)
+  }
+
   Move { due, is_cut: next < gain, level: at, change: next - gain }
 }
 

@@ -39,15 +39,18 @@ fn stages(steps: Str, before: Str, after: Str) -> Text {
 }
 
 test stages {
-  "1 0.5", "0 0 0", "10 -10 0" => "3 -3 0, 6 -6 0, 9 -9 0, 10 -10 0"
-  "1 1", "0 0 0", "8 -8 0"     => "3 -3 0, 6 -6 0, 8 -8 0"
-  "1 1", "0 0 0", "4 -4 0"     => "2 -2 0, 4 -4 0"
-  "2 2", "0 0 0", "6 -6 0"     => "2 -2 0, 4 -4 0, 6 -6 0"
-  "1 1", "0.3 0.3 0", "5 -4 0" => "2 -2 0, 5 -4 0"
-  "3", "0 0.07 0", "6 -5.93 0" => "3 -2.93 0, 6 -5.93 0"
-  "1 10", "0 0 0", "20 -10 0"  => "7 0 0, 20 -10 0"
-  "3 2", "0 0 0", "9 -12 3"    => "0 -2 1, 3 -4 1, 3 -6 2, 6 -8 2, 6 -10 3, 9 -12 3"
-  "1 1", "-58 0 0", "-55 -3 0" => "-57 -1 0, -56 -2 0, -55 -3 0"
+  "1 0.5", "0 0 0", "10 -10 0"  => "3 -3 0, 6 -6 0, 9 -9 0, 10 -10 0"
+  "1 1", "0 0 0", "8 -8 0"      => "3 -3 0, 6 -6 0, 8 -8 0"
+  "1 1", "0 0 0", "4 -4 0"      => "2 -2 0, 4 -4 0"
+  "2 2", "0 0 0", "6 -6 0"      => "2 -2 0, 4 -4 0, 6 -6 0"
+  "1 1", "0.3 0.3 0", "5 -4 0"  => "2 -2 0, 5 -4 0"
+  "3", "0 0.07 0", "6 -5.93 0"  => "3 -2.93 0, 6 -5.93 0"
+  "1 10", "0 0 0", "20 -10 0"   => "10 0 0, 20 -10 0"
+  "3 2", "0 0 0", "9 -12 3"     => "0 -2 1, 3 -4 1, 3 -6 2, 6 -8 2, 6 -10 3, 9 -12 3"
+  "0.01", "0 -3 0", "12 -12 0"  => "3 -3 0, 6 -6 0, 9 -9 0, 12 -12 0"
+  "0.01", "0 -3 0", "6 -6 0"    => "3 -3 0, 6 -6 0"
+  "1 1", "-58 -1 0", "-55 -3 0" => "-57 -1 0, -56 -2 0, -55 -3 0"
+  "1 1", "-58 0 0", "-55 -3 0"  => "-57 -1 0, -56 -2 0, -55 -3 0"
 }
 
 test "a trade is refused if its steps would dip the music too far, or lift it" {
@@ -100,6 +103,41 @@ test "coarse steps may leave a second run too little room" {
   _ = whole.run()
   expect whole.rounds[0].writes["desk/main"].gain == -5 and whole.actual == whole.wanted
   expect rest.run() fails Objection.too_coarse_to_trade(_)
+}
+
+// The lowest total that the run's rounds could have given the path, in any order.
+fn lowest_total(rig: Bench, path: SignalPath) -> Decibels {
+  var channels = copy rig.original, lowest = model.total(channels, path)
+  for round in rig.rounds {
+    before = copy channels
+    for name, channel in round.writes { channels[name] = channel }
+    lowest = min(lowest, model.extremes([before, channels], path).0)
+  }
+
+  lowest
+}
+
+// A first run from 0 dB had room for this step of 4 dB, since the music was louder than the show's.
+test "a step that's too coarse to come up first takes a second run only as low as it has to" {
+  var rest = trade("1 1 4", "4 -8 0", "4 -13 8")
+  _ = rest.run()
+  expect rest.actual == rest.wanted and lowest_total(rest, music) == -5
+}
+
+// The keys and the amplifier are each on a path that's as loud as this run may have it.
+test "a second run dips by half a decibel if other playing paths keep its levels from coming up" {
+  others = "stage/mic\namp/wedge < desk/main"
+  var rest = bench.sketched_bench(
+    "{music_at("0 0 0")}\n{others}\ndesk/main:-3 < stage/keys stage/mic",
+    "{music_at("6 0 6")}\ndesk/main:-12 < stage/keys stage/mic",
+  )
+  rest.rules.playing = [
+    music,
+    ["stage/keys", "desk/main", "amp/wedge"],
+    ["stage/mic", "desk/main", "amp/left"],
+  ]
+  _ = rest.run()
+  expect rest.actual == rest.wanted and lowest_total(rest, music) == -3.5
 }
 
 test "steps of up to 1 dB never stop a trade, or a second run" (
@@ -164,7 +202,7 @@ test "a trade keeps to its steps and the music stays up, whatever the devices do
 type ListedGrain = Grain where it.step >= 1
 type Notches = Int where -3 <= it <= 3
 
-test "a trade is only refused if no order of its steps keeps the rules" (
+test "a trade is only refused, or goes below its floor, if no order of its steps avoids that" (
   grains: [ListedGrain; 3],
   notches: [Notches; 4],
   microphone: bench.Device,
@@ -179,18 +217,22 @@ test "a trade is only refused if no order of its steps keeps the rules" (
   rig.wanted["desk/main"].from["stage/keys"].gain = times(grains[1], notches[3])
   rig.rules.limit = bench.lowest_limit(rig.original, rig.wanted)
 
-  is_possible = not model.is_large_trade(rig.original, rig.wanted, music) or can_reach_show(rig)
+  (found, shown) = (model.total(rig.original, music), model.total(rig.wanted, music))
+  has_steps = model.needs_steps(rig.original, rig.wanted, music)
+  is_possible = not has_steps or can_reach_show(rig, min(found, shown) - 3)
   expect rig.is_too_coarse() != is_possible
   if is_possible {
     _ = rig.run()
     expect rig.actual == rig.wanted
+    lowest = lowest_total(rig, music)
+    if has_steps and lowest < min(found, shown - 3) { expect not can_reach_show(rig, lowest + 0.5) }
   }
 }
 
 fn times(grain: Grain, count: Int) -> Gain { Gain.of(grain.step * count) else panic("it's small") }
 
-// Tries every order of single steps toward the show.
-fn can_reach_show(rig: Bench) -> Bool {
+// Tries every order of single steps toward the show that keeps the music at `low` or above.
+fn can_reach_show(rig: Bench, low: Decibels) -> Bool {
   totals = (model.total(rig.original, music), model.total(rig.wanted, music))
   var reached: List<Setup> = [rig.original], seen = Set<List<Decibels>>()
   while reached.pop() is some(channels) {
@@ -202,7 +244,7 @@ fn can_reach_show(rig: Bench) -> Bool {
       }
 
       seen.add(model.levels(next, music))
-      if min(totals.0, totals.1) - 3 <= total <= max(totals.0, totals.1) { reached.push(next) }
+      if low <= total <= max(totals.0, totals.1) { reached.push(next) }
     }
   }
 

@@ -4,6 +4,9 @@
 // into steps instead, and in each, every level goes the same part of its way, rounded down. So
 // after a step no open path has more gain than it has before the trade or after it.
 // If a device couldn't take those levels, staging.stet looks for others.
+//
+// It does so too if the music is below the show's total. That may be a stopped run's dip, which
+// mustn't be made deeper, so there the raises go first.
 import ./changeover { Rules }
 import ./gain_steps { GainSteps }
 import ./muting
@@ -29,14 +32,14 @@ pub type Trade {
 // The path is so close to being inaudible that it can't dip at all.
 pub data NoRoom { path: SignalPath }
 
-// The trades that are too large to make at once. The paths have to play in both setups.
+// The trades that can't be made at once. The paths have to play in both setups.
 pub fn plan(original: Setup, wanted: Setup, rules: Rules) -> List<Trade> {
   shifts = rules.playing.map(path => Shift.of(original, wanted, path))
-  large = shifts.filter(shift => shift.needs_steps())
-  if large.is_empty() { return [] }
+  stepped = shifts.filter(shift => shift.needs_steps())
+  if stepped.is_empty() { return [] }
 
   playing_from = playing.sources_by_channel(rules.playing)
-  names = Set.of(large.flat_map(shift => shift.path)).keys()
+  names = Set.of(stepped.flat_map(shift => shift.path)).keys()
   start = Map.of(names, name => (name, playing_levels(original[name], playing_from[name])))
   end = Map.of(names, name => (name, playing_levels(wanted[name], playing_from[name])))
   changed = names.filter(name => start[name] != end[name])
@@ -47,24 +50,42 @@ pub fn plan(original: Setup, wanted: Setup, rules: Rules) -> List<Trade> {
     first = Map.of(own, name => (name, start[name]))
     last = Map.of(own, name => (name, end[name]))
     heard = shifts.filter(shift => shift.path.any(name => group.has(name)))
-    var stages = equal_stages(first, last, count_steps(heard.filter(shift => shift.needs_steps())))
-    if not can_be_sent(stages, rules.steps) {
+    var stages = equal_stages(first, last, count_steps(heard.filter(shift => shift.is_large())))
+    is_on_steps = can_be_sent(stages, rules.steps)
+    is_rising = heard.any(shift => shift.is_rising())
+    if is_rising or not is_on_steps {
       feeders = both.upstream(group.keys()).keys().filter(name => original.has(name))
-      stages = staging.find(staging.Problem {
+      problem = staging.Problem {
         start: first,
         end: last,
         backdrop: Map.of(feeders, name => {
           (name, muting.hush(original[name], wanted[name], playing_from.get(name)))
         }),
-        bounds: heard.map(shift => shift.bound(original, wanted)),
+        bounds: heard.map(shift => shift.bound()),
         limit: rules.limit,
         steps: copy rules.steps,
-      })
+      }
+
+      if not is_on_steps { stages = staging.find(problem) }
+      if is_rising and shallowest_stages(problem, heard) is some(better) { stages = better }
     }
 
     Trade { steps: stages.size - 1, stages: Frozen.of(stages) }
   })
 }
+
+// Stages that keep each path at or above its floor, or else that go as little below as they can.
+fn shallowest_stages(take given: staging.Problem, shifts: [Shift]) -> List<Setup>? {
+  var problem = given
+  for excess in 0..max_dip.units by excess_notch {
+    problem.bounds = shifts.map(shift => shift.bound_near_floor(excess))
+    return staging.find(copy problem) catch _ { continue }
+  }
+
+  none
+}
+
+const excess_notch = 50  // half a decibel
 
 fn equal_stages(start: Setup, end: Setup, steps: StepCount) -> List<Setup> {
   List.filled_by(steps + 1, step => {
@@ -93,7 +114,8 @@ fn playing_levels(channel: Channel, sources: Set<Text>) -> Channel {
 data Shift {
   path: SignalPath,
   changes: List<Int>,  // one for each level that changes
-  headroom: Int,       // how far the lower of its two totals is above being inaudible
+  before: Int,         // the total that this run found
+  after: Int,          // the show's
 }
 
 fn Shift.of(original: Setup, wanted: Setup, path: SignalPath) -> Shift {
@@ -110,7 +132,7 @@ fn Shift.of(original: Setup, wanted: Setup, path: SignalPath) -> Shift {
     }
   }
 
-  Shift { path, changes, headroom: min(total, total + changes.sum()) - inaudible.units }
+  Shift { path, changes, before: total, after: total + changes.sum() }
 }
 
 // How far the path would fall below its lower total, if it were changed in one step.
@@ -118,26 +140,64 @@ fn Shift.dip(self) -> Int {
   min(@changes.sum(change => max(change, 0)), @changes.sum(change => max(-change, 0)))
 }
 
-fn Shift.needs_steps(self) -> Bool { @dip() > max_dip.units or @dip() >= @headroom }
+fn Shift.lower_total(self) -> Int { min(@before, @after) }
 
-// Only half of the headroom is used, so that if the load stops in a dip, the next has room too.
-fn Shift.room(self) -> Int { min(max_dip.units, @headroom / 2) }
+fn Shift.is_large(self) -> Bool {
+  @dip() > max_dip.units or @lower_total() - @dip() <= inaudible.units
+}
 
-// A path that needs no steps of its own may dip as far as it would without any.
-fn Shift.bound(self, original: Setup, wanted: Setup) -> staging.Bound {
-  (before, after) = (range.total(original, @path), range.total(wanted, @path))
-  dip = Decibels.units(if @needs_steps() { @room() } else { @dip() })
-  staging.Bound { path: @path, low: min(before, after) - dip, high: max(before, after) }
+// A small trade may be the rest of a large one, if it begins where a stopped run's dip could be.
+// One that begins any lower can't be, and once its cuts are made, no later run has any to make.
+fn Shift.needs_steps(self) -> Bool {
+  @is_large() or @lower_total() - @dip() < @after - max_dip.units <= @before
+}
+
+fn Shift.is_rising(self) -> Bool { @needs_steps() and @before < @after }
+
+// How far a step may dip from that total. Only half of the way to being inaudible is used, so that
+// if the load stops in a dip, the next has room too.
+fn room_below(total: Int) -> Int { min(max_dip.units, (total - inaudible.units) / 2) }
+
+// The lowest that a trade should take a path, given the total that the run finds and the show's.
+fn floor_of(found: Int, shown: Int) -> Int { min(found, shown - room_below(shown)) }
+
+// A run that keeps to its floor keeps to its range, and leaves the next run a floor that's no
+// lower.
+pub proof fn floors_never_sink(found: Int, stopped_at: Int, shown: Int) {
+  claim floor_of(found, shown) >= min(found, shown) - 300
+  claim if stopped_at >= floor_of(found, shown) {
+    floor_of(stopped_at, shown) >= floor_of(found, shown)
+  }
+}
+
+// A path whose trade isn't large may dip as far as it would without any steps.
+fn Shift.lowest(self) -> Int {
+  @lower_total() - if @is_large() { room_below(@lower_total()) } else { @dip() }
+}
+
+fn Shift.bound(self) -> staging.Bound {
+  staging.Bound {
+    path: @path,
+    low: Decibels.units(@lowest()),
+    high: Decibels.units(max(@before, @after)),
+  }
+}
+
+// A rising path may go `excess` below its floor, and first comes up enough to have room for a step.
+fn Shift.bound_near_floor(self, excess: Int) -> staging.Bound {
+  if not @is_rising() { return @bound() }
+  low = Decibels.units(max(floor_of(@before, @after) - excess, @lowest()))
+  staging.Bound { ..@bound(), low, lead_to: low + max_dip }
 }
 
 fn Shift.steps_needed(self, reserve: Int) -> Int {
-  room = @room() - reserve
+  room = room_below(@lower_total()) - reserve
   if room <= 0 { fail NoRoom { path: @path } }
   @dip().ceil_div(room)
 }
 
 fn count_steps(shifts: [Shift]) -> StepCount {
-  fewest = shifts.map(shift => shift.steps_needed(0)).max() else panic("a trade has a path")
+  fewest = shifts.map(shift => shift.steps_needed(0)).max() else return 1
   if shifts.all(shift => shift.changes.all(change => change % fewest == 0)) { return fewest }
 
   // Each level may lose a hundredth when it's rounded down.

@@ -15,7 +15,10 @@ test steps_of {
   "0", "0", "-3.01", "3.01" => [2]
   "0", "0", "-30", "30"     => [10]
   "0", "0", "-48", "6"      => [2]
-  "0", "0", "-30", "30.01"  => [11]
+  "0", "0", "-30", "30.01"  => [12]
+  "0", "0", "-30.01", "30"  => [11]
+  "0", "0", "-3", "6"       => [2]
+  "0", "0", "-3", "6.01"    => []
   "-58", "0", "-57", "-1"   => []
   "-58", "0", "-56", "-2"   => [2]
 }
