@@ -1252,6 +1252,31 @@ test "three engineers who load at once don't lose the way back" (lags: [u8; 3]) 
   })
 }
 
+// Muted outputs
+
+const live_wedge = "amp/wedge < stage/vocal"
+
+fn with_wedge(wedge: Str, scene: fn()) {
+  with_way_back("stage/keys", () => {
+    set_by_hand(wedge)
+    rig = read_file("rig") else panic("it's there")
+    write_file("rig", rig.replace(`"outputs":["amp/house"]`, `"outputs":["amp/wedge"]`))
+    scene()
+  })
+}
+
+test "a dead wedge is only put down to a show that mutes it" {
+  with_wedge("!{live_wedge}", () => {
+    write_show("stage/vocal:22\n{live_wedge}")
+    expect run_command("rig show --except amp/wedge")
+      == CommandResult { stdout: "amp/wedge  ready  muted, as it was; except amp/wedge\n" }
+    expect load_of("stage/vocal:23")
+      == CommandResult { stdout: "amp/wedge  ready  muted, as it was\n" }
+    expect load_of("stage/vocal:24\n!{live_wedge}")
+      == CommandResult { stdout: "amp/wedge  ready  muted, as the show says\n" }
+  })
+}
+
 // Gain steps
 
 fn with_steps_alone(steps: Str, scene: fn()) {
