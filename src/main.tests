@@ -11,7 +11,7 @@ import ./bench
 import ./fake_rig { FakeRig, HandChange, Outage, first_band, second_band }
 import ./kept { Kept }
 import ./model
-import ./setup { Decibels, Gain, Setup, SignalPath }
+import ./setup { Channel, Decibels, Gain, Setup, SignalPath }
 import ./sketch { sketch }
 
 with scenarios, Peers = FakeRig {}
@@ -1274,6 +1274,31 @@ test "a dead wedge is only put down to a show that mutes it" {
       == CommandResult { stdout: "amp/wedge  ready  muted, as it was\n" }
     expect load_of("stage/vocal:24\n!{live_wedge}")
       == CommandResult { stdout: "amp/wedge  ready  muted, as the show says\n" }
+  })
+}
+
+test "the list says who muted an output, whatever the show, --except and --back ask for" {
+  was_muted = each(false, true)
+  is_muted_in_show = each(none, false, true)
+  left_out = each("", "--except amp/wedge", "--except amp", "--except desk")
+  is_going_back = each(false, true)
+  with_wedge(if was_muted { "!{live_wedge}" } else { live_wedge }, () => {
+    var show = sketch("stage/vocal:{each(20, 22)}")
+    if is_muted_in_show is some(muted) {
+      show["amp/wedge"] = Channel { ..Peers.channels["amp/wedge"], muted }
+    }
+
+    write_file("show", json.encode(show))
+    write_file("rig.back", json.encode(Kept { last_load: 1, is_unfinished: false, channels: show }))
+    result = run_command("rig {if is_going_back { "--back" } else { "show" }} {left_out}".trim())
+    expect result.exit_code == 0
+
+    is_asked_for = is_muted_in_show == true and not left_out.contains("amp")
+    is_meant = is_asked_for and result.stdout.contains("ready")
+    expect result.stdout.contains("as the show says") == is_meant
+    expect result.stdout.contains("muted, as it was")
+      == (Peers.channels["amp/wedge"].muted and not is_meant)
+    if result.stdout.contains("as it was") { expect was_muted }
   })
 }
 
