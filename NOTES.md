@@ -20,7 +20,7 @@
    confirmed its settings.
 5. A path that the show doesn't change is never muted.
 6. When a device refuses, the outputs that depend on the refused change get the old setup back.
-7. The list of outputs tells the truth.
+7. The list of outputs tells the truth. It never blames a mute on a show that didn't ask for it.
 8. With a way back, however a load is stopped or killed, and whatever runs follow or overlap it
    before one finishes, the old settings of every channel that it may have left changed are kept.
 9. A saved show is a setup that the rig really had, and loading it straight away changes nothing.
@@ -95,7 +95,7 @@
   nothing. A second Ctrl-C stops it at once, with no list.
 - The old setup is whatever a run finds, including an earlier run's mutes, and is never taken from
   the way back. So a refusal in a second run restores those mutes. Without a way back, a channel
-  that one run left muted stays muted, with no remark, until a show names it.
+  that one run left muted stays muted until a show names it, with no remark unless it's an output.
 - A refused command has exit code 2, names any file at fault, and changes no setting or file.
 - Each of a save's three tries reads every device twice. Any change between the two spoils the try,
   even one that's undone again, or is on a channel that's left out.

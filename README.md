@@ -119,6 +119,9 @@ while the path isn't marked as playing.
 | `still muted` | It doesn't play all that it did, or a change that feeds it hasn't been faded up. Paths that don't change still play, and so may its other changes |
 | `unconfirmed` | A device is in an unknown or wrong state, or a change is unfinished with no path to the output muted, so it may be sounding |
 
+A muted `ready` output has the remark `muted, as the show says` if the show mutes it and `--except`
+doesn't leave it out, and otherwise `muted, as it was`.
+
 The exit code is 0 if the whole show is loaded, 1 if it isn't, 2 if the command was refused and
 nothing was changed, and 3 if the list couldn't be printed or the way back couldn't be marked as
 finished. After Ctrl-C, or once a faulty device is put right, run the same command again, and it

@@ -220,7 +220,7 @@ fn load_show(options: Options) -> u8 {
   })
 
   lacking = options.exceptions().lacking(whole_show, progress.present)
-  exit_code = print_outcomes(progress, rig_file.outputs, lacking)
+  exit_code = print_outcomes(progress, rig_file.outputs, show, lacking)
   if exit_code == 0 and received is none {
     back.finish() catch e {
       warn("the show is loaded, but the load is still unfinished: {e.problem}")
@@ -243,10 +243,10 @@ fn warn_if_rounded(written: Setup, show: Setup) {
   }
 }
 
-fn print_outcomes(progress: Changeover, outputs: [Text], lacking: [Text]) -> u8 {
+fn print_outcomes(progress: Changeover, outputs: [Text], show: Setup, lacking: [Text]) -> u8 {
   outcomes = report.outcomes(progress, outputs)
   is_loaded = progress.is_loaded() and outcomes.all((_, outcome) => outcome.is_as_shown())
-  list = report.format(outcomes, progress.present, lacking)
+  list = report.format(outcomes, progress.present, show, lacking)
   print(list, if is_loaded { 0 } else { partly_loaded })
 }
 

@@ -201,14 +201,20 @@ fn feeders(progress: Changeover, links: Routing, output: Text) -> List<Text> {
   found.keys().filter(name => progress.present.has(name))
 }
 
-// A line for each output. `lacking` names the channels that were left out of the show, and don't
-// have its settings.
-pub fn format(results: Map<Text, Outcome>, present: Setup, lacking: [Text] = []) -> Text {
+// A line for each output. `show` has just the channels that were loaded. `lacking` names those that
+// were left out of it, and don't have its settings.
+pub fn format(
+  results: Map<Text, Outcome>,
+  present: Setup,
+  show: Setup,
+  lacking: [Text] = [],
+) -> Text {
   fed = channels_fed(present, lacking)
   rows = results.map((output, result) => {
     excepted =
       fed.filter_map((name, listeners) => if listeners.has(output) { copy name } else { none })
-    (state, remarks) = describe(result, present[output].muted, excepted.sorted())
+    is_muted_in_show = show.get(output)?.muted == true
+    (state, remarks) = describe(result, present[output].muted, is_muted_in_show, excepted.sorted())
     var row: List<Text> = [output, state]
     if not remarks.is_empty() { row.push(remarks.join("; ")) }
     row
@@ -225,11 +231,19 @@ fn channels_fed(present: Setup, names: [Text]) -> Map<Text, Set<Text>> {
 }
 
 // An output's state, and what else its line has to say.
-fn describe(result: Outcome, is_muted: Bool, excepted: [Text]) -> (Text, List<Text>) {
+fn describe(
+  result: Outcome,
+  is_muted: Bool,
+  is_muted_in_show: Bool,
+  excepted: [Text],
+) -> (Text, List<Text>) {
   var remarks = List<Text>()
   state = match result {
     :ready(without) => {
-      if is_muted { remarks.push("muted, as the show says") }
+      if is_muted {
+        remarks.push(if is_muted_in_show { "muted, as the show says" } else { "muted, as it was" })
+      }
+
       if not without.is_empty() { remarks.push("without {some_of(without)}") }
       "ready"
     }

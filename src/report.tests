@@ -21,7 +21,7 @@ fn two_zones(show: Str) -> Bench {
 fn printed(take start: Bench) -> Text {
   var rig = start
   progress = rig.run()
-  format(outcomes(progress, ["amp/left", "amp/wedge"]), progress.present)
+  format(outcomes(progress, ["amp/left", "amp/wedge"]), progress.present, progress.wanted)
 }
 
 test "an output is ready if anything that feeds it has changed" {
@@ -90,8 +90,8 @@ test "channels that were left out are named last, in order, where they feed by u
     (:still_muted(["b"]), "still muted  waiting for b"),
     (:unconfirmed(["b"]), "unconfirmed  may be sounding: check b"),
   )
-  expect format(Map.of_pairs([("out", result)]), present, lacking) == "out  {line}\n"
-  expect format(Map.of_pairs([("b", Outcome.ready([]))]), present, lacking) == "b  ready\n"
+  expect format(Map.of_pairs([("out", result)]), present, Map(), lacking) == "out  {line}\n"
+  expect format(Map.of_pairs([("b", Outcome.ready([]))]), present, Map(), lacking) == "b  ready\n"
 }
 
 expect some_of(["a", "b", "c"]) == "a, b, c"
@@ -311,7 +311,7 @@ fn would_hear(rig: Bench, output: Text, device: Str) -> Bool {
 }
 
 fn line_for(progress: Changeover, output: Text) -> Text {
-  format(outcomes(progress, [output]), progress.present)
+  format(outcomes(progress, [output]), progress.present, progress.wanted)
 }
 
 // One of the show's paths to the output is patched from end to end, and can't be heard.
