@@ -1302,6 +1302,28 @@ test "the list says who muted an output, whatever the show, --except and --back 
   })
 }
 
+// Messages
+
+test "music that's only turned down isn't said to be muted" {
+  Peers.locked = ["desk/music"]
+  with_way_back("desk/music:-33", () => {
+    expect run_command("rig show --dry-run")
+      == CommandResult { stdout: "turn down  desk/music: level to -33.00 dB\n" }
+    result = run_command("rig show")
+    expect result.exit_code == 1
+    expect result.stderr == "quiet-load: desk/music refused to turn down: the gain is locked\n"
+  })
+}
+
+test "a channel that refuses a mute is said to, even while another is only turned down" {
+  Peers.max_gains["stage/vocal"] = 0  // So it refuses every write.
+  with_way_back("stage/vocal:25\ndesk/music:-33", () => {
+    result = run_command("rig show")
+    expect result.exit_code == 1
+    expect result.stderr == "quiet-load: stage/vocal refused to mute: the gain is out of range\n"
+  })
+}
+
 // Gain steps
 
 fn with_steps_alone(steps: Str, scene: fn()) {
