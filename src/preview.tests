@@ -21,14 +21,22 @@ test "the plan lists just the mutes that the load sets and lifts" (
   plan = format(Changeover.new(rig.original, rig.wanted, rig.rules))
   _ = rig.run()
 
-  var channels = copy rig.original
+  var channels = copy rig.original, lines = plan.lines()
   for round in rig.rounds {
     for name, after in round.writes {
       before = copy channels[name]
       channels[name] = after
+      (title, some(rest)) = lines.remove(0).cut_text("  ") else panic("a line has two columns")
+      target = rest.trim()
+      expect target.starts_with(name)
+      if round.step is :change | :turn_up | :fade_up {
+        expect title == round.step.title
+      } else {
+        expect title == if sets_a_mute(before, after) { "mute" } else { "turn down" }
+      }
+
       if round.step is :change { continue }
 
-      target = target_in(plan, round.step, name)
       expect (target == name) == (before.muted != after.muted)
       listed = (target.cut_text("sends from ").1 else "").split_text(", ").list()
       for source, send in after.from {
@@ -40,8 +48,8 @@ test "the plan lists just the mutes that the load sets and lifts" (
   }
 }
 
-// What the plan's line for that step and channel says.
-fn target_in(plan: Str, step: Step, name: Str) -> Text {
-  targets = plan.lines().filter_map(line => Text((try line.strip_prefix(step.title)).trim()))
-  targets.first_where(target => target.starts_with(name)) else panic("every write is in the plan")
+fn sets_a_mute(before: Channel, after: Channel) -> Bool {
+  (after.muted and not before.muted) or count_open(after) < count_open(before)
 }
+
+fn count_open(channel: Channel) -> Int { channel.from.count((_, send) => not send.muted) }
