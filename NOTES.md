@@ -50,6 +50,8 @@
   it's traded in steps, it goes down with the mutes, or up with the fade. If the fade is held back,
   the path plays on at its lower levels. Its output is listed as `still muted` or `unconfirmed`, or
   as `unchanged` if nothing that feeds it was muted or turned down.
+- The plan and a refusal say `turn down`, and not `mute`, of a channel whose playing levels go down
+  with the mutes, unless it or a send into it is muted too.
 - A trade only goes in steps if making it at once would dip by more than 3 dB, or to -60 dB, or from
   within 3 dB of the show's total to more than 3 dB below it. Trades that are heard in the same
   place move together, and stop together.

@@ -33,6 +33,16 @@ pub type Round {
 }
   claim if @step is :read_back { @writes.is_empty() }
 
+// What the round does to each channel that it writes. A playing level goes down with the mutes, but
+// isn't muted.
+pub fn Round.titles(self, present: Setup) -> Map<Text, Text> {
+  Map.of(@writes.keys(), name => {
+    // A write sets a mute if undoing it would lift one.
+    sets_a_mute = muting.has_mute_to_lift(@writes[name], present[name])
+    (name, if @step is :mute and not sets_a_mute { Step.turn_down.title } else { @step.title })
+  })
+}
+
 // `unplugged` names devices that others may still have sends from, but that carry no signal.
 pub data Rules {
   limit: Gain,

@@ -50,9 +50,10 @@ pub fn run(edit progress: Changeover, edit devices: Fleet, fade: Duration) {
       return warn("stopped, so as not to work against them")
     }
 
+    titles = round.titles(progress.present)
     for name in progress.record(round, devices.readings()) {
       reason = news.reasons.get(name) else "it read back other settings"
-      warn("{name} refused to {round.step.title}: {reason}")
+      warn("{name} refused to {titles[name]}: {reason}")
     }
   }
 }

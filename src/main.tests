@@ -897,7 +897,7 @@ test "--back has a load's rules and options" {
   with_way_back("stage/vocal\namp/house:20 < desk/main", () => {
     expect run_command("rig show") == house_ready
     expect run_command("rig --back --dry-run --except stage").stdout
-      == "mute  amp/house: level to 10.00 dB\n"
+      == "turn down  amp/house: level to 10.00 dB\n"
     set_by_hand("desk/main:25 < stage/vocal desk/music")
     expect refusal("rig --back")
       == `"rig.back": the show has 55.00 dB of gain, which is over the limit: stage/vocal > desk/main > amp/house`

@@ -7,8 +7,9 @@ pub fn format(take start: Changeover) -> Text {
   var progress = start, rows = List<List<Text>>()
   while progress.next_round() is some(round) {
     var readings = copy progress.present
+    titles = round.titles(progress.present)
     for name, channel in round.writes {
-      rows.push([round.step.title, target(round.step, name, readings[name], channel)])
+      rows.push([titles[name], target(round.step, name, readings[name], channel)])
       readings[name] = channel
     }
 
