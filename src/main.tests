@@ -1324,6 +1324,22 @@ test "a channel that refuses a mute is said to, even while another is only turne
   })
 }
 
+fn with_empty_rigs(scene: fn()) {
+  given: [(Str, [u8])] = [("rig.json", empty_rig), ("shows/rig.json", empty_rig)]
+  scenarios.run(main, autostart: false, files: given, scene)
+}
+
+test "a folder that's given as SHOW isn't blamed on the rig file" {
+  (command, folder) = each(
+    ("rig.json . --save --replace", "."),
+    ("rig.json .", "."),
+    ("shows/rig.json shows --dry-run", "shows"),
+  )
+  with_empty_rigs(() => {
+    expect refusal(command) == "\"{folder}\": it's a folder, and SHOW has to be a file"
+  })
+}
+
 // Gain steps
 
 fn with_steps_alone(steps: Str, scene: fn()) {
