@@ -1340,6 +1340,23 @@ test "a folder that's given as SHOW isn't blamed on the rig file" {
   })
 }
 
+test "whatever SHOW names that holds the rig file, the refusal blames SHOW" {
+  show = each("shows", "shows/", "./shows", "/here/shows", ".", "link", "shows/rig.json")
+  options = each("", " --dry-run", " --save", " --save --replace")
+  with_empty_rigs(() => {
+    file_details.make_symlink("shows", "link")
+    problem = if show != "shows/rig.json" {
+      "it's a folder, and SHOW has to be a file"
+    } else if options.contains("--save") {
+      "a show can't replace the rig file"
+    } else {
+      "a show can't be the rig file"
+    }
+
+    expect refusal("shows/rig.json {show}{options}") == "\"{show}\": {problem}"
+  })
+}
+
 // Gain steps
 
 fn with_steps_alone(steps: Str, scene: fn()) {
