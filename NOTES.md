@@ -99,6 +99,7 @@
   the way back. So a refusal in a second run restores those mutes. Without a way back, a channel
   that one run left muted stays muted until a show names it, with no remark unless it's an output.
 - A refused command has exit code 2, names any file at fault, and changes no setting or file.
+- A SHOW that's a folder, or the rig file itself, is refused before the rig file is read.
 - Each of a save's three tries reads every device twice. Any change between the two spoils the try,
   even one that's undone again, or is on a channel that's left out.
 - Names in a saved show, and in an `except` remark, are in the order of their bytes.

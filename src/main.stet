@@ -55,7 +55,22 @@ fn cannot_start(problem: Str) -> CannotStart { CannotStart { problems: [problem]
 
 fn faulty(file: Path, problem: Str) -> CannotStart { cannot_start("\"{file}\": {problem}") }
 
+// The limits let the program edit SHOW, and so would deny it a rig file that's in there.
+fn check_show_path(options: Options) {
+  path = options.show?.path() else return
+  details = io.stat(path) catch e { fail cannot_start("{e}") }
+  if details?.kind == :folder {
+    fail faulty(path, "it's a folder, and SHOW has to be a file")
+  }
+
+  is_rig = io.is_same_file(path, options.rig.path()) catch e { fail cannot_start("{e}") }
+  if is_rig {
+    fail faulty(path, "a show can't {if options.save { "replace" } else { "be" }} the rig file")
+  }
+}
+
 fn read_rig(options: Options) -> (Rig, List<Device>) {
+  check_show_path(options)
   rig_file = settings.load(() => settings.read_json<Rig>(cli.given<Options>().rig.path())) catch e {
     fail cannot_start("{e}")
   }
@@ -116,11 +131,8 @@ fn save_show(options: Options) -> u8 {
   claim Device.write never called
   claim before saving.write(_, _, may_replace) { may_replace == options.replace }
 
-  path = show_path(options)
-  is_rig = io.is_same_file(path, options.rig.path()) catch e { fail cannot_start("{e}") }
-  if is_rig { fail faulty(path, "a show can't replace the rig file") }
-
   (rig_file, devices) = read_rig(options)
+  path = show_path(options)
   back_path = way_back_path()
   is_way_back = saving.would_write(path, back_path) catch e { fail cannot_start("{e}") }
   if is_way_back { fail faulty(path, "a show can't replace the way back") }

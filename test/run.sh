@@ -10,3 +10,9 @@ code=0
 "$PROGRAM" rig.json show.json 2> err || code=$?
 [ "$code" = 2 ]
 grep -q "desk can't be read" err
+
+code=0
+"$PROGRAM" rig.json . --save --replace 2> err || code=$?
+[ "$code" = 2 ]
+grep -q "it's a folder" err
+[ "$(grep -c -e denied -e rig.json err)" = 0 ]
