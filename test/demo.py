@@ -126,6 +126,14 @@ def test_festival_way_back():
         print(f"going back took {time.monotonic() - began:.1f} s")
         assert saved("after.json") == before
 
+    def kept():
+        return json.loads(pathlib.Path(rig + ".back").read_text()) | {"last_load": None}
+
+    earlier = kept()
+    with devices("first.json", "--lock", "box0/0"):
+        assert load("second.json", rig=rig) == (1, ["unchanged"] * 128)
+        assert kept() == earlier
+
 
 MUSIC = [["box0/0", f"desk/{n // 2}", f"amp{n // 4}/{n}"] for n in range(128)]
 
@@ -147,6 +155,21 @@ def test_festival_trade():
         began = time.monotonic()
         work = seconds_of_work("second.json", (0, ["ready"] * 128))
         print(f"the large trade took {time.monotonic() - began:.1f} s, with {work:.1f} s of work")
+
+
+def test_festival_retry():
+    """An earlier run left the music 3 dB down at every output, so it has to come up first."""
+    dipped = with_music(0)
+    for name in dipped:
+        if name.startswith("amp"):
+            dipped[name]["gain"] = -3
+
+    save_festival(dipped, with_music(30), MUSIC)
+    with devices("first.json"):
+        plan = start("second.json", "--dry-run").communicate()[0]
+        assert plan.startswith("turn up    box0/0: level to 3.00 dB\n")
+        work = seconds_of_work("second.json", (0, ["ready"] * 128))
+        print(f"the rest of the large trade took {work:.1f} s of work")
 
 
 def test_festival_steps():
@@ -189,5 +212,6 @@ test_demo()
 test_festival()
 test_festival_way_back()
 test_festival_trade()
+test_festival_retry()
 test_festival_steps()
 test_many_refusals()
