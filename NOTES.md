@@ -3,7 +3,8 @@
 ## Open questions
 - **Does a load with nothing to change still finish an unfinished one?** It leaves every channel as
   it found it, so the way back could be meant to stay unfinished. Taken as yes, since it ends with
-  exit code 0. Otherwise running a show again couldn't finish a load that was killed in its last fade.
+  exit code 0. Otherwise running a show again couldn't finish a load that was killed in its last
+  fade.
 - **Is "every channel confirmed as it found it" every channel of the rig?** Taken as every one that
   the load was to change. So a change by hand elsewhere doesn't cost the earlier way back. One
   counts as confirmed if it was last read so and has no write in flight, even if its device then

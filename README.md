@@ -97,14 +97,14 @@ by at most 3 dB, a read-back, and up again. So the music's total stays from 3 dB
 its old and new totals up to the higher, wherever the load stops. The steps share one fade between
 them, and a restore takes the same steps back. `--dry-run` lists them as `turn down` and `turn up`.
 
-Running a stopped show again doesn't take the music lower than the first run was allowed to. Where it has
-to, a trade in steps turns up before it turns down. So the music stays at or above its floor: 3 dB
-below the show's total, or the total that the run found if that's lower.
+Running a stopped show again doesn't take the music lower than the first run was allowed to. Where
+it has to, a trade in steps turns up before it turns down. So the music stays at or above its floor:
+3 dB below the show's total, or the total that the run found if that's lower.
 
-The limit is a trade for which no such order is found. That can happen on gain steps of over 1 dB, or
-where each level that could come up would take another playing path above its range, or any path over
-`max_gain`. The run then goes as little below the floor as it can, in halves of a decibel, and at
-most 3 dB below the total that it found. Later runs count from where that one leaves the music.
+The limit is a trade for which no such order is found. That can happen on gain steps of over 1 dB,
+or where each level that could come up would take another playing path above its range, or any path
+over `max_gain`. The run then goes as little below the floor as it can, in halves of a decibel, and
+at most 3 dB below the total that it found. Later runs count from where that one leaves the music.
 
 A trade's levels keep to `gain_steps`. If those are too coarse to hold the music in that range and
 every path within the limit, the show is refused. Leave one of the levels as it is, or load the show
@@ -174,14 +174,15 @@ file's limit, playing paths and steps, is only tested.
   device has it. That each channel gets its own device's step, and that a load rounds its show while
   `--back` doesn't, is only tested.
 - A save sends no write to a device.
-- A load loses nothing that an earlier, unfinished one kept, and `--back` doesn't change what's kept.
-  Otherwise, a load that changes something keeps just those channels, as it found them, before its
-  first round. A load is only marked as finished if its list gave exit code 0, and no later load has
-  begun to change things.
-- A load that ends unfinished forgets just the channels that it added, and that were last read as it
-  found them, with no write in flight. If all that it was to change were, the earlier way back
-  returns. Neither happens once another load has begun. Reading and writing the file is only tested,
-  as is remembering the earlier way back, and nothing proves that `--back` will accept what was kept.
+- A load loses nothing that an earlier, unfinished one kept, and `--back` doesn't change what's
+  kept. Otherwise, a load that changes something keeps just those channels, as it found them, before
+  its first round. A load is only marked as finished if its list gave exit code 0, and no later load
+  has begun to change things.
+- A load only forgets channels that it added, and that were last read as it found them, with no
+  write in flight. It only puts back the earlier way back if that's so of all that it was to change.
+  It does neither once another load has begun. That it does them when it should, remembers the
+  earlier way back, and reads and writes the file, is only tested. Nothing proves that `--back` will
+  accept what was kept.
 
 A load that sent nothing, and called every output `unconfirmed`, would satisfy those proofs. So the
 tests matter too.
@@ -197,9 +198,9 @@ in about a second plus its fades, or two with a trade of 30 dB.
 - A trade finishes in one run, and adds at most two fades. If it's stopped, a second run finishes
   it, though gain steps of over 1 dB may prevent that (see NOTES.md). A show that trades nothing has
   no steps.
-- Gain steps of up to 1 dB don't stop a trade that's well above -60 dB. With one short playing path,
-  coarser ones only do if no order of single steps keeps the rules. With several paths, a trade may
-  be refused though some order would do.
+- With one short playing path, gain steps of up to 1 dB don't stop a trade that's well above -60 dB,
+  and coarser ones only do if no order of single steps keeps the rules. With several paths, a trade
+  may be refused though some order would do, and where many cross, even on steps of 1 dB.
 - A rounded show that's loaded again changes nothing.
 - A show may name just the sends from absent devices that are described above.
 - After any number of refusals the old setup really comes back, and only where it has to. A change

@@ -1,5 +1,8 @@
 # Reviews
 
+Since these were written, both bugs of the first review have been fixed. So have the second's gaps
+1 to 3, apart from the Ctrl-C in a last fade. Its bug stands, and README.md now allows for it.
+
 ## 2027-01-09, of 150d897
 
 ### What was tried
