@@ -38,7 +38,8 @@ The rig file ([demo/rig.json](demo/rig.json)) has these. A channel is named `DEV
 
 A show ([demo/second-band.json](demo/second-band.json)) gives each channel a `gain`, whether it's
 `muted`, and its sends in `from`, each with its own `gain` and `muted`. What's left out of a channel
-is 0 dB, unmuted and no sends. A channel that's left out of the show stays as it is.
+is 0 dB, unmuted and no sends. A channel that's left out of the show stays as it is. A gain is from
+-1000 to 1000 dB, with at most two decimal places.
 
 A show may only name a send whose source no device has if the channel has that send already, and
 either the show mutes it or its device is listed as `unplugged`. So a dead cable can stay. `--back`
@@ -79,9 +80,9 @@ that they leave out and that now differ. No load begins if the way back is damag
 start afresh.
 
 When a load ends without finishing, the way back forgets each channel that this load added to it and
-has confirmed to be as it found it. If it has left every channel so, as after a clean refusal, the
-way back is as it was before that load. Neither happens if the load is killed, or another has begun
-meanwhile.
+has confirmed to be as it found it. If that's true of every channel that the load was to change, as
+after a clean refusal, the way back is as it was before that load. Neither happens if the load is
+killed, or another has begun meanwhile.
 
 ## Leaving channels out
 
@@ -92,23 +93,17 @@ also has to be moved to `unplugged`, and its channels taken out of `outputs` and
 
 ## Trading gain under the music
 
-A show may turn one level on a playing path up, and another down. Such a trade goes in steps: down
-by at most 3 dB, a read-back, and up again. So the music's total stays from 3 dB below the lower of
-its old and new totals up to the higher, wherever the load stops. The steps share one fade between
-them, and a restore takes the same steps back. `--dry-run` lists them as `turn down` and `turn up`.
+A show may turn one level on a playing path up, and another down. This is called a trade, and a
+large one goes in stages. In each stage, levels go down by at most 3 dB, the devices are read back,
+and other levels come up. So wherever the load stops, the music's total gain is no more than 3 dB
+below the lower of its old and new totals, and isn't above the higher. The stages keep to
+`gain_steps` and share one fade between them, and a restore takes the same stages back. `--dry-run`
+lists them as `turn down` and `turn up`.
 
-Running a stopped show again doesn't take the music lower than the first run was allowed to. Where
-it has to, a trade in steps turns up before it turns down. So the music stays at or above its floor:
-3 dB below the show's total, or the total that the run found if that's lower.
-
-The limit is a trade for which no such order is found. That can happen on gain steps of over 1 dB,
-or where each level that could come up would take another playing path above its range, or any path
-over `max_gain`. The run then goes as little below the floor as it can, in halves of a decibel, and
-at most 3 dB below the total that it found. Later runs count from where that one leaves the music.
-
-A trade's levels keep to `gain_steps`. If those are too coarse to hold the music in that range and
-every path within the limit, the show is refused. Leave one of the levels as it is, or load the show
-while the path isn't marked as playing.
+Running a stopped show again doesn't take the music lower than the first run was allowed to, apart
+from the cases under [Limits](#limits). Where it has to, a trade in stages turns up before it turns
+down. So the music stays at or above its floor, which is 3 dB below the show's total, or the total
+that the run found if that's lower.
 
 ## The list of outputs
 
@@ -126,6 +121,47 @@ The exit code is 0 if the whole show is loaded, 1 if it isn't, 2 if the command 
 nothing was changed, and 3 if the list couldn't be printed or the way back couldn't be marked as
 finished. After Ctrl-C, or once a faulty device is put right, run the same command again, and it
 finishes the load.
+
+## Limits
+
+**Equipment**
+- The program has never been run against real audio equipment. It only speaks the protocol in
+  PROTOCOL.md, so real equipment needs a bridge.
+- It only knows the paths inside the rig. It can't see sound that travels through the air, from a
+  speaker to a microphone.
+- It can't mend a rig that already has a loop or too much gain. A load is refused then, even of a
+  show that would put things right.
+- A device that rounds gains needs to be in `gain_steps`. Otherwise a trade may send it any
+  hundredth of a decibel, and it can refuse a show whose own gains it could take. A level on a
+  playing path can't be muted while it's tried, so a gain that's rounded there is heard until it's
+  restored, and can pass `max_gain` or leave the music's range by that much.
+- A rig with more devices than the limit on open files (`ulimit -n`) can stop a load halfway.
+
+**Trades**
+- A show is refused if `gain_steps` are too coarse to keep the music in its range and every path
+  within `max_gain`. Leave one of the levels as it is, or load the show while the path isn't marked
+  as playing.
+- The search for an order of gain steps gives up after backing out of 50,000 moves, and then calls
+  the steps too coarse, even if some order would do. That can happen with as few as five like zones,
+  and where many playing paths cross, even on steps of 1 dB. Where paths cross, reordering `playing`
+  can help.
+- A trade that's stopped on steps of over 1 dB can have both the show and `--back` refused, with any
+  other changes still muted. That's because each run counts the music's range from the total that it
+  finds. Running `--back --except` one of the trade's channels, and then `--back`, can be a way out.
+- A trade may find no order that keeps the music at its floor. That can happen on steps of over
+  1 dB, or where each level that could come up would take another playing path above its range, or
+  any path over `max_gain`. The run then goes as little below the floor as it can, in halves of a
+  decibel, and at most 3 dB below the total that it found. Later runs count from where that one
+  leaves the music.
+- A trade under music near -60 dB needs many small stages, and can take a minute or more. If the
+  music has no room to dip at all, the show is refused.
+
+**The way back**
+- The way back goes by the rig file's name, so a link to the rig file has its own.
+- Any load with exit code 0 finishes an unfinished one, even if it has nothing to change, or leaves
+  that one's mutes in place. The next load that changes something then replaces what was kept.
+- Without a way back, a channel that one run left muted stays muted until a show names it. Later
+  runs don't remark on it unless it's an output.
 
 ## What's proved, and what's tested
 
@@ -196,7 +232,7 @@ in about a second plus its fades, or two with a trade of 30 dB.
 - However often a show is stopped and run again, the music keeps to the first run's range, within
   the limit above. The check before each round only goes by the total that its own run found.
 - A trade finishes in one run, and adds at most two fades. If it's stopped, a second run finishes
-  it, though gain steps of over 1 dB may prevent that (see NOTES.md). A show that trades nothing has
+  it, though gain steps of over 1 dB may prevent that (see Limits). A show that trades nothing has
   no steps.
 - With one short playing path, gain steps of up to 1 dB don't stop a trade that's well above -60 dB,
   and coarser ones only do if no order of single steps keeps the rules. With several paths, a trade
@@ -212,14 +248,12 @@ in about a second plus its fades, or two with a trade of 30 dB.
   have its old setup with nothing muted, or if it plays all that it did and has nothing waiting to
   be faded up.
 - A device that takes part of a write breaks no rule. Nor does one that rounds a gain, unless that's
-  on a playing path (see NOTES.md).
+  on a playing path (see Limits).
 - A saved show is a setup that the rig really had, even while it's being changed by hand, and
   loading it changes nothing. It's written whole or not at all, and never over the rig file or its
   way back.
 - `--back` restores the setup from before an unfinished load, after kills, power cuts, disk faults
   and overlapping runs, with any dead cables that the load dropped. But it may be refused if a trade
-  stopped halfway on steps of over 1 dB (see [REVIEWS.md](REVIEWS.md)).
+  stopped halfway on steps of over 1 dB (see Limits).
 - The files are read, each round is split among the devices, their answers are gathered, and the
   plan, the list, its remarks, the warnings and the exit code are given, correctly.
-
-It has never been run against real audio equipment.
