@@ -1,41 +1,19 @@
 // Three devices as PROTOCOL.md describes them, which expect the rules to hold after every change.
 import json
-import server/scenarios { FakeResponse, PeerRequest, Peers, peer_address }
+import server/scenarios { FakeResponse, PeerRequest, Peers }
 import ./device { Receipt, State, Write }
 import ./model
 import ./setup { Channel, Gain, Setup, SignalPath, device_of }
-import ./sketch { sketch }
 
 pub const device_names: List<Text> = ["stage", "desk", "amp"]
-pub const music: SignalPath = ["desk/music", "desk/main", "amp/house"]
 
-pub const first_band = """
-  stage/vocal:20
-  stage/keys
-  desk/music
-  desk/echo < stage/vocal
-  desk/main < desk/music stage/vocal desk/echo:-10
-  desk/monitor < stage/keys
-  amp/house:6 < desk/main
-  amp/wedge < desk/monitor
-  amp/foyer < desk/music
-  """
-
-// A mix of this and the first has too much gain on the vocal.
-pub const second_band = """
-  {first_band}
-  stage/vocal:10
-  desk/main < desk/music stage/vocal:10
-  desk/monitor:-3 < stage/keys
-  """
-
-// A smaller rig, with one output. Its music has a total of -20 dB.
-pub const small_pa = """
-  stage/vocal:20
-  desk/music:-30
-  desk/main < stage/vocal desk/music
-  amp/house:10 < desk/main
-  """
+// What has to hold after every write. There's never to be a loop, either.
+pub data Expectations {
+  limit: Gain,
+  playing: List<SignalPath> = [],
+  never_muted: List<SignalPath> = [],
+  only_open_at: List<model.OpenPath> = [],  // paths that are muted unless they have these gains
+}
 
 // The device only answers that many more requests. It may still obey the one after them.
 pub data Outage { device: Text, answers: Int, obeys: Bool }
@@ -43,8 +21,8 @@ pub data Outage { device: Text, answers: Int, obeys: Bool }
 pub data HandChange { name: Text, gain: Gain }
 
 pub shared type FakeRig {
-  pub channels: Setup = sketch(first_band),
-  pub is_small_pa: Bool = false,
+  pub channels: Setup = Map(),
+  pub expected: Expectations = Expectations { limit: 0 },
   pub revisions: Map<Text, Text> = Map.of(device_names, name => (name, "booted")),
   pub locked: List<Text> = [],               // channels that refuse a change of gain
   pub max_gains: Map<Text, Gain> = Map(),    // what channels refuse to go above
@@ -163,30 +141,12 @@ pub fn FakeRig.set_by_hand(edit self, name: Text, take channel: Channel) {
 }
 
 fn FakeRig.expect_rules(self) {
-  expect model.is_safe(@channels, if @is_small_pa { 50 } else { 30 })
-  expect model.plays(@channels, music)
-  if @is_small_pa { return }
+  expect model.is_safe(@channels, @expected.limit)
+  for names in @expected.playing { expect model.plays(@channels, names) }
 
   paths = model.open_paths(@channels)
-  expect paths.any(path => path.names == ["desk/music", "amp/foyer"])  // No show changes this one.
-
-  // The vocal only comes up in the house with both of its gains from the same show.
-  vocal = paths.filter(path => path.names == ["stage/vocal", "desk/main", "amp/house"])
-  expect vocal.all(path => path.gain == 26)
-}
-
-pub fn rig_json() -> Text {
-  rig_with(["amp/house", "amp/wedge", "amp/foyer"], 30).finish()
-}
-
-pub fn small_pa_json() -> Text {
-  rig_with(["amp/house"], 50).put("unplugged", ["spare"]).finish()
-}
-
-fn rig_with(outputs: List<Text>, max_gain: Gain) -> json.Writer {
-  json.object()
-    .put("devices", Map.of(device_names, name => (name, Text(peer_address(name)))))
-    .put("outputs", outputs)
-    .put("max_gain", max_gain)
-    .put("playing", [music])
+  for names in @expected.never_muted { expect paths.any(path => path.names == names) }
+  for allowed in @expected.only_open_at {
+    expect paths.all(path => path.names != allowed.names or path.gain == allowed.gain)
+  }
 }

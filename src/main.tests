@@ -1,5 +1,6 @@
 // These tests run the real main on a simulated machine, against the devices of fake_rig.tests.
 import file_details
+import io
 import json
 import tasks
 import unix
@@ -8,26 +9,24 @@ import server/scenarios {
   run_command, set_disk_fault, set_peer, start_command, wait, write_file,
 }
 import ./bench
-import ./fake_rig { FakeRig, HandChange, Outage, first_band, second_band }
+import ./fake_rig { FakeRig, HandChange, Outage }
 import ./kept { Kept }
 import ./model
 import ./setup { Channel, Decibels, Gain, Setup, SignalPath }
 import ./sketch { sketch }
+import ./venues {
+  RigFile, Venue, club, first_band, music, no_devices, pa_with_way_back, second_band, small_pa,
+  small_setup, soundcheck,
+}
 
 with scenarios, Peers = FakeRig {}
 
-fn with_rig(scene: fn()) {
-  rig_json = fake_rig.rig_json()
-  show_json = json.encode(sketch(second_band))
-  scenarios.run(main, autostart: false, files: [("rig", rig_json), ("show", show_json)], scene)
-}
-
-// The small PA starts with `changes` made to it.
-fn with_small_pa(changes: Str, show: Str, scene: fn()) {
-  Peers.is_small_pa = true
-  Peers.channels = sketch("{fake_rig.small_pa}\n{changes}")
-  rig_json = fake_rig.small_pa_json()
-  show_json = json.encode(sketch(show))
+// The scene begins with the venue's rig file in "rig", and the sketched show in "show".
+fn with_venue(venue: Venue, show: Str, scene: fn()) {
+  Peers.channels = venue.channels
+  Peers.expected = venue.expected
+  Peers.steps = venue.device_steps
+  (rig_json, show_json) = (venue.rig.encoded(), json.encode(sketch(show)))
   scenarios.run(main, autostart: false, files: [("rig", rig_json), ("show", show_json)], scene)
 }
 
@@ -41,7 +40,11 @@ fn refusal(command: Str = "rig show") -> Text {
   result.stderr.trim_suffix("\nquiet-load: nothing was changed\n").trim_prefix("quiet-load: ")
 }
 
-fn write_show(show: Str) { write_file("show", json.encode(sketch(show))) }
+fn write_rig(rig: RigFile, path: Str = "rig") { write_file(path, rig.encoded()) }
+
+fn write_setup(show: Setup, path: Str = "show") { write_file(path, json.encode(show)) }
+
+fn write_show(show: Str, path: Str = "show") { write_setup(sketch(show), path) }
 
 fn refusal_of(show: Str) -> Text {
   write_show(show)
@@ -49,7 +52,7 @@ fn refusal_of(show: Str) -> Text {
 }
 
 test "the plan names each channel and send that's muted" {
-  with_rig(() => {
+  with_venue(club(), second_band, () => {
     expect run_command("rig show --dry-run") == CommandResult {
       stdout: """
         mute     stage/vocal
@@ -71,7 +74,7 @@ test "the plan names each channel and send that's muted" {
 }
 
 test "a show that breaks a rule is refused, with the place" {
-  with_rig(() => {
+  with_venue(club(), second_band, () => {
     expect refusal_of("stage/vocal < desk/echo")
       == `"show": the show has a feedback loop: stage/vocal > desk/echo > stage/vocal`
     expect refusal_of("stage/vocal:25")
@@ -84,48 +87,50 @@ test "a show that breaks a rule is refused, with the place" {
 }
 
 test "a show that would take the music too low, even between rounds, is refused" {
-  house = "amp/house:10 < desk/main"
-  Peers.channels = sketch("{first_band}\ndesk/main:-40 < desk/music\n{house}")
-  with_rig(() => {
+  with_venue(club("desk/main:-40 < desk/music\namp/house:10 < desk/main"), second_band, () => {
     expect refusal_of("desk/music:-40\ndesk/main < desk/music:-29.99")
       == `"show": the change would dip a path that's marked as playing to -60 dB: desk/music > desk/main > amp/house`
     expect refusal_of("desk/music:-59\ndesk/main:-59 < desk/music:-59")
       == `"show": the show takes a path that's marked as playing down to -167.00 dB: desk/music > desk/main > amp/house`
 
-    write_file("show", json.encode(sketch("desk/music:-40\ndesk/main < desk/music")))
+    write_show("desk/music:-40\ndesk/main < desk/music")
     expect run_command("rig show").exit_code == 0
   })
 }
 
 test "a mistake in a file is refused" {
-  with_rig(() => {
+  with_venue(club(), second_band, () => {
     write_file("show", `{"stage/vocal": {"mute": true}}`)
     expect refusal().contains("mute")
     write_file("show", `{"stage/vocal": {"gain": 1}, "stage/vocal": {"gain": 2}}`)
     expect refusal() == `"show":1: a value appears twice`
 
-    write_file("show", `{}`)
-    write_file("rig", fake_rig.rig_json().replace("playing", "playng"))
+    write_show("")
+    rig = club().rig
+    write_file("rig", RigFile { ..rig, playing: [] }.fields().put("playng", [music]).finish())
     expect refusal().contains("playng")
-    write_file("rig", fake_rig.rig_json().replace("amp/foyer", "amp/bar"))
+    write_rig(RigFile { ..rig, outputs: ["amp/house", "amp/wedge", "amp/bar"] })
     expect refusal() == `"rig": the rig file lists the output amp/bar, which no device has`
-    write_file("rig", fake_rig.rig_json().replace("http:", "ftp:"))
+    write_rig(RigFile {
+      ..rig,
+      devices: Map.of(rig.devices.keys(), name => (name, "ftp://{name}")),
+    })
+
     expect refusal() == `"rig": the address of stage isn't an http:// URL`
   })
 }
 
 test "nothing begins unless every device can be read" {
-  with_rig(() => {
+  with_venue(club(), second_band, () => {
     set_peer("amp", each(:down, :stall, :status(500)))
     expect refusal().starts_with("amp can't be read: ")
   })
 }
 
 test "a source that can't be seen has to be declared unplugged" {
-  Peers.channels = sketch("{first_band}\ndesk/echo < rack/reverb")
-  with_rig(() => {
+  with_venue(club("desk/echo < rack/reverb"), second_band, () => {
     expect refusal().starts_with(`"rig": desk/echo hears rack/reverb, which no device has`)
-    write_file("rig", fake_rig.rig_json().replace(`"playing"`, `"unplugged":["rack"],"playing"`))
+    write_rig(RigFile { ..club().rig, unplugged: ["rack"] })
     expect run_command("rig show").exit_code == 0
   })
 }
@@ -139,29 +144,29 @@ fn expect_always_between(low: Decibels, high: Decibels, path: SignalPath) {
 }
 
 test "the music stays up through a trade" {
-  with_small_pa("", traded, () => {
+  with_venue(small_pa(), traded, () => {
     expect run_command("rig show") == CommandResult { stdout: "amp/house  ready\n" }
-    expect Peers.channels == sketch("{fake_rig.small_pa}\n{traded}")
-    expect_always_between(-23, -20, fake_rig.music)
+    expect Peers.channels == sketch("{small_setup}\n{traded}")
+    expect_always_between(-23, -20, music)
   })
 }
 
 test "the music stays up if a trade is refused halfway, and the old setup comes back" {
   Peers.max_gains["desk/music"] = -10
-  with_small_pa("", traded, () => {
+  with_venue(small_pa(), traded, () => {
     result = run_command("rig show")
     expect result.stdout == "amp/house  unchanged  has the old setup, not the show's\n"
-    expect result.exit_code == 1 and Peers.channels == sketch(fake_rig.small_pa)
-    expect_always_between(-23, -20, fake_rig.music)
+    expect result.exit_code == 1 and Peers.channels == sketch(small_setup)
+    expect_always_between(-23, -20, music)
   })
 }
 
 test "the music stays up whenever the stage box dies, and a second run finishes the trade" {
   Peers.outage = Outage { device: "stage", answers: each(0..=42), obeys: each(true, false) }
-  with_small_pa("", traded, () => {
+  with_venue(small_pa(), traded, () => {
     result = run_command("rig show")
-    expect_always_between(-23, -20, fake_rig.music)
-    loaded = sketch("{fake_rig.small_pa}\n{traded}")
+    expect_always_between(-23, -20, music)
+    loaded = sketch("{small_setup}\n{traded}")
     if result.exit_code == 0 { expect Peers.channels == loaded }
     if result.stdout.contains("still muted") { expect Peers.channels["stage/vocal"].muted }
 
@@ -172,10 +177,10 @@ test "the music stays up whenever the stage box dies, and a second run finishes 
 
 test "a trade of 45 dB is loaded, with a microphone open at the limit" {
   show = "desk/music:-25\ndesk/main:-45 < stage/vocal desk/music\namp/house:50 < desk/main"
-  with_small_pa("stage/vocal:40", show, () => {
+  with_venue(small_pa("stage/vocal:40"), show, () => {
     expect simulate(only: [], () => run_command("rig show"))
       == CommandResult { stdout: "amp/house  ready\n" }
-    expect_always_between(-23, -20, fake_rig.music)
+    expect_always_between(-23, -20, music)
     expect_always_between(42, 50, ["stage/vocal", "desk/main", "amp/house"])
   })
 }
@@ -183,7 +188,7 @@ test "a trade of 45 dB is loaded, with a microphone open at the limit" {
 test "a trade adds at most two fades, even if it's refused at its last step" {
   is_refused = each(false, true)
   if is_refused { Peers.max_gains["desk/music"] = -1 }
-  with_small_pa("", traded, () => {
+  with_venue(small_pa(), traded, () => {
     began = Clock.now()
     expect run_command("rig show --fade 1m").exit_code == if is_refused { 1 } else { 0 }
     expect 2m + 50s < Clock.now() - began < 4m + 5s
@@ -191,7 +196,7 @@ test "a trade adds at most two fades, even if it's refused at its last step" {
 }
 
 test "the plan lists each step of a trade" {
-  with_small_pa("", "desk/music:-24\ndesk/main < stage/vocal:1 desk/music:-6", () => {
+  with_venue(small_pa(), "desk/music:-24\ndesk/main < stage/vocal:1 desk/music:-6", () => {
     expect run_command("rig show --dry-run") == CommandResult {
       stdout: """
         mute       desk/main: sends from stage/vocal
@@ -210,7 +215,7 @@ test "the plan lists each step of a trade" {
 }
 
 test "a signal or a change by hand stops a trade with the music up, and the change muted" {
-  with_small_pa("stage/keys", traded, () => {
+  with_venue(small_pa("stage/keys"), traded, () => {
     process = start_command("rig show --fade 20s")
     wait(each(28500ms, 29500ms))  // A step is on its way down, or up.
     is_signal = each(true, false)
@@ -218,18 +223,18 @@ test "a signal or a change by hand stops a trade with the music up, and the chan
     expect process.wait_for_exit(1m) == if is_signal { 130 } else { 1 }
     expect process.stdout()
       == "amp/house  still muted  waiting for desk/main, stage/vocal, desk/music\n"
-    expect_always_between(-23, -20, fake_rig.music)
+    expect_always_between(-23, -20, music)
     expect run_command("rig show") == CommandResult { stdout: "amp/house  ready\n" }
   })
 }
 
 test "whatever fails, the music stays up, and a second run finishes the trade" {
   show = "desk/music:-24\ndesk/main:-6 < stage/vocal desk/music\nstage/vocal:40"
-  with_small_pa("", show, () => {
+  with_venue(small_pa(), show, () => {
     _ = simulate(() => run_command("rig show"))
-    expect_always_between(-23, -20, fake_rig.music)
+    expect_always_between(-23, -20, music)
     expect run_command("rig show").exit_code == 0
-    expect Peers.channels == sketch("{fake_rig.small_pa}\n{show}")
+    expect Peers.channels == sketch("{small_setup}\n{show}")
   })
 }
 
@@ -237,13 +242,13 @@ test "retries don't fade the music while the amplifier fails its writes" {
   traded_gain = each(12, 6)
   show = "desk/music:{-30 - traded_gain}\namp/house:{10 + traded_gain} < desk/main"
   Peers.failing = ["amp"]
-  with_small_pa("stage/keys", show, () => {
+  with_venue(small_pa("stage/keys"), show, () => {
     for _ in 0..5 { expect run_command("rig show").exit_code == 1 }
-    expect_always_between(-23, -20, fake_rig.music)
+    expect_always_between(-23, -20, music)
 
     Peers.failing = []
     expect run_command("rig show") == house_ready
-    expect_always_between(-23, -20, fake_rig.music)
+    expect_always_between(-23, -20, music)
     expect Peers.channels == sketch("{soundcheck}\n{show}")
   })
 }
@@ -256,31 +261,31 @@ test "a channel with a fixed cable from an unplugged device can be changed" {
     ("amp/house:6 < desk/main spare/out", "amp/house  ready  without spare\n"),
     ("amp/house:6 < desk/main !spare/out", "amp/house  ready\n"),
   )
-  with_small_pa(cabled_house, show, () => {
+  with_venue(small_pa(cabled_house), show, () => {
     expect run_command("rig show") == CommandResult { stdout: line }
-    expect Peers.channels == sketch("{fake_rig.small_pa}\n{show}")
+    expect Peers.channels == sketch("{small_setup}\n{show}")
   })
 }
 
 test "a show can't add a send from an unplugged device" {
   show = "desk/main < stage/vocal desk/music {each("", "!")}spare/out"
-  with_small_pa(cabled_house, show, () => {
+  with_venue(small_pa(cabled_house), show, () => {
     expect refusal() == `"show": the show names spare/out, which no device has`
   })
 }
 
 test "an unplugged device has no channel to load, list or play" {
-  rig = `{"devices": {}, "outputs": [], "max_gain": 50, "unplugged": ["spare"]}`
-  scenarios.run(main, autostart: false, files: [("rig", rig), ("show", `{}`)], () => {
+  rig = RigFile { unplugged: ["spare"] }
+  with_venue(no_devices(rig), "", () => {
     expect run_command("rig show --dry-run") == CommandResult { stdout: "nothing to change\n" }
 
     write_file("show", `{"spare/out": {"gain": -6, "muted": true}}`)
     expect refusal() == `"show": the show names spare/out, which no device has`
 
-    write_file("show", `{}`)
-    write_file("rig", rig.replace("[]", `["spare/out"]`))
+    write_show("")
+    write_rig(RigFile { ..rig, outputs: ["spare/out"] })
     expect refusal() == `"rig": the rig file lists the output spare/out, which no device has`
-    write_file("rig", rig.replace("[]", `[], "playing": [["spare/out"]]`))
+    write_rig(RigFile { ..rig, playing: [["spare/out"]] })
     expect refusal() == "the present setup breaks a path that's marked as playing, at spare/out"
   })
 }
@@ -288,7 +293,7 @@ test "an unplugged device has no channel to load, list or play" {
 const all_ready = "amp/house  ready\namp/wedge  ready\namp/foyer  unchanged\n"
 
 test "a show is loaded, and loading it again changes nothing" {
-  with_rig(() => {
+  with_venue(club(), second_band, () => {
     expect run_command("rig show") == CommandResult { stdout: all_ready }
     expect Peers.channels == sketch(second_band)
     expect run_command("rig show")
@@ -297,7 +302,7 @@ test "a show is loaded, and loading it again changes nothing" {
 }
 
 test "the devices fade at the same time" {
-  with_rig(() => {
+  with_venue(club(), second_band, () => {
     expect run_command("rig show --fade 10s").exit_code == 0
     [down, also_down, up, also_up] = Peers.fades else panic("two devices fade down and up")
     expect also_down - down < 1s and up - down >= 10s and also_up - up < 1s
@@ -308,7 +313,7 @@ test "where a device refuses, the old setup comes back" {
   says_so = each(true, false)
   if says_so { Peers.locked = ["stage/vocal"] } else { Peers.deaf = ["stage/vocal"] }
   reason = if says_so { "the gain is locked" } else { "it read back other settings" }
-  with_rig(() => {
+  with_venue(club(), second_band, () => {
     expect run_command("rig show") == CommandResult {
       exit_code: 1,
       stdout: """
@@ -326,9 +331,7 @@ test "where a device refuses, the old setup comes back" {
 
 test "a preamp that rounds its gain, or takes half of a write, is never heard" {
   Peers.slips["stage/vocal"] = each(model.Slip.rounds, :takes_part(0b01))
-  show = sketch("{second_band}\nstage/vocal:10 < !stage/keys")
-  with_rig(() => {
-    write_file("show", json.encode(show))
+  with_venue(club(), "{second_band}\nstage/vocal:10 < !stage/keys", () => {
     result = run_command("rig show")
     expect result.exit_code == 1
     expect result.stderr
@@ -339,17 +342,15 @@ test "a preamp that rounds its gain, or takes half of a write, is never heard" {
 }
 
 test "a device that's in the rig file twice is found out before anything changes" {
-  with_rig(() => {
-    twice =
-      json.object().put("devices", Map.of(["a", "b"], name => (name, Text(peer_address("stage")))))
-    write_file("rig", twice.put("outputs", ["a/keys"]).put("max_gain", 30).finish())
+  with_venue(club(), second_band, () => {
+    devices = Map.of(["a", "b"], name => (Text(name), Text(peer_address("stage"))))
+    write_rig(RigFile { devices, outputs: ["a/keys"], max_gain: 30 })
     expect refusal_of("a/keys:1").ends_with("was changed by someone else")
   })
 }
 
 test "an output waits for a device that only feeds it, until a second run" {
-  with_rig(() => {
-    write_file("show", json.encode(sketch("desk/monitor:-3 < stage/keys")))
+  with_venue(club(), "desk/monitor:-3 < stage/keys", () => {
     process = start_command("rig show --fade 10s")
     wait(5s)
     set_peer("stage", each(:down, :stall))
@@ -365,7 +366,7 @@ test "an output waits for a device that only feeds it, until a second run" {
 }
 
 test "a change on a front panel stops the load" {
-  with_rig(() => {
+  with_venue(club(), second_band, () => {
     process = start_command("rig show --fade 10s")
     wait(5s)
     Peers.turn_down("amp/wedge", is_announced: each(true, false))
@@ -378,7 +379,7 @@ test "a change on a front panel stops the load" {
 
 // The fake expects the rules about loops, gain and the music at every write.
 test "whatever fails, the rules hold, and a second run finishes the load" {
-  with_rig(() => {
+  with_venue(club(), second_band, () => {
     result = simulate(() => run_command("rig show"))
     if result.exit_code == 0 { expect Peers.channels == sketch(second_band) }
     if result.exit_code == 2 { expect Peers.channels == sketch(first_band) }
@@ -388,7 +389,7 @@ test "whatever fails, the rules hold, and a second run finishes the load" {
 }
 
 test "on a bad network, an output is as the list says" (seed: u8) {
-  with_rig(() => {
+  with_venue(club(), second_band, () => {
     for name in fake_rig.device_names { set_peer(name, :flaky(10 + seed % 40)) }
     result = run_command("rig show")
     wait(1m)  // Any late writes land in this time.
@@ -406,9 +407,9 @@ test "on a bad network, an output is as the list says" (seed: u8) {
 
 // Each show is safe with the first band's setup, and the two together make a loop.
 test "two engineers who load at once can't make a loop" (lag: u8) {
-  with_rig(() => {
-    write_file("show0", json.encode(sketch("stage/keys:-20 < desk/echo")))
-    write_file("show1", json.encode(sketch("desk/echo:-20 < stage/keys")))
+  with_venue(club(), second_band, () => {
+    write_show("stage/keys:-20 < desk/echo", "show0")
+    write_show("desk/echo:-20 < stage/keys", "show1")
     results = simulate(only: [], () => tasks.map_index(2, i => {
       wait(1ms * (i * lag))
       run_command("rig show{i} --fade 50ms")
@@ -419,13 +420,12 @@ test "two engineers who load at once can't make a loop" (lag: u8) {
 }
 
 test "a write that an earlier run left in flight can't close a loop with a later one" {
-  with_rig(() => {
-    write_file("show", json.encode(sketch("stage/keys:-20 < desk/echo")))
+  with_venue(club(), "stage/keys:-20 < desk/echo", () => {
     Peers.delays_unmuting = true
     expect run_command("rig show").stdout.contains("amp/wedge  unconfirmed")
 
     Peers.delays_unmuting = false
-    write_file("show", json.encode(sketch("desk/echo:-20 < stage/keys")))
+    write_show("desk/echo:-20 < stage/keys")
     expect run_command("rig show").exit_code == 0
     Peers.deliver_late_writes()
     expect Peers.channels["stage/keys"].muted
@@ -433,7 +433,7 @@ test "a write that an earlier run left in flight can't close a loop with a later
 }
 
 test "Ctrl-C lets the round finish, and lists what it leaves muted" {
-  with_rig(() => {
+  with_venue(club(), second_band, () => {
     process = start_command("rig show --fade 30s")
     wait(1s)
     process.signal(:int)
@@ -451,7 +451,7 @@ test "Ctrl-C lets the round finish, and lists what it leaves muted" {
 
 test "a second run that's refused says what the first one left muted" {
   Peers.locked = ["desk/monitor"]
-  with_rig(() => {
+  with_venue(club(), second_band, () => {
     process = start_command("rig show --fade 30s")
     wait(1s)
     process.signal(:int)
@@ -469,8 +469,7 @@ test "a second run that's refused says what the first one left muted" {
 }
 
 test "an output that plays just as it did isn't called muted" {
-  with_rig(() => {
-    write_file("show", json.encode(sketch("desk/music:3\ndesk/monitor:-3 < stage/keys")))
+  with_venue(club(), "desk/music:3\ndesk/monitor:-3 < stage/keys", () => {
     process = start_command("rig show --fade 10s")
     wait(5s)
     set_peer("stage", :down)
@@ -484,7 +483,7 @@ test "an output that plays just as it did isn't called muted" {
 test "an output that plays its whole mix isn't called muted while a write is in doubt" {
   obeys = each(true, false)
   Peers.outage = Outage { device: "desk", answers: 3, obeys }  // It's read, claimed and read again.
-  with_small_pa("stage/keys", "desk/main < stage/vocal desk/music !stage/keys", () => {
+  with_venue(small_pa("stage/keys"), "desk/main < stage/vocal desk/music !stage/keys", () => {
     result = run_command("rig show")
     expect result.exit_code == 1 and Peers.channels["desk/main"].from.has("stage/keys") == obeys
     expect result.stdout == "amp/house  unconfirmed  may be sounding: check desk/main\n"
@@ -492,8 +491,7 @@ test "an output that plays its whole mix isn't called muted while a write is in 
 }
 
 test "an output isn't plainly unchanged once its device is silent, or no longer has it" {
-  with_rig(() => {
-    write_file("show", json.encode(sketch("desk/echo:-3 < stage/vocal")))
+  with_venue(club(), "desk/echo:-3 < stage/vocal", () => {
     process = start_command("rig show --fade 10s")
     wait(5s)
     if each(true, false) { set_peer("amp", :down) } else { Peers.channels.swap_remove("amp/wedge") }
@@ -504,28 +502,26 @@ test "an output isn't plainly unchanged once its device is silent, or no longer 
 
 // Saving
 
-const empty_rig = `{"devices": {}, "outputs": [], "max_gain": 50}`
-
 fn saved_show(path: Str) -> Setup {
   json.decode_strict<Setup>(read_file(path) else panic("it was saved"))
 }
 
 test "a show with no channels is saved, and only --replace replaces it" {
-  scenarios.run(main, autostart: false, files: [("rig.json", empty_rig)], () => {
+  with_venue(no_devices(), "", () => {
     saved = CommandResult { stdout: "saved 0 channels\n" }
-    expect run_command("rig.json band.json --save") == saved and saved_show("band.json").is_empty()
+    expect run_command("rig band.json --save") == saved and saved_show("band.json").is_empty()
 
     write_file("band.json", "edited")
-    expect refusal("rig.json band.json --save")
+    expect refusal("rig band.json --save")
       == `"band.json": it exists, and only --replace replaces it`
-    expect run_command("rig.json band.json --save --replace") == saved
+    expect run_command("rig band.json --save --replace") == saved
     expect saved_show("band.json").is_empty()
   })
 }
 
 test "a save sends no write, keeps what's muted or dead, and loads with no change" {
   odd = "!stage/keys:-3.25\n!desk/dead:-1000 < !rack/gone:2 spare/out\n{cabled_house}"
-  with_small_pa(odd, "stage/vocal", () => {
+  with_venue(small_pa(odd), "stage/vocal", () => {
     expect run_command("rig band --save") == CommandResult { stdout: "saved 6 channels\n" }
     expect Peers.revisions.all((_, revision) => revision == "booted")
     expect saved_show("band") == Peers.channels
@@ -536,7 +532,7 @@ test "a save sends no write, keeps what's muted or dead, and loads with no chang
 
 test "a save warns of a playing path that doesn't play" {
   change = each("!desk/music", "desk/main < stage/vocal", "desk/main:-40 < desk/music")
-  with_small_pa(change, "stage/vocal", () => {
+  with_venue(small_pa(change), "stage/vocal", () => {
     expect run_command("rig band --save") == CommandResult {
       stdout: "saved 4 channels\n",
       stderr: "quiet-load: the saved show breaks a path that's marked as playing: desk/music > desk/main > amp/house\n",
@@ -546,7 +542,7 @@ test "a save warns of a playing path that doesn't play" {
 
 test "a save is refused where the rig's state would stop a load" {
   change = each("stage/vocal:41", "stage/vocal < desk/main", "stage/vocal < rack/reverb", none)
-  with_small_pa(change else "stage/vocal", "desk/music:-30", () => {
+  with_venue(small_pa(change else "stage/vocal"), "desk/music:-30", () => {
     if change is none {
       if each(true, false) {
         set_peer("amp", :down)
@@ -560,7 +556,7 @@ test "a save is refused where the rig's state would stop a load" {
 }
 
 test "a save never takes the place of the rig file or its way back" {
-  with_rig(() => {
+  with_venue(club(), second_band, () => {
     if each(true, false) { write_file("rig.back", "kept") }
     (target, title) = each(("rig", "rig file"), ("rig.back", "way back"))
     file_details.make_symlink(if target == "rig" { "rig" } else { "rig.back" }, "link")
@@ -572,14 +568,14 @@ test "a save never takes the place of the rig file or its way back" {
 }
 
 test "the rig file may be a link" {
-  with_rig(() => {
+  with_venue(club(), second_band, () => {
     file_details.make_symlink("rig", "link")
     expect run_command("link band --save").exit_code == 0
   })
 }
 
 test "options that don't go together are refused" {
-  with_rig(() => {
+  with_venue(club(), second_band, () => {
     expect refusal("rig band --save --dry-run").contains("--save can't go with --dry-run")
     expect refusal("rig show --replace").contains("--replace needs --save")
     expect refusal(each("rig --back --save", "rig band --back --save"))
@@ -590,16 +586,16 @@ test "options that don't go together are refused" {
 }
 
 test "a show is saved whole or not at all" {
-  with_rig(() => check_all_or_nothing("rig show --save --replace"))
+  with_venue(club(), second_band, () => check_all_or_nothing("rig show --save --replace"))
 }
 
 test "only one of two saves gets a new name" {
-  with_rig(() => check_concurrent("rig band --save", "rig band --save"))
+  with_venue(club(), second_band, () => check_concurrent("rig band --save", "rig band --save"))
 }
 
 test "a save has three tries, and a change that's undone still spoils one" {
   spoiled = each(2, 3)
-  with_rig(() => {
+  with_venue(club(), second_band, () => {
     // A try is two reads of three devices.
     nudge: HandChange? = HandChange { name: "stage/keys", gain: 0 }
     Peers.by_hand = List.filled(6 * spoiled, nudge)
@@ -614,7 +610,7 @@ test "a save has three tries, and a change that's undone still spoils one" {
 type Nudges = List<bench.Device?> where it.size <= 18
 
 test "a saved show is a setup that the rig really had, whoever is changing it" (nudges: Nudges) {
-  with_rig(() => {
+  with_venue(club(), second_band, () => {
     for at, nudged in nudges {
       name = match nudged {
         some(:stage) => "stage/keys"
@@ -647,7 +643,7 @@ fn set_by_hand(changes: Str) {
 }
 
 test "a soundcheck that's saved without its music loads while the music plays" {
-  with_small_pa("stage/keys\n!desk/music:-30", "stage/keys", () => {
+  with_venue(small_pa("stage/keys\n!desk/music:-30"), "stage/keys", () => {
     result = run_command("rig band --save")
     expect result.exit_code == 0 and result.stdout == "saved 5 channels\n"
     expect result.stderr.contains("desk/music > desk/main > amp/house")
@@ -657,12 +653,12 @@ test "a soundcheck that's saved without its music loads while the music plays" {
 
     set_by_hand("desk/music:-30\nstage/vocal:25")
     expect run_command("rig band") == house_ready
-    expect Peers.channels == sketch("{fake_rig.small_pa}\nstage/keys")
+    expect Peers.channels == sketch(soundcheck)
   })
 }
 
 test "a save leaves out whole devices, and keeps the sends from them" {
-  with_small_pa("", "stage/vocal", () => {
+  with_venue(small_pa(), "stage/vocal", () => {
     expect run_command("rig band --save --except stage --except desk")
       == CommandResult { stdout: "saved 1 channel\n" }
     expect saved_show("band") == sketch("amp/house:10 < desk/main")
@@ -671,7 +667,7 @@ test "a save leaves out whole devices, and keeps the sends from them" {
 
 test "a locked preamp can be left out, and still counts toward the gain limit" {
   Peers.locked = ["stage/vocal"]
-  with_small_pa("stage/keys", "stage/vocal:30\namp/house:6 < desk/main", () => {
+  with_venue(small_pa("stage/keys"), "stage/vocal:30\namp/house:6 < desk/main", () => {
     command = "rig show --except {each("stage/vocal", "stage")}"
     expect run_command(command)
       == CommandResult { stdout: "amp/house  ready  except stage/vocal\n" }
@@ -684,22 +680,24 @@ test "a locked preamp can be left out, and still counts toward the gain limit" {
 }
 
 test "a channel that's left out gets no remark if it's as the show says, or feeds nothing" {
-  with_small_pa("stage/keys", "stage/vocal:20\nstage/keys:3\namp/house:6 < desk/main", () => {
-    expect run_command("rig show --except stage --except desk/music") == house_ready
-  })
+  with_venue(
+    small_pa("stage/keys"),
+    "stage/vocal:20\nstage/keys:3\namp/house:6 < desk/main",
+    () => {
+      expect run_command("rig show --except stage --except desk/music") == house_ready
+    },
+  )
 }
 
 test "an unplugged device can be left out of a show" {
-  with_small_pa(cabled_house, "spare/out:3\nstage/vocal:25", () => {
+  with_venue(small_pa(cabled_house), "spare/out:3\nstage/vocal:25", () => {
     expect run_command("rig show --except spare")
       == CommandResult { stdout: "amp/house  ready  without spare; except spare/out\n" }
   })
 }
 
 test "a name to leave out may be only in the rig file or the show, but has to be somewhere" {
-  rig = `{"devices": {}, "outputs": [], "max_gain": 50, "unplugged": ["spare"]}`
-  show = `{"spare/out": {"gain": -6}, "old/sub": {"muted": true}}`
-  scenarios.run(main, autostart: false, files: [("rig", rig), ("show", show)], () => {
+  with_venue(no_devices(RigFile { unplugged: ["spare"] }), "spare/out:-6\n!old/sub", () => {
     expect run_command("rig show --except spare --except old/sub --dry-run")
       == CommandResult { stdout: "nothing to change\n" }
     expect run_command("rig band --save --except spare").exit_code == 0
@@ -711,7 +709,7 @@ test "a name to leave out may be only in the rig file or the show, but has to be
 }
 
 test "a device that's left out still has to be read" {
-  with_rig(() => {
+  with_venue(club(), second_band, () => {
     set_peer("amp", :down)
     expect refusal("rig {each("show", "band --save")} --except amp")
       .starts_with("amp can't be read")
@@ -720,15 +718,7 @@ test "a device that's left out still has to be read" {
 
 // The way back
 
-const soundcheck = "{fake_rig.small_pa}\nstage/keys"
 const louder = "stage/vocal:30\ndesk/main < stage/vocal desk/music stage/keys"
-
-fn with_way_back(show: Str, scene: fn()) {
-  with_small_pa("stage/keys", show, () => {
-    write_file("rig", fake_rig.small_pa_json().replace(`"playing"`, `"way_back":true,"playing"`))
-    scene()
-  })
-}
 
 fn read_kept() -> Kept {
   json.decode_saved<Kept>(read_file("rig.back") else panic("it's there"))
@@ -747,7 +737,7 @@ fn stop_once_muted(signal: unix.SignalKind, command: Str = "rig show") {
 }
 
 test "a load keeps the channels that it changes, in place of what was kept" {
-  with_way_back("stage/vocal:25\nstage/keys", () => {
+  with_venue(pa_with_way_back(), "stage/vocal:25\nstage/keys", () => {
     expect run_command("rig show") == house_ready
     expect_kept("stage/vocal:20", is_unfinished: false)
     write_show("amp/house:6 < desk/main\nstage/keys:3")
@@ -757,7 +747,7 @@ test "a load keeps the channels that it changes, in place of what was kept" {
 }
 
 test "without a way back, nothing is kept, and a file of that name is ignored" {
-  with_small_pa("", "stage/vocal:25", () => {
+  with_venue(small_pa(), "stage/vocal:25", () => {
     if each(true, false) { write_file("rig.back", "damaged") }
     before = files()
     expect run_command("rig show") == house_ready and files() == before
@@ -765,7 +755,7 @@ test "without a way back, nothing is kept, and a file of that name is ignored" {
 }
 
 test "a dry run, a load that can't begin and one with nothing to change keep nothing new" {
-  with_way_back("stage/vocal:25", () => {
+  with_venue(pa_with_way_back(), "stage/vocal:25", () => {
     if each(true, false) { expect run_command("rig show") == house_ready }
     write_show(louder)
     write_file("same", `{"stage/keys": {}}`)
@@ -783,7 +773,7 @@ test "a dry run, a load that can't begin and one with nothing to change keep not
 }
 
 test "until a load finishes, others only add channels, and warn of those that they leave out" {
-  with_way_back("stage/vocal:30\nstage/keys:3", () => {
+  with_venue(pa_with_way_back(), "stage/vocal:30\nstage/keys:3", () => {
     stop_once_muted(each(:kill, :int))
     expect_kept("stage/vocal:20\nstage/keys", is_unfinished: true)
     expect run_command("rig band --save").stderr
@@ -802,7 +792,7 @@ test "until a load finishes, others only add channels, and warn of those that th
 
 test "a load that's partly refused is unfinished, and one with nothing to change finishes it" {
   Peers.locked = ["stage/vocal"]
-  with_way_back("stage/vocal:30\nstage/keys:3", () => {
+  with_venue(pa_with_way_back(), "stage/vocal:30\nstage/keys:3", () => {
     expect run_command("rig show").exit_code == 1
     expect_kept("stage/keys", is_unfinished: true)
     write_show("stage/keys:3")
@@ -812,7 +802,7 @@ test "a load that's partly refused is unfinished, and one with nothing to change
 }
 
 test "no load begins if the way back is damaged, but a save goes ahead" {
-  with_way_back(louder, () => {
+  with_venue(pa_with_way_back(), louder, () => {
     write_file("rig.back", each(`{"desk/main": {"ga`, "", `{}`, `{"stage/vocal": {"gain": 3}}`))
     problem = refusal(each("rig show", "rig show --dry-run", "rig --back"))
     expect problem.starts_with(`the way back is damaged: "rig.back": `)
@@ -822,19 +812,15 @@ test "no load begins if the way back is damaged, but a save goes ahead" {
 }
 
 test "a damaged way back stops even a load with nothing to change" {
-  rig = empty_rig.replace("50", `50, "way_back": true`)
-  given: [(Str, [u8])] = [
-    ("rig.json", rig),
-    ("show", `{}`),
-    ("rig.json.back", `{"desk/main": {"ga`),
-  ]
-  scenarios.run(main, autostart: false, files: given, () => {
+  with_venue(no_devices(), "", () => {
+    write_rig(RigFile { way_back: true }, "rig.json")
+    write_file("rig.json.back", `{"desk/main": {"ga`)
     expect refusal("rig.json show").contains("rig.json.back")
   })
 }
 
 test "no load begins if the way back can't be read or written" {
-  with_way_back(louder, () => {
+  with_venue(pa_with_way_back(), louder, () => {
     if each(true, false) {
       main_host().edit_disk(disk => disk.denied = ["rig.back"])
       expect refusal() == `the way back can't be read: "rig.back": access is denied`
@@ -846,7 +832,7 @@ test "no load begins if the way back can't be read or written" {
 }
 
 test "a load that can't print its list, or be marked as finished, doesn't exit with 0" {
-  with_way_back("stage/vocal:30", () => {
+  with_venue(pa_with_way_back(), "stage/vocal:30", () => {
     process = start_command("rig show --fade 10s", has_piped_output: true)
     wait(5s)
     if each(true, false) { process.close_output() } else { set_disk_fault(:full) }
@@ -858,7 +844,7 @@ test "a load that can't print its list, or be marked as finished, doesn't exit w
 // Going back
 
 test "--back undoes a killed load, even after a second run was refused, and can be repeated" {
-  with_way_back(louder, () => {
+  with_venue(pa_with_way_back(), louder, () => {
     stop_once_muted(:kill)
     Peers.max_gains["stage/vocal"] = 29
     expect run_command("rig show").exit_code == 1 and Peers.channels["stage/vocal"].muted
@@ -868,7 +854,7 @@ test "--back undoes a killed load, even after a second run was refused, and can 
 }
 
 test "--back undoes the last load that changed something, and no more" {
-  with_way_back("stage/vocal:25", () => {
+  with_venue(pa_with_way_back(), "stage/vocal:25", () => {
     expect refusal("rig --back") == "nothing to go back to"
     expect run_command("rig show").exit_code == 0
     write_show("stage/vocal:30")
@@ -878,13 +864,13 @@ test "--back undoes the last load that changed something, and no more" {
     expect run_command("rig --back") == house_ready
     expect Peers.channels == sketch("{soundcheck}\nstage/vocal:25\nstage/keys:3")
 
-    write_file("rig", fake_rig.small_pa_json())
+    write_rig(small_pa().rig)
     expect refusal("rig --back") == "nothing to go back to"
   })
 }
 
 test "--back can be unfinished, and then the next load keeps what it was going back to" {
-  with_way_back("stage/vocal:30", () => {
+  with_venue(pa_with_way_back(), "stage/vocal:30", () => {
     expect run_command("rig show") == house_ready
     stop_once_muted(each(:kill, :int), "rig --back")
     expect_kept("stage/vocal:20", is_unfinished: true)
@@ -894,7 +880,7 @@ test "--back can be unfinished, and then the next load keeps what it was going b
 }
 
 test "--back has a load's rules and options" {
-  with_way_back("stage/vocal\namp/house:20 < desk/main", () => {
+  with_venue(pa_with_way_back(), "stage/vocal\namp/house:20 < desk/main", () => {
     expect run_command("rig show") == house_ready
     expect run_command("rig --back --dry-run --except stage").stdout
       == "turn down  amp/house: level to 10.00 dB\n"
@@ -908,7 +894,7 @@ test "--back has a load's rules and options" {
 }
 
 test "a refusal while going back restores what that run found" {
-  with_way_back("stage/vocal:30", () => {
+  with_venue(pa_with_way_back(), "stage/vocal:30", () => {
     expect run_command("rig show") == house_ready
     Peers.locked = ["stage/vocal"]
     expect run_command("rig --back").exit_code == 1
@@ -918,7 +904,7 @@ test "a refusal while going back restores what that run found" {
 }
 
 test "--back restores the dead cables that a load dropped" {
-  with_way_back("desk/main < stage/vocal:-5 desk/music", () => {
+  with_venue(pa_with_way_back(), "desk/main < stage/vocal:-5 desk/music", () => {
     set_by_hand("desk/main < stage/vocal desk/music spare/out !old/out")
     found = copy Peers.channels
     expect run_command("rig show") == house_ready
@@ -930,7 +916,7 @@ test "--back restores the dead cables that a load dropped" {
 }
 
 test "--back doesn't restore an unmuted send from a source that could be anywhere" {
-  with_way_back("desk/main < stage/vocal desk/music", () => {
+  with_venue(pa_with_way_back(), "desk/main < stage/vocal desk/music", () => {
     set_by_hand("desk/main < stage/vocal desk/music stage/keys")
     expect run_command("rig show") == house_ready
     Peers.channels.swap_remove("stage/keys")
@@ -939,9 +925,10 @@ test "--back doesn't restore an unmuted send from a source that could be anywher
 }
 
 test "a kept channel on an unplugged device has to be left out of --back" {
-  rig = empty_rig.replace("50", `50, "unplugged": ["spare"], "way_back": true`)
+  rig = RigFile { unplugged: ["spare"], way_back: true }
   back = `{"last_load":1,"is_unfinished":false,"channels":{"spare/out":{"gain":-6.00,"muted":false,"from":{}}}}`
-  scenarios.run(main, autostart: false, files: [("rig", rig), ("rig.back", back + "\n")], () => {
+  with_venue(no_devices(rig), "", () => {
+    write_file("rig.back", back + "\n")
     expect refusal("rig --back") == `"rig.back": the show names spare/out, which no device has`
     before = files()
     expect run_command("rig --back --except spare --dry-run")
@@ -974,12 +961,16 @@ test "--back restores any sends that a load began with, wherever it stopped" (
   patches: Patches,
   stop: Stop?,
 ) {
-  with_way_back("stage/vocal:25\n{patched(patches.filter(patch => not patch.is_dropped))}", () => {
-    set_by_hand(patched(patches))
-    found = copy Peers.channels
-    expect exit_code_of("rig show", stop) != 2
-    expect run_command("rig --back").exit_code == 0 and Peers.channels == found
-  })
+  with_venue(
+    pa_with_way_back(),
+    "stage/vocal:25\n{patched(patches.filter(patch => not patch.is_dropped))}",
+    () => {
+      set_by_hand(patched(patches))
+      found = copy Peers.channels
+      expect exit_code_of("rig show", stop) != 2
+      expect run_command("rig --back").exit_code == 0 and Peers.channels == found
+    },
+  )
 }
 
 // Going back after a refusal
@@ -993,7 +984,7 @@ fn save_warning() -> Text { run_command("rig band --save --replace").stderr }
 
 test "a load that's refused and changes nothing leaves the way back as it was" {
   Peers.max_gains["stage/vocal"] = 38
-  with_way_back("stage/vocal:39", () => {
+  with_venue(pa_with_way_back(), "stage/vocal:39", () => {
     expect run_command("rig show").exit_code == 1
     expect refusal("rig --back") == "nothing to go back to"
 
@@ -1005,7 +996,7 @@ test "a load that's refused and changes nothing leaves the way back as it was" {
 
 test "--back doesn't bring up the gain that a refused channel once had" {
   Peers.max_gains["stage/vocal"] = 38
-  with_way_back("stage/vocal:39\nstage/keys:3", () => {
+  with_venue(pa_with_way_back(), "stage/vocal:39\nstage/keys:3", () => {
     expect run_command("rig show").exit_code == 1
     expect Peers.channels == sketch("{soundcheck}\nstage/keys:3")
 
@@ -1018,7 +1009,7 @@ test "--back doesn't bring up the gain that a refused channel once had" {
 }
 
 test "a refused load doesn't forget or finish what a killed one kept" {
-  with_way_back("stage/vocal:30", () => {
+  with_venue(pa_with_way_back(), "stage/vocal:30", () => {
     stop_once_muted(:kill)
     Peers.max_gains["stage/vocal"] = 29
     expect run_command("rig show").exit_code == 1
@@ -1028,7 +1019,7 @@ test "a refused load doesn't forget or finish what a killed one kept" {
 }
 
 test "a change by hand that stops a load before it changes anything doesn't cost the way back" {
-  with_way_back("stage/vocal:25", () => {
+  with_venue(pa_with_way_back(), "stage/vocal:25", () => {
     expect run_command("rig show") == house_ready
     write_show("stage/vocal:30")
     Peers.slow_request = Peers.requests + 5  // The last device is claimed.
@@ -1042,7 +1033,7 @@ test "a change by hand that stops a load before it changes anything doesn't cost
 
 test "a refused load that can't write the way back says so, and has the same list and exit code" {
   Peers.locked = ["stage/vocal"]
-  with_way_back("stage/vocal:30", () => {
+  with_venue(pa_with_way_back(), "stage/vocal:30", () => {
     process = start_command("rig show --fade 10s")
     wait(5s)
     set_disk_fault(:full)
@@ -1099,14 +1090,14 @@ fn Expected.after(self, found: Setup, show: Setup, is_going_back: Bool, code: In
 }
 
 test "after any runs, the way back has just what they may have left changed" (runs: Runs) {
-  with_way_back("stage/keys", () => {
+  with_venue(pa_with_way_back(), "stage/keys", () => {
     var expected = Expected {}
     for run in runs {
       if run.by_hand is some((input, gain)) { set_by_hand("{input.channel}:{gain}") }
       Peers.locked = if run.locked is some(input) { [input.channel] } else { [] }
       show = run.show.map(gains => sketch("stage/vocal:{gains[0]}\nstage/keys:{gains[1]}"))
         else copy expected.channels
-      write_file("show", json.encode(show))
+      write_setup(show)
 
       found = copy Peers.channels
       code = exit_code_of(if run.show is none { "rig --back" } else { "rig show" }, run.stop)
@@ -1126,7 +1117,7 @@ test "whenever a device dies, a channel is only forgotten if it's sure to be as 
     obeys: each(true, false),
   }
 
-  with_way_back("stage/vocal:30", () => {
+  with_venue(pa_with_way_back(), "stage/vocal:30", () => {
     list = run_command("rig show").stdout
     if list.contains("unchanged") {
       expect_kept("", is_unfinished: false)
@@ -1150,8 +1141,8 @@ fn expect_way_back_to_soundcheck() {
 }
 
 test "whatever stops a load, and whatever follows it, the settings from before it aren't lost" {
-  with_way_back(louder, () => {
-    write_file("other", json.encode(sketch(other_show)))
+  with_venue(pa_with_way_back(), louder, () => {
+    write_show(other_show, "other")
     _ = simulate(() => run_command("rig show"))
     if Peers.channels != sketch("{soundcheck}\n{louder}") { stop_once_muted(:kill, "rig other") }
     expect_way_back_to_soundcheck()
@@ -1160,8 +1151,8 @@ test "whatever stops a load, and whatever follows it, the settings from before i
 
 test "whatever stops a second run or a --back, the settings from before the first aren't lost" {
   set_time_limit(120s)
-  with_way_back(louder, () => {
-    write_file("other", json.encode(sketch(other_show)))
+  with_venue(pa_with_way_back(), louder, () => {
+    write_show(other_show, "other")
     stop_once_muted(:kill)
     command = each("rig other", "rig --back")
     _ = simulate(() => run_command(command))
@@ -1172,7 +1163,7 @@ test "whatever stops a second run or a --back, the settings from before the firs
 const requests_in_a_load = 27
 
 test "the next test covers every request of its load" {
-  with_way_back("stage/vocal:30\nstage/keys:3", () => {
+  with_venue(pa_with_way_back(), "stage/vocal:30\nstage/keys:3", () => {
     expect run_command("rig show") == house_ready and Peers.requests == requests_in_a_load
   })
 }
@@ -1180,8 +1171,8 @@ test "the next test covers every request of its load" {
 test "a load that's overtaken at any request neither replaces nor finishes the other's way back" {
   Peers.slow_request = each(0..requests_in_a_load)
   if each(false, true) { Peers.max_gains["stage/vocal"] = 29 }
-  with_way_back("stage/vocal:30\nstage/keys:3", () => {
-    write_file("other", json.encode(sketch(other_show)))
+  with_venue(pa_with_way_back(), "stage/vocal:30\nstage/keys:3", () => {
+    write_show(other_show, "other")
     slow = start_command("rig show --timeout 5m --fade 0s")
     wait(1s)
     expect slow.exit_code() is none
@@ -1201,7 +1192,7 @@ test "a load that's overtaken at any request neither replaces nor finishes the o
 
 // The run reads the way back while a load of the vocal is ending, and only begins after that.
 fn across_the_end_of_a_load(command: Str, exit_code: Int, meanwhile: fn()) -> CommandResult {
-  write_file("first", json.encode(sketch("stage/vocal:30")))
+  write_show("stage/vocal:30", "first")
   first = start_command("rig first --timeout 5m --fade 10s")
   wait(15s)
   Peers.slow_request = Peers.requests + 2  // This is in the last read-back.
@@ -1218,7 +1209,7 @@ fn across_the_end_of_a_load(command: Str, exit_code: Int, meanwhile: fn()) -> Co
 
 test "a refused load leaves the way back as it was when it began, and not when it was first read" {
   Peers.max_gains["stage/vocal"] = 38
-  with_way_back("stage/vocal:39", () => {
+  with_venue(pa_with_way_back(), "stage/vocal:39", () => {
     expect across_the_end_of_a_load("rig show", 0, () => {}).exit_code == 1
     expect_kept("stage/vocal:20", is_unfinished: false)
   })
@@ -1226,7 +1217,7 @@ test "a refused load leaves the way back as it was when it began, and not when i
 
 test "--back doesn't change a channel that has been forgotten since it read the way back" {
   Peers.max_gains["stage/vocal"] = 29
-  with_way_back("stage/keys", () => {
+  with_venue(pa_with_way_back(), "stage/keys", () => {
     result = across_the_end_of_a_load("rig --back", 1, () => set_by_hand("stage/vocal:8"))
     expect result.exit_code == 2 and result.stderr.contains("another load has just ended")
     expect Peers.channels == sketch("{soundcheck}\nstage/vocal:8")
@@ -1235,12 +1226,9 @@ test "--back doesn't change a channel that has been forgotten since it read the 
 
 test "three engineers who load at once don't lose the way back" (lags: [u8; 3]) {
   Peers.locked = ["stage/keys"]  // None of them can finish.
-  with_way_back(louder, () => {
+  with_venue(pa_with_way_back(), louder, () => {
     for i in 0..3 {
-      write_file(
-        "show{i}",
-        json.encode(sketch("stage/keys:1\nstage/vocal:{i}\namp/house:{i} < desk/main")),
-      )
+      write_show("stage/keys:1\nstage/vocal:{i}\namp/house:{i} < desk/main", "show{i}")
     }
 
     _ = simulate(only: [], () => tasks.map_index(3, i => {
@@ -1256,17 +1244,15 @@ test "three engineers who load at once don't lose the way back" (lags: [u8; 3]) 
 
 const live_wedge = "amp/wedge < stage/vocal"
 
-fn with_wedge(wedge: Str, scene: fn()) {
-  with_way_back("stage/keys", () => {
-    set_by_hand(wedge)
-    rig = read_file("rig") else panic("it's there")
-    write_file("rig", rig.replace(`"outputs":["amp/house"]`, `"outputs":["amp/wedge"]`))
-    scene()
-  })
+// The wedge is its only output.
+fn pa_with_wedge(wedge: Str) -> Venue {
+  var venue = pa_with_way_back(wedge)
+  venue.rig.outputs = ["amp/wedge"]
+  venue
 }
 
 test "a dead wedge is only put down to a show that mutes it" {
-  with_wedge("!{live_wedge}", () => {
+  with_venue(pa_with_wedge("!{live_wedge}"), "", () => {
     write_show("stage/vocal:22\n{live_wedge}")
     expect run_command("rig show --except amp/wedge")
       == CommandResult { stdout: "amp/wedge  ready  muted, as it was; except amp/wedge\n" }
@@ -1282,13 +1268,13 @@ test "the list says who muted an output, whatever the show, --except and --back 
   is_muted_in_show = each(none, false, true)
   left_out = each("", "--except amp/wedge", "--except amp", "--except desk")
   is_going_back = each(false, true)
-  with_wedge(if was_muted { "!{live_wedge}" } else { live_wedge }, () => {
+  with_venue(pa_with_wedge(if was_muted { "!{live_wedge}" } else { live_wedge }), "", () => {
     var show = sketch("stage/vocal:{each(20, 22)}")
     if is_muted_in_show is some(muted) {
       show["amp/wedge"] = Channel { ..Peers.channels["amp/wedge"], muted }
     }
 
-    write_file("show", json.encode(show))
+    write_setup(show)
     write_file("rig.back", json.encode(Kept { last_load: 1, is_unfinished: false, channels: show }))
     result = run_command("rig {if is_going_back { "--back" } else { "show" }} {left_out}".trim())
     expect result.exit_code == 0
@@ -1306,7 +1292,7 @@ test "the list says who muted an output, whatever the show, --except and --back 
 
 test "music that's only turned down isn't said to be muted" {
   Peers.locked = ["desk/music"]
-  with_way_back("desk/music:-33", () => {
+  with_venue(small_pa(), "desk/music:-33", () => {
     expect run_command("rig show --dry-run")
       == CommandResult { stdout: "turn down  desk/music: level to -33.00 dB\n" }
     result = run_command("rig show")
@@ -1317,16 +1303,17 @@ test "music that's only turned down isn't said to be muted" {
 
 test "a channel that refuses a mute is said to, even while another is only turned down" {
   Peers.max_gains["stage/vocal"] = 0  // So it refuses every write.
-  with_way_back("stage/vocal:25\ndesk/music:-33", () => {
+  with_venue(small_pa(), "stage/vocal:25\ndesk/music:-33", () => {
     result = run_command("rig show")
     expect result.exit_code == 1
     expect result.stderr == "quiet-load: stage/vocal refused to mute: the gain is out of range\n"
   })
 }
 
-fn with_empty_rigs(scene: fn()) {
-  given: [(Str, [u8])] = [("rig.json", empty_rig), ("shows/rig.json", empty_rig)]
-  scenarios.run(main, autostart: false, files: given, scene)
+// Writes a rig file with no devices, and another in a folder.
+fn write_empty_rigs() {
+  io.make_folders("shows")
+  for path in ["rig.json", "shows/rig.json"] { write_rig(RigFile {}, path) }
 }
 
 test "a folder that's given as SHOW isn't blamed on the rig file" {
@@ -1335,7 +1322,8 @@ test "a folder that's given as SHOW isn't blamed on the rig file" {
     ("rig.json .", "."),
     ("shows/rig.json shows --dry-run", "shows"),
   )
-  with_empty_rigs(() => {
+  with_venue(no_devices(), "", () => {
+    write_empty_rigs()
     expect refusal(command) == "\"{folder}\": it's a folder, and SHOW has to be a file"
   })
 }
@@ -1343,7 +1331,8 @@ test "a folder that's given as SHOW isn't blamed on the rig file" {
 test "whatever SHOW names that holds the rig file, the refusal blames SHOW" {
   show = each("shows", "shows/", "./shows", "/here/shows", ".", "link", "shows/rig.json")
   options = each("", " --dry-run", " --save", " --save --replace")
-  with_empty_rigs(() => {
+  with_venue(no_devices(), "", () => {
+    write_empty_rigs()
     file_details.make_symlink("shows", "link")
     problem = if show != "shows/rig.json" {
       "it's a folder, and SHOW has to be a file"
@@ -1359,9 +1348,8 @@ test "whatever SHOW names that holds the rig file, the refusal blames SHOW" {
 
 // Gain steps
 
-fn with_steps_alone(steps: Str, scene: fn()) {
-  rig = empty_rig.replace("50", `50, "unplugged": ["spare", "old"], "gain_steps": ` + steps)
-  scenarios.run(main, autostart: false, files: [("rig", rig), ("show", `{}`)], scene)
+fn steps_alone(steps: Str) -> Venue {
+  no_devices(RigFile { unplugged: ["spare", "old"], gain_steps: steps })
 }
 
 fn any_command() -> Str {
@@ -1369,14 +1357,14 @@ fn any_command() -> Str {
 }
 
 test "a step is from 0.01 to 10 dB, and its device may be unplugged" {
-  with_steps_alone(`{"spare": 0.01, "old": 10}`, () => {
+  with_venue(steps_alone(`{"spare": 0.01, "old": 10}`), "", () => {
     expect run_command("rig show --dry-run") == CommandResult { stdout: "nothing to change\n" }
   })
 }
 
 test "any other step refuses every command" {
   step = each("0", "0.125", "10.01", "-1", "1e400", "null", `"fine"`)
-  with_steps_alone("\{\"spare\": {step}}", () => {
+  with_venue(steps_alone("\{\"spare\": {step}}"), "", () => {
     expect refusal(any_command())
       == `"rig": gain_steps must give spare a step from 0.01 to 10 dB, with at most two decimal places`
   })
@@ -1384,7 +1372,7 @@ test "any other step refuses every command" {
 
 test "a step for an unknown device refuses every command" {
   name = each("dsek", "spare/out")
-  with_steps_alone("\{\"spare\": 1, \"{name}\": 0.5}", () => {
+  with_venue(steps_alone("\{\"spare\": 1, \"{name}\": 0.5}"), "", () => {
     expect refusal(any_command())
       == "\"rig\": gain_steps names {name}, which is in neither devices nor unplugged"
   })
@@ -1393,13 +1381,11 @@ test "a step for an unknown device refuses every command" {
 const usual_steps = `{"stage": 1, "desk": 0.5}`
 
 // The devices refuse any gain between their steps.
-fn with_steps(steps: Str, show: Str, scene: fn()) {
-  Peers.steps = json.decode<Map<Text, Gain>>(steps)
-  with_way_back(show, () => {
-    fields = "\"gain_steps\":{steps},\"way_back\":true,\"playing\""
-    write_file("rig", fake_rig.small_pa_json().replace(`"playing"`, fields))
-    scene()
-  })
+fn pa_with_steps(steps: Str) -> Venue {
+  var venue = pa_with_way_back()
+  venue.rig.gain_steps = steps
+  venue.device_steps = json.decode<Map<Text, Gain>>(steps)
+  venue
 }
 
 fn warning_of(names: Str) -> Text { "quiet-load: rounded to their devices' steps: {names}\n" }
@@ -1407,7 +1393,7 @@ fn warning_of(names: Str) -> Text { "quiet-load: rounded to their devices' steps
 test "a show's gains are rounded, and loading it again changes nothing" {
   house = "amp/house:6.25 < desk/main"
   show = "stage/vocal:22.4\ndesk/main < stage/vocal:-3.3 desk/music\n{house}"
-  with_steps(usual_steps, show, () => {
+  with_venue(pa_with_steps(usual_steps), show, () => {
     stderr = warning_of("desk/main, stage/vocal")
     expect run_command("rig show") == CommandResult { ..house_ready, stderr }
     expect Peers.channels
@@ -1420,7 +1406,7 @@ test "a show's gains are rounded, and loading it again changes nothing" {
 }
 
 test "a tie goes to the lower gain" {
-  with_steps(usual_steps, "stage/vocal:22.5\nstage/keys:-2.5", () => {
+  with_venue(pa_with_steps(usual_steps), "stage/vocal:22.5\nstage/keys:-2.5", () => {
     loaded = CommandResult { ..house_ready, stderr: warning_of("stage/keys, stage/vocal") }
     expect run_command("rig show") == loaded
     expect Peers.channels == sketch("{soundcheck}\nstage/vocal:22\nstage/keys:-3")
@@ -1432,7 +1418,7 @@ test "a tie goes to the lower gain" {
 }
 
 test "the plan and the remarks go by the rounded gains, and the warning omits what's left out" {
-  with_steps(usual_steps, "stage/vocal:20.3", () => {
+  with_venue(pa_with_steps(usual_steps), "stage/vocal:20.3", () => {
     expect run_command("rig show --dry-run")
       == CommandResult { stdout: "nothing to change\n", stderr: warning_of("stage/vocal") }
 
@@ -1446,7 +1432,7 @@ test "the plan and the remarks go by the rounded gains, and the warning omits wh
 
 test "a device that reads back another step than it was sent has refused" {
   Peers.takes_instead = 21
-  with_steps(usual_steps, "stage/vocal:22.4", () => {
+  with_venue(pa_with_steps(usual_steps), "stage/vocal:22.4", () => {
     result = run_command("rig show")
     expect result.stdout == "amp/house  unchanged  has the old setup, not the show's\n"
     expect result.exit_code == 1 and Peers.channels == sketch(soundcheck)
@@ -1455,7 +1441,7 @@ test "a device that reads back another step than it was sent has refused" {
 }
 
 test "a show is judged by its rounded gains" {
-  with_steps(usual_steps, "stage/vocal:39.6\namp/house:10.4 < desk/main", () => {
+  with_venue(pa_with_steps(usual_steps), "stage/vocal:39.6\namp/house:10.4 < desk/main", () => {
     expect refusal().starts_with("rounded to their devices' steps: stage/vocal\n")
     expect refusal().contains("50.40 dB of gain")
     expect refusal_of("desk/music:-59.75").contains("breaks a path that's marked as playing")
@@ -1466,16 +1452,20 @@ test "a show is judged by its rounded gains" {
 }
 
 test "a gain that a device has between its steps is saved, left alone and gone back to" {
-  with_steps(usual_steps, "stage/vocal:25\ndesk/main < stage/vocal desk/music", () => {
-    Peers.steps = Map()
-    set_by_hand("stage/vocal:20.3\ndesk/main < stage/vocal:-0.2 desk/music")
-    found = copy Peers.channels
-    expect run_command("rig band --save") == CommandResult { stdout: "saved 5 channels\n" }
-    expect run_command("rig band") == CommandResult { stdout: "amp/house  unchanged\n" }
+  with_venue(
+    pa_with_steps(usual_steps),
+    "stage/vocal:25\ndesk/main < stage/vocal desk/music",
+    () => {
+      Peers.steps = Map()
+      set_by_hand("stage/vocal:20.3\ndesk/main < stage/vocal:-0.2 desk/music")
+      found = copy Peers.channels
+      expect run_command("rig band --save") == CommandResult { stdout: "saved 5 channels\n" }
+      expect run_command("rig band") == CommandResult { stdout: "amp/house  unchanged\n" }
 
-    expect run_command("rig show") == house_ready
-    expect run_command("rig --back") == house_ready and Peers.channels == found
-  })
+      expect run_command("rig show") == house_ready
+      expect run_command("rig --back") == house_ready and Peers.channels == found
+    },
+  )
 }
 
 const uneven_trade =
@@ -1484,13 +1474,13 @@ const uneven_trade =
 test "a trade keeps to its devices' steps, and so does its way back if it's refused" {
   is_refused = each(false, true)
   if is_refused { Peers.max_gains["desk/music"] = -22 }
-  with_steps(`{"desk": 1, "amp": 0.5}`, uneven_trade, () => {
+  with_venue(pa_with_steps(`{"desk": 1, "amp": 0.5}`), uneven_trade, () => {
     result = run_command("rig show")
     expect result.exit_code == if is_refused { 1 } else { 0 }
     expect not result.stderr.contains("between its steps")
     expect Peers.channels
       == sketch(if is_refused { soundcheck } else { "{soundcheck}\n{uneven_trade}" })
-    expect_always_between(-23, -20, fake_rig.music)
+    expect_always_between(-23, -20, music)
     if is_refused {
       expect refusal("rig --back") == "nothing to go back to"
     } else {
@@ -1500,8 +1490,12 @@ test "a trade keeps to its devices' steps, and so does its way back if it's refu
 }
 
 test "a trade that its devices' steps are too coarse for is refused" {
-  with_steps(`{"desk": 6}`, "desk/music:-24\ndesk/main:-6 < stage/vocal desk/music", () => {
-    expect refusal(each("rig show", "rig show --dry-run"))
-      == `"show": gain_steps are too coarse to trade gain on a path that's marked as playing: desk/music > desk/main > amp/house`
-  })
+  with_venue(
+    pa_with_steps(`{"desk": 6}`),
+    "desk/music:-24\ndesk/main:-6 < stage/vocal desk/music",
+    () => {
+      expect refusal(each("rig show", "rig show --dry-run"))
+        == `"show": gain_steps are too coarse to trade gain on a path that's marked as playing: desk/music > desk/main > amp/house`
+    },
+  )
 }
