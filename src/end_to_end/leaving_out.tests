@@ -122,6 +122,13 @@ test "a name to leave out may be only in the rig file or the show, but has to be
   })
 }
 
+test "listing a device as unplugged doesn't make its channels names to leave out" {
+  with_venue(no_devices(RigFile { unplugged: ["spare"] }), "", () => {
+    expect refusal("rig show --except spare/out")
+      == "--except spare/out matches no channel or device"
+  })
+}
+
 test "a device that's left out still has to be read" {
   with_venue(club(), second_band, () => {
     set_peer("amp", :down)

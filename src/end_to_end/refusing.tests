@@ -57,6 +57,15 @@ test "whatever SHOW names that holds the rig file, the refusal blames SHOW" {
   })
 }
 
+test "SHOW can't be the rig file or take the way back's name, even with no way back" {
+  with_venue(no_devices(), "", () => {
+    write_empty_rigs()
+    expect refusal("rig.json rig.json") == `"rig.json": a show can't be the rig file`
+    expect refusal("rig.json rig.json.back --save --replace")
+      == `"rig.json.back": a show can't replace the way back`
+  })
+}
+
 // The files
 
 test "a mistake in a file is refused" {

@@ -44,6 +44,13 @@ test "a step for an unknown device refuses every command" {
   })
 }
 
+test "a bad step is reported before a bad address" {
+  rig = RigFile { devices: Map.of_pairs([("desk", "ftp://desk")]), gain_steps: `{"desk": 11}` }
+  with_venue(no_devices(rig), "", () => {
+    expect refusal().starts_with(`"rig": gain_steps must give desk a step`)
+  })
+}
+
 // Rounding a show
 
 const usual_steps = `{"stage": 1, "desk": 0.5}`

@@ -9,7 +9,8 @@ import server/scenarios {
 import ../fake_rig { FakeRig, Outage }
 import ../kept { Kept }
 import ../main {
-  files, house_ready, load_of, refusal, set_by_hand, with_venue, write_rig, write_setup, write_show,
+  files, house_ready, load_of, refusal, saved_show, set_by_hand, with_venue, write_rig, write_setup,
+  write_show,
 }
 import ../setup { Gain, Setup }
 import ../sketch { sketch }
@@ -105,6 +106,31 @@ test "until a load finishes, others only add channels, and warn of those that th
     expect_kept("stage/vocal:20\nstage/keys\namp/house:10 < desk/main", is_unfinished: false)
     expect run_command("rig show").stderr == ""
     expect run_command("rig band --save --replace").stderr == ""
+  })
+}
+
+// The only channel that's kept is on the unplugged device.
+fn write_kept_spare(is_unfinished: Bool) {
+  channels = sketch("spare/out:-6")
+  write_file("rig.back", json.encode(Kept { last_load: 4, is_unfinished, channels }))
+}
+
+test "a dry run and a save warn of an unfinished load, even of a channel that no device has" {
+  with_venue(no_devices(RigFile { unplugged: ["spare"], way_back: true }), "", () => {
+    write_kept_spare(is_unfinished: true)
+    before = files()
+    expect run_command("rig show --dry-run") == CommandResult {
+      stdout: "nothing to change\n",
+      stderr: "quiet-load: a load is unfinished, and these differ from what's kept, but are left out: spare/out\n",
+    }
+
+    expect files() == before
+    expect run_command("rig band --save") == CommandResult {
+      stdout: "saved 0 channels\n",
+      stderr: "quiet-load: a load is unfinished, so the saved show may have its mutes\n",
+    }
+
+    expect saved_show("band").is_empty() and files()["rig.back"] == before["rig.back"]
   })
 }
 
@@ -260,6 +286,17 @@ test "a damaged way back stops even a load with nothing to change" {
   })
 }
 
+test "a save with no channels goes ahead, and leaves a damaged way back alone" {
+  damaged = `{"last_load": 4, "is_unf`
+  with_venue(no_devices(RigFile { way_back: true }), "", () => {
+    write_file("rig.back", damaged)
+    result = run_command("rig band --save")
+    expect result.exit_code == 0 and result.stdout == "saved 0 channels\n"
+    expect result.stderr.contains("damaged")
+    expect saved_show("band").is_empty() and read_file("rig.back") == damaged
+  })
+}
+
 test "no load begins if the way back can't be read or written" {
   with_venue(pa_with_way_back(), louder, () => {
     if each(true, false) {
@@ -319,6 +356,13 @@ test "--back undoes the last load that changed something, and no more" {
     expect Peers.channels == sketch("{soundcheck}\nstage/vocal:25\nstage/keys:3")
 
     write_rig(small_pa().rig)
+    expect refusal("rig --back") == "nothing to go back to"
+  })
+}
+
+test "there's nothing to go back to unless the rig file asks for a way back" {
+  with_venue(no_devices(RigFile { unplugged: ["spare"] }), "", () => {
+    write_kept_spare(is_unfinished: false)
     expect refusal("rig --back") == "nothing to go back to"
   })
 }
