@@ -1,8 +1,8 @@
 // Carries out a changeover on the devices, a round at a time.
-import system
 import tasks
 import ./changeover { Changeover }
 import ./fleet { Fleet }
+import ./messages { warn }
 
 // Returns when there's nothing more that can safely be sent, or between two rounds if it's
 // canceled.
@@ -57,5 +57,3 @@ pub fn run(edit progress: Changeover, edit devices: Fleet, fade: Duration) {
     }
   }
 }
-
-pub fn warn(problem: Str) { Log.line("quiet-load: {system.unquoted_line(problem)}") }

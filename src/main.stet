@@ -6,15 +6,16 @@ import settings
 import sockets
 import tls
 import web { Http }
-import ./changeover { Changeover, Danger, Objection }
+import ./changeover { Changeover, Danger, Objection, Rules }
 import ./device { Device }
 import ./fleet { Fleet }
 import ./gain_steps
 import ./leaving_out { Exceptions }
-import ./load { warn }
+import ./load
+import ./messages { warn }
 import ./preview
 import ./report
-import ./rig { Rig }
+import ./rig { Rig, RawRig }
 import ./saving
 import ./setup { Setup }
 import ./way_back { WayBack }
@@ -69,18 +70,12 @@ fn check_show_path(options: Options) {
   }
 }
 
-fn read_rig(options: Options) -> (Rig, List<Device>) {
-  check_show_path(options)
-  rig_file = settings.load(() => settings.read_json<Rig>(cli.given<Options>().rig.path())) catch e {
+fn read_rig(options: Options) -> Rig {
+  file = settings.load(() => settings.read_json<RawRig>(cli.given<Options>().rig.path())) catch e {
     fail cannot_start("{e}")
   }
 
-  _ = rig_file.steps() catch e { fail faulty(options.rig.path(), "{e}") }
-  devices = rig_file.addressed_devices(options.timeout) catch e {
-    fail faulty(options.rig.path(), "the address of {e.device} isn't an http:// URL")
-  }
-
-  (rig_file, devices)
+  file.checked(options.timeout) catch e { fail faulty(options.rig.path(), "{e}") }
 }
 
 // The limits can't name a file beside an argument, except as `config`, which covers this one path.
@@ -92,8 +87,8 @@ fn way_back_path() -> Path {
   })
 }
 
-fn read_way_back(rig_file: Rig) -> WayBack {
-  WayBack.read(if rig_file.way_back { way_back_path() } else { none }) catch way_back.Unusable(e) {
+fn read_way_back(rig: Rig) -> WayBack {
+  WayBack.read(if rig.has_way_back { way_back_path() } else { none }) catch way_back.Unusable(e) {
     fail cannot_start(e.problem)
   }
 }
@@ -102,8 +97,8 @@ fn read_way_back(rig_file: Rig) -> WayBack {
 fn show_path(options: Options) -> Path { options.show?.path() else way_back_path() }
 
 // The show without the channels that `--except` names.
-fn without_exceptions(options: Options, rig_file: Rig, present: Setup, show: Setup) -> Setup {
-  if options.exceptions().first_unknown(rig_file.names(), [present, show]) is some(name) {
+fn without_exceptions(options: Options, rig: Rig, present: Setup, show: Setup) -> Setup {
+  if options.exceptions().first_unknown(rig.names(), [present, show]) is some(name) {
     fail cannot_start("--except {name} matches no channel or device")
   }
 
@@ -111,13 +106,13 @@ fn without_exceptions(options: Options, rig_file: Rig, present: Setup, show: Set
 }
 
 // Fails if the rig's state or the show would stop a load from beginning.
-fn prepare(options: Options, rig_file: Rig, present: Setup, show: Setup) -> Changeover {
+fn prepare(options: Options, rig: Rig, present: Setup, show: Setup) -> Changeover {
   rig_path = options.rig.path()
-  if rig_file.outputs.first_where(name => not present.has(name)) is some(name) {
+  if rig.outputs.first_where(name => not present.has(name)) is some(name) {
     fail faulty(rig_path, "the rig file lists the output {name}, which no device has")
   }
 
-  Changeover.new(present, show, rig_file.rules(), options.back) catch objection {
+  Changeover.new(present, show, rig.rules, options.back) catch objection {
     fail match objection {
       :unknown_channel(_) | :in_show(_) | :no_room_to_trade(_) | :too_coarse_to_trade(_) =>
         faulty(show_path(options), "{objection}")
@@ -131,17 +126,18 @@ fn save_show(options: Options) -> u8 {
   claim Device.write never called
   claim before saving.write(_, _, may_replace) { may_replace == options.replace }
 
-  (rig_file, devices) = read_rig(options)
+  check_show_path(options)
+  rig = read_rig(options)
   path = show_path(options)
   back_path = way_back_path()
   is_way_back = saving.would_write(path, back_path) catch e { fail cannot_start("{e}") }
   if is_way_back { fail faulty(path, "a show can't replace the way back") }
 
-  present = fleet.snapshot(devices) catch e { fail CannotStart { problems: e.problems } }
-  show = without_exceptions(options, rig_file, present, present)
+  present = fleet.snapshot(rig.devices) catch e { fail CannotStart { problems: e.problems } }
+  show = without_exceptions(options, rig, present, present)
 
   // The music is often off in a soundcheck.
-  _ = prepare(options, Rig { ..rig_file, playing: [] }, present, show)
+  _ = prepare(options, Rig { ..rig, rules: Rules { ..rig.rules, playing: [] } }, present, show)
   saving.write(path, show, options.replace) catch e {
     if e.reason is :exists {
       fail faulty(path, "it exists, and only --replace replaces it")
@@ -150,8 +146,8 @@ fn save_show(options: Options) -> u8 {
     fail cannot_start("{e}")
   }
 
-  warn_if_unfinished(rig_file)
-  for broken in saving.broken_paths(present, options.exceptions(), rig_file.rules().playing) {
+  warn_if_unfinished(rig)
+  for broken in saving.broken_paths(present, options.exceptions(), rig.rules.playing) {
     warn("the saved show breaks a path that's marked as playing: {broken.join(" > ")}")
   }
 
@@ -159,8 +155,8 @@ fn save_show(options: Options) -> u8 {
 }
 
 // A save doesn't need the way back, so it goes ahead even if that's damaged.
-fn warn_if_unfinished(rig_file: Rig) {
-  back = read_way_back(rig_file) catch e {
+fn warn_if_unfinished(rig: Rig) {
+  back = read_way_back(rig) catch e {
     for problem in e.problems { warn(problem) }
     return
   }
@@ -195,24 +191,24 @@ fn load_show(options: Options) -> u8 {
       and is_going_back == options.back
   }
 
-  (rig_file, devices) = read_rig(options)
+  check_show_path(options)
+  rig = read_rig(options)
   from_file = options.show.map(file => settings.json_file<Setup>(file.path())) catch e {
     fail cannot_start("{e}")
   }
 
-  var surveyed = Fleet.survey(devices) catch e { fail CannotStart { problems: e.problems } }
-  var back = read_way_back(rig_file)
+  var surveyed = Fleet.survey(rig.devices) catch e { fail CannotStart { problems: e.problems } }
+  var back = read_way_back(rig)
   if options.back and back.kept.channels.is_empty() { fail cannot_start("nothing to go back to") }
 
   // The kept gains came from the devices, so they go back as they were.
   present = surveyed.readings()
-  whole_show = from_file.map(
-    written => gain_steps.rounded(written, present, rig_file.rules().steps)
-  ) else back.kept.channels
-  show = without_exceptions(options, rig_file, present, whole_show)
+  whole_show = from_file.map(written => gain_steps.rounded(written, present, rig.rules.steps))
+    else back.kept.channels
+  show = without_exceptions(options, rig, present, whole_show)
   if from_file is some(written) { warn_if_rounded(written, show) }
 
-  var progress = prepare(options, rig_file, present, show)
+  var progress = prepare(options, rig, present, show)
   overlooked = back.kept.overlooked(show, present)
   if not overlooked.is_empty() {
     warn(
@@ -232,7 +228,7 @@ fn load_show(options: Options) -> u8 {
   })
 
   lacking = options.exceptions().lacking(whole_show, progress.present)
-  exit_code = print_outcomes(progress, rig_file.outputs, show, lacking)
+  exit_code = print_outcomes(progress, rig.outputs, show, lacking)
   if exit_code == 0 and received is none {
     back.finish() catch e {
       warn("the show is loaded, but the load is still unfinished: {e.problem}")
