@@ -18,7 +18,7 @@ import ./report
 import ./rig { Rig, RawRig }
 import ./saving
 import ./setup { Setup }
-import ./way_back { WayBack }
+import ./way_back { BegunLoad, WayBack }
 
 // Loads a show's routing and levels into a rig's devices, muting only what changes.
 data Options {
@@ -182,13 +182,13 @@ fn load_show(options: Options) -> u8 {
   }
 
   claim before load.run(_, _, _) { WayBack.begin returned _ }
-  claim before WayBack.finish(_) { print_outcomes returned 0 }
+  claim before BegunLoad.finish(_) { print_outcomes returned 0 }
 
   // Nothing is forgotten until the last round is over, and then only what's known to be unchanged.
   claim before Changeover.left_changed(_) { load.run returned _ }
-  claim before WayBack.abandon(_, left_changed, is_going_back) {
+  claim before BegunLoad.abandon(abandoned, left_changed) {
     (last Changeover.left_changed returned names and identical(names, left_changed))
-      and is_going_back == options.back
+      and abandoned.is_going_back == options.back
   }
 
   check_show_path(options)
@@ -198,7 +198,7 @@ fn load_show(options: Options) -> u8 {
   }
 
   var surveyed = Fleet.survey(rig.devices) catch e { fail CannotStart { problems: e.problems } }
-  var back = read_way_back(rig)
+  back = read_way_back(rig)
   if options.back and back.kept.channels.is_empty() { fail cannot_start("nothing to go back to") }
 
   // The kept gains came from the devices, so they go back as they were.
@@ -222,7 +222,7 @@ fn load_show(options: Options) -> u8 {
   }
 
   surveyed.take_control() catch e { fail CannotStart { problems: e.problems } }
-  back.begin(progress.changing(), options.back) catch e { fail cannot_start(e.problem) }
+  begun = back.begin(progress.changing(), options.back) catch e { fail cannot_start(e.problem) }
   (_, received) = sockets.until_signal([:int, :term, :hup], forever, () => {
     load.run(edit progress, edit surveyed, options.fade)
   })
@@ -230,12 +230,12 @@ fn load_show(options: Options) -> u8 {
   lacking = options.exceptions().lacking(whole_show, progress.present)
   exit_code = print_outcomes(progress, rig.outputs, show, lacking)
   if exit_code == 0 and received is none {
-    back.finish() catch e {
+    begun.finish() catch e {
       warn("the show is loaded, but the load is still unfinished: {e.problem}")
       return not_recorded
     }
   } else {
-    back.abandon(progress.left_changed(), options.back) catch e {
+    begun.abandon(progress.left_changed()) catch e {
       warn("what this load left unchanged is still kept: {e.problem}")
     }
   }

@@ -9,10 +9,14 @@ import ./kept { Kept }
 import ./setup { Setup }
 
 // There's no path if the rig file doesn't ask for a way back, and then nothing is kept.
-pub type WayBack {
-  path: Path?,
-  pub readonly kept: Kept,
+pub type WayBack { path: Path?, pub readonly kept: Kept }
+
+// What a load has to remember, to settle the way back when it ends.
+pub type BegunLoad {
+  path: Path? = none,  // none if the way back has no unfinished load to settle
+  number: u32 = 0,
   earlier: Kept = kept.nothing(),  // what the file held just as this load began
+  pub readonly is_going_back: Bool,
 }
 
 // It names the file.
@@ -29,10 +33,13 @@ pub fn WayBack.read(take place: Path?) -> WayBack {
 }
 
 // Keeps the present settings of the channels that a load is to change.
-pub fn WayBack.begin(edit self, changing: Setup, is_going_back: Bool) {
-  path = @path else return
-  if changing.is_empty() and not @kept.is_unfinished { return }
-  (@earlier, @kept) = update(path, current => {
+pub fn WayBack.begin(self, changing: Setup, is_going_back: Bool) -> BegunLoad {
+  claim if succeeds { result.is_going_back == is_going_back }
+
+  nothing_to_settle = BegunLoad { is_going_back }
+  path = @path else return nothing_to_settle
+  if changing.is_empty() and not @kept.is_unfinished { return nothing_to_settle }
+  (earlier, written) = update(path, current => {
     if current.last_load != @kept.last_load {
       fail Unusable { problem: "another load has just begun, and has changed \"{path}\"" }
     }
@@ -45,24 +52,20 @@ pub fn WayBack.begin(edit self, changing: Setup, is_going_back: Bool) {
 
     current.begun(changing, is_going_back)
   })
+
+  if not written.is_unfinished { return nothing_to_settle }
+  BegunLoad { path, number: written.last_load, earlier, is_going_back }
 }
 
-pub fn WayBack.finish(self) {
+pub fn BegunLoad.finish(self) {
   path = @path else return
-  if @kept.is_unfinished {
-    _ = update(path, current => current.finished(@kept.last_load))
-  }
+  _ = update(path, current => current.finished(@number))
 }
 
 // Takes back what an unfinished load kept of the channels that it has left as it found them.
-pub fn WayBack.abandon(self, left_changed: Set<Text>, is_going_back: Bool) {
+pub fn BegunLoad.abandon(self, left_changed: Set<Text>) {
   path = @path else return
-  if @kept.is_unfinished {
-    _ = update(
-      path,
-      current => current.abandoned(@kept.last_load, @earlier, is_going_back, left_changed),
-    )
-  }
+  _ = update(path, current => current.abandoned(@number, @earlier, @is_going_back, left_changed))
 }
 
 // Returns what the file held, and what it holds now.
