@@ -49,6 +49,9 @@ pub data Rules {
   playing: List<SignalPath> = [],
   unplugged: List<Text> = [],
   steps: GainSteps = Map(),
+
+  // Whether a show may give a channel a new silent send from a source that no device has.
+  may_add_dead_cables: Bool = false,
 }
 
 pub type Danger = hazard(safety.Hazard) | interruption(playing.Interruption) | stray(range.Stray)
@@ -144,12 +147,7 @@ pub type Changeover {
   }
 
 // A channel that the show leaves out keeps its settings.
-pub fn Changeover.new(
-  present: Setup,
-  show: Setup,
-  rules: Rules,
-  is_going_back: Bool = false,
-) -> Changeover {
+pub fn Changeover.new(present: Setup, show: Setup, rules: Rules) -> Changeover {
   claim if succeeds {
     result.rules == rules
       and identical(result.original, present)
@@ -188,10 +186,9 @@ pub fn Changeover.new(
 
     existing = present.get(name) else fail Objection.unknown_channel(name)
     for source, send in channel.from {
-      // A device may be unable to drop such a send, as when it's a fixed cable. And one that a load
-      // has dropped is part of the way back.
+      // A device may be unable to drop such a send, as when it's a fixed cable.
       is_silent = send.muted or rules.unplugged.has(device_of(source))
-      is_allowed = is_silent and (existing.from.has(source) or is_going_back)
+      is_allowed = is_silent and (existing.from.has(source) or rules.may_add_dead_cables)
       if not present.has(source) and not is_allowed { fail Objection.unknown_channel(source) }
     }
 

@@ -30,8 +30,3 @@ fn mentions(channels: Setup, name: Str) -> Bool {
     matches(name, listener) or channel.from.any((source, _) => matches(name, source))
   })
 }
-
-// The channels that are left out and lack the show's settings, even those that no device has.
-pub fn Exceptions.lacking(self, show: Setup, present: Setup) -> List<Text> {
-  show.keys().filter(name => @covers(name) and present.get(name) != show.get(name))
-}
