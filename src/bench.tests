@@ -1,5 +1,5 @@
 // Runs a changeover on plain values, a write at a time, and expects the rules to hold after each.
-import ./changeover { Changeover, Round, Rules, Step }
+import ./changeover { Changeover, Round, Rules, RoundKind }
 import ./gain_steps { GainStep }
 import ./model { Tweak }
 import ./setup { Channel, Decibels, Gain, Setup, SignalPath }
@@ -144,10 +144,10 @@ pub fn stepped_bench(trades: Trades, grains: Grains) -> Bench {
   var rig = trading_bench(trades)
   for device in Device.all {
     grain = grains[Int(device)]
-    if grain is not :unlisted { rig.rules.steps[device.name] = grain.step }
+    if grain is not :unlisted { rig.rules.gain_steps[device.name] = grain.step }
   }
 
-  rig.wanted = gain_steps.rounded(rig.wanted, rig.original, rig.rules.steps)
+  rig.wanted = gain_steps.rounded(rig.wanted, rig.original, rig.rules.gain_steps)
   rig.rules.limit = lowest_limit(rig.original, rig.wanted)
   rig
 }
@@ -236,7 +236,7 @@ fn Bench.deliver(edit self, round: Round) {
     expect not @is_silent(name) and not @stuck.has(name)
     silence = @silence_of(name, @rounds.size)
     sent = round.writes[name]
-    if @rules.steps.get(name.cut('/').0) is some(step) {
+    if @rules.gain_steps.get(name.cut('/').0) is some(step) {
       expect model.is_on_steps(sent, step, [@original[name], before[name]])
     }
 
@@ -258,8 +258,8 @@ fn Bench.deliver(edit self, round: Round) {
 
   for path in @paths_raised_since(before) {
     was_open = model.open_paths(before).any(earlier => earlier.names == path.names)
-    expect round.step is :fade_up or (round.step is :turn_up and was_open)
-    @expect_confirmed(path.names[path.names.size - 1], before, round.step)
+    expect round.kind is :fade_up or (round.kind is :turn_up and was_open)
+    @expect_confirmed(path.names[path.names.size - 1], before, round.kind)
   }
 
   // No program can stop a device from rounding a level that has to stay open. So that's done last,
@@ -307,11 +307,11 @@ fn Bench.expect_rules_kept(self, before: Setup) {
 
 // Every device that feeds the output has just read back the right settings, on all its channels.
 // Before a fade-up, any trade that feeds it is over.
-fn Bench.expect_confirmed(self, output: Text, readings: Setup, step: Step) {
+fn Bench.expect_confirmed(self, output: Text, readings: Setup, kind: RoundKind) {
   expect @rounds.last() is some(previous) and previous.writes.is_empty()
   for feeder in model.feeders([readings, @actual, @goals()], output) {
     expect not @is_faulty(feeder)
-    if step is :fade_up { expect @is_ready_for_goal(feeder, readings[feeder]) }
+    if kind is :fade_up { expect @is_ready_for_goal(feeder, readings[feeder]) }
     for name, reading in readings {
       if is_same_device(name, feeder) {
         expect @is_ready_for_goal(name, @with_trades_done(name, reading))
@@ -346,7 +346,7 @@ pub fn Bench.expect_as_far_as_possible(self) {
 
 // Whether the channel has a playing level that changes, on a path that couldn't be changed at once.
 pub fn Bench.is_traded(self, name: Text) -> Bool {
-  @rules.playing.any(path => path.has(name) and model.needs_steps(@original, @wanted, path))
+  @rules.playing.any(path => path.has(name) and model.needs_stages(@original, @wanted, path))
     and @rules.playing.any(path => {
       path.find(name) is some(at)
         and model.levels(@original, path[..at + 1]).last_items(2)

@@ -15,31 +15,30 @@ import ./setup { Channel, Gain, Setup, SignalPath, device_of }
 import ./staging
 import ./trading { Trade }
 
-// A trade repeats turn_down, read_back and turn_up for each of its steps.
-pub table Step | title: Str  | fades: Bool | raises: Bool {
-  mute         | "mute"      | true        | false
-  turn_down    | "turn down" | true        | false
-  change       | "change"    | false       | false
-  read_back    | "read back" | false       | false
-  turn_up      | "turn up"   | true        | true
-  fade_up      | "fade up"   | true        | true
+// A trade repeats turn_down, read_back and turn_up for each of its stages.
+pub table RoundKind | title: Str  | fades: Bool | raises: Bool {
+  mute              | "mute"      | true        | false
+  turn_down         | "turn down" | true        | false
+  change            | "change"    | false       | false
+  read_back         | "read back" | false       | false
+  turn_up           | "turn up"   | true        | true
+  fade_up           | "fade up"   | true        | true
 }
 
 // Only this module can make a Round, so there's no way to send one that wasn't checked.
 pub type Round {
-  pub readonly step: Step,
+  pub readonly kind: RoundKind,
   pub readonly writes: Setup,
-  pub readonly fade_parts: trading.StepCount = 1,  // how many rounds like it share one fade
+  pub readonly fade_parts: trading.StageCount = 1,  // how many rounds like it share one fade
 }
-  claim if @step is :read_back { @writes.is_empty() }
+  claim if @kind is :read_back { @writes.is_empty() }
 
 // What the round does to each channel that it writes. A playing level goes down with the mutes, but
 // isn't muted.
 pub fn Round.titles(self, present: Setup) -> Map<Text, Text> {
   Map.of(@writes.keys(), name => {
-    // A write sets a mute if undoing it would lift one.
-    sets_a_mute = muting.has_mute_to_lift(@writes[name], present[name])
-    (name, if @step is :mute and not sets_a_mute { Step.turn_down.title } else { @step.title })
+    sets_a_mute = muting.sets_mute(present[name], @writes[name])
+    (name, if @kind is :mute and not sets_a_mute { RoundKind.turn_down.title } else { @kind.title })
   })
 }
 
@@ -48,7 +47,7 @@ pub data Rules {
   limit: Gain,
   playing: List<SignalPath> = [],
   unplugged: List<Text> = [],
-  steps: GainSteps = Map(),
+  gain_steps: GainSteps = Map(),
 
   // Whether a show may give a channel a new silent send from a source that no device has.
   may_add_dead_cables: Bool = false,
@@ -255,7 +254,7 @@ pub fn Changeover.next_round(edit self) -> Round? {
     }
   }
 
-  claim if succeeds and result is some(round) and round.step is not :mute | :turn_down {
+  claim if succeeds and result is some(round) and round.kind is not :mute | :turn_down {
     every actual: Setup, path: List<Text> {
       if safety.is_intermediate(actual, @present, @unsettled) {
         safety.is_harmless(actual, path, @rules.limit)
@@ -264,29 +263,29 @@ pub fn Changeover.next_round(edit self) -> Round? {
   }
 
   // A gain between a device's steps can only be one that it has or had, or the show's own.
-  claim if succeeds and result is some(round) { (old self).keeps_to_steps(round.writes) }
+  claim if succeeds and result is some(round) { (old self).keeps_to_gain_steps(round.writes) }
 
   // No round touches a level that's already as it should end up.
   claim if succeeds and result is some(round) { (old self).spares_unchanged(round.writes) }
 
-  // Only a fade-up or a trade's step up makes anything louder, and it comes straight after a
+  // Only a fade-up or a trade's turn-up makes anything louder, and it comes straight after a
   // read-back.
   claim if succeeds and result is some(round) {
-    if round.step.raises { old @is_read_back } else { raises_nothing(round.writes, @present) }
+    if round.kind.raises { old @is_read_back } else { raises_nothing(round.writes, @present) }
   }
 
-  claim if succeeds and result is some(round) and round.step is :fade_up {
+  claim if succeeds and result is some(round) and round.kind is :fade_up {
     every name, channel in round.writes { @present.has(name) and channel == @goal(name) }
   }
 
   // A trade lifts no mute, and only turns up levels on playing paths.
-  claim if succeeds and result is some(round) and round.step is :turn_up {
+  claim if succeeds and result is some(round) and round.kind is :turn_up {
     (old self).moves_only_levels(round.writes)
   }
 
   // Wherever something that comes up can be heard, every device that feeds that place has confirmed
   // its settings. A fade-up also waits for the trades that feed that place.
-  claim if succeeds and result is some(round) and round.step.raises {
+  claim if succeeds and result is some(round) and round.kind.raises {
     every actual: Setup, heard: List<Text>, feed: List<Text> {
       if safety.is_intermediate(actual, @present, @unsettled)
           and safety.is_open(actual, heard)
@@ -294,7 +293,7 @@ pub fn Changeover.next_round(edit self) -> Round? {
           and (old self).feeds(feed)
           and feed[feed.size - 1] == heard[heard.size - 1] {
         (old self).has_confirmed(device_of(feed[0]))
-          and (round.step is :turn_up or not (old self).is_trading(feed[0]))
+          and (round.kind is :turn_up or not (old self).is_trading(feed[0]))
       }
     }
   }
@@ -302,27 +301,27 @@ pub fn Changeover.next_round(edit self) -> Round? {
   round = try @propose()
   unsettled = joined(@unsettled, round.writes)
   prove every actual: Setup, heard: List<Text> {
-    if round.step.raises
+    if round.kind.raises
         and safety.is_intermediate(actual, @present, unsettled)
         and safety.is_open(actual, heard)
         and round.writes.has(heard[0]) {
-      not @held_channels(round.step).has(heard[heard.size - 1])
+      not @held_channels(round.kind).has(heard[heard.size - 1])
     }
   } by {
-    prove holding.holds_all_heard(@held_channels(round.step), actual)
+    prove holding.holds_all_heard(@held_channels(round.kind), actual)
 
     // A path that's open into a held channel begins at one, and none of those is written.
-    holding.open_path_is_held(@held_channels(round.step), actual, heard)
+    holding.open_path_is_held(@held_channels(round.kind), actual, heard)
   }
 
   // Going down can't add a hazard, and is the way out if a faulty device has made one.
-  if round.step is not :mute | :turn_down { check_hazards(@present, unsettled, @rules) }
+  if round.kind is not :mute | :turn_down { check_hazards(@present, unsettled, @rules) }
 
   // Likewise, the way to mend a playing path is by rounds that take nothing from it.
   at_risk = @rules.playing.filter(path => playing.may_lower(@present, round.writes, path))
   check_playing(@present, unsettled, at_risk)
   @check_ranges(unsettled)
-  @check_steps(round.writes)
+  @check_gain_steps(round.writes)
   @unsettled = unsettled
   @is_read_back = false
   round
@@ -342,20 +341,20 @@ fn Changeover.check_ranges(self, writes: Setup) {
   }
 }
 
-fn Changeover.check_steps(self, writes: Setup) {
-  claim @keeps_to_steps(writes)
+fn Changeover.check_gain_steps(self, writes: Setup) {
+  claim @keeps_to_gain_steps(writes)
 
   for name, write in writes {
-    step = @rules.steps.get(device_of(name)) else continue
+    step = @rules.gain_steps.get(device_of(name)) else continue
     if not gain_steps.keeps_to(write, step, [@present[name], @original[name], @wanted[name]]) {
       panic("a trade keeps to its devices' steps")
     }
   }
 }
 
-spec fn Changeover.keeps_to_steps(self, writes: Setup) -> Bool {
+spec fn Changeover.keeps_to_gain_steps(self, writes: Setup) -> Bool {
   every name, write in writes {
-    if @rules.steps.get(device_of(name)) is some(step) {
+    if @rules.gain_steps.get(device_of(name)) is some(step) {
       @present.get(name) is some(reading)
         and @original.get(name) is some(found)
         and @wanted.get(name) is some(shown)
@@ -417,50 +416,50 @@ fn joined(earlier: Setup, later: Setup) -> Setup {
 fn Changeover.propose(self) -> Round? {
   claim if result is some(round) {
     @spares_unchanged(round.writes)
-      and if round.step.raises { @is_read_back } else { raises_nothing(round.writes, @present) }
+      and if round.kind.raises { @is_read_back } else { raises_nothing(round.writes, @present) }
   }
 
-  claim if result is some(round) and round.step is :turn_up { @moves_only_levels(round.writes) }
-  claim if result is some(round) and round.step is :fade_up {
+  claim if result is some(round) and round.kind is :turn_up { @moves_only_levels(round.writes) }
+  claim if result is some(round) and round.kind is :fade_up {
     every name, channel in round.writes { channel == @goal(name) }
   }
 
-  claim if result is some(round) and round.step.raises {
-    @holds_enough(@held_channels(round.step), round.step)
-      and (every name, _ in round.writes { not @held_channels(round.step).has(name) })
+  claim if result is some(round) and round.kind.raises {
+    @holds_enough(@held_channels(round.kind), round.kind)
+      and (every name, _ in round.writes { not @held_channels(round.kind).has(name) })
       and every name, _ in @present {
         if @is_trusted(device_of(name)) { @has_confirmed(device_of(name)) }
       }
   }
 
   mutes = @writes_for(:mute)
-  if not mutes.is_empty() { return Round { step: :mute, writes: mutes } }
+  if not mutes.is_empty() { return Round { kind: :mute, writes: mutes } }
 
   // This comes before the changes, whose checks would fail if a rounded level had broken the limit.
   moves = @next_moves()
   if not moves.cuts.is_empty() {
-    return Round { step: :turn_down, writes: moves.cuts, fade_parts: @trade_rounds() }
+    return Round { kind: :turn_down, writes: moves.cuts, fade_parts: @trade_rounds() }
   }
 
   changes = @writes_for(:change)
-  if not changes.is_empty() { return Round { step: :change, writes: changes } }
-  if not @is_read_back { return Round { step: :read_back, writes: Map() } }
+  if not changes.is_empty() { return Round { kind: :change, writes: changes } }
+  if not @is_read_back { return Round { kind: :read_back, writes: Map() } }
 
   if not moves.raises.is_empty() {
-    return Round { step: :turn_up, writes: moves.raises, fade_parts: @trade_rounds() }
+    return Round { kind: :turn_up, writes: moves.raises, fade_parts: @trade_rounds() }
   }
 
   held = @held_channels(:fade_up)
   raises = @writes_for(:fade_up).filter((name, _) => not held.has(name))
-  if raises.is_empty() { none } else { Round { step: :fade_up, writes: raises } }
+  if raises.is_empty() { none } else { Round { kind: :fade_up, writes: raises } }
 }
 
 // The trades run side by side, and the longest takes one fade. So a restore takes at most one more.
-fn Changeover.trade_rounds(self) -> trading.StepCount {
-  2 * (@trades.map(trade => trade.steps).max() else panic("there's a trade"))
+fn Changeover.trade_rounds(self) -> trading.StageCount {
+  2 * (@trades.map(trade => trade.stage_count).max() else panic("there's a trade"))
 }
 
-// What's left of a step in a trade. The raises are only sent once there are no cuts left.
+// What's left of a stage in a trade. The raises are only sent once there are no cuts left.
 data Moves { cuts: Setup = Map(), raises: Setup = Map() }
 
 fn Moves.is_empty(self) -> Bool { @cuts.is_empty() and @raises.is_empty() }
@@ -538,14 +537,14 @@ fn Changeover.moves_of(self, trade: Trade) -> Moves {
   moves
 }
 
-fn Changeover.writes_for(self, step: Step) -> Setup {
+fn Changeover.writes_for(self, kind: RoundKind) -> Setup {
   claim @spares_unchanged(result)
-  claim if step is not :fade_up { raises_nothing(result, @present) }
-  claim if step is :fade_up {
+  claim if kind is not :fade_up { raises_nothing(result, @present) }
+  claim if kind is :fade_up {
     every name, channel in result { channel == @goal(name) }
   }
 
-  claim if step is :change {
+  claim if kind is :change {
     every name, reading in @present {
       result.has(name)
         or @lost.has(device_of(name))
@@ -558,7 +557,7 @@ fn Changeover.writes_for(self, step: Step) -> Setup {
   for name, channel in @present {
     if not @can_write(name) { continue }
     aim = @aim(name)
-    next = match step {
+    next = match kind {
       :mute => muting.hush(channel, aim, @playing_from.get(name))
       :change => muting.hush(aim, channel, @playing_from.get(name))
       :turn_down | :read_back | :turn_up => channel
@@ -566,7 +565,7 @@ fn Changeover.writes_for(self, step: Step) -> Setup {
     }
 
     // This keeps the proof quick.
-    prove if step is :change and next == channel {
+    prove if kind is :change and next == channel {
       muting.is_muted_form(channel, aim, @playing_from.get(name))
     }
 
@@ -580,14 +579,15 @@ fn Changeover.can_write(self, name: Text) -> Bool {
   not @lost.has(device_of(name)) and not @stuck.has(name)
 }
 
-// The channels that mustn't come up in that step, because of unconfirmed devices. A fade-up also
-// waits for any trade that they've held up, since it could be too loud with that trade's levels.
-fn Changeover.held_channels(self, step: Step) -> Set<Text> {
-  claim @holds_enough(result, step)
+// The channels that mustn't come up in that kind of round, because of unconfirmed devices. A
+// fade-up also waits for any trade that they've held up, since it could be too loud with that
+// trade's levels.
+fn Changeover.held_channels(self, kind: RoundKind) -> Set<Text> {
+  claim @holds_enough(result, kind)
 
   devices = @unconfirmed_devices()
   unconfirmed = @present.keys().filter(name => {
-    devices.has(device_of(name)) or (step is :fade_up and @is_trading(name))
+    devices.has(device_of(name)) or (kind is :fade_up and @is_trading(name))
   })
 
   if unconfirmed.is_empty() { return Set() }
@@ -599,12 +599,12 @@ fn Changeover.unconfirmed_devices(self) -> Set<Text> {
   @lost.union(Set.of(@stuck.map(name => Text(device_of(name)))))
 }
 
-spec fn Changeover.holds_enough(self, held: Set<Text>, step: Step) -> Bool {
+spec fn Changeover.holds_enough(self, held: Set<Text>, kind: RoundKind) -> Bool {
   holding.holds_all_heard(held, @present)
     and holding.holds_all_heard(held, @unsettled)
     and every feed: List<Text> {
       if @feeds(feed)
-          and (not @is_trusted(device_of(feed[0])) or (step is :fade_up and @is_trading(feed[0]))) {
+          and (not @is_trusted(device_of(feed[0])) or (kind is :fade_up and @is_trading(feed[0]))) {
         held.has(feed[feed.size - 1])
       }
     }
@@ -645,7 +645,7 @@ fn Changeover.aim(self, name: Text) -> Channel {
 // Whether a trade has yet to move some of a channel's levels to their goal.
 pub fn Changeover.is_trading(self, name: Text) -> Bool { @aim(name) != @goal(name) }
 
-// A channel's goal, but with an unfinished trade's levels as high as its present step has them.
+// A channel's goal, but with an unfinished trade's levels as high as its present stage has them.
 pub fn Changeover.loudest_allowed(self, name: Text) -> Channel {
   claim levels.differ_only_in_levels(result, @goal(name), @playing_from.get(name))
   claim result == @goal(name) or @is_trading(name)
@@ -769,7 +769,7 @@ spec fn Changeover.keeps_track(self, readings: Setup, earlier: Changeover) -> Bo
 // writes. Returns the channels that differ, whatever their devices said.
 pub fn Changeover.record(edit self, round: Round, readings: Setup) -> ignorable List<Text> {
   claim every name, _ in old @present { @has_taken_in(name, readings, old self) }
-  claim @is_read_back == (round.step is :read_back)
+  claim @is_read_back == (round.kind is :read_back)
 
   // A channel that refuses goes back to the old setup, and is stuck if that's what it refused.
   claim every name, write in round.writes {
@@ -802,17 +802,17 @@ pub fn Changeover.record(edit self, round: Round, readings: Setup) -> ignorable 
   refused = round.refused_in(readings)
   @mistaken.extend(refused.filter(name => readings.get(name) != @present.get(name)))
   @observe(readings)
-  @is_read_back = round.step is :read_back
+  @is_read_back = round.kind is :read_back
   @give_up(refused)
   @trades = @trades.map(trade => @kept_up(trade))
   refused
 }
 
-// Turns a trade back if it has been given up, and takes it past the steps that are done.
+// Turns a trade back if it has been given up, and takes it past the stages that are done.
 fn Changeover.kept_up(self, take earlier: Trade) -> Trade {
   var trade = earlier
   if trade.names().any(name => @restored.has(name)) { trade.turn_back() }
-  while not trade.is_over() and @moves_of(trade).is_empty() { trade.finish_step() }
+  while not trade.is_over() and @moves_of(trade).is_empty() { trade.finish_stage() }
   trade
 }
 

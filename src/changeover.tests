@@ -5,42 +5,42 @@ import ./model
 import ./sketch { sketch }
 
 // Answers the next round as devices that obey would, and returns it.
-fn Changeover.obey(edit self) -> (Step, Setup)? {
+fn Changeover.obey(edit self) -> (RoundKind, Setup)? {
   round = try @next_round()
   var readings = copy @present
   for name, channel in round.writes { readings[name] = channel }
   @record(round, readings)
-  (round.step, round.writes)
+  (round.kind, round.writes)
 }
 
 test "a link is turned around without ever being a loop" {
   var progress = Changeover.new(sketch("a\nb < a\nc"), sketch("a < b\nb"), Rules { limit: 0 })
-  expect progress.obey() == (Step.mute, sketch("b < !a"))
-  expect progress.obey() == (Step.change, sketch("a < !b\nb"))
-  expect progress.obey() == (Step.read_back, sketch(""))
-  expect progress.obey() == (Step.fade_up, sketch("a < b"))
-  expect progress.obey() == (Step.read_back, sketch(""))
+  expect progress.obey() == (RoundKind.mute, sketch("b < !a"))
+  expect progress.obey() == (RoundKind.change, sketch("a < !b\nb"))
+  expect progress.obey() == (RoundKind.read_back, sketch(""))
+  expect progress.obey() == (RoundKind.fade_up, sketch("a < b"))
+  expect progress.obey() == (RoundKind.read_back, sketch(""))
   expect progress.obey() is none
 }
 
 test "gain moves along a playing path by going down first" {
   rules = Rules { limit: 10, playing: [["a", "b"]] }
   var progress = Changeover.new(sketch("a:3\nb < a"), sketch("a\nb:9 < a"), rules)
-  expect progress.obey() == (Step.mute, sketch("a"))
-  expect progress.obey() == (Step.read_back, sketch(""))
-  expect progress.obey() == (Step.fade_up, sketch("b:9 < a"))
+  expect progress.obey() == (RoundKind.mute, sketch("a"))
+  expect progress.obey() == (RoundKind.read_back, sketch(""))
+  expect progress.obey() == (RoundKind.fade_up, sketch("b:9 < a"))
 }
 
-test "a trade of more than 3 dB goes in steps" {
+test "a trade of more than 3 dB goes in stages" {
   rules = Rules { limit: 10, playing: [["a", "b"]] }
   var progress = Changeover.new(sketch("a:9\nb < a"), sketch("a\nb:9 < a"), rules)
-  for step in 1..=3 {
-    expect progress.obey() == (Step.turn_down, sketch("a:{9 - 3 * step}"))
-    expect progress.obey() == (Step.read_back, sketch(""))
-    expect progress.obey() == (Step.turn_up, sketch("b:{3 * step} < a"))
+  for stage in 1..=3 {
+    expect progress.obey() == (RoundKind.turn_down, sketch("a:{9 - 3 * stage}"))
+    expect progress.obey() == (RoundKind.read_back, sketch(""))
+    expect progress.obey() == (RoundKind.turn_up, sketch("b:{3 * stage} < a"))
   }
 
-  expect progress.obey() == (Step.read_back, sketch(""))
+  expect progress.obey() == (RoundKind.read_back, sketch(""))
   expect progress.obey() is none
 }
 
@@ -159,11 +159,11 @@ test "a second run finishes a trade that was stopped" (trades: Trades, stop: Rou
   expect second.actual == second.wanted
 }
 
-test "a show that trades nothing has no steps" (trades: Trades) {
+test "a show that trades nothing has no stages" (trades: Trades) {
   var rig = bench.trading_bench(trades)
   _ = rig.run()
-  has_steps = rig.rounds.any(round => round.step is :turn_down | :turn_up)
-  expect has_steps == rig.original.any((name, _) => rig.is_traded(name))
+  has_stages = rig.rounds.any(round => round.kind is :turn_down | :turn_up)
+  expect has_stages == rig.original.any((name, _) => rig.is_traded(name))
 }
 
 const two_zones = """
@@ -234,7 +234,7 @@ test "a change that counts on a trade's cut stays muted while the trade is held 
   expect rig.actual == sketch("{start}\n!amp/wedge:20 < desk/main:20")
 }
 
-test "a device that rounds a step isn't sent that step again on the way back" {
+test "a device that rounds a stage isn't sent that stage again on the way back" {
   var rig = bench.sketched_bench(two_zones, "stage/keys:-8\ndesk/bus:8 < stage/keys")
   rig.rules.playing = [["stage/keys", "desk/bus"]]
   rig.mishaps = [Mishap { write: 0, slip: :rounds }, Mishap { write: 1, slip: :rounds }]
@@ -242,7 +242,7 @@ test "a device that rounds a step isn't sent that step again on the way back" {
   expect rig.misrounded == Set.of(["stage/keys"]) and rig.actual == rig.original
 }
 
-test "a step that's rounded over the limit comes down again, even if its trade is held up" {
+test "a stage that's rounded over the limit comes down again, even if its trade is held up" {
   var rig = bench.sketched_bench(two_zones, "stage/keys:-6\ndesk/bus:6 < stage/keys")
   rig.rules = Rules { limit: 6, playing: [["stage/keys", "desk/bus"]] }
   rig.mishaps = [Mishap { write: 3, slip: :rounds }]
@@ -254,12 +254,12 @@ test "a step that's rounded over the limit comes down again, even if its trade i
 
 test "a wrong gain that breaks the limit is muted and then restored" {
   var progress = Changeover.new(sketch("!a"), sketch("a:3"), Rules { limit: 10 })
-  expect progress.obey() == (Step.change, sketch("!a:3"))
-  expect progress.obey() == (Step.read_back, sketch(""))
+  expect progress.obey() == (RoundKind.change, sketch("!a:3"))
+  expect progress.obey() == (RoundKind.read_back, sketch(""))
   fade = progress.next_round() else panic("there's a fade")
   expect progress.record(fade, sketch("a:30")) == ["a"]
-  expect progress.obey() == (Step.mute, sketch("!a:30"))
-  expect progress.obey() == (Step.change, sketch("!a"))
+  expect progress.obey() == (RoundKind.mute, sketch("!a:30"))
+  expect progress.obey() == (RoundKind.change, sketch("!a"))
 }
 
 test "music that a device rounds down to -60 dB is brought back" {
@@ -311,8 +311,8 @@ test "the load halts if a rounded level and a write in flight could break the li
 test "a playing path that's too quiet already isn't turned down any more" {
   rules = Rules { limit: 10, playing: [["a", "b"]] }
   var progress = Changeover.new(sketch("a\nb < a"), sketch("a:-30\nb:3 < a"), rules)
-  expect progress.obey() == (Step.mute, sketch("a:-30"))
-  expect progress.obey() == (Step.read_back, sketch(""))
+  expect progress.obey() == (RoundKind.mute, sketch("a:-30"))
+  expect progress.obey() == (RoundKind.read_back, sketch(""))
   fade = progress.next_round() else panic("there's a fade")
   expect progress.record(fade, sketch("a:-70\nb:2 < a")) == ["b"]
   expect progress.next_round() fails :interruption(:broken("a"))
@@ -323,6 +323,6 @@ test "a lost device's write stays unsettled, even if the device is read again" {
     Changeover.new(sketch("amp/a\ndesk/b"), sketch("amp/a:3\ndesk/b:3"), Rules { limit: 10 })
   mute = progress.next_round() else panic("there's a mute")
   progress.record(mute, sketch("!desk/b"))
-  expect progress.obey() == (Step.change, sketch("!desk/b:3"))
+  expect progress.obey() == (RoundKind.change, sketch("!desk/b:3"))
   expect progress.unsettled == sketch("!amp/a") and progress.lost == Set.of(["amp"])
 }

@@ -93,7 +93,7 @@ pub data News {
 
 // Sends each device its part of the round, and reads every device back.
 pub fn Fleet.send(edit self, round: Round, fade: Duration) -> News {
-  share = if round.step.fades { fade / round.fade_parts } else { 0s }
+  share = if round.kind.fades { fade / round.fade_parts } else { 0s }
   @exchange(round.writes, share, writes_to_all: false)
 }
 

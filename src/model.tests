@@ -90,7 +90,7 @@ pub fn levels(channels: Setup, names: SignalPath) -> List<Decibels> {
 
 // With each level at the lower of the two, the path would dip by more than 3 dB, or to -60 dB, or
 // from within 3 dB of its second total to more than 3 dB below it.
-pub fn needs_steps(first: Setup, second: Setup, names: SignalPath) -> Bool {
+pub fn needs_stages(first: Setup, second: Setup, names: SignalPath) -> Bool {
   lowest = extremes([first, second], names).0
   (before, after) = (total(first, names), total(second, names))
   lowest < min(before, after) - 3 or lowest <= -60 or (before >= after - 3 and lowest < after - 3)

@@ -62,6 +62,14 @@ pub fn has_mute_to_lift(channel: Channel, goal: Channel) -> Bool {
   })
 }
 
+// Whether `write` mutes the channel, or one of the sends that can be heard in it.
+pub fn sets_mute(channel: Channel, write: Channel) -> Bool {
+  if channel.muted { return false }
+  write.muted or write.from.any((source, send) => {
+    send.muted and channel.from.get(source) is some(before) and not before.muted
+  })
+}
+
 // If both channels are unmuted at one gain, so is `kept`, and it has the sends that they share.
 pub spec fn keeps_common(kept: Channel, channel: Channel, other: Channel) -> Bool {
   if not channel.muted and not other.muted and channel.gain == other.gain {

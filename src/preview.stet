@@ -1,6 +1,6 @@
 // Shows what a changeover would send, if every device obeyed.
 import unicode
-import ./changeover { Changeover, Step }
+import ./changeover { Changeover, RoundKind }
 import ./setup { Channel }
 
 pub fn format(take start: Changeover) -> Text {
@@ -9,7 +9,7 @@ pub fn format(take start: Changeover) -> Text {
     var readings = copy progress.present
     titles = round.titles(progress.present)
     for name, channel in round.writes {
-      rows.push([titles[name], target(round.step, name, readings[name], channel)])
+      rows.push([titles[name], target(round.kind, name, readings[name], channel)])
       readings[name] = channel
     }
 
@@ -21,8 +21,8 @@ pub fn format(take start: Changeover) -> Text {
 
 // Names the sends, where those are all that's muted or faded up. A level on a playing path isn't
 // muted, so it's given with its new value.
-fn target(step: Step, name: Text, before: Channel, after: Channel) -> Text {
-  if step is :change or before.muted != after.muted { return name }
+fn target(kind: RoundKind, name: Text, before: Channel, after: Channel) -> Text {
+  if kind is :change or before.muted != after.muted { return name }
   var parts = List<Text>(), switched = List<Text>()
   if before.gain != after.gain { parts.push("level to {after.gain} dB") }
   for source, send in after.from {

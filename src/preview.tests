@@ -29,13 +29,13 @@ test "the plan lists just the mutes that the load sets and lifts" (
       (title, some(rest)) = lines.remove(0).cut_text("  ") else panic("a line has two columns")
       target = rest.trim()
       expect target.starts_with(name)
-      if round.step is :change | :turn_up | :fade_up {
-        expect title == round.step.title
+      if round.kind is :change | :turn_up | :fade_up {
+        expect title == round.kind.title
       } else {
         expect title == if sets_a_mute(before, after) { "mute" } else { "turn down" }
       }
 
-      if round.step is :change { continue }
+      if round.kind is :change { continue }
 
       expect (target == name) == (before.muted != after.muted)
       listed = (target.cut_text("sends from ").1 else "").split_text(", ").list()

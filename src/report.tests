@@ -396,7 +396,7 @@ fn may_miss_goal(rig: Bench, name: Text) -> Bool {
 }
 
 // The channel was last read with something unmuted that it shouldn't end up with, or has been sent
-// a fade-up or a mute since. A trade's step that was rounded may be too high even below its goal.
+// a fade-up or a mute since. A trade's stage that was rounded may be too high even below its goal.
 fn may_sound_wrong(rig: Bench, name: Text) -> Bool {
   if rig.misrounded.has(name) and rig.is_traded(name) { return true }
   goal = rig.goals()[name]

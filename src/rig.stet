@@ -48,7 +48,7 @@ pub fn RawRig.checked(self, timeout: Duration) -> Rig {
     limit: @max_gain,
     playing: @playing.map(path => path),
     unplugged: @unplugged.map(name => name),
-    steps: @decoded_steps(),
+    gain_steps: @decoded_steps(),
   }
 
   Rig { devices: @addressed_devices(timeout), outputs: @outputs, rules, has_way_back: @way_back }

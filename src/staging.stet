@@ -18,7 +18,7 @@ pub data Problem {
   backdrop: Setup,  // all that's heard with them, with the show's other changes held down
   bounds: List<Bound>,
   limit: Gain,
-  steps: GainSteps,
+  gain_steps: GainSteps,
 }
 
 // The steps leave no way to keep that playing path within its bounds.
@@ -125,7 +125,7 @@ fn Position.start(problem: Problem, least_notch: Decibels) -> Position {
   var levels = List<Level>()
   for name, first in problem.start {
     last = problem.end[name]
-    notch = least_notch.units.round_up(gain_steps.step_of(problem.steps, name).units)
+    notch = least_notch.units.round_up(gain_steps.step_of(problem.gain_steps, name).units)
     levels.push(Level { name, source: none, first: first.gain.units, last: last.gain.units, notch })
     for source, send in first.from {
       levels.push(Level {

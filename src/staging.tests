@@ -18,21 +18,21 @@ fn trade(steps: Str, before: Str, after: Str) -> Bench {
   rig.rules = Rules { limit: 50, playing: [music] }
   for at, word in steps.words().list() {
     step = Decibels.read(word) else panic("not a number")
-    rig.rules.steps[bench.Device.all[at].name] =
+    rig.rules.gain_steps[bench.Device.all[at].name] =
       gain_steps.GainStep.of(step) else panic("not a step")
   }
 
   rig
 }
 
-// The gains of the music's channels after each step up.
+// The gains of the music's channels after each stage.
 fn stages(steps: Str, before: Str, after: Str) -> Text {
   var rig = trade(steps, before, after), channels = copy rig.original, seen = List<Text>()
   _ = rig.run()
   for round in rig.rounds {
     for name, channel in round.writes { channels[name] = channel }
     gains = music.map(name => channels[name].gain.text().without_trailing_zeros())
-    if round.step is :turn_up { seen.push(gains.join(" ")) }
+    if round.kind is :turn_up { seen.push(gains.join(" ")) }
   }
 
   seen.join(", ")
@@ -77,7 +77,7 @@ test "a raise can't make room for a coarse cut by taking a microphone over the l
     "{music_at("0 0 0")}\nstage/mic:20\ndesk/main < stage/keys stage/mic",
     "stage/keys:5\ndesk/main:-10 < stage/keys stage/mic\namp/left:12 < desk/main",
   )
-  rig.rules = Rules { limit: 22, playing: [music], steps: Map.of_pairs([("desk", 10)]) }
+  rig.rules = Rules { limit: 22, playing: [music], gain_steps: Map.of_pairs([("desk", 10)]) }
   _ = rig.run()
   expect rig.actual == rig.wanted
 }
@@ -87,7 +87,7 @@ test "the same trade is found when it has many amplifiers" {
     "stage/keys\nstage/mic:20\ndesk/main < stage/keys stage/mic",
     "stage/keys:5\ndesk/main:-10 < stage/keys stage/mic",
   )
-  rig.rules = Rules { limit: 22, steps: Map.of_pairs([("desk", 10)]) }
+  rig.rules = Rules { limit: 22, gain_steps: Map.of_pairs([("desk", 10)]) }
   for n in 0..12 {
     name = "amp/{n}"
     rig.original[name] = sketch.sketch("{name} < desk/main")[name]
@@ -218,14 +218,16 @@ test "a trade is only refused, or goes below its floor, if no order of its steps
   rig.rules.limit = bench.lowest_limit(rig.original, rig.wanted)
 
   (found, shown) = (model.total(rig.original, music), model.total(rig.wanted, music))
-  has_steps = model.needs_steps(rig.original, rig.wanted, music)
-  is_possible = not has_steps or can_reach_show(rig, min(found, shown) - 3)
+  has_stages = model.needs_stages(rig.original, rig.wanted, music)
+  is_possible = not has_stages or can_reach_show(rig, min(found, shown) - 3)
   expect rig.is_too_coarse() != is_possible
   if is_possible {
     _ = rig.run()
     expect rig.actual == rig.wanted
     lowest = lowest_total(rig, music)
-    if has_steps and lowest < min(found, shown - 3) { expect not can_reach_show(rig, lowest + 0.5) }
+    if has_stages and lowest < min(found, shown - 3) {
+      expect not can_reach_show(rig, lowest + 0.5)
+    }
   }
 }
 
@@ -254,7 +256,7 @@ fn can_reach_show(rig: Bench, low: Decibels) -> Bool {
 fn one_step_on(rig: Bench, channels: Setup) -> List<Setup> {
   var setups = List<Setup>()
   for name in music {
-    step = rig.rules.steps[name.cut('/').0]
+    step = rig.rules.gain_steps[name.cut('/').0]
     var next = copy channels
     next[name].gain = toward(channels[name].gain, rig.wanted[name].gain, step)
     setups.push(next)

@@ -84,7 +84,7 @@ pub fn Source.show(self, options: Options, rig: Rig, present: Setup, kept: Kept)
 
   match self {
     :show_file(path, written) => {
-      rounded = gain_steps.rounded(written, present, rig.rules.steps)
+      rounded = gain_steps.rounded(written, present, rig.rules.gain_steps)
       show = without_exceptions(options, rig, present, path, rounded)
       warn_if_rounded(written, show.channels)
       show

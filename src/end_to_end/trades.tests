@@ -17,7 +17,7 @@ test "the music stays up through a trade" {
   })
 }
 
-test "the plan lists each step of a trade" {
+test "the plan lists each stage of a trade" {
   with_venue(small_pa(), "desk/music:-24\ndesk/main < stage/vocal:1 desk/music:-6", () => {
     expect run_command("rig show --dry-run") == CommandResult {
       stdout: """
@@ -46,7 +46,7 @@ test "a trade of 45 dB is loaded, with a microphone open at the limit" {
   })
 }
 
-test "a trade adds at most two fades, even if it's refused at its last step" {
+test "a trade adds at most two fades, even if it's refused at its last stage" {
   is_refused = each(false, true)
   if is_refused { Peers.max_gains["desk/music"] = -1 }
   with_venue(small_pa(), traded, () => {
@@ -85,7 +85,7 @@ test "the music stays up whenever the stage box dies, and a second run finishes 
 test "a signal or a change by hand stops a trade with the music up, and the change muted" {
   with_venue(small_pa("stage/keys"), traded, () => {
     process = start_command("rig show --fade 20s")
-    wait(each(28500ms, 29500ms))  // A step is on its way down, or up.
+    wait(each(28500ms, 29500ms))  // A stage is on its way down, or up.
     is_signal = each(true, false)
     if is_signal { process.signal(:int) } else { Peers.turn_down("stage/keys", is_announced: true) }
     expect process.wait_for_exit(1m) == if is_signal { 130 } else { 1 }
