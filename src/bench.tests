@@ -1,7 +1,8 @@
 // Runs a changeover on plain values, a write at a time, and expects the rules to hold after each.
-import ./changeover { Changeover, Round, Rules, RoundKind }
+import ./changeover { Changeover, Round, RoundKind }
 import ./gain_steps { GainStep }
 import ./model { Tweak }
+import ./rules { Rules }
 import ./setup { Channel, Decibels, Gain, Setup, SignalPath }
 import ./sketch { sketch }
 

@@ -2,18 +2,21 @@
 //
 // A changeover goes in rounds, and within a round the devices may obey in any order. Each round is
 // worked out from the present settings and the goal, and is checked before it's handed out.
-import ./gain_steps { GainSteps }
+import ./gain_steps
 import ./holding
 import ./levels
 import ./muting
+import ./objections { Danger, Objection }
 import ./playing
 import ./range
 import ./restoring
 import ./routing { Routing }
+import ./rules { Rules }
 import ./safety
-import ./setup { Channel, Gain, Setup, SignalPath, device_of }
+import ./setup { Channel, Setup, device_of }
 import ./staging
 import ./trading { Trade }
+import ./vetting
 
 // A trade repeats turn_down, read_back and turn_up for each of its stages.
 pub table RoundKind | title: Str  | fades: Bool | raises: Bool {
@@ -40,56 +43,6 @@ pub fn Round.titles(self, present: Setup) -> Map<Text, Text> {
     sets_a_mute = muting.sets_mute(present[name], @writes[name])
     (name, if @kind is :mute and not sets_a_mute { RoundKind.turn_down.title } else { @kind.title })
   })
-}
-
-// `unplugged` names devices that others may still have sends from, but that carry no signal.
-pub data Rules {
-  limit: Gain,
-  playing: List<SignalPath> = [],
-  unplugged: List<Text> = [],
-  gain_steps: GainSteps = Map(),
-
-  // Whether a show may give a channel a new silent send from a source that no device has.
-  may_add_dead_cables: Bool = false,
-}
-
-pub type Danger = hazard(safety.Hazard) | interruption(playing.Interruption) | stray(range.Stray)
-
-pub Danger is Shown {
-  fn text(self) -> Text {
-    match self {
-      :hazard(:feedback(path)) => "has a feedback loop: {path.join(" > ")}"
-      :hazard(:too_loud(path, gain)) =>
-        "has {gain} dB of gain, which is over the limit: {path.join(" > ")}"
-      :interruption(:broken(channel)) => "breaks a path that's marked as playing, at {channel}"
-      :interruption(:too_quiet(path, gain)) =>
-        "takes a path that's marked as playing down to {gain} dB: {path.join(" > ")}"
-      :stray(stray) => "takes a path that's marked as playing out of its range, to {stray.total} dB: {stray.path.join(" > ")}"
-    }
-  }
-}
-
-// Why a changeover can't begin.
-pub type Objection =
-  | unknown_channel(Text)
-  | unknown_source(listener: Text, source: Text)
-  | in_present(Danger)
-  | in_show(Danger)
-  | no_room_to_trade(SignalPath)
-  | too_coarse_to_trade(SignalPath)
-
-pub Objection is Shown {
-  fn text(self) -> Text {
-    match self {
-      :unknown_channel(name) => "the show names {name}, which no device has"
-      :unknown_source(listener, source) => "{listener} hears {source}, which no device has: list its device in the rig file, under devices or unplugged"
-      :in_present(danger) => "the present setup {danger}"
-      :in_show(danger) => "the show {danger}"
-      :no_room_to_trade(path) =>
-        "the change would dip a path that's marked as playing to -60 dB: {path.join(" > ")}"
-      :too_coarse_to_trade(path) => "gain_steps are too coarse to trade gain on a path that's marked as playing: {path.join(" > ")}"
-    }
-  }
 }
 
 pub type Changeover {
@@ -168,35 +121,7 @@ pub fn Changeover.new(present: Setup, show: Setup, rules: Rules) -> Changeover {
     }
   }
 
-  // A loop could pass through a channel that we can't see.
-  for name, channel in present {
-    for source in channel.open_sources() {
-      if not present.has(source) and not rules.unplugged.has(device_of(source)) {
-        fail Objection.unknown_source(name, source)
-      }
-    }
-  }
-
-  var wanted = copy present
-  for name, channel in show {
-    invariant every other, before in present {
-      wanted.get(other) == if _rest.has(other) { before } else { show.get(other) else before }
-    }
-
-    existing = present.get(name) else fail Objection.unknown_channel(name)
-    for source, send in channel.from {
-      // A device may be unable to drop such a send, as when it's a fixed cable.
-      is_silent = send.muted or rules.unplugged.has(device_of(source))
-      is_allowed = is_silent and (existing.from.has(source) or rules.may_add_dead_cables)
-      if not present.has(source) and not is_allowed { fail Objection.unknown_channel(source) }
-    }
-
-    wanted[name] = channel
-  }
-
-  check_setup(present, rules) catch danger { fail Objection.in_present(danger) }
-  check_setup(wanted, rules) catch danger { fail Objection.in_show(danger) }
-
+  wanted = vetting.wanted_setup(present, show, rules)
   trades = trading.plan(present, wanted, rules) catch e {
     fail match e {
       trading.NoRoom(cramped) => Objection.no_room_to_trade(cramped.path)
@@ -206,25 +131,6 @@ pub fn Changeover.new(present: Setup, show: Setup, rules: Rules) -> Changeover {
 
   playing_from = playing.sources_by_channel(rules.playing)
   Changeover { rules, playing_from, trades, original: present, wanted, present }
-}
-
-fn check_setup(channels: Setup, rules: Rules) {
-  check_hazards(channels, Map(), rules)
-  check_playing(channels, Map(), rules.playing)
-}
-
-fn check_hazards(present: Setup, writes: Setup, rules: Rules) {
-  safety.check(present, writes, rules.limit) catch hazard { fail Danger.hazard(hazard) }
-}
-
-fn check_playing(present: Setup, writes: Setup, paths: [SignalPath]) {
-  claim if succeeds {
-    every path in paths { playing.keeps_playing(present, writes, path) }
-  }
-
-  for path in paths {
-    playing.check(present, writes, path) catch e { fail Danger.interruption(e) }
-  }
 }
 
 // Returns the next round to send, or none when the changeover is over. It only fails if a device
@@ -315,11 +221,11 @@ pub fn Changeover.next_round(edit self) -> Round? {
   }
 
   // Going down can't add a hazard, and is the way out if a faulty device has made one.
-  if round.kind is not :mute | :turn_down { check_hazards(@present, unsettled, @rules) }
+  if round.kind is not :mute | :turn_down { vetting.check_hazards(@present, unsettled, @rules) }
 
   // Likewise, the way to mend a playing path is by rounds that take nothing from it.
   at_risk = @rules.playing.filter(path => playing.may_lower(@present, round.writes, path))
-  check_playing(@present, unsettled, at_risk)
+  vetting.check_playing(@present, unsettled, at_risk)
   @check_ranges(unsettled)
   @check_gain_steps(round.writes)
   @unsettled = unsettled

@@ -2,6 +2,7 @@ import ./bench {
   Bench, Mishap, Mishaps, Refusal, Refusals, RoundNumber, Silence, Silences, Trades, Tweaks,
 }
 import ./model
+import ./setup { SignalPath }
 import ./sketch { sketch }
 
 // Answers the next round as devices that obey would, and returns it.

@@ -5,7 +5,7 @@ import io
 import sockets
 import tls
 import web { Http }
-import ./changeover { Changeover, Rules }
+import ./changeover { Changeover }
 import ./device { Device }
 import ./fleet { Fleet }
 import ./kept { Kept }
@@ -15,6 +15,7 @@ import ./options { Options }
 import ./preview
 import ./report
 import ./rig { Rig }
+import ./rules { Rules }
 import ./saving
 import ./setup { Setup }
 import ./starting { CannotStart, Show, Source, cannot_start, faulty }

@@ -1,5 +1,5 @@
 import ./bench { Tweaks }
-import ./changeover { Rules }
+import ./rules { Rules }
 import ./sketch { sketch }
 
 test "a playing send that's only turned down isn't listed as muted" {

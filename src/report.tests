@@ -1,6 +1,6 @@
 import ./bench { Bench, Mishaps, Refusal, Refusals, RoundNumber, Silence, Silences, Trades, Tweaks }
-import ./changeover { Objection }
 import ./model
+import ./objections { Objection }
 import ./setup { Channel, Gain, Send }
 import ./sketch
 

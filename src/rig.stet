@@ -3,9 +3,9 @@ import json { Json }
 import settings
 import system
 import web
-import ./changeover { Rules }
 import ./device { Device }
 import ./gain_steps { GainStep, GainSteps }
+import ./rules { Rules }
 import ./setup { Gain }
 
 type DeviceName = Text where not it.is_empty() and not it.has('/'), "must be a name with no slash"

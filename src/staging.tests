@@ -1,7 +1,8 @@
 // These plan trades as a load does, and run them on the bench, which expects every rule to hold.
 import ./bench { Bench, Grain, Grains, Mishaps, Refusals, RoundNumber, Silences, Trades }
-import ./changeover { Objection, Rules }
 import ./model
+import ./objections { Objection }
+import ./rules { Rules }
 import ./setup { Channel }
 import ./sketch
 

@@ -2,12 +2,13 @@
 import cli
 import io
 import settings
-import ./changeover { Changeover, Rules }
+import ./changeover { Changeover }
 import ./gain_steps
 import ./kept { Kept }
 import ./messages { warn }
 import ./options { Options }
 import ./rig { RawRig, Rig }
+import ./rules { Rules }
 import ./setup { Setup }
 import ./way_back { WayBack }
 

@@ -7,12 +7,12 @@
 //
 // It does so too if the music is below the show's total. That may be a stopped run's dip, which
 // mustn't be made deeper, so there the raises go first.
-import ./changeover { Rules }
 import ./gain_steps { GainSteps }
 import ./muting
 import ./playing { inaudible }
 import ./range { max_dip }
 import ./routing { Routing }
+import ./rules { Rules }
 import ./setup { Channel, Decibels, Gain, Send, Setup, SignalPath }
 import ./staging
 
