@@ -81,15 +81,14 @@ fn set_levels(edit channels: Setup, stage: Setup) {
   }
 }
 
-// A channel's own gain, or that of its send from `source`. From here on, gains are in hundredths of
-// a decibel.
+// A channel's own gain, or that of its send from `source`.
 data Level {
   name: Text,
   source: Text?,
-  first: Int,
-  last: Int,
-  notch: Int,
-  lead: Int = 0,           // how far it's raised before any cut
+  first: Decibels,
+  last: Decibels,
+  notch: Decibels,
+  lead: Decibels = 0,      // how far it's raised before any cut
   bounds: List<Int> = [],  // those of the paths that it's on, by their places in the list
 }
 
@@ -99,17 +98,28 @@ fn Level.is_on(self, path: [Text]) -> Bool {
 }
 
 // The next multiple of the notch on the way to the goal, or the goal if that comes first.
-fn Level.gain_after(self, gain: Int) -> Int {
+fn Level.gain_after(self, gain: Decibels) -> Decibels {
   if gain < @last {
-    min((gain.floor_div(@notch) + 1) * @notch, @last)
+    min(@notch * (gain.units.floor_div(@notch.units) + 1), @last)
   } else {
-    max((gain.ceil_div(@notch) - 1) * @notch, @last)
+    max(@notch * (gain.units.ceil_div(@notch.units) - 1), @last)
   }
 }
 
-// Moves are tried in this order. A cut is due as it begins and a raise as it ends, so if none leads
-// or is blocked, no open path gets more gain than it has before the trade or after it.
-data Move { due: F64, is_cut: Bool, level: Int, change: Int }
+// When the move from `gain` to `next` is due, from 0 to 1, as a part of the way that the level has
+// left after its lead. A cut is due as it begins and a raise as it ends, so if none leads or is
+// blocked, no open path gets more gain than it has before the trade or after it.
+fn Level.due(self, gain: Decibels, next: Decibels) -> F64 {
+  from = @first + @lead
+  if gain < next <= from { return lead_due }
+  F64((max(gain, next) - from).units) / F64((@last - from).units)
+}
+
+// A lead's raises go before every cut, and the first cuts are due at 0.
+const lead_due = -1.0
+
+// Moves are tried in this order.
+data Move { due: F64, is_cut: Bool, level: Int, change: Decibels }
 
 Move is Ordered
 
@@ -117,24 +127,19 @@ Move is Ordered
 data Position {
   levels: Frozen<List<Level>>,
   bounds: Frozen<List<Bound>>,
-  gains: List<Int>,
-  totals: List<Int>,
+  gains: List<Decibels>,
+  totals: List<Decibels>,
 }
 
 fn Position.start(problem: Problem, least_notch: Decibels) -> Position {
   var levels = List<Level>()
   for name, first in problem.start {
     last = problem.end[name]
-    notch = least_notch.units.round_up(gain_steps.step_of(problem.gain_steps, name).units)
-    levels.push(Level { name, source: none, first: first.gain.units, last: last.gain.units, notch })
+    step = gain_steps.step_of(problem.gain_steps, name)
+    notch = step * least_notch.units.ceil_div(step.units)
+    levels.push(Level { name, source: none, first: first.gain, last: last.gain, notch })
     for source, send in first.from {
-      levels.push(Level {
-        name,
-        source,
-        first: send.gain.units,
-        last: last.from[source].gain.units,
-        notch,
-      })
+      levels.push(Level { name, source, first: send.gain, last: last.from[source].gain, notch })
     }
   }
 
@@ -147,7 +152,7 @@ fn Position.start(problem: Problem, least_notch: Decibels) -> Position {
 
   Position {
     gains: levels.map(level => level.first),
-    totals: problem.bounds.map(bound => range.total(problem.backdrop, bound.path).units),
+    totals: problem.bounds.map(bound => range.total(problem.backdrop, bound.path)),
     levels: Frozen.of(levels),
     bounds: Frozen.of(problem.bounds),
   }
@@ -176,13 +181,13 @@ fn Position.next_lead(self) -> Move? {
 }
 
 fn Position.is_short(self, bound: Int) -> Bool {
-  @bounds.value[bound].lead_to is some(total) and @totals[bound] < total.units
+  @bounds.value[bound].lead_to is some(total) and @totals[bound] < total
 }
 
 // Moves that take every level to its goal, and keep to the bounds after each.
 fn Position.search(self) -> List<Move> {
   goal = @levels.value.map(level => level.last)
-  var position = copy self, moves = List<Move>(), dead_ends = Set<List<Int>>(), retreats = 0
+  var position = copy self, moves = List<Move>(), dead_ends = Set<List<Decibels>>(), retreats = 0
   var undone: Move? = none, blocked: SignalPath? = none
   while position.gains != goal {
     if not dead_ends.has(position.gains) and position.next_move(undone) is some(move) {
@@ -222,21 +227,14 @@ fn Position.move_of(self, at: Int) -> Move? {
   gain = @gains[at]
   if gain == level.last { return none }
   next = level.gain_after(gain)
-  from = level.first + level.lead
-  due = if gain < next <= from {
-    -1.0
-  } else {
-    F64(max(gain, next) - from) / F64(level.last - from)
-  }
-
-  Move { due, is_cut: next < gain, level: at, change: next - gain }
+  Move { due: level.due(gain, next), is_cut: next < gain, level: at, change: next - gain }
 }
 
 fn Position.broken_bound(self, move: Move) -> Int? {
   @levels.value[move.level].bounds.first_where(at => {
     bound = @bounds.value[at]
     total = @totals[at] + move.change
-    total > bound.high.units or (bound.low is some(low) and total < low.units)
+    total > bound.high or (bound.low is some(low) and total < low)
   })
 }
 
@@ -251,7 +249,7 @@ fn Position.blocked_path(self) -> SignalPath {
   panic("a dead end has a cut that's blocked")
 }
 
-fn Position.shift(edit self, level: Int, change: Int) {
+fn Position.shift(edit self, level: Int, change: Decibels) {
   @gains[level] += change
   for at in @levels.value[level].bounds { @totals[at] += change }
 }
@@ -278,7 +276,7 @@ fn Position.stages_of(self, moves: [Move]) -> List<Position> {
 fn Position.applied_to(self, take start: Setup) -> Setup {
   var channels = start
   for at, level in @levels.value {
-    gain = Gain.of(Decibels.units(@gains[at])) else panic("it's between two gains")
+    gain = Gain.of(@gains[at]) else panic("it's between two gains")
     match level.source {
       some(source) => channels[level.name].from[source].gain = gain
       none => channels[level.name].gain = gain

@@ -9,11 +9,11 @@
 // mustn't be made deeper, so there the raises go first.
 import ./gain_steps { GainSteps }
 import ./muting
-import ./playing { inaudible }
-import ./range { max_dip }
+import ./playing
 import ./routing { Routing }
 import ./rules { Rules }
 import ./setup { Channel, Decibels, Gain, Send, Setup, SignalPath }
+import ./shifts { Shift }
 import ./staging
 
 pub type StageCount = Int where it >= 1
@@ -77,15 +77,16 @@ pub fn plan(original: Setup, wanted: Setup, rules: Rules) -> List<Trade> {
 // Stages that keep each path at or above its floor, or else that go as little below as they can.
 fn shallowest_stages(take given: staging.Problem, shifts: [Shift]) -> List<Setup>? {
   var problem = given
-  for excess in 0..max_dip.units by excess_notch {
-    problem.bounds = shifts.map(shift => shift.bound_near_floor(excess))
+  for excess in excesses {
+    problem.bounds = shifts.map(shift => shift.bound(below_floor: excess))
     return staging.find(copy problem) catch _ { continue }
   }
 
   none
 }
 
-const excess_notch = 50  // half a decibel
+// How far below its floor a path may go, in the order that they're tried.
+const excesses: List<Decibels> = [0, 0.5, 1, 1.5, 2, 2.5]
 
 fn equal_stages(start: Setup, end: Setup, count: StageCount) -> List<Setup> {
   List.filled_by(count + 1, stage => {
@@ -110,100 +111,22 @@ fn playing_levels(channel: Channel, sources: Set<Text>) -> Channel {
   }
 }
 
-// How a show moves the levels of one playing path, in hundredths of a decibel.
-data Shift {
-  path: SignalPath,
-  changes: List<Int>,  // one for each level that changes
-  before: Int,         // the total that this run found
-  after: Int,          // the show's
-}
-
-fn Shift.of(original: Setup, wanted: Setup, path: SignalPath) -> Shift {
-  var changes = List<Int>(), total = 0
-  for at, name in path {
-    var levels: List<(Gain, Gain)> = [(original[name].gain, wanted[name].gain)]
-    if path[..at].last() is some(source) {
-      levels.push((original[name].from[source].gain, wanted[name].from[source].gain))
-    }
-
-    for (before, after) in levels {
-      total += before.units
-      if after != before { changes.push(after.units - before.units) }
-    }
-  }
-
-  Shift { path, changes, before: total, after: total + changes.sum() }
-}
-
-// How far the path would fall below its lower total, if it were changed in one stage.
-fn Shift.dip(self) -> Int {
-  min(@changes.sum(change => max(change, 0)), @changes.sum(change => max(-change, 0)))
-}
-
-fn Shift.lower_total(self) -> Int { min(@before, @after) }
-
-fn Shift.is_large(self) -> Bool {
-  @dip() > max_dip.units or @lower_total() - @dip() <= inaudible.units
-}
-
-// A small trade may be the rest of a large one, if it begins where a stopped run's dip could be.
-// One that begins any lower can't be, and once its cuts are made, no later run has any to make.
-fn Shift.needs_stages(self) -> Bool {
-  @is_large() or @lower_total() - @dip() < @after - max_dip.units <= @before
-}
-
-fn Shift.is_rising(self) -> Bool { @needs_stages() and @before < @after }
-
-// How far a stage may dip from that total. Only half of the way to being inaudible is used, so that
-// if the load stops in a dip, the next has room too.
-fn room_below(total: Int) -> Int { min(max_dip.units, (total - inaudible.units) / 2) }
-
-// The lowest that a trade should take a path, given the total that the run finds and the show's.
-fn floor_of(found: Int, shown: Int) -> Int { min(found, shown - room_below(shown)) }
-
-// A run that keeps to its floor keeps to its range, and leaves the next run a floor that's no
-// lower.
-pub proof fn floors_never_sink(found: Int, stopped_at: Int, shown: Int) {
-  claim floor_of(found, shown) >= min(found, shown) - 300
-  claim if stopped_at >= floor_of(found, shown) {
-    floor_of(stopped_at, shown) >= floor_of(found, shown)
-  }
-}
-
-// A path whose trade isn't large may dip as far as it would without any stages.
-fn Shift.lowest(self) -> Int {
-  @lower_total() - if @is_large() { room_below(@lower_total()) } else { @dip() }
-}
-
-fn Shift.bound(self) -> staging.Bound {
-  staging.Bound {
-    path: @path,
-    low: Decibels.units(@lowest()),
-    high: Decibels.units(max(@before, @after)),
-  }
-}
-
-// A rising path may go `excess` below its floor, and first comes up enough to have room for a
-// stage.
-fn Shift.bound_near_floor(self, excess: Int) -> staging.Bound {
-  if not @is_rising() { return @bound() }
-  low = Decibels.units(max(floor_of(@before, @after) - excess, @lowest()))
-  staging.Bound { ..@bound(), low, lead_to: low + max_dip }
-}
-
-fn Shift.stages_needed(self, reserve: Int) -> Int {
-  room = room_below(@lower_total()) - reserve
-  if room <= 0 { fail NoRoom { path: @path } }
-  @dip().ceil_div(room)
-}
-
-fn count_stages(shifts: [Shift]) -> StageCount {
-  fewest = shifts.map(shift => shift.stages_needed(0)).max() else return 1
-  if shifts.all(shift => shift.changes.all(change => change % fewest == 0)) { return fewest }
+// The fewest equal stages that keep each of these large shifts within its allowed dip.
+fn count_stages(large: [Shift]) -> StageCount fails NoRoom {
+  fewest = large.map(shift => stages_needed(shift, 0)).max() else return 1
+  if large.all(shift => shift.changes.all(change => change.units % fewest == 0)) { return fewest }
 
   // Each level may lose a hundredth when it's rounded down.
-  shifts.map(shift => shift.stages_needed(shift.changes.size)).max()
-    else panic("a trade has a path")
+  counts = large.map(shift => stages_needed(shift, hundredth * shift.changes.size))
+  counts.max() else panic("a trade has a path")
+}
+
+const hundredth: Decibels = 0.01
+
+fn stages_needed(shift: Shift, reserve: Decibels) -> Int {
+  room = shift.allowed_dip() - reserve
+  if room <= 0 { fail NoRoom { path: shift.path } }
+  shift.dip().units.ceil_div(room.units)
 }
 
 pub fn Trade.names(self) -> List<Text> { @levels.value[0].keys() }
@@ -230,8 +153,7 @@ fn combined(first: Channel, last: Channel, choose: fn(Gain, Gain) -> Gain) -> Ch
 }
 
 fn level_at(stage: Int, count: StageCount, first: Gain, last: Gain) -> Gain {
-  units = first.units + ((last.units - first.units) * stage).floor_div(count)
-  Gain.of(Decibels.units(units)) else panic("it's between two gains")
+  Gain.of(first + ((last - first) * stage).div(count, :floor)) else panic("it's between two gains")
 }
 
 // Goes on to the next stage, if there is one.
