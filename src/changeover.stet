@@ -20,7 +20,8 @@ import ./rules { Rules }
 import ./safety
 import ./setup { Channel, Setup, device_of }
 import ./staging
-import ./trading { Trade }
+import ./trades { StageCount, Trade }
+import ./trading
 import ./vetting
 
 // A trade repeats turn_down, read_back and turn_up for each of its stages.
@@ -37,7 +38,7 @@ pub table RoundKind | title: Str  | fades: Bool | raises: Bool {
 pub type Round {
   pub readonly kind: RoundKind,
   pub readonly writes: Setup,
-  pub readonly fade_parts: trading.StageCount = 1,  // how many rounds like it share one fade
+  pub readonly fade_parts: StageCount = 1,  // how many rounds like it share one fade
 }
   claim if @kind is :read_back { @writes.is_empty() }
 

@@ -1,7 +1,7 @@
 // Changes the levels that a channel has on playing paths: its own gain, and the gains of its sends
 // from the sources in `playing_from`.
 import ./muting { keeps_common }
-import ./setup { Channel, Send }
+import ./setup { Channel, Gain, Send }
 
 // The two have the same sends and mutes, and the same gains apart from those on playing paths.
 pub spec fn differ_only_in_levels(
@@ -65,4 +65,14 @@ pub fn advanced(
     muted: channel.muted,
     from,
   }
+}
+
+// Chooses each level from its values in the two channels, which have to have the same sends.
+pub fn combined(first: Channel, last: Channel, choose: fn(Gain, Gain) -> Gain) -> Channel {
+  var from = Map<Text, Send>()
+  for source, send in first.from {
+    from[source] = Send { gain: choose(send.gain, last.from[source].gain) }
+  }
+
+  Channel { gain: choose(first.gain, last.gain), from }
 }

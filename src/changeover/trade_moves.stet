@@ -2,7 +2,7 @@
 part of changeover
 
 // The trades run side by side, and the longest takes one fade. So a restore takes at most one more.
-fn Changeover.trade_rounds(self) -> trading.StageCount {
+fn Changeover.trade_rounds(self) -> StageCount {
   2 * (@trades.map(trade => trade.stage_count).max() else panic("there's a trade"))
 }
 
