@@ -8,6 +8,7 @@ import web { Http }
 import ./changeover { Changeover }
 import ./device { Device }
 import ./fleet { Fleet }
+import ./judging
 import ./kept { Kept }
 import ./load
 import ./messages { warn }
@@ -152,7 +153,7 @@ fn print_plan(take start: Changeover) -> u8 {
 }
 
 fn print_outcomes(progress: Changeover, outputs: [Text], show: Show) -> u8 {
-  outcomes = report.outcomes(progress, outputs)
+  outcomes = judging.outcomes(progress, outputs)
   is_loaded = progress.is_loaded() and outcomes.all((_, outcome) => outcome.is_as_shown())
   list = report.format(outcomes, progress.present, show.channels, show.lacking(progress.present))
   print(list, if is_loaded { 0 } else { partly_loaded })
