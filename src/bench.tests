@@ -46,6 +46,16 @@ pub data Bench {
   in_flight: Map<Text, InFlight> = Map(),
 }
 
+// The microphone goes to the left speaker, and the keys to a wedge.
+pub const two_zones = """
+  stage/mic
+  stage/keys
+  desk/main < stage/mic
+  desk/bus < stage/keys
+  amp/left < desk/main
+  amp/wedge < desk/bus
+  """
+
 pub fn sketched_bench(original: Str, show: Str) -> Bench {
   start = sketch(original)
   Bench {

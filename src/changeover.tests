@@ -1,5 +1,6 @@
 import ./bench {
   Bench, Mishap, Mishaps, Refusal, Refusals, RoundNumber, Silence, Silences, Trades, Tweaks,
+  two_zones,
 }
 import ./model
 import ./setup { SignalPath }
@@ -60,7 +61,7 @@ test "a changeover that would break a rule doesn't begin" {
 // The gains of the music, its send and the main bus.
 type MusicLevels = (model.Trim, model.Trim, model.Trim)
 
-fn music_at(levels: MusicLevels) -> Text {
+fn two_channel_music(levels: MusicLevels) -> Text {
   "desk/music:{levels.0.gain}\ndesk/main:{levels.2.gain} < desk/music:{levels.1.gain}"
 }
 
@@ -69,7 +70,7 @@ test "a show is refused just when its music would be too quiet, and otherwise lo
   second: MusicLevels,
 ) {
   music: SignalPath = ["desk/music", "desk/main"]
-  var rig = bench.sketched_bench(music_at(first), music_at(second))
+  var rig = bench.sketched_bench(two_channel_music(first), two_channel_music(second))
   rig.rules.playing = [music]
   if not model.plays(rig.original, music) {
     expect rig.run() fails Objection.in_present(:interruption(:too_quiet(_, _)))
@@ -155,7 +156,7 @@ test "a second run finishes a trade that was stopped" (trades: Trades, stop: Rou
   var first = Bench { ..bench.trading_bench(trades), stop }
   _ = first.run()
 
-  var second = Bench { ..bench.trading_bench(trades), original: first.actual, actual: first.actual }
+  var second = first.again()
   _ = second.run()
   expect second.actual == second.wanted
 }
@@ -166,15 +167,6 @@ test "a show that trades nothing has no stages" (trades: Trades) {
   has_stages = rig.rounds.any(round => round.kind is :turn_down | :turn_up)
   expect has_stages == rig.original.any((name, _) => rig.is_traded(name))
 }
-
-const two_zones = """
-  stage/mic
-  stage/keys
-  desk/main < stage/mic
-  desk/bus < stage/keys
-  amp/left < desk/main
-  amp/wedge < desk/bus
-  """
 
 test "a refusal restores all that's heard with it, and no more" {
   var rig = bench.sketched_bench(two_zones, "stage/mic:3\namp/left:2 < desk/main\nstage/keys:1")

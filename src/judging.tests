@@ -137,14 +137,8 @@ test "an output that's unchanged says so if a mute keeps the show from it" (
   var earlier = Bench { ..bench.generated_bench(first, second, is_playing), stop }
   _ = earlier.run()
 
-  var rig = Bench {
-    original: earlier.actual,
-    wanted: earlier.wanted,
-    rules: earlier.rules,
-    actual: earlier.actual,
-    refusals: [Refusal { spot: each(model.Spot.all), round: 0, for_good: false }],
-  }
-
+  var rig = earlier.again()
+  rig.refusals = [Refusal { spot: each(model.Spot.all), round: 0, for_good: false }]
   progress = rig.run()
   for output, _ in rig.actual {
     line = line_for(progress, output)

@@ -1,21 +1,7 @@
-import ./bench { Bench, Refusal, Silence }
+import ./bench { Bench, Refusal, Silence, two_zones }
 import ./changeover { Changeover }
 import ./judging { outcomes }
 import ./sketch
-
-fn two_zones(show: Str) -> Bench {
-  bench.sketched_bench(
-    """
-      stage/mic
-      stage/keys
-      desk/main < stage/mic
-      desk/bus < stage/keys
-      amp/left < desk/main
-      amp/wedge < desk/bus
-      """,
-    show,
-  )
-}
 
 fn printed(take start: Bench) -> Text {
   var rig = start
@@ -28,19 +14,21 @@ pub fn line_for(progress: Changeover, output: Text) -> Text {
 }
 
 test "an output is ready if anything that feeds it has changed" {
-  expect printed(two_zones("stage/mic:3")) == "amp/left   ready\namp/wedge  unchanged\n"
-  expect printed(two_zones("!amp/wedge")).contains("amp/wedge  ready      muted, as the show says")
+  expect printed(bench.sketched_bench(two_zones, "stage/mic:3"))
+    == "amp/left   ready\namp/wedge  unchanged\n"
+  expect printed(bench.sketched_bench(two_zones, "!amp/wedge"))
+    .contains("amp/wedge  ready      muted, as the show says")
 }
 
 test "a restored output is unchanged, and says why" {
-  var rig = two_zones("stage/mic:3\nstage/keys:3")
+  var rig = bench.sketched_bench(two_zones, "stage/mic:3\nstage/keys:3")
   rig.refusals = [Refusal { spot: :mic, round: 1, for_good: false }]
   expect printed(rig)
     == "amp/left   unchanged  has the old setup, not the show's\namp/wedge  ready\n"
 }
 
 test "an output is only called muted if its mute was confirmed" {
-  var rig = two_zones("stage/mic:3")
+  var rig = bench.sketched_bench(two_zones, "stage/mic:3")
   rig.silences = [Silence { device: :stage, round: each(1, 2), obeys: each(true, false) }]
   expect printed(rig) == """
     amp/left   still muted  waiting for stage/mic
@@ -54,7 +42,7 @@ test "an output is only called muted if its mute was confirmed" {
 }
 
 test "a mute that wasn't confirmed doesn't count, even once its change is given up" {
-  var rig = two_zones("stage/mic:3\ndesk/main:3 < stage/mic")
+  var rig = bench.sketched_bench(two_zones, "stage/mic:3\ndesk/main:3 < stage/mic")
   rig.silences = [Silence { device: :stage, round: 0, obeys: false }]
   rig.refusals = [Refusal { spot: :main, round: 0, for_good: false }]
   expect printed(rig).starts_with("amp/left   unconfirmed  may be sounding: check stage/mic\n")
@@ -74,7 +62,8 @@ test "an output with a stopped trade is only called muted if something is" {
     ("stage/mic:3", "amp/left  still muted  waiting for amp/left, desk/main, stage/mic\n"),
     ("stage/mic", "amp/left  unconfirmed  may be sounding: check amp/left, desk/main\n"),
   )
-  var rig = two_zones("{change}\ndesk/main:-12 < stage/mic\namp/left:12 < desk/main")
+  var rig =
+    bench.sketched_bench(two_zones, "{change}\ndesk/main:-12 < stage/mic\namp/left:12 < desk/main")
   rig.rules.playing = [["desk/main", "amp/left"]]
   rig.stop = each(3, 4, 5)
   expect line_for(rig.run(), "amp/left") == line

@@ -146,12 +146,11 @@ test "steps of up to 1 dB never stop a trade, or a second run" (
   grains: [FineGrain; 3],
   stop: RoundNumber?,
 ) {
-  rig = bench.stepped_bench(trades, [grains[0], grains[1], grains[2]])
-  var first = Bench { ..rig, stop }
+  var first = Bench { ..bench.stepped_bench(trades, [grains[0], grains[1], grains[2]]), stop }
   _ = first.run()
   if stop is none { expect first.actual == first.wanted }
 
-  var second = Bench { ..rig, original: first.actual, actual: first.actual }
+  var second = first.again()
   _ = second.run()
   expect second.actual == second.wanted
 }
