@@ -1,7 +1,6 @@
-import ./bench {
-  Bench, Mishap, Mishaps, Refusal, Refusals, RoundNumber, Silence, Silences, Trades, Tweaks,
-  two_zones,
-}
+import ./bench/faults { Faults, Mishap, Mishaps, Refusal, Refusals, RoundNumber, Silence, Silences }
+import ./bench/referee
+import ./bench/rigs { Trades, Tweaks, two_zones }
 import ./model
 import ./setup { SignalPath }
 import ./sketch { sketch }
@@ -70,7 +69,7 @@ test "a show is refused just when its music would be too quiet, and otherwise lo
   second: MusicLevels,
 ) {
   music: SignalPath = ["desk/music", "desk/main"]
-  var rig = bench.sketched_bench(two_channel_music(first), two_channel_music(second))
+  var rig = rigs.sketched_bench(two_channel_music(first), two_channel_music(second))
   rig.rules.playing = [music]
   if not model.plays(rig.original, music) {
     expect rig.run() fails Objection.in_present(:interruption(:too_quiet(_, _)))
@@ -83,15 +82,15 @@ test "a show is refused just when its music would be too quiet, and otherwise lo
 }
 
 test "devices that obey reach the show" (first: Tweaks, second: Tweaks, is_playing: Bool) {
-  var rig = bench.generated_bench(first, second, is_playing)
+  var rig = rigs.generated_bench(first, second, is_playing)
   _ = rig.run()
   expect rig.actual == rig.wanted
 }
 
 // Loads a show while the amplifier doesn't answer, and returns how the rig is left.
 fn without_amp(original: Str, show: Str) -> Setup {
-  var rig = bench.sketched_bench(original, show)
-  rig.silences = [Silence { device: :amp, round: 0, obeys: false }]
+  var rig = rigs.sketched_bench(original, show)
+  rig.faults.silences = [Silence { device: :amp, round: 0, obeys: false }]
   _ = rig.run()
   rig.actual
 }
@@ -118,9 +117,10 @@ test "the rules hold when devices refuse and stop answering" (
   silences: Silences,
   refusals: Refusals,
 ) {
-  var rig = Bench { ..bench.generated_bench(first, second, is_playing), silences, refusals }
+  var rig = rigs.generated_bench(first, second, is_playing)
+  rig.faults = Faults { silences, refusals }
   _ = rig.run()
-  rig.expect_as_far_as_possible()
+  referee.expect_as_far_as_possible(rig)
 }
 
 test "the rules hold when devices take part of a write, or round a gain" (
@@ -130,13 +130,14 @@ test "the rules hold when devices take part of a write, or round a gain" (
   silences: Silences,
   mishaps: Mishaps,
 ) {
-  var rig = Bench { ..bench.generated_bench(first, second, is_playing), silences, mishaps }
+  var rig = rigs.generated_bench(first, second, is_playing)
+  rig.faults = Faults { silences, mishaps }
   _ = rig.run()
-  rig.expect_as_far_as_possible()
+  referee.expect_as_far_as_possible(rig)
 }
 
 test "devices that obey finish any trade" (trades: Trades) {
-  var rig = bench.trading_bench(trades)
+  var rig = rigs.trading_bench(trades)
   _ = rig.run()
   expect rig.actual == rig.wanted
 }
@@ -147,13 +148,15 @@ test "the music stays up through a trade, whatever the devices do" (
   refusals: Refusals,
   mishaps: Mishaps,
 ) {
-  var rig = Bench { ..bench.trading_bench(trades), silences, refusals, mishaps }
+  var rig = rigs.trading_bench(trades)
+  rig.faults = Faults { silences, refusals, mishaps }
   _ = rig.run()
-  rig.expect_as_far_as_possible()
+  referee.expect_as_far_as_possible(rig)
 }
 
 test "a second run finishes a trade that was stopped" (trades: Trades, stop: RoundNumber) {
-  var first = Bench { ..bench.trading_bench(trades), stop }
+  var first = rigs.trading_bench(trades)
+  first.faults = Faults { stop }
   _ = first.run()
 
   var second = first.again()
@@ -162,30 +165,30 @@ test "a second run finishes a trade that was stopped" (trades: Trades, stop: Rou
 }
 
 test "a show that trades nothing has no stages" (trades: Trades) {
-  var rig = bench.trading_bench(trades)
+  var rig = rigs.trading_bench(trades)
   _ = rig.run()
   has_stages = rig.rounds.any(round => round.kind is :turn_down | :turn_up)
   expect has_stages == rig.original.any((name, _) => rig.is_traded(name))
 }
 
 test "a refusal restores all that's heard with it, and no more" {
-  var rig = bench.sketched_bench(two_zones, "stage/mic:3\namp/left:2 < desk/main\nstage/keys:1")
-  rig.refusals = [Refusal { spot: :left, round: each(0, 1), for_good: false }]
+  var rig = rigs.sketched_bench(two_zones, "stage/mic:3\namp/left:2 < desk/main\nstage/keys:1")
+  rig.faults.refusals = [Refusal { spot: :left, round: each(0, 1), for_good: false }]
   _ = rig.run()
   expect rig.actual == sketch("{two_zones}\nstage/keys:1")
 }
 
 test "a refusal during the fade takes back what has come up" {
-  var rig = bench.sketched_bench(two_zones, "stage/mic:3\namp/left:2 < desk/main")
-  rig.refusals = [Refusal { spot: :left, round: 3, for_good: false }]
+  var rig = rigs.sketched_bench(two_zones, "stage/mic:3\namp/left:2 < desk/main")
+  rig.faults.refusals = [Refusal { spot: :left, round: 3, for_good: false }]
   _ = rig.run()
   expect rig.actual == rig.original
 }
 
 test "a device that can't be restored has nothing faded up" {
-  var rig = bench.sketched_bench(two_zones, "amp/left:2 < desk/main\nstage/keys:1")
-  rig.refusals = [Refusal { spot: :left, round: 1, for_good: true }]
-  rig.refusals.push(Refusal { spot: :keys, round: 1, for_good: true })
+  var rig = rigs.sketched_bench(two_zones, "amp/left:2 < desk/main\nstage/keys:1")
+  rig.faults.refusals = [Refusal { spot: :left, round: 1, for_good: true }]
+  rig.faults.refusals.push(Refusal { spot: :keys, round: 1, for_good: true })
   _ = rig.run()
   expect rig.actual == sketch("{two_zones}\n!amp/left < desk/main\n!stage/keys")
 }
@@ -195,8 +198,10 @@ test "after one refusal, each channel is fed by the old setup or the new one" (
   second: Tweaks,
   is_playing: Bool,
 ) {
-  var rig = bench.generated_bench(first, second, is_playing)
-  rig.refusals = [Refusal { spot: each(model.Spot.all), round: each(0, 1, 3), for_good: false }]
+  var rig = rigs.generated_bench(first, second, is_playing)
+  rig.faults.refusals = [
+    Refusal { spot: each(model.Spot.all), round: each(0, 1, 3), for_good: false },
+  ]
   _ = rig.run()
   for name, _ in rig.actual {
     expect rig.is_fed_as_in(name, rig.wanted) or rig.is_fed_as_in(name, rig.original)
@@ -206,12 +211,12 @@ test "after one refusal, each channel is fed by the old setup or the new one" (
 }
 
 test "a lost device only holds up the trade that it's heard with" {
-  var rig = bench.sketched_bench(
+  var rig = rigs.sketched_bench(
     "desk/main\namp/left < desk/main\nstage/keys\ndesk/bus < stage/keys",
     "desk/main:-9\namp/left:9 < desk/main\nstage/keys:-9\ndesk/bus:9 < stage/keys",
   )
   rig.rules.playing = [["desk/main", "amp/left"], ["stage/keys", "desk/bus"]]
-  rig.silences = [Silence { device: :stage, round: 3, obeys: false }]
+  rig.faults.silences = [Silence { device: :stage, round: 3, obeys: false }]
   _ = rig.run()
   expect model.levels(rig.actual, ["desk/main", "amp/left"]) == [-9, 0, 9]
   expect model.levels(rig.actual, ["stage/keys", "desk/bus"]) == [-3, 0, 3]
@@ -220,26 +225,26 @@ test "a lost device only holds up the trade that it's heard with" {
 test "a change that counts on a trade's cut stays muted while the trade is held up" {
   start = "stage/mic\ndesk/main\namp/left < desk/main stage/mic\namp/wedge < desk/main"
   show = "desk/main:-30\namp/left:20 < desk/main stage/mic\namp/wedge:20 < desk/main:20"
-  var rig = bench.sketched_bench(start, show)
+  var rig = rigs.sketched_bench(start, show)
   rig.rules.playing = [["desk/main", "amp/left"]]
-  rig.silences = [Silence { device: :stage, round: 0, obeys: false }]
+  rig.faults.silences = [Silence { device: :stage, round: 0, obeys: false }]
   _ = rig.run()
   expect rig.actual == sketch("{start}\n!amp/wedge:20 < desk/main:20")
 }
 
 test "a device that rounds a stage isn't sent that stage again on the way back" {
-  var rig = bench.sketched_bench(two_zones, "stage/keys:-8\ndesk/bus:8 < stage/keys")
+  var rig = rigs.sketched_bench(two_zones, "stage/keys:-8\ndesk/bus:8 < stage/keys")
   rig.rules.playing = [["stage/keys", "desk/bus"]]
-  rig.mishaps = [Mishap { write: 0, slip: :rounds }, Mishap { write: 1, slip: :rounds }]
+  rig.faults.mishaps = [Mishap { write: 0, slip: :rounds }, Mishap { write: 1, slip: :rounds }]
   _ = rig.run()
   expect rig.misrounded == Set.of(["stage/keys"]) and rig.actual == rig.original
 }
 
 test "a stage that's rounded over the limit comes down again, even if its trade is held up" {
-  var rig = bench.sketched_bench(two_zones, "stage/keys:-6\ndesk/bus:6 < stage/keys")
+  var rig = rigs.sketched_bench(two_zones, "stage/keys:-6\ndesk/bus:6 < stage/keys")
   rig.rules = Rules { limit: 6, playing: [["stage/keys", "desk/bus"]] }
-  rig.mishaps = [Mishap { write: 3, slip: :rounds }]
-  rig.silences = [Silence { device: :stage, round: 5, obeys: false }]
+  rig.faults.mishaps = [Mishap { write: 3, slip: :rounds }]
+  rig.faults.silences = [Silence { device: :stage, round: 5, obeys: false }]
   _ = rig.run()
   expect rig.misrounded == Set.of(["desk/bus"]) and not rig.is_halted
   expect rig.actual == sketch("{two_zones}\nstage/keys:-6\ndesk/bus:3 < stage/keys")
@@ -256,20 +261,20 @@ test "a wrong gain that breaks the limit is muted and then restored" {
 }
 
 test "music that a device rounds down to -60 dB is brought back" {
-  var rig = bench.sketched_bench(two_zones, "stage/keys:-59\nstage/mic:3")
+  var rig = rigs.sketched_bench(two_zones, "stage/keys:-59\nstage/mic:3")
   rig.rules.playing = [["stage/keys", "desk/bus", "amp/wedge"]]
-  rig.mishaps = [Mishap { write: 1, slip: :rounds }]
+  rig.faults.mishaps = [Mishap { write: 1, slip: :rounds }]
   _ = rig.run()
   expect rig.rounds[0].writes == sketch("!stage/mic\nstage/keys:-59")
   expect rig.actual == sketch("{two_zones}\nstage/mic:3")
 }
 
 test "a level that's rounded over the limit comes down again, or else the load halts" {
-  var rig = bench.sketched_bench(two_zones, "stage/mic:-6\namp/left:6 < desk/main")
+  var rig = rigs.sketched_bench(two_zones, "stage/mic:-6\namp/left:6 < desk/main")
   rig.rules = Rules { limit: 7, playing: [["desk/main", "amp/left"]] }
-  rig.mishaps = [Mishap { write: 3, slip: :rounds }]
+  rig.faults.mishaps = [Mishap { write: 3, slip: :rounds }]
   stays_up = each(false, true)
-  if stays_up { rig.mishaps.push(Mishap { write: 5, slip: :ignores }) }
+  if stays_up { rig.faults.mishaps.push(Mishap { write: 5, slip: :ignores }) }
   _ = rig.run()
   expect rig.is_halted == stays_up
   expect rig.actual
@@ -281,19 +286,19 @@ test "a level that's rounded over the limit comes down again, or else the load h
 }
 
 test "the load halts if a level that was rounded over the limit may still be" {
-  var rig = bench.sketched_bench(two_zones, "amp/left:6 < desk/main")
+  var rig = rigs.sketched_bench(two_zones, "amp/left:6 < desk/main")
   rig.rules = Rules { limit: 7, playing: [["desk/main", "amp/left"]] }
-  rig.mishaps = [Mishap { write: 0, slip: :rounds }]
-  rig.silences = [Silence { device: :amp, round: 2, obeys: true }]
+  rig.faults.mishaps = [Mishap { write: 0, slip: :rounds }]
+  rig.faults.silences = [Silence { device: :amp, round: 2, obeys: true }]
   _ = rig.run()
   expect rig.is_halted and rig.actual == rig.original
 }
 
 test "the load halts if a rounded level and a write in flight could break the limit together" {
-  var rig = bench.sketched_bench(two_zones, "stage/mic:6\namp/left:6 < desk/main")
+  var rig = rigs.sketched_bench(two_zones, "stage/mic:6\namp/left:6 < desk/main")
   rig.rules = Rules { limit: 12, playing: [["stage/mic", "desk/main", "amp/left"]] }
-  rig.mishaps = [Mishap { write: 1, slip: :rounds }]
-  rig.silences = [
+  rig.faults.mishaps = [Mishap { write: 1, slip: :rounds }]
+  rig.faults.silences = [
     Silence { device: :stage, round: 1, obeys: false },
     Silence { device: :amp, round: 2, obeys: false },
   ]

@@ -1,5 +1,7 @@
 // These check what's said of each output against what the bench's devices really have.
-import ./bench { Bench, Mishaps, Refusal, Refusals, RoundNumber, Silence, Silences, Trades, Tweaks }
+import ./bench { Bench }
+import ./bench/faults { Faults, Mishaps, Refusal, Refusals, RoundNumber, Silence, Silences }
+import ./bench/rigs { Trades, Tweaks }
 import ./model
 import ./objections { Objection }
 import ./report { line_for }
@@ -12,7 +14,8 @@ test "whatever goes wrong, the list tells the truth" (
   silences: Silences,
   refusals: Refusals,
 ) {
-  var rig = Bench { ..bench.generated_bench(first, second, is_playing), silences, refusals }
+  var rig = rigs.generated_bench(first, second, is_playing)
+  rig.faults = Faults { silences, refusals }
   expect_true_list(edit rig)
 }
 
@@ -24,7 +27,8 @@ test "the list tells the truth after partial writes, rounded gains and Ctrl-C" (
   mishaps: Mishaps,
   stop: RoundNumber?,
 ) {
-  var rig = Bench { ..bench.generated_bench(first, second, is_playing), silences, mishaps, stop }
+  var rig = rigs.generated_bench(first, second, is_playing)
+  rig.faults = Faults { silences, mishaps, stop }
   expect_true_list(edit rig)
 }
 
@@ -35,19 +39,21 @@ test "the list tells the truth wherever a trade stops" (
   mishaps: Mishaps,
   stop: RoundNumber?,
 ) {
-  var rig = Bench { ..bench.trading_bench(trades), silences, refusals, mishaps, stop }
+  var rig = rigs.trading_bench(trades)
+  rig.faults = Faults { silences, refusals, mishaps, stop }
   expect_true_list(edit rig)
 }
 
 test "the list tells the truth wherever a trade stops, on devices with gain steps" (
   trades: Trades,
-  grains: bench.Grains,
+  grains: rigs.Grains,
   silences: Silences,
   refusals: Refusals,
   mishaps: Mishaps,
   stop: RoundNumber?,
 ) {
-  var rig = Bench { ..bench.stepped_bench(trades, grains), silences, refusals, mishaps, stop }
+  var rig = rigs.stepped_bench(trades, grains)
+  rig.faults = Faults { silences, refusals, mishaps, stop }
   if not rig.is_too_coarse() { expect_true_list(edit rig) }
 }
 
@@ -57,7 +63,7 @@ test "an output is only called muted if it's missing something" (
   muted: model.Spot,
   change: model.Tweak,
 ) {
-  var rig = bench.generated_bench(first, [], false)
+  var rig = rigs.generated_bench(first, [], false)
   rig.original[muted.name_in_rig].muted = true
   rig.actual = rig.original
   rig.wanted = rig.original
@@ -65,9 +71,9 @@ test "an output is only called muted if it's missing something" (
   if not model.is_safe(rig.wanted, rig.rules.limit) { return }
 
   round: RoundNumber = each(0, 1, 2)
-  match each(none, bench.Device.stage, :desk, :amp) {
-    none => rig.stop = round
-    some(device) => rig.silences = [Silence { device, round, obeys: each(true, false) }]
+  match each(none, faults.Device.stage, :desk, :amp) {
+    none => rig.faults.stop = round
+    some(device) => rig.faults.silences = [Silence { device, round, obeys: each(true, false) }]
   }
 
   expect_true_list(edit rig)
@@ -134,11 +140,12 @@ test "an output that's unchanged says so if a mute keeps the show from it" (
   is_playing: Bool,
   stop: RoundNumber,
 ) {
-  var earlier = Bench { ..bench.generated_bench(first, second, is_playing), stop }
+  var earlier = rigs.generated_bench(first, second, is_playing)
+  earlier.faults = Faults { stop }
   _ = earlier.run()
 
   var rig = earlier.again()
-  rig.refusals = [Refusal { spot: each(model.Spot.all), round: 0, for_good: false }]
+  rig.faults.refusals = [Refusal { spot: each(model.Spot.all), round: 0, for_good: false }]
   progress = rig.run()
   for output, _ in rig.actual {
     line = line_for(progress, output)
@@ -168,7 +175,7 @@ test "a show may keep a send that's silent, and a ready output says what it lack
   second: Tweaks,
   cables: Cables,
 ) {
-  var rig = bench.generated_bench(first, second, false)
+  var rig = rigs.generated_bench(first, second, false)
   rig.rules.unplugged = ["rack", "spare", "rack"]
   for cable in cables {
     source = "{cable.device.name}/out"

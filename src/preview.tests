@@ -1,4 +1,4 @@
-import ./bench { Tweaks }
+import ./bench/rigs { Tweaks }
 import ./rules { Rules }
 import ./sketch { sketch }
 
@@ -17,7 +17,7 @@ test "the plan lists just the mutes that the load sets and lifts" (
   second: Tweaks,
   is_playing: Bool,
 ) {
-  var rig = bench.generated_bench(first, second, is_playing)
+  var rig = rigs.generated_bench(first, second, is_playing)
   plan = format(Changeover.new(rig.original, rig.wanted, rig.rules))
   _ = rig.run()
 

@@ -1,4 +1,6 @@
-import ./bench { Bench, Refusal, Silence, two_zones }
+import ./bench { Bench }
+import ./bench/faults { Refusal, Silence }
+import ./bench/rigs { two_zones }
 import ./changeover { Changeover }
 import ./judging { outcomes }
 import ./sketch
@@ -14,22 +16,22 @@ pub fn line_for(progress: Changeover, output: Text) -> Text {
 }
 
 test "an output is ready if anything that feeds it has changed" {
-  expect printed(bench.sketched_bench(two_zones, "stage/mic:3"))
+  expect printed(rigs.sketched_bench(two_zones, "stage/mic:3"))
     == "amp/left   ready\namp/wedge  unchanged\n"
-  expect printed(bench.sketched_bench(two_zones, "!amp/wedge"))
+  expect printed(rigs.sketched_bench(two_zones, "!amp/wedge"))
     .contains("amp/wedge  ready      muted, as the show says")
 }
 
 test "a restored output is unchanged, and says why" {
-  var rig = bench.sketched_bench(two_zones, "stage/mic:3\nstage/keys:3")
-  rig.refusals = [Refusal { spot: :mic, round: 1, for_good: false }]
+  var rig = rigs.sketched_bench(two_zones, "stage/mic:3\nstage/keys:3")
+  rig.faults.refusals = [Refusal { spot: :mic, round: 1, for_good: false }]
   expect printed(rig)
     == "amp/left   unchanged  has the old setup, not the show's\namp/wedge  ready\n"
 }
 
 test "an output is only called muted if its mute was confirmed" {
-  var rig = bench.sketched_bench(two_zones, "stage/mic:3")
-  rig.silences = [Silence { device: :stage, round: each(1, 2), obeys: each(true, false) }]
+  var rig = rigs.sketched_bench(two_zones, "stage/mic:3")
+  rig.faults.silences = [Silence { device: :stage, round: each(1, 2), obeys: each(true, false) }]
   expect printed(rig) == """
     amp/left   still muted  waiting for stage/mic
     amp/wedge  unchanged    as last read, so check stage
@@ -37,14 +39,14 @@ test "an output is only called muted if its mute was confirmed" {
     """
 
   // These are the rounds that mute and fade up.
-  rig.silences[0].round = each(0, 3)
+  rig.faults.silences[0].round = each(0, 3)
   expect printed(rig).starts_with("amp/left   unconfirmed  may be sounding: check stage/mic\n")
 }
 
 test "a mute that wasn't confirmed doesn't count, even once its change is given up" {
-  var rig = bench.sketched_bench(two_zones, "stage/mic:3\ndesk/main:3 < stage/mic")
-  rig.silences = [Silence { device: :stage, round: 0, obeys: false }]
-  rig.refusals = [Refusal { spot: :main, round: 0, for_good: false }]
+  var rig = rigs.sketched_bench(two_zones, "stage/mic:3\ndesk/main:3 < stage/mic")
+  rig.faults.silences = [Silence { device: :stage, round: 0, obeys: false }]
+  rig.faults.refusals = [Refusal { spot: :main, round: 0, for_good: false }]
   expect printed(rig).starts_with("amp/left   unconfirmed  may be sounding: check stage/mic\n")
 
   _ = rig.run()
@@ -52,7 +54,7 @@ test "a mute that wasn't confirmed doesn't count, even once its change is given 
 }
 
 test "unplugged devices are named in the rig file's order, even if the show leaves them out" {
-  var rig = bench.sketched_bench("a\nb < a p/1 q/1 q/2 r/1 s/1 !t/1\nc < b", "a:3")
+  var rig = rigs.sketched_bench("a\nb < a p/1 q/1 q/2 r/1 s/1 !t/1\nc < b", "a:3")
   rig.rules.unplugged = ["t", "s", "r", "q", "p"]
   expect line_for(rig.run(), "c") == "c  ready  without s, r, q and 1 more\n"
 }
@@ -63,9 +65,9 @@ test "an output with a stopped trade is only called muted if something is" {
     ("stage/mic", "amp/left  unconfirmed  may be sounding: check amp/left, desk/main\n"),
   )
   var rig =
-    bench.sketched_bench(two_zones, "{change}\ndesk/main:-12 < stage/mic\namp/left:12 < desk/main")
+    rigs.sketched_bench(two_zones, "{change}\ndesk/main:-12 < stage/mic\namp/left:12 < desk/main")
   rig.rules.playing = [["desk/main", "amp/left"]]
-  rig.stop = each(3, 4, 5)
+  rig.faults.stop = each(3, 4, 5)
   expect line_for(rig.run(), "amp/left") == line
 }
 

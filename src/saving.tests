@@ -1,4 +1,4 @@
-import ./bench { Tweaks }
+import ./bench/rigs { Tweaks }
 import ./model
 import ./sketch { sketch }
 
@@ -35,7 +35,7 @@ test "a show reads back as it was, whatever its names" (show: Setup) {
 
 test "a path is called broken just if it doesn't play" (tweaks: Tweaks) {
   music: SignalPath = ["stage/keys", "desk/main", "amp/left"]
-  var show = bench.generated_bench([], [], is_playing: true).original
+  var show = rigs.generated_bench([], [], is_playing: true).original
   for tweak in tweaks { model.apply(edit show, tweak) }
   expect broken_paths(show, Exceptions { names: [] }, [music]).is_empty()
     == model.plays(show, music)

@@ -1,5 +1,8 @@
 // These plan trades as a load does, and run them on the bench, which expects every rule to hold.
-import ./bench { Bench, Grain, Grains, Mishaps, Refusals, RoundNumber, Silences, Trades }
+import ./bench { Bench }
+import ./bench/faults { Faults, Mishaps, Refusals, RoundNumber, Silences }
+import ./bench/referee
+import ./bench/rigs { Grain, Grains, Trades }
 import ./model
 import ./objections { Objection }
 import ./rules { Rules }
@@ -15,11 +18,11 @@ fn music_at(gains: Str) -> Text {
 }
 
 fn trade(steps: Str, before: Str, after: Str) -> Bench {
-  var rig = bench.sketched_bench(music_at(before), music_at(after))
+  var rig = rigs.sketched_bench(music_at(before), music_at(after))
   rig.rules = Rules { limit: 50, playing: [music] }
   for at, word in steps.words().list() {
     step = Decibels.read(word) else panic("not a number")
-    rig.rules.gain_steps[bench.Device.all[at].name] =
+    rig.rules.gain_steps[faults.Device.all[at].name] =
       gain_steps.GainStep.of(step) else panic("not a step")
   }
 
@@ -74,7 +77,7 @@ test "a trade is loaded even if the first order that's tried is a dead end" {
 // The music has to come up 7 dB before the desk can take away 10, and the amplifier may only
 // give 2.
 test "a raise can't make room for a coarse cut by taking a microphone over the limit" {
-  var rig = bench.sketched_bench(
+  var rig = rigs.sketched_bench(
     "{music_at("0 0 0")}\nstage/mic:20\ndesk/main < stage/keys stage/mic",
     "stage/keys:5\ndesk/main:-10 < stage/keys stage/mic\namp/left:12 < desk/main",
   )
@@ -84,7 +87,7 @@ test "a raise can't make room for a coarse cut by taking a microphone over the l
 }
 
 test "the same trade is found when it has many amplifiers" {
-  var rig = bench.sketched_bench(
+  var rig = rigs.sketched_bench(
     "stage/keys\nstage/mic:20\ndesk/main < stage/keys stage/mic",
     "stage/keys:5\ndesk/main:-10 < stage/keys stage/mic",
   )
@@ -128,7 +131,7 @@ test "a step that's too coarse to come up first takes a second run only as low a
 // The keys and the amplifier are each on a path that's as loud as this run may have it.
 test "a second run dips by half a decibel if other playing paths keep its levels from coming up" {
   others = "stage/mic\namp/wedge < desk/main"
-  var rest = bench.sketched_bench(
+  var rest = rigs.sketched_bench(
     "{music_at("0 0 0")}\n{others}\ndesk/main:-3 < stage/keys stage/mic",
     "{music_at("6 0 6")}\ndesk/main:-12 < stage/keys stage/mic",
   )
@@ -146,7 +149,8 @@ test "steps of up to 1 dB never stop a trade, or a second run" (
   grains: [FineGrain; 3],
   stop: RoundNumber?,
 ) {
-  var first = Bench { ..bench.stepped_bench(trades, [grains[0], grains[1], grains[2]]), stop }
+  var first = rigs.stepped_bench(trades, [grains[0], grains[1], grains[2]])
+  first.faults = Faults { stop }
   _ = first.run()
   if stop is none { expect first.actual == first.wanted }
 
@@ -158,16 +162,16 @@ test "steps of up to 1 dB never stop a trade, or a second run" (
 type FineGrain = Grain where it.step <= 1
 
 // What cuts a run short.
-type Setback = stop(RoundNumber) | silence(bench.Silence) | refusal(bench.Refusal)
+type Setback = stop(RoundNumber) | silence(faults.Silence) | refusal(faults.Refusal)
 type Setbacks = List<Setback> where 1 <= it.size <= 4
 
 fn run_until_loaded(take first: Bench, setbacks: Setbacks) {
   var rig = first
   for setback in setbacks {
     match setback {
-      :stop(round) => rig.stop = round
-      :silence(silence) => rig.silences = [silence]
-      :refusal(refusal) => rig.refusals = [refusal]
+      :stop(round) => rig.faults.stop = round
+      :silence(silence) => rig.faults.silences = [silence]
+      :refusal(refusal) => rig.faults.refusals = [refusal]
     }
 
     _ = rig.run()
@@ -183,7 +187,7 @@ test "however often a show is run again, the music keeps to the first run's rang
   grains: [FineGrain; 3],
   setbacks: Setbacks,
 ) {
-  run_until_loaded(bench.stepped_bench(trades, [grains[0], grains[1], grains[2]]), setbacks)
+  run_until_loaded(rigs.stepped_bench(trades, [grains[0], grains[1], grains[2]]), setbacks)
 }
 
 test "a trade keeps to its steps and the music stays up, whatever the devices do" (
@@ -193,10 +197,11 @@ test "a trade keeps to its steps and the music stays up, whatever the devices do
   refusals: Refusals,
   mishaps: Mishaps,
 ) {
-  var rig = Bench { ..bench.stepped_bench(trades, grains), silences, refusals, mishaps }
+  var rig = rigs.stepped_bench(trades, grains)
+  rig.faults = Faults { silences, refusals, mishaps }
   if rig.is_too_coarse() { return }
   _ = rig.run()
-  rig.expect_as_far_as_possible()
+  referee.expect_as_far_as_possible(rig)
 }
 
 type ListedGrain = Grain where it.step >= 1
@@ -205,7 +210,7 @@ type Notches = Int where -3 <= it <= 3
 test "a trade is only refused, or goes below its floor, if no order of its steps avoids that" (
   grains: [ListedGrain; 3],
   notches: [Notches; 4],
-  microphone: bench.Device,
+  microphone: faults.Device,
 ) {
   // The music stays far above -60 dB, and the microphone joins it at any of its channels.
   var rig = trade(grains.map(grain => grain.step.text()).join(" "), "30 0 0", "30 0 0")
@@ -215,7 +220,7 @@ test "a trade is only refused, or goes below its floor, if no order of its steps
   rig.wanted = rig.original
   for at, name in music { rig.wanted[name].gain += times(grains[at], notches[at]) }
   rig.wanted["desk/main"].from["stage/keys"].gain = times(grains[1], notches[3])
-  rig.rules.limit = bench.lowest_limit(rig.original, rig.wanted)
+  rig.rules.limit = rigs.lowest_limit(rig.original, rig.wanted)
 
   (found, shown) = (model.total(rig.original, music), model.total(rig.wanted, music))
   has_stages = model.needs_stages(rig.original, rig.wanted, music)

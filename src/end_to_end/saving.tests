@@ -4,7 +4,7 @@ import server/scenarios {
   CommandResult, Peers, check_all_or_nothing, check_concurrent, read_file, run_command, set_peer,
   write_file,
 }
-import ../bench
+import ../bench/faults
 import ../fake_rig { FakeRig, HandChange }
 import ../main { refusal, saved_show, with_venue }
 import ../setup { Decibels, Gain }
@@ -107,7 +107,7 @@ test "a save has three tries, and a change that's undone still spoils one" {
   })
 }
 
-type Nudges = List<bench.Device?> where it.size <= 18
+type Nudges = List<faults.Device?> where it.size <= 18
 
 test "a saved show is a setup that the rig really had, whoever is changing it" (nudges: Nudges) {
   with_venue(club(), second_band, () => {
