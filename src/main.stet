@@ -38,7 +38,7 @@ fn save_show(options: Options) -> u8 {
   if is_way_back { fail faulty(path, "a show can't replace the way back") }
 
   present = fleet.snapshot(rig.devices) catch e { fail CannotStart { problems: e.problems } }
-  show = starting.without_exceptions(options, rig, present, path, present)
+  show = Show { file: path, channels: starting.without_exceptions(options, rig, present, present) }
 
   // The music is often off in a soundcheck.
   without_music = Rig { ..rig, rules: Rules { ..rig.rules, playing: [] } }

@@ -71,7 +71,7 @@ pub fn Source.read(options: Options) -> Source {
 pub data Show {
   file: Path,  // the one to name if they're at fault
   channels: Setup,
-  left_out: Setup,  // those that `--except` took out
+  left_out: Setup = Map(),  // those that `--except` took out of a load
   is_going_back: Bool = false,
 }
 
@@ -86,7 +86,7 @@ pub fn Source.show(self, options: Options, rig: Rig, present: Setup, kept: Kept)
   match self {
     :show_file(path, written) => {
       rounded = gain_steps.rounded(written, present, rig.rules.gain_steps)
-      show = without_exceptions(options, rig, present, path, rounded)
+      show = Show.to_load(options, rig, present, path, rounded)
       warn_if_rounded(written, show.channels)
       show
     }
@@ -94,7 +94,7 @@ pub fn Source.show(self, options: Options, rig: Rig, present: Setup, kept: Kept)
       if kept.channels.is_empty() { fail cannot_start("nothing to go back to") }
 
       // The kept gains came from the devices, so they aren't rounded.
-      show = without_exceptions(options, rig, present, way_back_path(), kept.channels)
+      show = Show.to_load(options, rig, present, way_back_path(), copy kept.channels)
       Show { ..show, is_going_back: true }
     }
   }
@@ -107,21 +107,21 @@ fn warn_if_rounded(written: Setup, show: Setup) {
   }
 }
 
-// Sets aside the channels that `--except` names.
-pub fn without_exceptions(
-  options: Options,
-  rig: Rig,
-  present: Setup,
-  file: Path,
-  whole: Setup,
-) -> Show {
+fn Show.to_load(options: Options, rig: Rig, present: Setup, file: Path, take whole: Setup) -> Show {
+  channels = without_exceptions(options, rig, present, whole)
   exceptions = options.exceptions()
-  if exceptions.first_unknown(rig.names(), [present, whole]) is some(name) {
+  var left_out = whole
+  left_out.retain((name, _) => exceptions.covers(name))
+  Show { file, channels, left_out }
+}
+
+// The channels that `--except` doesn't name.
+pub fn without_exceptions(options: Options, rig: Rig, present: Setup, whole: Setup) -> Setup {
+  if options.exceptions().first_unknown(rig.names(), [present, whole]) is some(name) {
     fail cannot_start("--except {name} matches no channel or device")
   }
 
-  left_out = whole.filter((name, _) => exceptions.covers(name))
-  Show { file, channels: exceptions.applied_to(whole), left_out }
+  options.exceptions().applied_to(whole)
 }
 
 // Fails if the rig's state or the show would stop a load from beginning.
