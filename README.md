@@ -172,10 +172,10 @@ a check isn't sent.
   levels.
 - A dry run and a save write nothing to any device.
 - Rounding takes a gain to the nearest step, unless the device has that gain already.
-- Before its first round, a load gives the way back the old settings of the channels that it's to
-  change. It drops nothing that an unfinished load kept. If it ends unfinished, it only forgets
-  channels that it added and has confirmed to be as it found them. It's only marked as finished if
-  its list gave exit code 0.
+- With a way back, a load hands over the old settings of the channels that it's to change before its
+  first round. It drops nothing that an unfinished load kept, and `--back` doesn't change what's
+  kept. A load that ends unfinished only forgets channels that it added and has confirmed to be as
+  it found them. A load is only marked as finished if its list gave exit code 0.
 
 **These are only tested.** The proofs say what can't happen, and a program that never loaded
 anything would meet them. The tests run generated rigs against a slow model, and run the whole
